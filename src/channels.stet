@@ -1,0 +1,79 @@
+// Sets of radio channels, kept as spans so that their cost doesn't depend on how wide a band is.
+
+pub type Channel = u32
+
+// How far apart two channels have to be. 1 only forbids the same channel, and 0 forbids nothing.
+pub type Gap = u32
+
+// The channels from low to high, including both.
+pub data Span { low: Channel, high: Channel } where low <= high
+
+pub spec fn includes(spans: [Span], channel: Int) -> Bool {
+  any span in spans { span.low <= channel <= span.high }
+}
+
+// Returns the channels that an antenna on `channel` rules out for a neighbor.
+pub fn too_close_to(channel: Channel, gap: Gap) -> Span {
+  require gap > 0
+  claim every other: Channel {
+    (result.low <= other <= result.high) == ((Int(other) - Int(channel)).abs() < gap)
+  }
+
+  reach = Int(gap) - 1
+  Span {
+    low: Channel(max(Int(channel) - reach, 0)),
+    high: Channel(min(Int(channel) + reach, Int(Channel.max_value()))),
+  }
+}
+
+// Returns the same channels as a *set*: spans in rising order, of which no two touch.
+pub fn to_set(take spans: List<Span>) -> List<Span> {
+  spans.sort_by(span => span.low)
+  var size = 0
+  for at in 0..spans.size {
+    span = spans[at]
+    if size > 0 and Int(span.low) <= Int(spans[size - 1].high) + 1 {
+      last = spans[size - 1]
+      spans[size - 1] = Span { low: last.low, high: max(last.high, span.high) }
+    } else {
+      spans[size] = span
+      size += 1
+    }
+  }
+
+  spans.truncate(size)
+  spans
+}
+
+pub fn count(set: [Span]) -> Int { set.sum(span => Int(span.high) - Int(span.low) + 1) }
+
+// Returns true if the set has any of the span's channels.
+pub fn overlaps(set: [Span], span: Span) -> Bool {
+  at = set.partition_point(each => each.high < span.low)
+  at < set.size and set[at].low <= span.high
+}
+
+pub fn has(set: [Span], channel: Channel) -> Bool {
+  overlaps(set, Span { low: channel, high: channel })
+}
+
+// Returns the set without the blocked channels. Those spans may overlap, and are reordered.
+pub fn without(set: [Span], edit blocked: [Span]) -> List<Span> {
+  blocked.sort_by(span => span.low)
+
+  // Every channel below `from` has been either kept or dropped.
+  var left = List<Span>(), next = 0, from = 0
+  for span in set {
+    from = max(from, Int(span.low))
+    while next < blocked.size and blocked[next].low <= span.high {
+      block = blocked[next]
+      if from < block.low { left.push(Span { low: Channel(from), high: block.low - 1 }) }
+      from = max(from, Int(block.high) + 1)
+      next += 1
+    }
+
+    if from <= span.high { left.push(Span { low: Channel(from), high: span.high }) }
+  }
+
+  left
+}
