@@ -1,12 +1,13 @@
 fn words_by_line(file: [u8], piece_size: Size) -> List<Text> {
   var found = List<Text>()
   for piece in pieces(file, piece_size) {
-    piece.each_line((keyword, edit line) => {
-      if keyword == "bad" { fail Mistake { message: "bad" } }
-      var words = "{keyword}"
-      while line.next() is some(word) { words.add("|{word}") }
+    var reader = copy piece
+    while reader.next_line() is some(keyword) {
+      if keyword == "bad" { fail reader.mistake("bad") }
+      var words = keyword.utf8_lossy()
+      while reader.next_word() is some(word) { words.add("|{word.utf8_lossy()}") }
       found.push(words)
-    })
+    }
   }
 
   found
@@ -18,15 +19,17 @@ test "the same words are found wherever the pieces are cut" {
 }
 
 test "a mistake has its line's number in the whole file" {
-  size = each(0..12)
-  expect words_by_line("a\n\n# b\nbad\n", size) fails Mistake { line: 4, .. }
-  expect words_by_line(['a', '\n', 0xff], size) fails Mistake { line: 2, .. }
+  expect words_by_line("a\n\n# b\nbad\n", each(0..12)) fails Mistake { line: 4, .. }
+}
+
+fn number_in(file: Str) -> u32 {
+  var reader = Reader { file, at: 0 }
+  reader.number("a gap")
 }
 
 test "a number is digits that fit in 32 bits" {
-  expect parse_number("4294967295", "a gap") == 4_294_967_295
-  expect parse_number(
-    each("4294967296", "99999999999999999999", "-1", "+1", "1.5", ""),
-    "a gap",
+  expect number_in("4294967295") == 4_294_967_295
+  expect number_in(
+    each("4294967296", "99999999999999999999", "-1", "+1", "1.5", "")
   ) fails Mistake { .. }
 }

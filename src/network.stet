@@ -1,0 +1,113 @@
+// The antennas and their separations, as the network file states them.
+import parallel
+import ./channels { Channel, Gap, Span }
+import ./lines { Mistake, Reader }
+
+// An antenna's position in the network's list.
+pub type Id = u32
+
+// `allowed` is a set, as `channels.to_set` makes them.
+pub data Antenna { name: Str, site: Str, allowed: List<Span>, lock: Channel? }
+
+pub data Separation { first: Id, second: Id, gap: Gap }
+
+// The names are borrowed from the file. A pair may have several separations, which all apply.
+pub type Network {
+  pub readonly antennas: List<Antenna>,
+  pub readonly separations: List<Separation>,
+  ids: Map<[u8], Id>,
+}
+
+pub fn Network.find(self, name: [u8]) -> Id? { @ids.get(name) }
+
+// Reads the file twice, since a separation may come before the antennas that it names.
+pub fn Network.parse(file: [u8]) -> Network {
+  pieces = lines.pieces(file)
+  var antennas = List<Antenna>()
+  for found in take parallel.map(pieces, piece => read_antennas(piece)) { antennas.append(found) }
+
+  var ids = Map<[u8], Id>()
+  for id, antenna in antennas {
+    if ids.has(antenna.name) {
+      fail Mistake { message: "antenna {antenna.name} is listed twice" }
+    }
+
+    ids[antenna.name] = Id(id)
+  }
+
+  separations = parallel.map(pieces, piece => read_separations(piece, ids)).flatten()
+  Network { antennas, separations, ids }
+}
+
+fn read_antennas(take reader: Reader) -> List<Antenna> {
+  var antennas = List<Antenna>()
+  while reader.next_line() is some(keyword) {
+    if keyword == "antenna" {
+      antennas.push(read_antenna(edit reader))
+    } else if keyword != "apart" {
+      fail reader.unexpected(keyword, "'antenna' or 'apart'")
+    }
+  }
+
+  antennas
+}
+
+// antenna NAME SITE CHANNELS [locked CHANNEL]
+fn read_antenna(edit reader: Reader) -> Antenna {
+  name = read_name(edit reader, "the antenna's name")
+  site = read_name(edit reader, "the antenna's site")
+  allowed = read_channels(edit reader)
+  word = reader.next_word() else return Antenna { name, site, allowed, lock: none }
+  if word != "locked" { fail reader.unexpected(word, "'locked'") }
+  lock = reader.number("a channel")
+  reader.finish_line()
+  if not channels.has(allowed, lock) {
+    fail reader.mistake("{name} is locked to channel {lock}, which it isn't allowed")
+  }
+
+  Antenna { name, site, allowed, lock }
+}
+
+// Names are printed in the plan, so they mustn't be able to control a terminal.
+fn read_name(edit reader: Reader, what: Str) -> Str {
+  name = reader.word(what).utf8() else fail reader.mistake("{what} isn't UTF-8")
+  for char in name.chars {
+    if char.is_unsafe_to_print() { fail reader.mistake("{what} has a control character") }
+  }
+
+  name
+}
+
+fn read_channels(edit reader: Reader) -> List<Span> {
+  var spans = List<Span>()
+  for part in reader.word("the allowed channels, such as 1-8,12").split(',') {
+    (first, last) = part.cut('-')
+    low = reader.parse_number(first, "a channel")
+    high = if last is some(digits) { reader.parse_number(digits, "a channel") } else { low }
+    if high < low { fail reader.mistake("the range {low}-{high} runs backward") }
+    spans.push(Span { low, high })
+  }
+
+  channels.to_set(spans)
+}
+
+// apart NAME NAME GAP
+fn read_separations(take reader: Reader, ids: Map<[u8], Id>) -> List<Separation> {
+  var separations = List<Separation>()
+  while reader.next_line() is some(keyword) {
+    if keyword != "apart" { continue }
+    first = read_id(edit reader, ids)
+    second = read_id(edit reader, ids)
+    gap = reader.number("a separation")
+    reader.finish_line()
+    if first == second { fail reader.mistake("an antenna can't be apart from itself") }
+    separations.push(Separation { first, second, gap })
+  }
+
+  separations
+}
+
+fn read_id(edit reader: Reader, ids: Map<[u8], Id>) -> Id {
+  name = reader.word("an antenna's name")
+  ids.get(name) else fail reader.mistake("there's no antenna named {name.utf8_lossy()}")
+}

@@ -1,0 +1,54 @@
+test "every part of the format is read" {
+  network = Network.parse("""
+    apart b a 2  # A separation may come first.
+    antenna a north 12,1-4,3-8,9
+    antenna b south 5 locked 5
+    apart a b 0
+    """)
+  expect network.antennas == [
+    Antenna {
+      name: "a",
+      site: "north",
+      allowed: [Span { low: 1, high: 9 }, Span { low: 12, high: 12 }],
+      lock: none,
+    },
+    Antenna { name: "b", site: "south", allowed: [Span { low: 5, high: 5 }], lock: 5 },
+  ]
+  expect network.separations
+    == [Separation { first: 1, second: 0, gap: 2 }, Separation { first: 0, second: 1, gap: 0 }]
+  expect network.find("b") == 1 and network.find("c") is none
+}
+
+test "an empty file is an empty network" { expect Network.parse("").antennas.is_empty() }
+
+// Returns what's wrong with a line that follows two good ones.
+fn complaint(line: Str) -> Text {
+  file = "antenna a s 1\nantenna b s 1\n{line}"
+  _ = Network.parse(file) catch mistake { return mistake.message }
+  "nothing"
+}
+
+test complaint {
+  "tower c s 1"                => "expected 'antenna' or 'apart', but found 'tower'"
+  "antenna c"                  => "expected the antenna's site"
+  "antenna c s"                => "expected the allowed channels, such as 1-8,12"
+  "antenna c s 1,"             => "expected a channel from 0 to 4294967295, but found ''"
+  "antenna c s 1-x"            => "expected a channel from 0 to 4294967295, but found 'x'"
+  "antenna c s 5-4"            => "the range 5-4 runs backward"
+  "antenna c s 1 2"            => "expected 'locked', but found '2'"
+  "antenna c s 1 locked"       => "expected a channel"
+  "antenna c s 1 locked 1 now" => "expected the end of the line, but found 'now'"
+  "antenna c s 1,3 locked 2"   => "c is locked to channel 2, which it isn't allowed"
+  "antenna c\u{1b} s 1"        => "the antenna's name has a control character"
+  "antenna a t 2"              => "antenna a is listed twice"
+  "apart a"                    => "expected an antenna's name"
+  "apart a b"                  => "expected a separation"
+  "apart a b -1"               => "expected a separation from 0 to 4294967295, but found '-1'"
+  "apart a b 1 2"              => "expected the end of the line, but found '2'"
+  "apart a c 1"                => "there's no antenna named c"
+  "apart a a 1"                => "an antenna can't be apart from itself"
+}
+
+test "a name has to be UTF-8" {
+  expect Network.parse(concat(["\nantenna a ", [0xff], " 1"])) fails Mistake { line: 2, .. }
+}
