@@ -1,0 +1,89 @@
+// A plan that's being worked on: the network, and the channels that its antennas have so far.
+import parallel
+import ./channels { Channel, Span }
+import ./graph { Graph }
+import ./lines { Mistake }
+import ./network { Antenna, Id, Network }
+
+pub type Board {
+  pub readonly antennas: [Antenna],
+  pub readonly graph: Graph,
+  // No two antennas have the same priority, and the higher one is served first.
+  pub readonly priorities: List<u64>,
+  pub readonly tuned: List<Channel?>,
+}
+
+// Starts with just the locked antennas tuned. Fails if two of them are too close.
+pub fn Board.new(network: Network) -> Board {
+  antennas = network.antennas[..]
+  graph = Graph.new(antennas.size, network.separations)
+  priorities = parallel.filled_by(antennas.size, id => priority(Id(id), antennas[id], graph))
+  board = Board { antennas, graph, priorities, tuned: antennas.map(antenna => antenna.lock) }
+  for id, antenna in antennas {
+    lock = antenna.lock else continue
+    clash = board.clash(Id(id), lock) else continue
+    names = "{antenna.name} and {antennas[clash.neighbor].name}"
+    fail Mistake { message: "{names} are both locked, but aren't {clash.gap} apart" }
+  }
+
+  board
+}
+
+// The most crowded antennas come first: those whose neighbors could rule out the most channels, for
+// each one that's allowed. Ties go by a scramble of the id. Going by the id itself would make a row
+// of like antennas wait for each other, one to a round.
+fn priority(id: Id, antenna: Antenna, graph: Graph) -> u64 {
+  threatened = graph.links(id).sum(link => 2.0 * F64(link.gap) - 1.0)
+  crowding = F32(threatened / F64(channels.count(antenna.allowed)))
+
+  // The bits of a float that isn't negative are in the same order as its value.
+  (u64(crowding.bits()) << 32) | u64(scramble(id))
+}
+
+// Each step can be undone, so no two ids give the same result.
+fn scramble(id: Id) -> u32 {
+  var mixed = id *% 0x9e37_79b1
+  mixed = (mixed ^ (mixed >> 16)) *% 0x85eb_ca6b
+  mixed ^ (mixed >> 13)
+}
+
+pub fn Board.tune(edit self, antenna: Id, channel: Channel?) {
+  require @antennas[antenna].lock is none
+
+  @tuned[antenna] = channel
+}
+
+// Returns the first neighbor that's too close to this channel.
+pub fn Board.clash(self, antenna: Id, channel: Channel) -> graph.Link? {
+  for link in @graph.links(antenna) {
+    other = @tuned[link.neighbor] else continue
+    if (Int(other) - Int(channel)).abs() < link.gap { return link }
+  }
+
+  none
+}
+
+// Returns the set of allowed channels that no neighbor rules out.
+pub fn Board.free_channels(self, antenna: Id) -> List<Span> {
+  var blocked = List<Span>()
+  for link in @graph.links(antenna) {
+    channel = @tuned[link.neighbor] else continue
+    blocked.push(channels.too_close_to(channel, link.gap))
+  }
+
+  channels.without(@antennas[antenna].allowed, edit blocked)
+}
+
+pub fn Board.lowest_free_channel(self, antenna: Id) -> Channel? {
+  @free_channels(antenna).first()?.low
+}
+
+// Returns the antennas that have no channel, in order of id.
+pub fn Board.untuned(self) -> List<Id> {
+  var found = List<Id>()
+  for id, channel in @tuned {
+    if channel is none { found.push(Id(id)) }
+  }
+
+  found
+}

@@ -1,0 +1,29 @@
+import ./network { Network }
+import ./samples
+
+test "the rounds give the same plan as going one by one in order of priority" (seed: u32) {
+  sample = samples.sample(seed)
+  file = sample.file()
+  network = Network.parse(file)
+  var board = Board.new(network)
+  antennas = board.untuned()
+
+  var expected = sample.locks()
+  for antenna in reverse antennas.sorted_by(antenna => board.priorities[antenna]) {
+    expected[antenna] = sample.lowest_free(expected, antenna)
+  }
+
+  _ = color(edit board, antennas)
+  expect board.tuned == expected
+}
+
+test "a long row of like antennas takes only a few rounds" {
+  var file = ""
+  for id in 0..3000 { file.add("antenna a{id} s 1-3\n") }
+  for id in 1..3000 { file.add("apart a{id - 1} a{id} 1\n") }
+  network = Network.parse(file)
+  var board = Board.new(network)
+  antennas = board.untuned()
+  expect color(edit board, antennas) <= 12
+  expect board.untuned().is_empty()
+}
