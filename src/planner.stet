@@ -1,6 +1,7 @@
 // The steps from a network to a checked plan.
 import ./board { Board }
 import ./coloring
+import ./freeing
 import ./network { Network }
 import ./plan { Plan }
 import ./report { Report }
@@ -9,6 +10,7 @@ pub fn plan_all(network: Network) -> Report {
   var board = Board.new(network)
   unlocked = board.untuned()
   _ = coloring.color(edit board, unlocked)
+  freeing.make_room(edit board, unlocked)
   finish(network, board)
 }
 

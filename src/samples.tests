@@ -62,3 +62,59 @@ pub fn Sample.fits(self, tuned: [u32?], antenna: Int, channel: u32) -> Bool {
 pub fn Sample.lowest_free(self, tuned: [u32?], antenna: Int) -> u32? {
   @masts[antenna].allowed.first_where(channel => @fits(tuned, antenna, channel))
 }
+
+// Returns each antenna's channel in a plan file.
+pub fn channels_in(plan: Str) -> List<u32?> {
+  var tuned = List<u32?>()
+  for line in plan.lines() {
+    match line.words().list() {
+      ["channel", _, digits] => tuned.push(u32(digits.to_int() else panic("not a channel")))
+      ["blocked", ..] => tuned.push(none)
+      else => {}
+    }
+  }
+
+  tuned
+}
+
+// Returns true if the channels are allowed, locks are kept, and no left-out antenna has a free one.
+pub fn Sample.is_sound(self, tuned: [u32?]) -> Bool {
+  if tuned.size != @masts.size { return false }
+  for id, mast in @masts {
+    if mast.lock is not none and tuned[id] != mast.lock { return false }
+    is_right = if tuned[id] is some(channel) {
+      mast.allowed.has(channel) and @fits(tuned, id, channel)
+    } else {
+      @lowest_free(tuned, id) is none
+    }
+
+    if not is_right { return false }
+  }
+
+  true
+}
+
+// Returns the whole plan file that goes with these channels.
+pub fn Sample.plan_file(self, tuned: [u32?]) -> Text {
+  var file = "", jobs = Map<Text, List<Text>>()
+  for id, mast in @masts {
+    if tuned[id] is some(channel) {
+      file.add("channel {mast.name} {channel}\n")
+      continue
+    }
+
+    file.add("blocked {mast.name} by")
+    for other, theirs in tuned {
+      channel = theirs else continue
+      if mast.allowed.any(wanted => @in_the_way(tuned, id, wanted).has(other)) {
+        file.add(" a{other}={channel}")
+      }
+    }
+
+    file.add("\n")
+    jobs.get_or_insert(mast.site, []).push("{mast.name} has no channel")
+  }
+
+  for site, work in jobs { file.add("revisit {site}: {work.join(", ")}\n") }
+  file + "end\n"
+}
