@@ -8,6 +8,7 @@ import ./board { Board }
 import ./channels { Channel, Gap, Span }
 import ./graph { Link }
 import ./network { Id }
+import ./old_plan { Past }
 
 data Move { antenna: Id, was: Channel, to: Channel }
 
@@ -19,7 +20,7 @@ data Blocker { antenna: Id, channel: Channel, gap: Gap, span: Span }
 
 // Tries to find a channel for each of these antennas that has none. The first proposal of a round
 // always fits, so every round but the last tunes at least one.
-pub fn make_room(edit board: Board, antennas: [Id]) {
+pub fn make_room(edit board: Board, antennas: [Id], pasts: [Past]) {
   var waiting = antennas.filter(antenna => board.tuned[antenna] is none)
   var takes_part = List.filled(board.antennas.size, false)
   for antenna in waiting { takes_part[antenna] = true }
@@ -34,7 +35,7 @@ pub fn make_room(edit board: Board, antennas: [Id]) {
     }
 
     var changed = List<Id>()
-    for at, found in parallel.map(waiting, antenna => propose(board, choices, antenna)) {
+    for at, found in parallel.map(waiting, antenna => propose(board, choices, pasts, antenna)) {
       proposal = found else continue
       if not apply(edit board, waiting[at], proposal) { continue }
       changed.push(waiting[at])
@@ -68,8 +69,9 @@ fn choices_of(board: Board, antenna: Id) -> List<Span> {
   if channels.count(free) > 1 { free } else { [] }
 }
 
-// Returns the way to tune this antenna that takes the fewest moves, and then the lowest channel.
-fn propose(board: Board, choices: [List<Span>], antenna: Id) -> Proposal? {
+// Returns the way to tune this antenna that takes the fewest antennas off their old plan's
+// channels, then the fewest moves, and then the lowest channel.
+fn propose(board: Board, choices: [List<Span>], pasts: [Past], antenna: Id) -> Proposal? {
   var fixed = List<Span>(), blockers = List<Blocker>()
   for link in board.graph.links(antenna) {
     channel = board.tuned[link.neighbor] else continue
@@ -86,7 +88,7 @@ fn propose(board: Board, choices: [List<Span>], antenna: Id) -> Proposal? {
 
   // The sweep goes up the channels, and `active` has the blockers of the current one.
   blockers.sort_by(blocker => blocker.span.low)
-  var best: Proposal? = none, active = List<Blocker>(), next = 0
+  var best: Proposal? = none, best_cost = (0, 0), active = List<Blocker>(), next = 0
   for channel in candidates(open, blockers) {
     while next < blockers.size and blockers[next].span.low <= channel {
       active.push(blockers[next])
@@ -94,10 +96,13 @@ fn propose(board: Board, choices: [List<Span>], antenna: Id) -> Proposal? {
     }
 
     active.retain(blocker => blocker.span.high >= channel)
-    if best is some(found) and found.moves.size <= active.size { continue }
+    retunes = active.count(blocker => pasts[blocker.antenna] == :on(blocker.channel))
+    cost = (retunes, active.size)
+    if best is not none and best_cost <= cost { continue }
     active.sort_by(blocker => blocker.antenna)
     moves = move_away(board, choices, active, channel) else continue
     best = Proposal { channel, moves }
+    best_cost = cost
   }
 
   best

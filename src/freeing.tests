@@ -11,7 +11,7 @@ fn after_making_room(file: Str, start: [Channel?]) -> List<Channel?> {
   }
 
   antennas = board.untuned()
-  make_room(edit board, antennas)
+  make_room(edit board, antennas, List.filled(board.tuned.size, Past.added))
   board.tuned
 }
 
@@ -85,7 +85,7 @@ test "nobody loses a channel, and nobody is left out whom one move would help" (
   antennas = board.untuned()
   _ = coloring.color(edit board, antennas)
   before = copy board.tuned
-  make_room(edit board, antennas)
+  make_room(edit board, antennas, List.filled(board.tuned.size, Past.added))
   for id, tuned in board.tuned {
     if tuned is some(channel) {
       expect sample.masts[id].allowed.has(channel) and sample.fits(board.tuned, id, channel)

@@ -1,10 +1,12 @@
 // towers plan NETWORK [-o FILE] [-j N]
+// towers repair NETWORK PLAN [-o FILE] [-j N]
 import cli
 import cores
 import io
 import system
 import ./lines { Mistake }
 import ./network { Network }
+import ./old_plan { OldPlan }
 import ./planner
 import ./report { Report }
 
@@ -16,7 +18,8 @@ data Options {
 }
 
 type Command =
-  | plan(network: cli.File)  // assign channels to a whole network
+  | plan(network: cli.File)                    // assign channels to a whole network
+  | repair(network: cli.File, plan: cli.File)  // update a plan for a network that has changed
 
 type ThreadCount = Int where it >= 1, "must be at least 1"
 
@@ -45,6 +48,7 @@ fn main() -> u8 {
 fn run(options: Options) -> Text {
   report = match options.command {
     :plan(network) => plan(network, options.out)
+    :repair(network, old_plan) => repair(network, old_plan, options.out)
   }
 
   io.save_or_print(options.out?.path(), add => for piece in report.pieces { add(piece) }) catch e {
@@ -57,6 +61,14 @@ fn run(options: Options) -> Text {
 fn plan(network_file: cli.File, out: cli.File?) -> Report {
   text = read_network(network_file, out)
   planner.plan_all(Network.parse(text)) catch mistake { fail bad_input(network_file, mistake) }
+}
+
+fn repair(network_file: cli.File, plan_file: cli.File, out: cli.File?) -> Report {
+  text = read_network(network_file, out)
+  network = Network.parse(text) catch mistake { fail bad_input(network_file, mistake) }
+  plan_text = io.read(plan_file.path()) catch e { fail unreadable(e) }
+  old_plan = OldPlan.parse(plan_text, network) catch mistake { fail bad_input(plan_file, mistake) }
+  planner.repair(network, old_plan) catch mistake { fail bad_input(network_file, mistake) }
 }
 
 fn read_network(file: cli.File, out: cli.File?) -> List<u8> {

@@ -76,3 +76,40 @@ test "whatever fails, the saved plan is the old one or the new one" with scenari
     check_all_or_nothing("plan net -o out")
   })
 }
+
+const added_tower =
+  "\nantenna pier-1 pier 9\napart pier-1 far 1\nantenna pier-2 pier 6\napart pier-2 mill-1 1\n"
+
+test "a plan is repaired in place when a tower is added" with scenarios {
+  with_tool(() => {
+    write_file("net", first_network.replace("1-2,6", "1-2,6-7") + added_tower)
+    write_file("plan", first_plan)
+    expect run_command("repair net plan -o plan") == CommandResult {
+      stderr: "towers: 6 antennas (2 added, 0 removed, 1 retuned, 0 off the air), "
+        + "2 without a channel, 3 sites to revisit\n",
+    }
+
+    expect read_file("plan") == """
+      channel hill-1 2
+      blocked hill-2 by hill-1=2
+      channel mill-1 7
+      channel far 9
+      blocked pier-1 by far=9
+      channel pier-2 6
+      revisit hill: hill-2 has no channel
+      revisit mill: mill-1 moves from 6 to 7
+      revisit pier: pier-1 has no channel, pier-2 gets 6
+      end
+
+      """
+  })
+}
+
+test "a repair refuses an old plan that's missing or that disagrees with a lock" with scenarios {
+  with_tool(() => {
+    expect run_command("repair net plan") == refusal(2, "plan: no such file or folder")
+    write_file("plan", "channel hill-1 3\nend\n")
+    expect run_command("repair net plan")
+      == refusal(1, "plan:1: hill-1 is on channel 3 here, but is locked to 2")
+  })
+}

@@ -1,21 +1,94 @@
 // The steps from a network to a checked plan.
+import parallel
 import ./board { Board }
+import ./channels { Channel }
 import ./coloring
 import ./freeing
-import ./network { Network }
+import ./network { Id, Network }
+import ./old_plan { OldPlan, Past }
 import ./plan { Plan }
 import ./report { Report }
 
 pub fn plan_all(network: Network) -> Report {
   var board = Board.new(network)
   unlocked = board.untuned()
-  _ = coloring.color(edit board, unlocked)
-  freeing.make_room(edit board, unlocked)
-  finish(network, board)
+  settle(edit board, unlocked, List.filled(network.antennas.size, Past.added))
+  finish(network, board, none)
 }
 
-fn finish(network: Network, board: Board) -> Report {
+// Keeps as much of the old plan as the network allows, and fits the added antennas into it.
+pub fn repair(network: Network, old_plan: OldPlan) -> Report {
+  pasts = old_plan.pasts[..]
+  var board = Board.new(network)
+  keep_old_channels(edit board, pasts)
+
+  // Antennas that were on the air come before added ones.
+  displaced = board.untuned().filter(antenna => pasts[antenna] is :on(_))
+  settle(edit board, displaced, pasts)
+  added = board.untuned().filter(antenna => pasts[antenna] is :added)
+  settle(edit board, added, pasts)
+
+  // A later move can make an earlier one needless.
+  restore(edit board, pasts)
+
+  // Antennas that were already blocked may be anywhere in the country, so nobody moves for them.
+  left_out = board.untuned()
+  _ = coloring.color(edit board, left_out)
+  finish(network, board, old_plan)
+}
+
+fn settle(edit board: Board, antennas: [Id], pasts: [Past]) {
+  _ = coloring.color(edit board, antennas)
+  freeing.make_room(edit board, antennas, pasts)
+}
+
+// Where the network has changed so that two old channels clash, the higher priority keeps its own.
+fn keep_old_channels(edit board: Board, pasts: [Past]) {
+  for id, past in pasts {
+    if old_channel(board, Id(id), past) is some(channel) { board.tune(Id(id), channel) }
+  }
+
+  clashes = parallel.filled_by(pasts.size, id => {
+    board.tuned[id] is some(channel) and board.clash(Id(id), channel) is not none
+  })
+
+  for id, has_clash in clashes {
+    if has_clash and board.antennas[id].lock is none { board.tune(Id(id), none) }
+  }
+
+  restore(edit board, pasts)
+}
+
+// Puts antennas back on their old channels, in order of priority, until no more of those are free.
+fn restore(edit board: Board, pasts: [Past]) {
+  var away = List<(Id, Channel)>()
+  for id, past in pasts {
+    channel = old_channel(board, Id(id), past) else continue
+    if board.tuned[id] != channel { away.push((Id(id), channel)) }
+  }
+
+  away.sort_by(((antenna, _)) => ~board.priorities[antenna])
+  loop {
+    before = away.size
+    away.retain(((antenna, channel)) => {
+      is_free = board.clash(antenna, channel) is none
+      if is_free { board.tune(antenna, channel) }
+      not is_free
+    })
+
+    if away.size == before { return }
+  }
+}
+
+// Returns an unlocked antenna's old channel, if that's still allowed.
+fn old_channel(board: Board, id: Id, past: Past) -> Channel? {
+  channel = try past.channel()
+  antenna = board.antennas[id]
+  if antenna.lock is none and channels.has(antenna.allowed, channel) { channel } else { none }
+}
+
+fn finish(network: Network, board: Board, old_plan: read OldPlan?) -> Report {
   plan = Plan.checked(network.antennas, network.separations, board.tuned)
     else panic("the search broke a rule, so no plan was written")
-  Report.new(plan, board.graph)
+  Report.new(plan, board.graph, old_plan)
 }

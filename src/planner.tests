@@ -1,4 +1,5 @@
-import ./samples
+import random
+import ./samples { Pair, Sample }
 
 fn planned(file: Str) -> Text { plan_all(Network.parse(file)).pieces.join("") }
 
@@ -7,5 +8,100 @@ test "a plan keeps every rule, and lists exactly the blockers and the sites" (se
   file = planned(sample.file())
   tuned = samples.channels_in(file)
   expect sample.is_sound(tuned)
-  expect file == sample.plan_file(tuned)
+  expect file == sample.plan_file(tuned, tuned)
+}
+
+fn repaired(file: Str, plan_file: Str) -> Text {
+  network = Network.parse(file)
+  repair(network, OldPlan.parse(plan_file, network)).pieces.join("")
+}
+
+fn revisits(plan_file: Str) -> List<Text> {
+  plan_file.lines().filter_map(line => "{try line.strip_prefix("revisit ")}")
+}
+
+test "repairing a plan for the same network changes nothing" (seed: u32) {
+  file = samples.sample(seed).file()
+  first = planned(file)
+  expect repaired(file, first) == first
+}
+
+// Adds a tower. If `is_rough`, a separation and the allowed channels of an old antenna change too.
+fn grown(before: Sample, seed: u32, is_rough: Bool) -> Sample {
+  var rng = random.stream(seed, 1), after = copy before
+  for _ in 0..1 + rng.below(3) { after.add_antenna(edit rng) }
+  (first, second) = (rng.below(before.masts.size), rng.below(before.masts.size))
+  if is_rough and first != second and before.masts[first].lock is none {
+    after.pairs.push(Pair { first, second, gap: 3 })
+    if rng.chance(0.5) { after.masts[first].allowed = [2, 9] }
+  }
+
+  after
+}
+
+test "a repair keeps every rule, stays local and lists every change" (seed: u32, is_rough: Bool) {
+  before = samples.sample(seed)
+  first = planned(before.file())
+  after = grown(before, seed, is_rough)
+  var earlier = samples.channels_in(first)
+  earlier.grow_to(after.masts.size, none)
+
+  file = repaired(after.file(), first)
+  tuned = samples.channels_in(file)
+  expect after.is_sound(tuned)
+  expect file == after.plan_file(tuned, earlier)
+
+  // The causes are the added antennas, and those whose channels the changed network rules out.
+  standing = List.filled_by(tuned.size, id => earlier[id] else after.masts[id].lock)
+  is_cause = List.filled_by(tuned.size, id => {
+    was = earlier[id] else return id >= before.masts.size
+    not after.masts[id].allowed.has(was) or not after.fits(standing, id, was)
+  })
+
+  for id, channel in earlier {
+    was = channel else continue
+    if tuned[id] == was { continue }
+    is_next_to_cause = after.pairs.any(pair => {
+      (pair.first == id and is_cause[pair.second]) or (pair.second == id and is_cause[pair.first])
+    })
+
+    expect is_cause[id] or (tuned[id] is not none and is_next_to_cause)
+
+    // No retune is needless.
+    expect not after.masts[id].allowed.has(was) or not after.fits(tuned, id, was)
+  }
+}
+
+test "an added antenna is moved in preference to one that's on the air" {
+  file = """
+    antenna old town 1,8
+    antenna new-1 hill 2,9
+    antenna new-2 hill 1-2
+    antenna far far 30 locked 30  # This neighbor gives new-1 the higher priority.
+    apart new-2 old 1
+    apart new-2 new-1 1
+    apart new-1 far 5
+    """
+  expect revisits(repaired(file, "channel old 1\nchannel far 30\nend"))
+    == ["hill: new-1 gets 9, new-2 gets 2"]
+}
+
+test "nobody is retuned for an antenna that was already blocked, until its line is deleted" {
+  file = "antenna a north 1-2\nantenna b south 1\napart a b 1"
+  expect revisits(repaired(file, "channel a 1\nblocked b\nend")) == ["south: b has no channel"]
+  expect revisits(repaired(file, "channel a 1\nend"))
+    == ["north: a moves from 1 to 2", "south: b gets 1"]
+}
+
+test "a blocked antenna takes the channel of a tower that was removed" {
+  expect revisits(repaired("antenna b south 1", "channel a 1\nblocked b by a=1\nend"))
+    == ["south: b gets 1"]
+}
+
+test "a new lock can take an antenna off the air, but a new unlocked antenna can't" {
+  old_part = "antenna a north 1\napart a b 1\n"
+  expect revisits(repaired(old_part + "antenna b south 1 locked 1", "channel a 1\nend"))
+    == ["north: a loses 1", "south: b gets 1"]
+  expect revisits(repaired(old_part + "antenna b south 1", "channel a 1\nend"))
+    == ["south: b has no channel"]
 }

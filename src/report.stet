@@ -1,8 +1,9 @@
 // Writes a plan file: a line for each antenna, a line for each site to revisit, and then `end`.
 import parallel
-import ./channels
+import ./channels { Channel }
 import ./graph { Graph }
 import ./network { Id }
+import ./old_plan { OldPlan }
 import ./plan { Plan }
 
 const antennas_per_piece = 8192
@@ -10,7 +11,7 @@ const antennas_per_piece = 8192
 // The file is its pieces, one after another. The summary is one line, for whoever ran the command.
 pub data Report { pieces: List<Text>, summary: Text }
 
-pub fn Report.new(plan: Plan, graph: Graph) -> Report {
+pub fn Report.new(plan: Plan, graph: Graph, old_plan: read OldPlan?) -> Report {
   count = plan.antennas.size
   var pieces = parallel.filled_by(count.ceil_div(antennas_per_piece), piece => {
     start = piece * antennas_per_piece
@@ -22,16 +23,30 @@ pub fn Report.new(plan: Plan, graph: Graph) -> Report {
     text
   })
 
-  jobs = jobs_by_site(plan)
+  jobs = jobs_by_site(plan, old_plan)
   var ending = ""
   for site, work in jobs { ending.add("revisit {site}: {work}\n") }
   ending.add("end\n")
   pieces.push(ending)
 
   blocked = plan.tuned.count(channel => channel is none)
-  summary = "{count.with_noun("antenna", "antennas")}, {blocked} without a channel, "
+  changes = if old_plan is some(earlier) { " ({changes_since(earlier, plan)})" } else { "" }
+  summary = "{count.with_noun("antenna", "antennas")}{changes}, {blocked} without a channel, "
     + "{jobs.size.with_noun("site", "sites")} to revisit"
   Report { pieces, summary }
+}
+
+fn changes_since(old_plan: OldPlan, plan: Plan) -> Text {
+  var added = 0, retuned = 0, lost = 0
+  for id, past in old_plan.pasts {
+    match past {
+      :added => added += 1
+      :blocked => {}
+      :on(was) => if plan.tuned[id] is some(now) { retuned += Int(now != was) } else { lost += 1 }
+    }
+  }
+
+  "{added} added, {old_plan.removed} removed, {retuned} retuned, {lost} off the air"
 }
 
 // A neighbor blocks an antenna if it rules out any of that antenna's allowed channels.
@@ -54,13 +69,29 @@ fn add_antenna(edit text: Text, plan: Plan, graph: Graph, id: Id) {
 }
 
 // Returns what needs attention at each site, in the order of the antennas.
-fn jobs_by_site(plan: Plan) -> Map<Str, Text> {
+fn jobs_by_site(plan: Plan, old_plan: read OldPlan?) -> Map<Str, Text> {
   var jobs = Map<Str, Text>()
   for id, antenna in plan.antennas {
-    if plan.tuned[id] is not none { continue }
+    // A first plan has nothing to differ from.
+    now = plan.tuned[id]
+    was = if old_plan is some(earlier) { earlier.pasts[id].channel() } else { now }
+    change = job(was, now) else continue
     edit work = jobs.get_or_insert(antenna.site, "")
-    work.add("{if work.is_empty() { "" } else { ", " }}{antenna.name} has no channel")
+    work.add("{if work.is_empty() { "" } else { ", " }}{antenna.name} {change}")
   }
 
   jobs
+}
+
+fn job(was: Channel?, now: Channel?) -> Text? {
+  // A site is passed over only for an antenna that stays on the channel that it had.
+  claim (result is none) == (now is not none and now == was)
+
+  match (was, now) {
+    (none, none) => "has no channel"
+    (none, some(after)) => "gets {after}"
+    (some(before), none) => "loses {before}"
+    (some(before), some(after)) if before != after => "moves from {before} to {after}"
+    (some(_), some(_)) => none
+  }
 }

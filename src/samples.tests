@@ -94,12 +94,16 @@ pub fn Sample.is_sound(self, tuned: [u32?]) -> Bool {
   true
 }
 
-// Returns the whole plan file that goes with these channels.
-pub fn Sample.plan_file(self, tuned: [u32?]) -> Text {
+// Returns the whole plan file that goes with these channels. `earlier` has the channels before a
+// repair, or the same ones for a first plan.
+pub fn Sample.plan_file(self, tuned: [u32?], earlier: [u32?]) -> Text {
   var file = "", jobs = Map<Text, List<Text>>()
   for id, mast in @masts {
     if tuned[id] is some(channel) {
       file.add("channel {mast.name} {channel}\n")
+      if earlier[id] == channel { continue }
+      verb = if earlier[id] is some(was) { "moves from {was} to" } else { "gets" }
+      jobs.get_or_insert(mast.site, []).push("{mast.name} {verb} {channel}")
       continue
     }
 
@@ -112,7 +116,8 @@ pub fn Sample.plan_file(self, tuned: [u32?]) -> Text {
     }
 
     file.add("\n")
-    jobs.get_or_insert(mast.site, []).push("{mast.name} has no channel")
+    fate = if earlier[id] is some(was) { "loses {was}" } else { "has no channel" }
+    jobs.get_or_insert(mast.site, []).push("{mast.name} {fate}")
   }
 
   for site, work in jobs { file.add("revisit {site}: {work.join(", ")}\n") }
