@@ -31,8 +31,9 @@ pub fn Report.new(plan: Plan, graph: Graph, old_plan: read OldPlan?) -> Report {
 
   blocked = plan.tuned.count(channel => channel is none)
   changes = if old_plan is some(earlier) { " ({changes_since(earlier, plan)})" } else { "" }
-  summary = "{count.with_noun("antenna", "antennas")}{changes}, {blocked} without a channel, "
-    + "{jobs.size.with_noun("site", "sites")} to revisit"
+  summary =
+    "{count.with_noun("antenna", "antennas")}{changes}, {blocked.with_commas()} without a channel, "
+      + "{jobs.size.with_noun("site", "sites")} to revisit"
   Report { pieces, summary }
 }
 
@@ -46,7 +47,8 @@ fn changes_since(old_plan: OldPlan, plan: Plan) -> Text {
     }
   }
 
-  "{added} added, {old_plan.removed} removed, {retuned} retuned, {lost} off the air"
+  "{added.with_commas()} added, {old_plan.removed.with_commas()} removed, "
+    + "{retuned.with_commas()} retuned, {lost.with_commas()} off the air"
 }
 
 // A neighbor blocks an antenna if it rules out any of that antenna's allowed channels.

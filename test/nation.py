@@ -1,0 +1,143 @@
+#!/usr/bin/env python3
+"""Plans a million antennas at several thread counts, adds a tower, and checks both plans.
+
+The checks are written from the spec, and share nothing with the program.
+"""
+import os
+import random
+import subprocess
+import time
+from array import array
+
+SIDE = 578  # The towers stand on a square grid, with three antennas each.
+COUNT = 3 * SIDE * SIDE
+NEARBY = [1, 2, SIDE - 1, SIDE, SIDE + 1, 2 * SIDE]
+BANDS = {
+    "1-16": range(1, 17),
+    "1-6,13-18": [*range(1, 7), *range(13, 19)],
+    "9-16": range(9, 17),
+    "1-6": range(1, 7),
+}
+
+
+class Network:
+    def __init__(self):
+        rng = random.Random(1)
+        self.names = [f"t{n // 3}-{n % 3}" for n in range(COUNT)]
+        self.bands = rng.choices(list(BANDS), [2, 2, 1, 4], k=COUNT)
+        self.locks = {n: rng.choice(BANDS[self.bands[n]]) for n in range(0, COUNT, 3 * 97)}
+        self.firsts, self.seconds, self.gaps = array("i"), array("i"), array("i")
+        for sector in range(3):
+            own = range(sector, COUNT, 3)
+            self.add_pairs(own, range((sector + 1) % 3, COUNT, 3), [2] * len(own))
+            for step in NEARBY:
+                others = [n + 3 * step - sector + rng.getrandbits(2) for n in own]
+                others = [other for other in others if other < COUNT]
+                gaps = rng.choices([1, 1, 1, 2], k=len(others))
+                self.add_pairs(own[: len(others)], others, gaps)
+
+    def add_pairs(self, firsts, seconds, gaps):
+        self.firsts.extend(firsts)
+        self.seconds.extend(seconds)
+        self.gaps.extend(gaps)
+
+    def pairs(self, start=0):
+        return zip(self.firsts[start:], self.seconds[start:], self.gaps[start:])
+
+    def append_to(self, path, first_antenna=0, first_pair=0):
+        names = self.names
+        with open(path, "a") as file:
+            for n in range(first_antenna, len(names)):
+                lock = f" locked {self.locks[n]}" if n in self.locks else ""
+                file.write(f"antenna {names[n]} t{n // 3} {self.bands[n]}{lock}\n")
+            file.writelines(f"apart {names[a]} {names[b]} {g}\n" for a, b, g in self.pairs(first_pair))
+
+
+def run(*arguments, threads):
+    # The variable lifts the limit of one thread for each CPU.
+    environment = {**os.environ, "STET_CORES": str(threads)}
+    command = [os.environ["PROGRAM"], *arguments, "--threads", str(threads)]
+    start = time.monotonic()
+    output = subprocess.run(command, env=environment, stdout=subprocess.PIPE, check=True).stdout
+    seconds = time.monotonic() - start
+    print(f"{arguments[0]} on {threads} threads: {seconds:.2f} s")
+    assert seconds < 30, "a million antennas should take seconds"
+    return output.decode()
+
+
+def check(network, plan):
+    """Returns each antenna's channel, and the sites to revisit."""
+    names = network.names
+    lines = plan.splitlines()
+    tuned, listed = [], {}
+    for n, name in enumerate(names):
+        kind, named, *rest = lines[n].split()
+        assert named == name and kind in ("channel", "blocked"), lines[n]
+        if kind == "channel":
+            tuned.append(int(rest[0]))
+            assert tuned[n] in BANDS[network.bands[n]], lines[n]
+        else:
+            tuned.append(None)
+            listed[n] = rest[1:]
+    assert all(tuned[n] == lock for n, lock in network.locks.items())
+
+    around = {n: [] for n in listed}
+    for a, b, gap in network.pairs():
+        if tuned[a] is None:
+            around[a].append((b, gap))
+        if tuned[b] is None:
+            around[b].append((a, gap))
+        elif tuned[a] is not None:
+            assert abs(tuned[a] - tuned[b]) >= gap, (names[a], names[b])
+
+    for n, neighbors in around.items():
+        allowed = set(BANDS[network.bands[n]])
+        free, blockers = set(allowed), set()
+        for other, gap in neighbors:
+            if tuned[other] is not None:
+                taken = allowed.intersection(range(tuned[other] - gap + 1, tuned[other] + gap))
+                free -= taken
+                if taken:
+                    blockers.add(other)
+        assert not free, lines[n]
+        assert listed[n] == [f"{names[other]}={tuned[other]}" for other in sorted(blockers)], lines[n]
+
+    assert lines[-1] == "end"
+    return tuned, sorted(line.split()[1].rstrip(":") for line in lines[len(names) : -1])
+
+
+def sites(antennas):
+    return sorted({f"t{n // 3}" for n in antennas})
+
+
+network = Network()
+network.append_to("net")
+plan = run("plan", "net", threads=1)
+for threads in (2, 4, 13):
+    assert run("plan", "net", threads=threads) == plan
+before, revisit = check(network, plan)
+blocked = [n for n in range(COUNT) if before[n] is None]
+assert 0 < len(blocked) < 0.03 * COUNT, "the network is crowded on purpose, but 2.6% is attainable"
+assert revisit == sites(blocked)
+
+# The new tower stands among eight others, and has few channels, so some of them have to move.
+old_pair_count = len(network.gaps)
+added = range(COUNT, COUNT + 3)
+neighbors = range(COUNT // 2, COUNT // 2 + 24)
+for n in added:
+    network.names.append(f"t{n // 3}-{n % 3}")
+    network.bands.append("1-6")
+    network.add_pairs([n] * 25, [*neighbors, COUNT + (n + 1) % 3], [1] * 25)
+network.append_to("net", COUNT, old_pair_count)
+with open("plan", "w") as file:
+    file.write(plan)
+
+repaired = run("repair", "net", "plan", threads=1)
+assert run("repair", "net", "plan", threads=4) == repaired
+after, revisit = check(network, repaired)
+retuned = [n for n in range(COUNT) if before[n] not in (None, after[n])]
+free = set(BANDS["1-6"]) - {before[n] for n in neighbors}
+assert len(free) < len(added), "the tower should have too few free channels"
+assert retuned and all(n in neighbors and after[n] is not None for n in retuned)
+assert any(after[n] is not None for n in added)
+assert revisit == sites([*blocked, *retuned, *added])
