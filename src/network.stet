@@ -2,6 +2,10 @@
 import parallel
 import ./channels { Channel, Gap, Span }
 import ./lines { Mistake, Reader }
+import ./names { Key, Names }
+
+// How many names' slots are fetched before any of them is needed.
+const lookahead = 32
 
 // An antenna's position in the network's list.
 pub type Id = u32
@@ -15,10 +19,10 @@ pub data Separation { first: Id, second: Id, gap: Gap }
 pub type Network {
   pub readonly antennas: List<Antenna>,
   pub readonly separations: List<Separation>,
-  ids: Map<[u8], Id>,
+  ids: Names,
 }
 
-pub fn Network.find(self, name: [u8]) -> Id? { @ids.get(name) }
+pub fn Network.find(self, name: [u8]) -> Id? { @ids.find(Key.new(name)) }
 
 // Reads the file twice, since a separation may come before the antennas that it names.
 pub fn Network.parse(file: [u8]) -> Network {
@@ -26,15 +30,7 @@ pub fn Network.parse(file: [u8]) -> Network {
   var antennas = List<Antenna>()
   for found in take parallel.map(pieces, piece => read_antennas(piece)) { antennas.append(found) }
 
-  var ids = Map<[u8], Id>()
-  for id, antenna in antennas {
-    if ids.has(antenna.name) {
-      fail Mistake { message: "antenna {antenna.name} is listed twice" }
-    }
-
-    ids[antenna.name] = Id(id)
-  }
-
+  ids = number_names(antennas)
   separations = parallel.map(pieces, piece => read_separations(piece, ids)).flatten()
   Network { antennas, separations, ids }
 }
@@ -91,23 +87,50 @@ fn read_channels(edit reader: Reader) -> List<Span> {
   channels.to_set(spans)
 }
 
-// apart NAME NAME GAP
-fn read_separations(take reader: Reader, ids: Map<[u8], Id>) -> List<Separation> {
-  var separations = List<Separation>()
-  while reader.next_line() is some(keyword) {
-    if keyword != "apart" { continue }
-    first = read_id(edit reader, ids)
-    second = read_id(edit reader, ids)
-    gap = reader.number("a separation")
-    reader.finish_line()
-    if first == second { fail reader.mistake("an antenna can't be apart from itself") }
-    separations.push(Separation { first, second, gap })
+fn number_names(antennas: [Antenna]) -> Names {
+  var ids = Names.new(antennas.size)
+  for id, antenna in antennas {
+    if antennas.get(id + lookahead) is some(later) { ids.prefetch(Key.new(later.name)) }
+    if not ids.add(Key.new(antenna.name)) {
+      fail Mistake { message: "antenna {antenna.name} is listed twice" }
+    }
   }
 
+  ids
+}
+
+// A separation whose names haven't been looked up yet. `line` is a reader that's on its line.
+data Unresolved { first: Key, second: Key, gap: Gap, line: Reader }
+
+// apart NAME NAME GAP
+fn read_separations(take reader: Reader, ids: Names) -> List<Separation> {
+  var separations = List<Separation>(), pending = List<Unresolved>()
+  while reader.next_line() is some(keyword) {
+    if keyword != "apart" { continue }
+    first = Key.new(reader.word("an antenna's name"))
+    second = Key.new(reader.word("an antenna's name"))
+    ids.prefetch(first)
+    ids.prefetch(second)
+    gap = reader.number("a separation")
+    reader.finish_line()
+    pending.push(Unresolved { first, second, gap, line: reader })
+    if pending.size == lookahead {
+      for each in pending { separations.push(each.resolve(ids)) }
+      pending.clear()
+    }
+  }
+
+  for each in pending { separations.push(each.resolve(ids)) }
   separations
 }
 
-fn read_id(edit reader: Reader, ids: Map<[u8], Id>) -> Id {
-  name = reader.word("an antenna's name")
-  ids.get(name) else fail reader.mistake("there's no antenna named {name.utf8_lossy()}")
+inline fn Unresolved.resolve(self, ids: Names) -> Separation {
+  first = ids.find(@first) else fail @unknown(@first)
+  second = ids.find(@second) else fail @unknown(@second)
+  if first == second { fail @line.mistake("an antenna can't be apart from itself") }
+  Separation { first, second, gap: @gap }
+}
+
+fn Unresolved.unknown(self, key: Key) -> Mistake {
+  @line.mistake("there's no antenna named {key.name.utf8_lossy()}")
 }

@@ -52,3 +52,9 @@ test complaint {
 test "a name has to be UTF-8" {
   expect Network.parse(concat(["\nantenna a ", [0xff], " 1"])) fails Mistake { line: 2, .. }
 }
+
+test "an unknown name is reported at its own line, though it's looked up later" {
+  good = "apart a b 1\n".repeat(40)
+  file = "antenna a s 1\nantenna b s 1\n{good}apart a c 1\n{good}"
+  expect Network.parse(file) fails Mistake { line: 43, .. }
+}
