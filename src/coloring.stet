@@ -13,7 +13,7 @@ data Decisions { chosen: List<Channel?>, followers: List<Id> }
 
 // Gives each of these untuned antennas its lowest free channel, if it has one when its turn comes.
 // Returns the number of rounds.
-pub fn color(edit board: Board, antennas: [Id]) -> Int {
+pub fn color(edit board: Board, antennas: [Id]) -> ignorable Int {
   var takes_part = List.filled(board.antennas.size, false)
   for antenna in antennas { takes_part[antenna] = true }
 

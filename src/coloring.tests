@@ -13,7 +13,7 @@ test "the rounds give the same plan as going one by one in order of priority" (s
     expected[antenna] = sample.lowest_free(expected, antenna)
   }
 
-  _ = color(edit board, antennas)
+  color(edit board, antennas)
   expect board.tuned == expected
 }
 

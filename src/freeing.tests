@@ -83,7 +83,7 @@ test "nobody loses a channel, and nobody is left out whom one move would help" (
   network = Network.parse(file)
   var board = Board.new(network)
   antennas = board.untuned()
-  _ = coloring.color(edit board, antennas)
+  coloring.color(edit board, antennas)
   before = copy board.tuned
   make_room(edit board, antennas, List.filled(board.tuned.size, Past.added))
   for id, tuned in board.tuned {

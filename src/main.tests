@@ -113,3 +113,15 @@ test "a repair refuses an old plan that's missing or that disagrees with a lock"
       == refusal(1, "plan:1: hill-1 is on channel 3 here, but is locked to 2")
   })
 }
+
+test "a repair blames the network for the network's mistakes" with scenarios {
+  with_tool(() => {
+    write_file("plan", first_plan)
+    write_file("net", "antenna a s")
+    expect run_command("repair net plan")
+      == refusal(1, "net:1: expected the allowed channels, such as 1-8,12")
+    write_file("net", "antenna a s 1 locked 1\nantenna b s 1 locked 1\napart a b 1\n")
+    expect run_command("repair net plan")
+      == refusal(1, "net: a and b are both locked, but aren't 1 apart")
+  })
+}

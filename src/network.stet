@@ -22,7 +22,9 @@ pub type Network {
   ids: Names,
 }
 
-pub fn Network.find(self, name: [u8]) -> Id? { @ids.find(Key.new(name)) }
+pub fn Network.find(self, name: [u8]) -> Id? {
+  if name.is_empty() { none } else { @ids.find(Key.new(name)) }
+}
 
 // Reads the file twice, since a separation may come before the antennas that it names.
 pub fn Network.parse(file: [u8]) -> Network {

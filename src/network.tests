@@ -16,7 +16,7 @@ test "every part of the format is read" {
   ]
   expect network.separations
     == [Separation { first: 1, second: 0, gap: 2 }, Separation { first: 0, second: 1, gap: 0 }]
-  expect network.find("b") == 1 and network.find("c") is none
+  expect network.find("b") == 1 and network.find("c") is none and network.find("") is none
 }
 
 test "an empty file is an empty network" { expect Network.parse("").antennas.is_empty() }
@@ -46,6 +46,7 @@ test complaint {
   "apart a b -1"               => "expected a separation from 0 to 4294967295, but found '-1'"
   "apart a b 1 2"              => "expected the end of the line, but found '2'"
   "apart a c 1"                => "there's no antenna named c"
+  "apart d a 1"                => "there's no antenna named d"
   "apart a a 1"                => "an antenna can't be apart from itself"
 }
 

@@ -6,6 +6,7 @@ const whole = "blocked c by a=2\nchannel gone 4\nchannel a 2\nrevisit s: c has n
 
 test "antennas are matched by name, in any order" {
   expect parsed(whole) == OldPlan { pasts: [:on(2), :added, :blocked], removed: 1 }
+  expect parsed("blocked gone by a=2\nend").removed == 1
 }
 
 test "a plan that's cut short anywhere is refused" {

@@ -33,12 +33,12 @@ pub fn repair(network: Network, old_plan: OldPlan) -> Report {
 
   // Antennas that were already blocked may be anywhere in the country, so nobody moves for them.
   left_out = board.untuned()
-  _ = coloring.color(edit board, left_out)
+  coloring.color(edit board, left_out)
   finish(network, board, old_plan)
 }
 
 fn settle(edit board: Board, antennas: [Id], pasts: [Past]) {
-  _ = coloring.color(edit board, antennas)
+  coloring.color(edit board, antennas)
   freeing.make_room(edit board, antennas, pasts)
 }
 
