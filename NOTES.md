@@ -14,3 +14,16 @@
 5. I get the same plan, byte for byte, at any thread count.
 6. Adding a tower only retunes antennas next to it, or next to one whose channel it rules out, and every retune is listed.
 7. A working antenna never loses its channel just to make room for another.
+
+## Other rules
+- If a pair is stated more than once, its widest gap applies. A gap of 0 forbids nothing.
+- Antennas at one site are only kept apart if the network says so.
+- A network is refused if it repeats an antenna, names an unknown one, keeps one apart from itself, locks one to a channel that it isn't allowed, or has a name that isn't printable UTF-8. Only one mistake is reported at a time.
+- A neighbor blocks an antenna if it rules out at least one of that antenna's allowed channels.
+- A plan lists antennas, and each one's blockers, in the network's order. That order also breaks ties in priority, so `plan` on an edited network may change channels anywhere. Only `repair` keeps them.
+- `repair` takes the old plan to be what's on the air, and lists changes from that. So repairing its own output lists no retunes.
+- An old plan without its `end` line is refused, since it may have been cut short. Its `revisit` lines and blockers are ignored, and antennas that are no longer in the network are dropped and counted in the summary.
+- If a changed network makes two old channels clash, a locked antenna keeps its own, or else the one with the higher priority does. The other is served before any added antenna.
+- To free a channel, a repair prefers the one that retunes the fewest working antennas. No antenna is left retuned if its old channel ends up free.
+- An antenna that the old plan lists as blocked takes a channel that has come free, but nobody is retuned for it. Delete its line to have it treated as added.
+- `--out` may name the old plan, but not the network.
