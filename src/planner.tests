@@ -1,4 +1,5 @@
 import random
+import ./plain_planner
 import ./samples { Pair, Sample }
 
 fn planned(file: Str) -> Text { plan_all(Network.parse(file)).pieces.join("") }
@@ -70,6 +71,20 @@ test "a repair keeps every rule, stays local and lists every change" (seed: u32,
     // No retune is needless.
     expect not after.masts[id].allowed.has(was) or not after.fits(tuned, id, was)
   }
+}
+
+test "a plan and its repair are exactly the plain planner's" (seed: u32, is_rough: Bool) {
+  small = samples.sample(seed)
+  scale = samples.any_scale(seed)
+  (before, after) = (small.scaled(scale), grown(small, seed, is_rough).scaled(scale))
+  first = planned(before.file())
+  earlier = plain_planner.plan(before)
+  expect first == before.plan_file(earlier, earlier)
+
+  var padded = copy earlier
+  padded.grow_to(after.masts.size, none)
+  expect repaired(after.file(), first)
+    == after.plan_file(plain_planner.repair(after, earlier), padded)
 }
 
 test "an added antenna is moved in preference to one that's on the air" {

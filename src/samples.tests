@@ -28,6 +28,31 @@ pub fn Sample.add_antenna(edit self, edit rng: random.Rng) {
   if rng.chance(0.15) and @fits(@locks(), id, lock) { @masts[id].lock = lock }
 }
 
+// Puts channel c at `base + c * stretch`, along with the `width - 1` channels above it.
+pub data Scale { base: Int, stretch: Int, width: Int }
+
+// The planner treats narrow bands and small gaps differently, so these go past each of its sizes.
+pub fn any_scale(seed: u32) -> Scale {
+  var rng = random.stream(seed, 2)
+  stretch = [1, 1, 2, 7, 8, 30, 100_000, 400_000_000][rng.below(8)]
+  width = 1 + rng.below(min(stretch, 3))
+  highest_base = Int(u32.max_value()) - 9 * stretch - width + 1
+  Scale { base: [0, 512, highest_base][rng.below(3)], stretch, width }
+}
+
+pub fn Sample.scaled(self, scale: Scale) -> Sample {
+  Scale { base, stretch, width } = scale
+  masts = @masts.map(mast => Mast {
+    ..mast,
+    allowed: mast.allowed
+      .flat_map(channel => List.filled_by(width, step => u32(base + channel * stretch + step)))
+      .sorted(),
+    lock: mast.lock.map(channel => u32(base + channel * stretch)),
+  })
+
+  Sample { masts, pairs: @pairs.map(pair => Pair { ..pair, gap: pair.gap * stretch }) }
+}
+
 pub fn Sample.file(self) -> Text {
   var file = ""
   for mast in @masts {
