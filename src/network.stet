@@ -3,6 +3,8 @@ import parallel
 import ./channels { Channel, Gap, Span }
 import ./lines { Mistake, Reader }
 import ./names { Key, Names }
+import ./proofreading
+import ./statements
 
 // How many names' slots are fetched before any of them is needed.
 const lookahead = 32
@@ -26,8 +28,15 @@ pub fn Network.find(self, name: [u8]) -> Id? {
   if name.is_empty() { none } else { @ids.find(Key.new(name)) }
 }
 
-// Reads the file twice, since a separation may come before the antennas that it names.
 pub fn Network.parse(file: [u8]) -> Network {
+  read_network(file) catch _ {
+    proofreading.check_network(file)
+    panic("a network was refused, but has no mistake")
+  }
+}
+
+// Reads the file twice, since a separation may come before the antennas that it names.
+fn read_network(file: [u8]) -> Network {
   pieces = lines.pieces(file)
   var antennas = List<Antenna>()
   for found in take parallel.map(pieces, piece => read_antennas(piece)) { antennas.append(found) }
@@ -50,43 +59,10 @@ fn read_antennas(take reader: Reader) -> List<Antenna> {
   antennas
 }
 
-// antenna NAME SITE CHANNELS [locked CHANNEL]
 fn read_antenna(edit reader: Reader) -> Antenna {
-  name = read_name(edit reader, "the antenna's name")
-  site = read_name(edit reader, "the antenna's site")
-  allowed = read_channels(edit reader)
-  word = reader.next_word() else return Antenna { name, site, allowed, lock: none }
-  if word != "locked" { fail reader.unexpected(word, "'locked'") }
-  lock = reader.number("a channel")
-  reader.finish_line()
-  if not channels.has(allowed, lock) {
-    fail reader.mistake("{name} is locked to channel {lock}, which it isn't allowed")
-  }
-
-  Antenna { name, site, allowed, lock }
-}
-
-// Names are printed in the plan, so they mustn't be able to control a terminal.
-fn read_name(edit reader: Reader, what: Str) -> Str {
-  name = reader.word(what).utf8() else fail reader.mistake("{what} isn't UTF-8")
-  for char in name.chars {
-    if char.is_unsafe_to_print() { fail reader.mistake("{what} has a control character") }
-  }
-
-  name
-}
-
-fn read_channels(edit reader: Reader) -> List<Span> {
-  var spans = List<Span>()
-  for part in reader.word("the allowed channels, such as 1-8,12").split(',') {
-    (first, last) = part.cut('-')
-    low = reader.parse_number(first, "a channel")
-    high = if last is some(digits) { reader.parse_number(digits, "a channel") } else { low }
-    if high < low { fail reader.mistake("the range {low}-{high} runs backward") }
-    spans.push(Span { low, high })
-  }
-
-  channels.to_set(spans)
+  (name, site) = statements.read_names(edit reader)
+  permit = statements.read_permit(edit reader, name)
+  Antenna { name, site, allowed: permit.allowed, lock: permit.lock }
 }
 
 fn number_names(antennas: [Antenna]) -> Names {

@@ -59,3 +59,11 @@ test "an unknown name is reported at its own line, though it's looked up later" 
   file = "antenna a s 1\nantenna b s 1\n{good}apart a c 1\n{good}"
   expect Network.parse(file) fails Mistake { line: 43, .. }
 }
+
+test "of several mistakes, an antenna's is reported first, and an unknown name last" {
+  unknown = "apart a c 1\n"
+  expect complaint(unknown + "apart a b x\nantenna a s 1\nantenna d")
+    == "expected the antenna's site"
+  expect complaint(unknown + "apart a b x\nantenna a s 1") == "antenna a is listed twice"
+  expect complaint(unknown + "apart a b") == "expected a separation"
+}
