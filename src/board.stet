@@ -3,10 +3,12 @@ import parallel
 import ./channels { Channel, Span }
 import ./graph { Graph }
 import ./lines { Mistake }
-import ./network { Antenna, Id, Network }
+import ./network { Network }
+import ./permit { Permit }
+import ./roster { Id, Roster }
 
 pub type Board {
-  pub readonly antennas: [Antenna],
+  pub readonly roster: read Roster,
   pub readonly graph: Graph,
   // No two antennas have the same priority, and the higher one is served first.
   pub readonly priorities: List<u64>,
@@ -15,14 +17,16 @@ pub type Board {
 
 // Starts with just the locked antennas tuned. Fails if two of them are too close.
 pub fn Board.new(network: Network) -> Board {
-  antennas = network.antennas[..]
-  graph = Graph.new(antennas.size, network.separations)
-  priorities = parallel.filled_by(antennas.size, id => priority(Id(id), antennas[id], graph))
-  board = Board { antennas, graph, priorities, tuned: antennas.map(antenna => antenna.lock) }
-  for id, antenna in antennas {
-    lock = antenna.lock else continue
+  roster = network.roster
+  graph = Graph.new(roster.size(), network.separations)
+  priorities =
+    parallel.filled_by(roster.size(), id => priority(Id(id), roster.permit(Id(id)), graph))
+  tuned = List.filled_by(roster.size(), id => roster.permit(Id(id)).lock)
+  board = Board { roster, graph, priorities, tuned }
+  for id, channel in board.tuned {
+    lock = channel else continue
     clash = board.clash(Id(id), lock) else continue
-    names = "{antenna.name} and {antennas[clash.neighbor].name}"
+    names = "{roster.name_text(Id(id))} and {roster.name_text(clash.neighbor)}"
     fail Mistake { message: "{names} are both locked, but aren't {clash.gap} apart" }
   }
 
@@ -32,9 +36,9 @@ pub fn Board.new(network: Network) -> Board {
 // The most crowded antennas come first: those whose neighbors could rule out the most channels, for
 // each one that's allowed. Ties go by a scramble of the id. Going by the id itself would make a row
 // of like antennas wait for each other, one to a round.
-fn priority(id: Id, antenna: Antenna, graph: Graph) -> u64 {
+fn priority(id: Id, permit: Permit, graph: Graph) -> u64 {
   threatened = graph.links(id).sum(link => 2.0 * F64(link.gap) - 1.0)
-  crowding = F32(threatened / F64(channels.count(antenna.allowed)))
+  crowding = F32(threatened / F64(channels.count(permit.allowed)))
 
   // The bits of a float that isn't negative are in the same order as its value.
   (u64(crowding.bits()) << 32) | u64(scramble(id))
@@ -48,7 +52,7 @@ fn scramble(id: Id) -> u32 {
 }
 
 pub fn Board.tune(edit self, antenna: Id, channel: Channel?) {
-  require @antennas[antenna].lock is none
+  require @roster.permit(antenna).lock is none
 
   @tuned[antenna] = channel
 }
@@ -71,7 +75,7 @@ pub fn Board.free_channels(self, antenna: Id) -> List<Span> {
     blocked.push(channels.too_close_to(channel, link.gap))
   }
 
-  channels.without(@antennas[antenna].allowed, edit blocked)
+  channels.without(@roster.permit(antenna).allowed, edit blocked)
 }
 
 pub fn Board.lowest_free_channel(self, antenna: Id) -> Channel? {

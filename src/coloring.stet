@@ -4,7 +4,7 @@
 import parallel
 import ./board { Board }
 import ./channels { Channel }
-import ./network { Id }
+import ./roster { Id }
 
 const batch_size = 256
 
@@ -14,11 +14,11 @@ data Decisions { chosen: List<Channel?>, followers: List<Id> }
 // Gives each of these untuned antennas its lowest free channel, if it has one when its turn comes.
 // Returns the number of rounds.
 pub fn color(edit board: Board, antennas: [Id]) -> ignorable Int {
-  var takes_part = List.filled(board.antennas.size, false)
+  var takes_part = List.filled(board.roster.size(), false)
   for antenna in antennas { takes_part[antenna] = true }
 
   // How many higher-priority neighbors each antenna is still waiting for.
-  var waits = List<u32>.filled(board.antennas.size, 0), ready = List<Id>()
+  var waits = List<u32>.filled(board.roster.size(), 0), ready = List<Id>()
   for at, count in parallel.map(antennas, antenna => leader_count(board, takes_part, antenna)) {
     waits[antennas[at]] = count
     if count == 0 { ready.push(antennas[at]) }

@@ -7,7 +7,7 @@ import parallel
 import ./board { Board }
 import ./channels { Channel, Gap, Span }
 import ./graph { Link }
-import ./network { Id }
+import ./roster { Id }
 import ./old_plan { Past }
 
 data Move { antenna: Id, was: Channel, to: Channel }
@@ -22,11 +22,11 @@ data Blocker { antenna: Id, channel: Channel, gap: Gap, span: Span }
 // always fits, so every round but the last tunes at least one.
 pub fn make_room(edit board: Board, antennas: [Id], pasts: [Past]) {
   var waiting = antennas.filter(antenna => board.tuned[antenna] is none)
-  var takes_part = List.filled(board.antennas.size, false)
+  var takes_part = List.filled(board.roster.size(), false)
   for antenna in waiting { takes_part[antenna] = true }
 
-  var seen = List.filled(board.antennas.size, false)
-  var choices = List.filled_by(board.antennas.size, _ => List<Span>())
+  var seen = List.filled(board.roster.size(), false)
+  var choices = List.filled_by(board.roster.size(), _ => List<Span>())
   while not waiting.is_empty() {
     waiting.sort_by(antenna => ~board.priorities[antenna])
     near = with_neighbors(board, waiting, edit seen)
@@ -64,7 +64,7 @@ fn with_neighbors(board: Board, antennas: [Id], edit seen: [Bool]) -> List<Id> {
 
 // Returns the channels that a tuned antenna could be on, or nothing if it can't leave its own.
 fn choices_of(board: Board, antenna: Id) -> List<Span> {
-  if board.tuned[antenna] is none or board.antennas[antenna].lock is not none { return [] }
+  if board.tuned[antenna] is none or board.roster.permit(antenna).lock is not none { return [] }
   free = board.free_channels(antenna)
   if channels.count(free) > 1 { free } else { [] }
 }
@@ -83,7 +83,7 @@ fn propose(board: Board, choices: [List<Span>], pasts: [Past], antenna: Id) -> P
     }
   }
 
-  open = channels.without(board.antennas[antenna].allowed, edit fixed)
+  open = channels.without(board.roster.permit(antenna).allowed, edit fixed)
   if open.is_empty() { return none }
 
   // The sweep goes up the channels, and `active` has the blockers of the current one.

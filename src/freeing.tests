@@ -7,7 +7,7 @@ fn after_making_room(file: Str, start: [Channel?]) -> List<Channel?> {
   network = Network.parse(file)
   var board = Board.new(network)
   for id, channel in start {
-    if board.antennas[id].lock is none { board.tune(Id(id), channel) }
+    if board.roster.permit(Id(id)).lock is none { board.tune(Id(id), channel) }
   }
 
   antennas = board.untuned()

@@ -4,6 +4,9 @@
 // A mistake in an input file. It has no line if no one line is at fault.
 pub data Mistake { line: Int? = none, message: Text }
 
+// A file has a mistake, and it takes proofreading to say which.
+pub data Refused {}
+
 // Reads one piece, which is some whole lines. `file` is the whole file up to the piece's end.
 pub type Reader { file: [u8], at: Size, is_in_line: Bool = false }
 
@@ -44,6 +47,8 @@ pub fn Reader.next_word(edit self) -> [u8]? {
   @at = start + @file[start..].find_in_or_end(word_end)
   if start == @at { none } else { @file[start..@at] }
 }
+
+pub fn Reader.rest_of_line(self) -> [u8] { @file[@at..@at + @file[@at..].find_or_end('\n')] }
 
 pub fn Reader.word(edit self, what: Str) -> [u8] {
   @next_word() else fail @mistake("expected {what}")

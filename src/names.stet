@@ -1,79 +1,81 @@
-// Numbers the antennas' names, and finds them again. Reading a network is mostly these lookups, and
-// a built-in Map misses the cache three times for each. Here a short name is kept in its slot, and
-// a caller can have the slots of many names fetched at once.
+// Names as numbers, which are quicker to compare and to store than text.
 
-// A name of up to this many bytes is fully described by its size and the eight bytes at each end.
-const short_size = 16
+// A name of up to this many bytes is its own number.
+pub const short_size = 11
 
-// A name that's ready to be looked up.
-pub type Key { pub readonly name: [u8], head: u64, tail: u64, hash: u64 }
+// No short name starts with these three bytes, since they aren't UTF-8.
+pub const long_mark: u32 = 0xff_ffff
 
-// A slot whose size is 0 is empty. Every name that isn't short has the size `short_size + 1`.
-data Slot { head: u64 = 0, tail: u64 = 0, size: u8 = 0, number: u32 = 0 }
+// A short name is its bytes, read as one big-endian number: the last eight are in `low`. A long one
+// has `long_mark`, and `low` holds its last byte below where the rest is in a list of spellings.
+// Either way, adding 1 to `low` gives the name that ends in the next letter.
+pub data Name { low: u64, high: u32 }
 
-// The number of slots is a power of two, and at least half of them are empty.
-pub type Names { slots: List<Slot>, names: List<[u8]> }
+// Returns the short name that's at this place in the text.
+pub inline fn Name.at(text: [u8], start: Size, size: Int) -> Name {
+  require 1 <= size <= short_size, start + 16 <= text.size
 
-// Makes room for this many names. The table doesn't grow.
-pub fn Names.new(capacity: Size) -> Names {
-  Names { slots: List.filled(1 << (2 * capacity).bit_width(), Slot {}), names: [] }
-}
-
-pub inline fn Key.new(name: [u8]) -> Key {
-  require not name.is_empty()
-
-  head = name.load_le64_padded()
-  tail = if name.size > 8 { name.load_le64(name.size - 8) } else { 0 }
-  var hash = mix(head)
-  for at in 8..name.size - 8 by 8 { hash = mix(hash ^ name.load_le64(at)) }
-  Key { name, head, tail, hash: mix(hash ^ tail) }
-}
-
-// Makes each bit affect both ends of the result. The factor is 2^64 over the golden ratio.
-inline fn mix(bits: u64) -> u64 {
-  factor = u64(0x9e37_79b9_7f4a_7c15)
-  (bits *% factor) ^ bits.mul_high(factor)
-}
-
-inline fn Key.slot_size(self) -> u8 { u8(min(@name.size, short_size + 1)) }
-
-// Gives the name the next number, counting from 0. Returns false if it already has one.
-pub fn Names.add(edit self, take key: Key) -> Bool {
-  require 2 * @names.size + 2 <= @slots.size
-
-  at = @slot_for(key)
-  if @slots[at].size != 0 { return false }
-  @slots[at] = Slot {
-    head: key.head,
-    tail: key.tail,
-    size: key.slot_size(),
-    number: u32(@names.size),
+  extra = max(size - 8, 0)
+  Name {
+    low: text.load_be64(start + extra) >> (8 * (8 - size + extra)),
+    high: u32(u64(text.load_be32(start)) >> (32 - 8 * extra)),
   }
-
-  @names.push(key.name)
-  true
 }
 
-pub inline fn Names.find(self, key: Key) -> u32? {
-  slot = @slots[@slot_for(key)]
-  if slot.size == 0 { none } else { slot.number }
+// Returns none if the word isn't short, or would be taken for one that has fewer bytes.
+pub fn Name.short(word: [u8]) -> Name? {
+  if word.is_empty() or word.size > short_size or word[0] == 0 { return none }
+  var padded = [u8(0); 16]
+  padded[..word.size].copy_from(word)
+  Name.at(padded, 0, word.size)
 }
 
-// Starts loading the key's slot, so that a later `add` or `find` needn't wait for it.
-pub inline fn Names.prefetch(self, key: Key) { @slots.prefetch(@home(key)) }
+pub inline fn Name.is_long(self) -> Bool { @high == long_mark }
 
-inline fn Names.home(self, key: Key) -> Int { Int(key.hash & u64(@slots.size - 1)) }
+pub inline fn Name.last_byte(self) -> u8 { u8.wrap(@low) }
 
-// Returns the slot that has the name, or else the empty one where it belongs.
-inline fn Names.slot_for(self, key: Key) -> Int {
-  var at = @home(key)
-  loop {
-    slot = @slots[at]
-    if slot.size == 0 { return at }
-    if (slot.head == key.head) & (slot.tail == key.tail) & (slot.size == key.slot_size()) {
-      if key.name.size <= short_size or @names[slot.number] == key.name { return at }
-    }
+pub inline fn Name.plus(self, steps: Size) -> Name { Name { low: @low + u64(steps), high: @high } }
 
-    at = (at + 1) & (@slots.size - 1)
+// The text of some long names, without their last bytes. Each ends with a newline.
+pub type Spellings { text: List<u8> }
+
+pub fn Spellings.new() -> Spellings { Spellings { text: [] } }
+
+// Returns the name of a word that's printable UTF-8.
+pub fn Spellings.add(edit self, word: [u8]) -> Name {
+  require not word.is_empty()
+
+  if Name.short(word) is some(name) { return name }
+  start = @text.size
+  @text.extend(word[..word.size - 1])
+  @text.push('\n')
+  Name { low: (u64(start) << 8) | u64(word[word.size - 1]), high: long_mark }
+}
+
+// Returns what a name from another list of spellings becomes when that list is appended next.
+pub inline fn Spellings.moved(self, name: Name) -> Name {
+  if name.is_long() { name.plus(@text.size << 8) } else { name }
+}
+
+pub fn Spellings.append(edit self, other: Spellings) { @text.extend(other.text) }
+
+// Returns all but the last byte of a long name.
+pub fn Spellings.stem(self, name: Name) -> [u8] {
+  rest = @text[Int(name.low >> 8)..]
+  rest[..rest.find_or_end('\n')]
+}
+
+pub fn Spellings.spells(self, name: Name, word: [u8]) -> Bool {
+  if not name.is_long() { return Name.short(word) == name }
+  word.last() == name.last_byte() and word[..word.size - 1] == @stem(name)
+}
+
+pub fn Spellings.write(self, name: Name, edit out: List<u8>) {
+  if name.is_long() {
+    out.extend(@stem(name))
+    out.push(name.last_byte())
+  } else {
+    out.extend(name.high.be_bytes()[name.high.leading_zeros() / 8..])
+    out.extend(name.low.be_bytes()[name.low.leading_zeros() / 8..])
   }
 }

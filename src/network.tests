@@ -1,3 +1,7 @@
+import ./channels { Span }
+import ./lines { Mistake }
+import ./permit { Permit }
+
 test "every part of the format is read" {
   network = Network.parse("""
     apart b a 2  # A separation may come first.
@@ -5,21 +9,18 @@ test "every part of the format is read" {
     antenna b south 5 locked 5
     apart a b 0
     """)
-  expect network.antennas == [
-    Antenna {
-      name: "a",
-      site: "north",
-      allowed: [Span { low: 1, high: 9 }, Span { low: 12, high: 12 }],
-      lock: none,
-    },
-    Antenna { name: "b", site: "south", allowed: [Span { low: 5, high: 5 }], lock: 5 },
-  ]
+  roster = network.roster
+  expect List.filled_by(roster.size(), id => (roster.name_text(Id(id)), roster.site_text(Id(id))))
+    == [("a", "north"), ("b", "south")]
+  expect roster.permit(0)
+    == Permit.new([Span { low: 1, high: 9 }, Span { low: 12, high: 12 }], none)
+  expect roster.permit(1) == Permit.new([Span { low: 5, high: 5 }], 5)
   expect network.separations
     == [Separation { first: 1, second: 0, gap: 2 }, Separation { first: 0, second: 1, gap: 0 }]
   expect network.find("b") == 1 and network.find("c") is none and network.find("") is none
 }
 
-test "an empty file is an empty network" { expect Network.parse("").antennas.is_empty() }
+test "an empty file is an empty network" { expect Network.parse("").roster.size() == 0 }
 
 // Returns what's wrong with a line that follows two good ones.
 fn complaint(line: Str) -> Text {

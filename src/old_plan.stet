@@ -2,7 +2,8 @@
 import parallel
 import ./channels { Channel }
 import ./lines { Mistake, Reader }
-import ./network { Id, Network }
+import ./network { Network }
+import ./roster { Id }
 
 // What the old plan says of an antenna. One that it doesn't mention has been added since.
 pub type Past = added | blocked | on(Channel)
@@ -17,7 +18,7 @@ pub data OldPlan { pasts: List<Past>, removed: Int }
 type Entry = antenna(Id, Past) | removed | end
 
 pub fn OldPlan.parse(file: [u8], network: Network) -> OldPlan {
-  var plan = OldPlan { pasts: List.filled(network.antennas.size, Past.added), removed: 0 }
+  var plan = OldPlan { pasts: List.filled(network.roster.size(), Past.added), removed: 0 }
   var has_ended = false
   for entries in parallel.map(lines.pieces(file), piece => read_entries(piece, network)) {
     for entry in entries {
@@ -27,7 +28,7 @@ pub fn OldPlan.parse(file: [u8], network: Network) -> OldPlan {
 
       match entry {
         :antenna(id, past) => if replace(edit plan.pasts[id], past) is not :added {
-          fail Mistake { message: "antenna {network.antennas[id].name} is listed twice" }
+          fail Mistake { message: "antenna {network.roster.name_text(id)} is listed twice" }
         }
         :removed => plan.removed += 1
         :end => has_ended = true
@@ -68,9 +69,8 @@ fn read_channel(edit reader: Reader, network: Network) -> Entry {
   channel = reader.number("a channel")
   reader.finish_line()
   id = network.find(name) else return :removed
-  antenna = network.antennas[id]
-  if antenna.lock is some(lock) and lock != channel {
-    fail reader.mistake("{antenna.name} is on channel {channel} here, but is locked to {lock}")
+  if network.roster.permit(id).lock is some(lock) and lock != channel {
+    fail reader.mistake("{name.utf8_lossy()} is on channel {channel} here, but is locked to {lock}")
   }
 
   :antenna(id, :on(channel))

@@ -2,25 +2,27 @@
 // stated them, and shares no code with the search, so a bug there can't get past it.
 import parallel
 import ./channels { Channel }
-import ./network { Antenna, Separation }
+import ./network { Separation }
+import ./permit { Permit }
+import ./roster { Id, Roster }
 
 pub type Plan {
-  pub readonly antennas: [Antenna],
+  pub readonly roster: read Roster,
   separations: [Separation],
   pub readonly tuned: [Channel?],
 }
-  claim is_safe(@antennas, @separations, @tuned)
+  claim is_safe(@roster, @separations, @tuned)
 
-spec fn is_safe(antennas: [Antenna], separations: [Separation], tuned: [Channel?]) -> Bool {
-  tuned.size == antennas.size
-    and (every id in 0..antennas.size { suits(antennas[id], tuned[id]) })
+spec fn is_safe(roster: Roster, separations: [Separation], tuned: [Channel?]) -> Bool {
+  tuned.size == roster.size()
+    and (every id in 0..roster.size() { suits(roster.permit(Id(id)), tuned[id]) })
     and (every separation in separations { is_respected(separation, tuned) })
 }
 
 // A locked antenna is on its lock, and no antenna is on a channel that it isn't allowed.
-spec fn suits(antenna: Antenna, tuned: Channel?) -> Bool {
-  (if antenna.lock is some(lock) { tuned == lock })
-    and (if tuned is some(channel) { channels.includes(antenna.allowed, channel) })
+spec fn suits(permit: Permit, tuned: Channel?) -> Bool {
+  (if permit.lock is some(lock) { tuned == lock })
+    and (if tuned is some(channel) { channels.includes(permit.allowed, channel) })
 }
 
 spec fn is_respected(separation: Separation, tuned: [Channel?]) -> Bool {
@@ -32,27 +34,27 @@ spec fn is_respected(separation: Separation, tuned: [Channel?]) -> Bool {
 }
 
 // Returns none if these channels would break a separation, a lock or a list of allowed channels.
-pub fn Plan.checked(antennas: [Antenna], separations: [Separation], tuned: [Channel?]) -> Plan? {
-  claim (result is not none) == is_safe(antennas, separations, tuned)
+pub fn Plan.checked(roster: Roster, separations: [Separation], tuned: [Channel?]) -> Plan? {
+  claim (result is not none) == is_safe(roster, separations, tuned)
   claim if result is some(plan) {
-    plan.antennas == antennas and plan.separations == separations and plan.tuned == tuned
+    plan.roster == roster and plan.separations == separations and plan.tuned == tuned
   }
 
-  if tuned.size != antennas.size { return none }
-  for id, antenna in antennas {
-    if is_mistuned(antenna, tuned[id]) { return none }
+  if tuned.size != roster.size() { return none }
+  for id, channel in tuned {
+    if is_mistuned(roster.permit(Id(id)), channel) { return none }
   }
 
   if parallel.find_where(separations, each => is_broken(each, tuned)) is not none { return none }
-  Plan { antennas, separations, tuned }
+  Plan { roster, separations, tuned }
 }
 
-fn is_mistuned(antenna: Antenna, tuned: Channel?) -> Bool {
-  claim result == not suits(antenna, tuned)
+fn is_mistuned(permit: Permit, tuned: Channel?) -> Bool {
+  claim result == not suits(permit, tuned)
 
-  channel = tuned else return antenna.lock is not none
-  if antenna.lock is some(lock) and lock != channel { return true }
-  antenna.allowed.all(span => channel < span.low or span.high < channel)
+  channel = tuned else return permit.lock is not none
+  if permit.lock is some(lock) and lock != channel { return true }
+  permit.allowed.all(span => channel < span.low or span.high < channel)
 }
 
 fn is_broken(separation: Separation, tuned: [Channel?]) -> Bool {
@@ -75,7 +77,7 @@ pub proof fn neighbors_never_share_a_channel(plan: Plan) {
 
 // A locked antenna is never taken off the air to make room.
 pub proof fn locked_antennas_stay_on_the_air(plan: Plan) {
-  claim every id in 0..plan.antennas.size {
-    if plan.antennas[id].lock is not none { plan.tuned[id] is not none }
+  claim every id in 0..plan.roster.size() {
+    if plan.roster.permit(Id(id)).lock is not none { plan.tuned[id] is not none }
   }
 }

@@ -8,7 +8,7 @@ fn passes(tuned: [Channel?]) -> Bool {
     apart a b 3
     apart c b 1
     """)
-  Plan.checked(network.antennas, network.separations, tuned) is not none
+  Plan.checked(network.roster, network.separations, tuned) is not none
 }
 
 test "the check accepts channels that are just far enough apart, or left out" {

@@ -4,7 +4,8 @@ import ./board { Board }
 import ./channels { Channel }
 import ./coloring
 import ./freeing
-import ./network { Id, Network }
+import ./network { Network }
+import ./roster { Id }
 import ./old_plan { OldPlan, Past }
 import ./plan { Plan }
 import ./report { Report }
@@ -12,7 +13,7 @@ import ./report { Report }
 pub fn plan_all(network: Network) -> Report {
   var board = Board.new(network)
   unlocked = board.untuned()
-  settle(edit board, unlocked, List.filled(network.antennas.size, Past.added))
+  settle(edit board, unlocked, List.filled(network.roster.size(), Past.added))
   finish(network, board, none)
 }
 
@@ -53,7 +54,7 @@ fn keep_old_channels(edit board: Board, pasts: [Past]) {
   })
 
   for id, has_clash in clashes {
-    if has_clash and board.antennas[id].lock is none { board.tune(Id(id), none) }
+    if has_clash and board.roster.permit(Id(id)).lock is none { board.tune(Id(id), none) }
   }
 
   restore(edit board, pasts)
@@ -83,12 +84,12 @@ fn restore(edit board: Board, pasts: [Past]) {
 // Returns an unlocked antenna's old channel, if that's still allowed.
 fn old_channel(board: Board, id: Id, past: Past) -> Channel? {
   channel = try past.channel()
-  antenna = board.antennas[id]
-  if antenna.lock is none and channels.has(antenna.allowed, channel) { channel } else { none }
+  permit = board.roster.permit(id)
+  if permit.lock is none and channels.has(permit.allowed, channel) { channel } else { none }
 }
 
 fn finish(network: Network, board: Board, old_plan: read OldPlan?) -> Report {
-  plan = Plan.checked(network.antennas, network.separations, board.tuned)
+  plan = Plan.checked(network.roster, network.separations, board.tuned)
     else panic("the search broke a rule, so no plan was written")
   Report.new(plan, board.graph, old_plan)
 }

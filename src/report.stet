@@ -2,7 +2,7 @@
 import parallel
 import ./channels { Channel }
 import ./graph { Graph }
-import ./network { Id }
+import ./roster { Id }
 import ./old_plan { OldPlan }
 import ./plan { Plan }
 
@@ -12,7 +12,7 @@ const antennas_per_piece = 8192
 pub data Report { pieces: List<Text>, summary: Text }
 
 pub fn Report.new(plan: Plan, graph: Graph, old_plan: read OldPlan?) -> Report {
-  count = plan.antennas.size
+  count = plan.roster.size()
   var pieces = parallel.filled_by(count.ceil_div(antennas_per_piece), piece => {
     start = piece * antennas_per_piece
     var text = ""
@@ -53,17 +53,17 @@ fn changes_since(old_plan: OldPlan, plan: Plan) -> Text {
 
 // A neighbor blocks an antenna if it rules out any of that antenna's allowed channels.
 fn add_antenna(edit text: Text, plan: Plan, graph: Graph, id: Id) {
-  antenna = plan.antennas[id]
+  name = plan.roster.name_text(id)
   if plan.tuned[id] is some(channel) {
-    text.add("channel {antenna.name} {channel}\n")
+    text.add("channel {name} {channel}\n")
     return
   }
 
-  text.add("blocked {antenna.name} by")
+  text.add("blocked {name} by")
   for link in graph.links(id) {
     channel = plan.tuned[link.neighbor] else continue
-    if channels.overlaps(antenna.allowed, channels.too_close_to(channel, link.gap)) {
-      text.add(" {plan.antennas[link.neighbor].name}={channel}")
+    if channels.overlaps(plan.roster.permit(id).allowed, channels.too_close_to(channel, link.gap)) {
+      text.add(" {plan.roster.name_text(link.neighbor)}={channel}")
     }
   }
 
@@ -71,15 +71,14 @@ fn add_antenna(edit text: Text, plan: Plan, graph: Graph, id: Id) {
 }
 
 // Returns what needs attention at each site, in the order of the antennas.
-fn jobs_by_site(plan: Plan, old_plan: read OldPlan?) -> Map<Str, Text> {
-  var jobs = Map<Str, Text>()
-  for id, antenna in plan.antennas {
+fn jobs_by_site(plan: Plan, old_plan: read OldPlan?) -> Map<Text, Text> {
+  var jobs = Map<Text, Text>()
+  for id, now in plan.tuned {
     // A first plan has nothing to differ from.
-    now = plan.tuned[id]
     was = if old_plan is some(earlier) { earlier.pasts[id].channel() } else { now }
     change = job(was, now) else continue
-    edit work = jobs.get_or_insert(antenna.site, "")
-    work.add("{if work.is_empty() { "" } else { ", " }}{antenna.name} {change}")
+    edit work = jobs.get_or_insert(plan.roster.site_text(Id(id)), "")
+    work.add("{if work.is_empty() { "" } else { ", " }}{plan.roster.name_text(Id(id))} {change}")
   }
 
   jobs

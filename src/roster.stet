@@ -1,0 +1,125 @@
+// The network's antennas: their names, their sites and their permits.
+//
+// A site's antennas usually come one after another, with names such as hill-1, hill-2 and hill-3.
+// Such a run is kept as one *family*. Any other antenna is a family by itself.
+import ./names { Name, Spellings }
+import ./permit { Permit }
+
+// An antenna's position in the network's list.
+pub type Id = u32
+
+// A family's names differ only in this many of their lowest bits.
+pub const member_bits = 2
+
+// The members are `size` antennas from `first` on, and their names count up from `name`.
+pub data Family { name: Name, site: Name, first: Id, size: u32 }
+
+// For 32 antennas, a bit for each that starts a family, and how many families start before them.
+data Signpost { starts: u32, earlier: u32 }
+
+// Antenna k's permit is permits[permit_numbers[k]].
+pub type Roster {
+  pub readonly families: List<Family>,
+  pub readonly spellings: Spellings,
+  pub readonly permits: List<Permit>,
+  pub readonly permit_numbers: List<u32>,
+  signposts: List<Signpost>,
+}
+
+pub fn Roster.new() -> Roster {
+  Roster {
+    families: [],
+    spellings: Spellings.new(),
+    permits: [],
+    permit_numbers: [],
+    signposts: [],
+  }
+}
+
+pub inline fn Roster.size(self) -> Size { @permit_numbers.size }
+
+pub inline fn Roster.permit(self, id: Id) -> read Permit { @permits[@permit_numbers[id]] }
+
+pub inline fn Roster.family_number(self, id: Id) -> Int {
+  signpost = @signposts[id / 32]
+  Int(signpost.earlier) + (signpost.starts <<% (31 - Int(id % 32))).count_ones() - 1
+}
+
+pub inline fn Roster.name(self, id: Id) -> Name {
+  family = @families[@family_number(id)]
+  family.name.plus(id - family.first)
+}
+
+pub fn Roster.name_text(self, id: Id) -> Text { @text_of(@name(id)) }
+
+pub fn Roster.site_text(self, id: Id) -> Text { @text_of(@families[@family_number(id)].site) }
+
+fn Roster.text_of(self, name: Name) -> Text {
+  var bytes = List<u8>()
+  @spellings.write(name, edit bytes)
+  bytes.into_text() else panic("names were checked when they were read")
+}
+
+// The antennas of one part of the file, which a thread collects by itself.
+pub type Section {
+  families: List<Family>,
+  spellings: Spellings,
+  permits: List<Permit>,
+  permit_numbers: List<u32>,
+}
+
+pub fn Section.new() -> Section {
+  Section { families: [], spellings: Spellings.new(), permits: [], permit_numbers: [] }
+}
+
+// Returns the permit's number.
+pub fn Section.add_permit(edit self, take permit: Permit) -> u32 {
+  @permits.push(permit)
+  u32(@permits.size - 1)
+}
+
+// Adds an antenna whose name and site are printable UTF-8.
+pub fn Section.add(edit self, name: [u8], site: [u8], permit_number: u32) {
+  is_next = @families.last() is some(family)
+    and next_name(family) is some(next)
+    and @spellings.spells(next, name)
+    and @spellings.spells(family.site, site)
+  if is_next {
+    @families[@families.size - 1].size += 1
+  } else {
+    (first, size) = (Id(@permit_numbers.size), u32(1))
+    @families.push(Family { name: @spellings.add(name), site: @spellings.add(site), first, size })
+  }
+
+  @permit_numbers.push(permit_number)
+}
+
+// Returns none if the family is full.
+inline fn next_name(family: Family) -> Name? {
+  next = family.name.plus(family.size)
+  if next.low % (1 << member_bits) == 0 { none } else { next }
+}
+
+pub fn Roster.append(edit self, take section: Section) {
+  (first_id, first_permit) = (Id(@size()), u32(@permits.size))
+  for number in section.permit_numbers { @permit_numbers.push(first_permit + number) }
+  @permits.append(take section.permits)
+
+  for family in section.families {
+    first = first_id + family.first
+    @add_signposts_for(Int(first) + 1)
+    @signposts[first / 32].starts |= u32(1) << Int(first % 32)
+    (name, site) = (@spellings.moved(family.name), @spellings.moved(family.site))
+    @families.push(Family { name, site, first, size: family.size })
+  }
+
+  @add_signposts_for(@size())
+  @spellings.append(section.spellings)
+}
+
+inline fn Roster.add_signposts_for(edit self, antenna_count: Size) {
+  @signposts.grow_to(antenna_count.ceil_div(32), Signpost {
+    starts: 0,
+    earlier: u32(@families.size),
+  })
+}
