@@ -1,7 +1,7 @@
 // Each antenna's neighbors, in flat lists that are built on all cores.
 import parallel
 import ./channels { Gap }
-import ./network { Separation }
+import ./separations { Separation }
 import ./roster { Id }
 
 pub data Link { neighbor: Id, gap: Gap }

@@ -10,9 +10,11 @@ pub data Refused {}
 // Reads one piece, which is some whole lines. `file` is the whole file up to the piece's end.
 pub type Reader { file: [u8], at: Size, is_in_line: Bool = false }
 
-const byte_order_mark: [u8] = [0xef, 0xbb, 0xbf]
+pub const byte_order_mark: [u8] = [0xef, 0xbb, 0xbf]
 const blank = ascii_set(" \t\r")
 const word_end = ascii_set(" \t\r\n#")
+
+pub fn Reader.new(file: [u8], at: Size) -> Reader { Reader { file, at } }
 
 // Where the cuts fall depends on the file alone, and never on the number of threads.
 pub fn pieces(file: [u8], piece_size: Size = 1 << 20) -> List<Reader> {

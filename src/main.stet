@@ -9,6 +9,7 @@ import ./network { Network }
 import ./old_plan { OldPlan }
 import ./planner
 import ./report { Report }
+import ./source
 
 // Assigns radio channels to antennas, keeping each interfering pair far enough apart.
 data Options {
@@ -59,19 +60,18 @@ fn run(options: Options) -> Text {
 }
 
 fn plan(network_file: cli.File, out: cli.File?) -> Report {
-  text = read_network(network_file, out)
-  planner.plan_all(Network.parse(text)) catch mistake { fail bad_input(network_file, mistake) }
+  network = read_network(network_file, out)
+  planner.plan_all(network) catch mistake { fail bad_input(network_file, mistake) }
 }
 
 fn repair(network_file: cli.File, plan_file: cli.File, out: cli.File?) -> Report {
-  text = read_network(network_file, out)
-  network = Network.parse(text) catch mistake { fail bad_input(network_file, mistake) }
+  network = read_network(network_file, out)
   plan_text = io.read(plan_file.path()) catch e { fail unreadable(e) }
   old_plan = OldPlan.parse(plan_text, network) catch mistake { fail bad_input(plan_file, mistake) }
   planner.repair(network, old_plan) catch mistake { fail bad_input(network_file, mistake) }
 }
 
-fn read_network(file: cli.File, out: cli.File?) -> List<u8> {
+fn read_network(file: cli.File, out: cli.File?) -> Network {
   if out is some(target) {
     is_same = io.is_same_file(file.path(), target.path()) catch e { fail unreadable(e) }
     if is_same {
@@ -79,7 +79,9 @@ fn read_network(file: cli.File, out: cli.File?) -> List<u8> {
     }
   }
 
-  io.read(file.path()) catch e { fail unreadable(e) }
+  if source.read_in_place(file.path(), Network.read) is some(network) { return network }
+  text = io.read(file.path()) catch e { fail unreadable(e) }
+  Network.parse(text) catch mistake { fail bad_input(file, mistake) }
 }
 
 fn unreadable(error: io.Error) -> Failure {

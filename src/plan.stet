@@ -2,7 +2,7 @@
 // stated them, and shares no code with the search, so a bug there can't get past it.
 import parallel
 import ./channels { Channel }
-import ./network { Separation }
+import ./separations { Separation }
 import ./permit { Permit }
 import ./roster { Id, Roster }
 
