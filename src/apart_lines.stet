@@ -2,12 +2,12 @@
 import ./index { Index }
 import ./lines { Refused }
 import ./roster { Roster }
-import ./separations { Separation }
+import ./separations { Batch, Packer, Separation }
 import ./source { Part, Source }
 import ./statements
 
-pub fn read(source: Source, part: Part, roster: Roster, index: Index) -> List<Separation> {
-  var separations = List<Separation>()
+pub fn read(source: Source, part: Part, roster: Roster, index: Index) -> List<Batch> {
+  var packer = Packer {}
   source.each_piece(part, piece => {
     var reader = piece.reader()
     while reader.next_line() is some(keyword) {
@@ -17,9 +17,9 @@ pub fn read(source: Source, part: Part, roster: Roster, index: Index) -> List<Se
       first = index.find(apart.first, roster) else fail Refused {}
       second = index.find(apart.second, roster) else fail Refused {}
       if first == second { fail Refused {} }
-      separations.push(Separation { first, second, gap: apart.gap })
+      packer.push(Separation { first, second, gap: apart.gap })
     }
   })
 
-  separations
+  packer.finish()
 }

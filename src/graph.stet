@@ -1,7 +1,7 @@
 // Each antenna's neighbors, in flat lists that are built on all cores.
 import parallel
 import ./channels { Gap }
-import ./separations { Separation }
+import ./separations { Batch, Separation }
 import ./roster { Id }
 
 pub data Link { neighbor: Id, gap: Gap }
@@ -22,7 +22,7 @@ data Posted { place: u32, link: Link }
 
 // A thread can only write to its own list. So each batch first sorts its links by block, and then
 // each block collects its links from every batch.
-pub fn Graph.new(antenna_count: Size, separations: [Separation]) -> Graph {
+pub fn Graph.new(antenna_count: Size, separations: [Batch]) -> Graph {
   block_count = antenna_count.ceil_div(block_size)
   batches = separations.chunks(separations.size / batch_count + 1).list()
   posted = parallel.map(batches, batch => post(batch, block_count))
@@ -41,9 +41,9 @@ pub inline fn Graph.links(self, antenna: Id) -> [Link] {
   block.links[block.starts[place]..block.starts[place + 1]]
 }
 
-fn post(batch: [Separation], block_count: Size) -> List<List<Posted>> {
+fn post(batch: [Batch], block_count: Size) -> List<List<Posted>> {
   var by_block = List.filled_by(block_count, _ => List<Posted>())
-  for separation in batch {
+  for separation in batch.flat_map(each => List.filled_by(each.size, row => each.get(row))) {
     Separation { first, second, gap } = separation
     if gap == 0 { continue }
     for (owner, neighbor) in [(first, second), (second, first)] {

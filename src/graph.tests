@@ -1,3 +1,5 @@
+import ./batches
+
 // A few antennas, at both ends of the blocks.
 const ids: [Id] = [0, 1, block_size - 1, block_size, 2 * block_size]
 
@@ -9,7 +11,7 @@ test "each neighbor is listed once, in order, with its widest gap" (drafts: List
   separations = drafts
     .filter(draft => draft.first != draft.second)
     .map(draft => Separation { first: ids[draft.first], second: ids[draft.second], gap: draft.gap })
-  graph = Graph.new(2 * block_size + 1, separations)
+  graph = Graph.new(2 * block_size + 1, batches.packed(separations))
   for antenna in ids {
     var expected = List<Link>()
     for neighbor in ids {

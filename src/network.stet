@@ -6,13 +6,13 @@ import ./index { Index }
 import ./lines { Refused }
 import ./proofreading
 import ./roster { Id, Roster }
-import ./separations { Separation }
+import ./separations { Batch }
 import ./source { Source }
 
 // A pair may have several separations, which all apply.
 pub type Network {
   pub readonly roster: Roster,
-  pub readonly separations: List<Separation>,
+  pub readonly separations: List<Batch>,
   index: Index,
 }
 
@@ -38,6 +38,10 @@ pub fn Network.read(source: Source) -> Network fails Refused {
   )
 
   index = Index.new(roster) else fail Refused {}
-  separations = cores.map(parts, part => apart_lines.read(source, part, roster, index)).flatten()
+  var separations = List<Batch>()
+  for batches in take cores.map(parts, part => apart_lines.read(source, part, roster, index)) {
+    separations.append(batches)
+  }
+
   Network { roster, separations, index }
 }

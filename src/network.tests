@@ -1,6 +1,8 @@
+import ./batches
 import ./channels { Span }
 import ./lines { Mistake }
 import ./permit { Permit }
+import ./separations { Separation }
 
 test "every part of the format is read" {
   network = Network.parse("""
@@ -15,7 +17,7 @@ test "every part of the format is read" {
   expect roster.permit(0)
     == Permit.new([Span { low: 1, high: 9 }, Span { low: 12, high: 12 }], none)
   expect roster.permit(1) == Permit.new([Span { low: 5, high: 5 }], 5)
-  expect network.separations
+  expect batches.unpacked(network.separations)
     == [Separation { first: 1, second: 0, gap: 2 }, Separation { first: 0, second: 1, gap: 0 }]
   expect network.find("b") == 1 and network.find("c") is none and network.find("") is none
 }

@@ -2,27 +2,31 @@
 // stated them, and shares no code with the search, so a bug there can't get past it.
 import parallel
 import ./channels { Channel }
-import ./separations { Separation }
+import ./separations { Batch, Rows, Separation }
 import ./permit { Permit }
 import ./roster { Id, Roster }
 
 pub type Plan {
   pub readonly roster: read Roster,
-  separations: [Separation],
+  separations: [Batch],
   pub readonly tuned: [Channel?],
 }
   claim is_safe(@roster, @separations, @tuned)
 
-spec fn is_safe(roster: Roster, separations: [Separation], tuned: [Channel?]) -> Bool {
+spec fn is_safe(roster: Roster, separations: [Batch], tuned: [Channel?]) -> Bool {
   tuned.size == roster.size()
     and (every id in 0..roster.size() { suits(roster.permit(Id(id)), tuned[id]) })
-    and (every separation in separations { is_respected(separation, tuned) })
+    and (every batch in separations { is_all_respected(batch, tuned) })
 }
 
 // A locked antenna is on its lock, and no antenna is on a channel that it isn't allowed.
 spec fn suits(permit: Permit, tuned: Channel?) -> Bool {
   (if permit.lock is some(lock) { tuned == lock })
     and (if tuned is some(channel) { channels.includes(permit.allowed, channel) })
+}
+
+spec fn is_all_respected(batch: Batch, tuned: [Channel?]) -> Bool {
+  every row in 0..batch.size { is_respected(batch.get(row), tuned) }
 }
 
 spec fn is_respected(separation: Separation, tuned: [Channel?]) -> Bool {
@@ -34,9 +38,9 @@ spec fn is_respected(separation: Separation, tuned: [Channel?]) -> Bool {
 }
 
 // Returns none if these channels would break a separation, a lock or a list of allowed channels.
-pub fn Plan.checked(roster: Roster, separations: [Separation], tuned: [Channel?]) -> Plan? {
-  claim (result is not none) == is_safe(roster, separations, tuned)
-  claim if result is some(plan) {
+pub fn Plan.checked(roster: Roster, separations: [Batch], tuned: [Channel?]) -> Plan? {
+  tested claim (result is not none) == is_safe(roster, separations, tuned)
+  tested claim if result is some(plan) {
     plan.roster == roster and plan.separations == separations and plan.tuned == tuned
   }
 
@@ -45,7 +49,7 @@ pub fn Plan.checked(roster: Roster, separations: [Separation], tuned: [Channel?]
     if is_mistuned(roster.permit(Id(id)), channel) { return none }
   }
 
-  if parallel.find_where(separations, each => is_broken(each, tuned)) is not none { return none }
+  if parallel.find_where(separations, batch => has_broken(batch, tuned)) is not none { return none }
   Plan { roster, separations, tuned }
 }
 
@@ -55,6 +59,18 @@ fn is_mistuned(permit: Permit, tuned: Channel?) -> Bool {
   channel = tuned else return permit.lock is not none
   if permit.lock is some(lock) and lock != channel { return true }
   permit.allowed.all(span => channel < span.low or span.high < channel)
+}
+
+fn has_broken(batch: Batch, tuned: [Channel?]) -> Bool {
+  tested claim result == not is_all_respected(batch, tuned)
+
+  var rows = Rows {}
+  batch.unpack(edit rows)
+  for row in 0..rows.size {
+    if is_broken(rows.get(row), tuned) { return true }
+  }
+
+  false
 }
 
 fn is_broken(separation: Separation, tuned: [Channel?]) -> Bool {
@@ -68,9 +84,12 @@ fn is_broken(separation: Separation, tuned: [Channel?]) -> Bool {
 
 // The harm that separations are for: two antennas that interfere are never on the same channel.
 pub proof fn neighbors_never_share_a_channel(plan: Plan) {
-  claim every pair in plan.separations {
-    if pair.gap > 0 and plan.tuned[pair.first] is some(channel) {
-      plan.tuned[pair.second] != channel
+  claim every batch in plan.separations {
+    every row in 0..batch.size {
+      pair = batch.get(row)
+      if pair.gap > 0 and plan.tuned[pair.first] is some(channel) {
+        plan.tuned[pair.second] != channel
+      }
     }
   }
 }

@@ -1,5 +1,134 @@
 // How far apart the network says that pairs of antennas have to be.
+//
+// There are millions of these, so they're kept in packed batches. Lines that are near each other in
+// a file usually have similar ids on one side, and then a separation takes four bytes.
 import ./channels { Gap }
 import ./roster { Id }
 
 pub data Separation { first: Id, second: Id, gap: Gap }
+
+pub const batch_size = 256
+
+pub type Count = Int where 0 <= it <= batch_size
+
+type Column = [u32; batch_size]
+
+// A batch that's being filled or read. Only the first `size` rows count.
+pub data Rows {
+  firsts: Column = [0; batch_size],
+  seconds: Column = [0; batch_size],
+  gaps: Column = [0; batch_size],
+  size: Count = 0,
+}
+
+pub inline fn Rows.push(edit self, separation: Separation) {
+  require @size < batch_size
+
+  @firsts[@size] = separation.first
+  @seconds[@size] = separation.second
+  @gaps[@size] = separation.gap
+  @size += 1
+}
+
+pub inline fn Rows.get(self, row: Int) -> Separation {
+  require 0 <= row < @size
+
+  Separation { first: @firsts[row], second: @seconds[row], gap: @gaps[row] }
+}
+
+type Shift = u8 where it < 32
+
+// One column of a batch, whose values are from `low` to `high`. Each is kept as its distance from
+// `low`, in the bits of a word from `shift` up. The words start at `start`.
+pub type Field {
+  pub readonly low: u32,
+  pub readonly high: u32,
+  mask: u32,
+  start: u16,
+  shift: Shift,
+}
+
+pub type Batch {
+  pub readonly size: Count,
+  pub readonly first: Field,
+  pub readonly second: Field,
+  gap: Field,
+  words: List<u32>,
+}
+
+pub simd fn Batch.pack(rows: Rows) -> Batch {
+  require rows.size > 0
+
+  size = rows.size
+  var used_bits = 0
+  first = place(rows.firsts[..size], edit used_bits)
+  second = place(rows.seconds[..size], edit used_bits)
+  gap = place(rows.gaps[..size], edit used_bits)
+
+  var words = List<u32>.filled(used_bits.ceil_div(32) * size, 0)
+  first.pack(rows.firsts[..size], edit words)
+  second.pack(rows.seconds[..size], edit words)
+  gap.pack(rows.gaps[..size], edit words)
+  Batch { size, first, second, gap, words }
+}
+
+// Gives a column the next bits of each row, or starts another word if they wouldn't fit in one.
+inline fn place(values: [u32], edit used_bits: Int) -> Field {
+  var low = u32.max_value(), high = u32(0)
+  for value in values { (low, high) = (min(low, value), max(high, value)) }
+
+  width = max((high - low).bit_width(), 1)
+  from = if used_bits % 32 + width > 32 { used_bits.round_up(32) } else { used_bits }
+  used_bits = from + width
+  mask = u32.max_value() >> (32 - width)
+  Field { low, high, mask, start: u16(from / 32 * values.size), shift: Shift(from % 32) }
+}
+
+inline fn Field.pack(self, values: [u32], edit words: [u32]) {
+  edit own = words[@start..Int(@start) + values.size]
+  for row, value in values { own[row] |= (value -% @low) <<% Int(@shift) }
+}
+
+// Every value is at least `low`, and fits in the mask, so neither this nor packing it wraps.
+inline fn Field.value(self, word: u32) -> u32 { @low +% ((word >> Int(@shift)) & @mask) }
+
+inline fn Field.unpack(self, words: [u32], edit values: [u32]) {
+  own = words[@start..Int(@start) + values.size]
+  for row, word in own { values[row] = @value(word) }
+}
+
+// What a batch holds.
+pub fn Batch.get(self, row: Int) -> Separation {
+  require 0 <= row < @size
+
+  Separation {
+    first: @first.value(@words[Int(@first.start) + row]),
+    second: @second.value(@words[Int(@second.start) + row]),
+    gap: @gap.value(@words[Int(@gap.start) + row]),
+  }
+}
+
+pub simd fn Batch.unpack(self, edit rows: Rows) {
+  rows.size = @size
+  @first.unpack(@words, edit rows.firsts[..@size])
+  @second.unpack(@words, edit rows.seconds[..@size])
+  @gap.unpack(@words, edit rows.gaps[..@size])
+}
+
+// Collects separations, and packs each batch as it fills.
+pub data Packer { batches: List<Batch> = [], rows: Rows = Rows {} }
+
+pub inline fn Packer.push(edit self, separation: Separation) {
+  @rows.push(separation)
+  if @rows.size == batch_size { @flush() }
+}
+
+pub fn Packer.flush(edit self) {
+  if @rows.size > 0 { @batches.push(Batch.pack(@rows)) }
+  @rows.size = 0
+}
+
+pub fn Packer.finish(edit self) -> List<Batch> {
+  @flush()
+  @batches.take()
+}
