@@ -10,7 +10,7 @@ type Collector { section: Section, permit_numbers: Map<List<u8>, u32> }
 pub fn read(source: Source, part: Part) -> Section {
   var collector = Collector { section: Section.new(), permit_numbers: Map() }
   source.each_piece(part, piece => {
-    var reader = piece.reader()
+    var reader = Reader.new(piece.text[..piece.end])
     while reader.next_line() is some(keyword) {
       if keyword == "antenna" {
         collector.add(edit reader) catch _ { fail Refused {} }

@@ -17,7 +17,7 @@ data Slot { low: u64 = 0, tag: u32 = 0, first: Id = 0 }
 // At least half of the slots are empty.
 pub type Index { slots: List<Slot> }
 
-pub fn key_of(word: [u8]) -> Key {
+fn key_of(word: [u8]) -> Key {
   require not word.is_empty()
 
   Name.short(word) else long_key(word[..word.size - 1], word[word.size - 1])
@@ -144,6 +144,8 @@ inline fn Index.search(self, key: Key, home: Size, is_right: fn(Id) -> Bool) -> 
 pub inline fn Index.find_short(self, name: Name, home: Size) -> Id? {
   @search(name, home, _ => true)
 }
+
+pub fn Index.prefetch(self, word: [u8]) { _ = @prepare(key_of(word)) }
 
 pub fn Index.find(self, word: [u8], roster: Roster) -> Id? {
   if word.is_empty() { return none }

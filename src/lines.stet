@@ -14,7 +14,7 @@ pub const byte_order_mark: [u8] = [0xef, 0xbb, 0xbf]
 const blank = ascii_set(" \t\r")
 const word_end = ascii_set(" \t\r\n#")
 
-pub fn Reader.new(file: [u8], at: Size) -> Reader { Reader { file, at } }
+pub fn Reader.new(file: [u8]) -> Reader { Reader { file, at: 0 } }
 
 // Where the cuts fall depends on the file alone, and never on the number of threads.
 pub fn pieces(file: [u8], piece_size: Size = 1 << 20) -> List<Reader> {

@@ -11,23 +11,41 @@ pub const long_mark: u32 = 0xff_ffff
 // Either way, adding 1 to `low` gives the name that ends in the next letter.
 pub data Name { low: u64, high: u32 }
 
-// Returns the short name that's at this place in the text.
-pub inline fn Name.at(text: [u8], start: Size, size: Int) -> Name {
-  require 1 <= size <= short_size, start + 16 <= text.size
+// Where a short name is in a line, worked out so that reading it takes two loads and two shifts.
+pub type Place { start: Offset, low_start: Offset, low_shift: Shift, high_shift: Shift }
+
+type Offset = u8 where it < 72
+type Shift = u8 where it < 64
+
+pub inline fn Place.new(start: Int, size: Int) -> Place {
+  require 0 <= start < 64, 1 <= size <= short_size
 
   extra = max(size - 8, 0)
+  Place {
+    start: Offset(start),
+    low_start: Offset(start + extra),
+    low_shift: Shift(8 * (8 - size + extra)),
+    high_shift: Shift(32 - 8 * extra),
+  }
+}
+
+pub inline fn Place.name_in(self, line: [u8]) -> Name {
+  require line.size >= 80
+
   Name {
-    low: text.load_be64(start + extra) >> (8 * (8 - size + extra)),
-    high: u32(u64(text.load_be32(start)) >> (32 - 8 * extra)),
+    low: line.load_be64(@low_start) >> Int(@low_shift),
+    high: u32(u64(line.load_be32(@start)) >> Int(@high_shift)),
   }
 }
 
 // Returns none if the word isn't short, or would be taken for one that has fewer bytes.
 pub fn Name.short(word: [u8]) -> Name? {
   if word.is_empty() or word.size > short_size or word[0] == 0 { return none }
-  var padded = [u8(0); 16]
-  padded[..word.size].copy_from(word)
-  Name.at(padded, 0, word.size)
+  if word.size <= 8 {
+    return Name { low: word.load_le64_padded().swap_bytes() >> (64 - 8 * word.size), high: 0 }
+  }
+
+  Name { low: word.load_be64(word.size - 8), high: word.load_be32(0) >> (96 - 8 * word.size) }
 }
 
 pub inline fn Name.is_long(self) -> Bool { @high == long_mark }

@@ -2,6 +2,7 @@ import ./batches
 import ./channels { Span }
 import ./lines { Mistake }
 import ./permit { Permit }
+import ./samples
 import ./separations { Separation }
 
 test "every part of the format is read" {
@@ -69,4 +70,41 @@ test "of several mistakes, an antenna's is reported first, and an unknown name l
     == "expected the antenna's site"
   expect complaint(unknown + "apart a b x\nantenna a s 1") == "antenna a is listed twice"
   expect complaint(unknown + "apart a b") == "expected a separation"
+}
+
+test "a network is the same however it's laid out and cut" (seed: u32, size: u8) {
+  sample = samples.sample(seed).scaled(samples.any_scale(seed)).renamed(seed)
+  file = sample.untidy_file(seed)
+  network = Network.read(Source.of(file, 1 + 3 * Int(size), 1 + Int(size)))
+
+  expect network.roster.size() == sample.masts.size
+  for id, mast in sample.masts {
+    expect network.roster.name_text(Id(id)) == mast.name
+    expect network.roster.site_text(Id(id)) == mast.site
+    allowed = channels.to_set(mast.allowed.map(channel => Span { low: channel, high: channel }))
+    expect network.roster.permit(Id(id)) == Permit.new(allowed, mast.lock)
+  }
+
+  found = batches.unpacked(network.separations)
+  expect found.map(each => (Int(each.first), Int(each.second), Int(each.gap))).sorted()
+    == sample.pairs.map(pair => (pair.first, pair.second, pair.gap)).sorted()
+}
+
+fn succeeds_in<E>(check: fn() fails E) -> Bool {
+  check() catch _ { return false }
+  true
+}
+
+test "a damaged file is refused exactly if proofreading finds a mistake" (seed: u32) {
+  whole = samples.sample(seed).renamed(seed).untidy_file(seed)
+  for attempt in 0..20 {
+    file = samples.damaged(whole, seed +% u32(attempt))
+    expect succeeds_in(() => { _ = Network.read(Source.of(file)) })
+      == succeeds_in(() => proofreading.check_network(file))
+  }
+}
+
+test "more separations of one shape than a batch holds are all read" {
+  file = "antenna a s 1\nantenna b s 1\n" + "apart a b 1\n".repeat(each(255, 256, 257, 700))
+  expect batches.unpacked(Network.parse(file).separations).size == file.lines().size - 2
 }

@@ -76,7 +76,8 @@ test "a repair keeps every rule, stays local and lists every change" (seed: u32,
 test "a plan and its repair are exactly the plain planner's" (seed: u32, is_rough: Bool) {
   small = samples.sample(seed)
   scale = samples.any_scale(seed)
-  (before, after) = (small.scaled(scale), grown(small, seed, is_rough).scaled(scale))
+  (before, after) =
+    (small.scaled(scale).renamed(seed), grown(small, seed, is_rough).scaled(scale).renamed(seed))
   first = planned(before.file())
   earlier = plain_planner.plan(before)
   expect first == before.plan_file(earlier, earlier)

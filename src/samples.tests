@@ -53,15 +53,78 @@ pub fn Sample.scaled(self, scale: Scale) -> Sample {
   Sample { masts, pairs: @pairs.map(pair => Pair { ..pair, gap: pair.gap * stretch }) }
 }
 
-pub fn Sample.file(self) -> Text {
-  var file = ""
-  for mast in @masts {
-    file.add("antenna {mast.name} {mast.site} {mast.allowed.map(each => "{each}").join(",")}")
-    file.add(if mast.lock is some(lock) { " locked {lock}\n" } else { "\n" })
+// Gives the antennas and sites names of other lengths and alphabets, on both sides of each size
+// that the readers treat differently.
+pub fn Sample.renamed(self, seed: u32) -> Sample {
+  var rng = random.stream(seed, 3), prefix = ""
+  prefixes = [
+    "",
+    "",
+    "S0187",
+    "S01875",
+    "S018759",
+    "S018759-",
+    "S0018759-",
+    "é",
+    "!",
+    "x".repeat(70),
+  ]
+  masts = @masts.map(mast => {
+    if rng.chance(0.2) { prefix = prefixes[rng.below(prefixes.size)] }
+    Mast { ..mast, name: prefix + mast.name, site: prefix + mast.site }
+  })
+
+  Sample { masts, pairs: @pairs }
+}
+
+fn Sample.antenna_lines(self) -> List<Text> {
+  @masts.map(mast => {
+    lock = if mast.lock is some(channel) { " locked {channel}" } else { "" }
+    "antenna {mast.name} {mast.site} {mast.allowed.map(each => "{each}").join(",")}{lock}"
+  })
+}
+
+fn Sample.apart_lines(self) -> List<Text> {
+  @pairs.map(pair => "apart {@masts[pair.first].name} {@masts[pair.second].name} {pair.gap}")
+}
+
+pub fn Sample.file(self) -> Text { (@antenna_lines() + @apart_lines()).join("\n") + "\n" }
+
+// The same network, with the two kinds of line mixed, and with odd spacing and comments.
+pub fn Sample.untidy_file(self, seed: u32) -> Text {
+  var rng = random.stream(seed, 4), lines = @antenna_lines()
+  for line in @apart_lines() { lines.insert(rng.below(lines.size + 1), line) }
+  untidy(lines, edit rng)
+}
+
+// Each layout is kept for a few lines, as it would be in a real file.
+pub fn untidy(lines: [Text], edit rng: random.Rng) -> Text {
+  var file = "", indent = "", space = " ", ending = "\n"
+  for line in lines {
+    if rng.chance(0.2) {
+      indent = ["", "", "", " ", "\n", "# apart a0 a1 9\n"][rng.below(6)]
+      space = [" ", " ", " ", "\t", "    "][rng.below(5)]
+      ending = ["\n", "\n", "\n", "\r\n", " \n", "# 1\n"][rng.below(6)]
+    }
+
+    file.add(indent + line.replace(" ", space) + ending)
   }
 
-  for pair in @pairs { file.add("apart a{pair.first} a{pair.second} {pair.gap}\n") }
-  file
+  if rng.chance(0.5) { file.trim_suffix("\n") } else { file }
+}
+
+// Changes, adds or removes one byte.
+pub fn damaged(file: Str, seed: u32) -> List<u8> {
+  var rng = random.stream(seed, 5), bytes = copy file.bytes
+  odd = concat([" \t\r\n#!$/09:ap", [0, 0x7f, 0x80, 0xf7, 0xff]])
+  (at, byte) = (rng.below(bytes.size), odd[rng.below(odd.size)])
+  match rng.below(3) {
+    0 => bytes[at] = byte
+    1 => bytes.insert(at, byte)
+    else => bytes.remove(at)
+  }
+
+  bytes
 }
 
 pub fn Sample.locks(self) -> List<u32?> { @masts.map(mast => mast.lock) }
@@ -136,7 +199,7 @@ pub fn Sample.plan_file(self, tuned: [u32?], earlier: [u32?]) -> Text {
     for other, theirs in tuned {
       channel = theirs else continue
       if mast.allowed.any(wanted => @in_the_way(tuned, id, wanted).has(other)) {
-        file.add(" a{other}={channel}")
+        file.add(" {@masts[other].name}={channel}")
       }
     }
 

@@ -117,5 +117,7 @@ fn Source.read(self, at: Size, edit into: [u8]) {
   }
 }
 
-// Returns a reader for the piece's lines from this one on.
-pub fn Piece.reader(self, at: Size = 0) -> lines.Reader { lines.Reader.new(@text[..@end], at) }
+// Returns the line that starts here, with its newline.
+pub fn Piece.line(self, start: Size) -> [u8] {
+  @text[start..start + @text[start..].find_or_end('\n') + 1]
+}
