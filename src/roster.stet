@@ -84,13 +84,23 @@ pub fn Section.add(edit self, name: [u8], site: [u8], permit_number: u32) {
     and next_name(family) is some(next)
     and @spellings.spells(next, name)
     and @spellings.spells(family.site, site)
-  if is_next {
-    @families[@families.size - 1].size += 1
-  } else {
-    (first, size) = (Id(@permit_numbers.size), u32(1))
-    @families.push(Family { name: @spellings.add(name), site: @spellings.add(site), first, size })
-  }
+  if not is_next { @start_family(@spellings.add(name), @spellings.add(site)) }
+  @add_member(permit_number)
+}
 
+// Like `add`, for a name and a site that are both short.
+pub inline fn Section.add_short(edit self, name: Name, site: Name, permit_number: u32) {
+  is_next = @families.last() is some(family) and next_name(family) == name and family.site == site
+  if not is_next { @start_family(name, site) }
+  @add_member(permit_number)
+}
+
+inline fn Section.start_family(edit self, name: Name, site: Name) {
+  @families.push(Family { name, site, first: Id(@permit_numbers.size), size: 0 })
+}
+
+inline fn Section.add_member(edit self, permit_number: u32) {
+  @families[@families.size - 1].size += 1
   @permit_numbers.push(permit_number)
 }
 
