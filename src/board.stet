@@ -6,13 +6,14 @@ import ./lines { Mistake }
 import ./network { Network }
 import ./permit { Permit }
 import ./roster { Id, Roster }
+import ./tuning { Dial, Tuning }
 
 pub type Board {
   pub readonly roster: read Roster,
   pub readonly graph: Graph,
   // No two antennas have the same priority, and the higher one is served first.
   pub readonly priorities: List<u64>,
-  pub readonly tuned: List<Channel?>,
+  pub readonly tuned: Tuning,
 }
 
 // Starts with just the locked antennas tuned. Fails if two of them are too close.
@@ -21,10 +22,11 @@ pub fn Board.new(network: Network) -> Board {
   graph = Graph.new(roster.size(), network.separations)
   priorities =
     parallel.filled_by(roster.size(), id => priority(Id(id), roster.permit(Id(id)), graph))
-  tuned = List.filled_by(roster.size(), id => roster.permit(Id(id)).lock)
+  tuned =
+    Tuning.filled_by(roster.size(), roster.lowest_channel(), id => Dial.of(roster.permit(id).lock))
   board = Board { roster, graph, priorities, tuned }
-  for id, channel in board.tuned {
-    lock = channel else continue
+  for id in 0..roster.size() {
+    lock = board.tuned.channel(Id(id)) else continue
     clash = board.clash(Id(id), lock) else continue
     names = "{roster.name_text(Id(id))} and {roster.name_text(clash.neighbor)}"
     fail Mistake { message: "{names} are both locked, but aren't {clash.gap} apart" }
@@ -54,13 +56,13 @@ fn scramble(id: Id) -> u32 {
 pub fn Board.tune(edit self, antenna: Id, channel: Channel?) {
   require @roster.permit(antenna).lock is none
 
-  @tuned[antenna] = channel
+  @tuned.set(antenna, Dial.of(channel))
 }
 
 // Returns the first neighbor that's too close to this channel.
 pub fn Board.clash(self, antenna: Id, channel: Channel) -> graph.Link? {
   for link in @graph.links(antenna) {
-    other = @tuned[link.neighbor] else continue
+    other = @tuned.channel(link.neighbor) else continue
     if (Int(other) - Int(channel)).abs() < link.gap { return link }
   }
 
@@ -71,7 +73,7 @@ pub fn Board.clash(self, antenna: Id, channel: Channel) -> graph.Link? {
 pub fn Board.free_channels(self, antenna: Id) -> List<Span> {
   var blocked = List<Span>()
   for link in @graph.links(antenna) {
-    channel = @tuned[link.neighbor] else continue
+    channel = @tuned.channel(link.neighbor) else continue
     blocked.push(channels.too_close_to(channel, link.gap))
   }
 
@@ -80,14 +82,4 @@ pub fn Board.free_channels(self, antenna: Id) -> List<Span> {
 
 pub fn Board.lowest_free_channel(self, antenna: Id) -> Channel? {
   @free_channels(antenna).first()?.low
-}
-
-// Returns the antennas that have no channel, in order of id.
-pub fn Board.untuned(self) -> List<Id> {
-  var found = List<Id>()
-  for id, channel in @tuned {
-    if channel is none { found.push(Id(id)) }
-  }
-
-  found
 }

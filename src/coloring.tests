@@ -6,7 +6,7 @@ test "the rounds give the same plan as going one by one in order of priority" (s
   file = sample.file()
   network = Network.parse(file)
   var board = Board.new(network)
-  antennas = board.untuned()
+  antennas = board.tuned.untuned()
 
   var expected = sample.locks()
   for antenna in reverse antennas.sorted_by(antenna => board.priorities[antenna]) {
@@ -14,7 +14,7 @@ test "the rounds give the same plan as going one by one in order of priority" (s
   }
 
   color(edit board, antennas)
-  expect board.tuned == expected
+  expect board.tuned.channels() == expected
 }
 
 test "a long row of like antennas takes only a few rounds" {
@@ -23,7 +23,7 @@ test "a long row of like antennas takes only a few rounds" {
   for id in 1..3000 { file.add("apart a{id - 1} a{id} 1\n") }
   network = Network.parse(file)
   var board = Board.new(network)
-  antennas = board.untuned()
+  antennas = board.tuned.untuned()
   expect color(edit board, antennas) <= 12
-  expect board.untuned().is_empty()
+  expect board.tuned.untuned().is_empty()
 }

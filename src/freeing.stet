@@ -21,7 +21,7 @@ data Blocker { antenna: Id, channel: Channel, gap: Gap, span: Span }
 // Tries to find a channel for each of these antennas that has none. The first proposal of a round
 // always fits, so every round but the last tunes at least one.
 pub fn make_room(edit board: Board, antennas: [Id], pasts: [Past]) {
-  var waiting = antennas.filter(antenna => board.tuned[antenna] is none)
+  var waiting = antennas.filter(antenna => board.tuned.channel(antenna) is none)
   var takes_part = List.filled(board.roster.size(), false)
   for antenna in waiting { takes_part[antenna] = true }
 
@@ -44,7 +44,8 @@ pub fn make_room(edit board: Board, antennas: [Id], pasts: [Past]) {
 
     // A proposal depends only on the antennas within two links, so the rest needn't try again.
     affected = with_neighbors(board, with_neighbors(board, changed, edit seen), edit seen)
-    waiting = affected.filter(antenna => takes_part[antenna] and board.tuned[antenna] is none)
+    waiting =
+      affected.filter(antenna => takes_part[antenna] and board.tuned.channel(antenna) is none)
   }
 }
 
@@ -64,7 +65,10 @@ fn with_neighbors(board: Board, antennas: [Id], edit seen: [Bool]) -> List<Id> {
 
 // Returns the channels that a tuned antenna could be on, or nothing if it can't leave its own.
 fn choices_of(board: Board, antenna: Id) -> List<Span> {
-  if board.tuned[antenna] is none or board.roster.permit(antenna).lock is not none { return [] }
+  if board.tuned.channel(antenna) is none or board.roster.permit(antenna).lock is not none {
+    return []
+  }
+
   free = board.free_channels(antenna)
   if channels.count(free) > 1 { free } else { [] }
 }
@@ -74,7 +78,7 @@ fn choices_of(board: Board, antenna: Id) -> List<Span> {
 fn propose(board: Board, choices: [List<Span>], pasts: [Past], antenna: Id) -> Proposal? {
   var fixed = List<Span>(), blockers = List<Blocker>()
   for link in board.graph.links(antenna) {
-    channel = board.tuned[link.neighbor] else continue
+    channel = board.tuned.channel(link.neighbor) else continue
     span = channels.too_close_to(channel, link.gap)
     if choices[link.neighbor].is_empty() {
       fixed.push(span)
@@ -165,7 +169,7 @@ fn ruled_out(move: Move, link: Link) -> Span? {
 
 // Returns false, and changes nothing, if an earlier proposal of this round has got in the way.
 fn apply(edit board: Board, antenna: Id, proposal: Proposal) -> Bool {
-  if proposal.moves.any(move => board.tuned[move.antenna] != move.was) { return false }
+  if proposal.moves.any(move => board.tuned.channel(move.antenna) != move.was) { return false }
   for move in proposal.moves { board.tune(move.antenna, move.to) }
   board.tune(antenna, proposal.channel)
   fits = board.clash(antenna, proposal.channel) is none

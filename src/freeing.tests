@@ -10,9 +10,9 @@ fn after_making_room(file: Str, start: [Channel?]) -> List<Channel?> {
     if board.roster.permit(Id(id)).lock is none { board.tune(Id(id), channel) }
   }
 
-  antennas = board.untuned()
-  make_room(edit board, antennas, List.filled(board.tuned.size, Past.added))
-  board.tuned
+  antennas = board.tuned.untuned()
+  make_room(edit board, antennas, List.filled(board.tuned.size(), Past.added))
+  board.tuned.channels()
 }
 
 test "a blocker moves, unless it's locked" {
@@ -82,15 +82,16 @@ test "nobody loses a channel, and nobody is left out whom one move would help" (
   file = sample.file()
   network = Network.parse(file)
   var board = Board.new(network)
-  antennas = board.untuned()
+  antennas = board.tuned.untuned()
   coloring.color(edit board, antennas)
-  before = copy board.tuned
-  make_room(edit board, antennas, List.filled(board.tuned.size, Past.added))
-  for id, tuned in board.tuned {
+  before = copy board.tuned.channels()
+  make_room(edit board, antennas, List.filled(board.tuned.size(), Past.added))
+  for id, tuned in board.tuned.channels() {
     if tuned is some(channel) {
-      expect sample.masts[id].allowed.has(channel) and sample.fits(board.tuned, id, channel)
+      expect sample.masts[id].allowed.has(channel)
+        and sample.fits(board.tuned.channels(), id, channel)
     } else {
-      expect before[id] is none and not one_move_would_do(sample, board.tuned, id)
+      expect before[id] is none and not one_move_would_do(sample, board.tuned.channels(), id)
     }
   }
 }

@@ -1,4 +1,5 @@
 import ./network { Network }
+import ./tuning { Dial }
 
 fn passes(tuned: [Channel?]) -> Bool {
   network = Network.parse("""
@@ -8,7 +9,15 @@ fn passes(tuned: [Channel?]) -> Bool {
     apart a b 3
     apart c b 1
     """)
-  Plan.checked(network.roster, network.separations, tuned) is not none
+
+  // The first base puts every channel in the far list, and the second only some.
+  verdicts = [Channel(1000), 3, 0].map(base => {
+    tuning = Tuning.filled_by(tuned.size, base, id => Dial.of(tuned[id]))
+    Plan.checked(network.roster, network.separations, tuning) is not none
+  })
+
+  if verdicts.has(not verdicts[0]) { panic("the verdict depends on the base") }
+  verdicts[0]
 }
 
 test "the check accepts channels that are just far enough apart, or left out" {

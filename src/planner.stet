@@ -12,7 +12,7 @@ import ./report { Report }
 
 pub fn plan_all(network: Network) -> Report {
   var board = Board.new(network)
-  unlocked = board.untuned()
+  unlocked = board.tuned.untuned()
   settle(edit board, unlocked, List.filled(network.roster.size(), Past.added))
   finish(network, board, none)
 }
@@ -24,16 +24,16 @@ pub fn repair(network: Network, old_plan: OldPlan) -> Report {
   keep_old_channels(edit board, pasts)
 
   // Antennas that were on the air come before added ones.
-  displaced = board.untuned().filter(antenna => pasts[antenna] is :on(_))
+  displaced = board.tuned.untuned().filter(antenna => pasts[antenna] is :on(_))
   settle(edit board, displaced, pasts)
-  added = board.untuned().filter(antenna => pasts[antenna] is :added)
+  added = board.tuned.untuned().filter(antenna => pasts[antenna] is :added)
   settle(edit board, added, pasts)
 
   // A later move can make an earlier one needless.
   restore(edit board, pasts)
 
   // Antennas that were already blocked may be anywhere in the country, so nobody moves for them.
-  left_out = board.untuned()
+  left_out = board.tuned.untuned()
   coloring.color(edit board, left_out)
   finish(network, board, old_plan)
 }
@@ -50,7 +50,7 @@ fn keep_old_channels(edit board: Board, pasts: [Past]) {
   }
 
   clashes = parallel.filled_by(pasts.size, id => {
-    board.tuned[id] is some(channel) and board.clash(Id(id), channel) is not none
+    board.tuned.channel(Id(id)) is some(channel) and board.clash(Id(id), channel) is not none
   })
 
   for id, has_clash in clashes {
@@ -65,7 +65,7 @@ fn restore(edit board: Board, pasts: [Past]) {
   var away = List<(Id, Channel)>()
   for id, past in pasts {
     channel = old_channel(board, Id(id), past) else continue
-    if board.tuned[id] != channel { away.push((Id(id), channel)) }
+    if board.tuned.channel(Id(id)) != channel { away.push((Id(id), channel)) }
   }
 
   away.sort_by(((antenna, _)) => ~board.priorities[antenna])

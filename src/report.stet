@@ -29,7 +29,7 @@ pub fn Report.new(plan: Plan, graph: Graph, old_plan: read OldPlan?) -> Report {
   ending.add("end\n")
   pieces.push(ending)
 
-  blocked = plan.tuned.count(channel => channel is none)
+  blocked = plan.tuned.untuned().size
   changes = if old_plan is some(earlier) { " ({changes_since(earlier, plan)})" } else { "" }
   summary =
     "{count.with_noun("antenna", "antennas")}{changes}, {blocked.with_commas()} without a channel, "
@@ -43,7 +43,11 @@ fn changes_since(old_plan: OldPlan, plan: Plan) -> Text {
     match past {
       :added => added += 1
       :blocked => {}
-      :on(was) => if plan.tuned[id] is some(now) { retuned += Int(now != was) } else { lost += 1 }
+      :on(was) => if plan.tuned.channel(Id(id)) is some(now) {
+        retuned += Int(now != was)
+      } else {
+        lost += 1
+      }
     }
   }
 
@@ -54,14 +58,14 @@ fn changes_since(old_plan: OldPlan, plan: Plan) -> Text {
 // A neighbor blocks an antenna if it rules out any of that antenna's allowed channels.
 fn add_antenna(edit text: Text, plan: Plan, graph: Graph, id: Id) {
   name = plan.roster.name_text(id)
-  if plan.tuned[id] is some(channel) {
+  if plan.tuned.channel(id) is some(channel) {
     text.add("channel {name} {channel}\n")
     return
   }
 
   text.add("blocked {name} by")
   for link in graph.links(id) {
-    channel = plan.tuned[link.neighbor] else continue
+    channel = plan.tuned.channel(link.neighbor) else continue
     if channels.overlaps(plan.roster.permit(id).allowed, channels.too_close_to(channel, link.gap)) {
       text.add(" {plan.roster.name_text(link.neighbor)}={channel}")
     }
@@ -73,7 +77,7 @@ fn add_antenna(edit text: Text, plan: Plan, graph: Graph, id: Id) {
 // Returns what needs attention at each site, in the order of the antennas.
 fn jobs_by_site(plan: Plan, old_plan: read OldPlan?) -> Map<Text, Text> {
   var jobs = Map<Text, Text>()
-  for id, now in plan.tuned {
+  for id, now in plan.tuned.channels() {
     // A first plan has nothing to differ from.
     was = if old_plan is some(earlier) { earlier.pasts[id].channel() } else { now }
     change = job(was, now) else continue

@@ -2,6 +2,7 @@
 //
 // A site's antennas usually come one after another, with names such as hill-1, hill-2 and hill-3.
 // Such a run is kept as one *family*. Any other antenna is a family by itself.
+import ./channels { Channel }
 import ./names { Name, Spellings }
 import ./permit { Permit }
 
@@ -39,6 +40,11 @@ pub fn Roster.new() -> Roster {
 pub inline fn Roster.size(self) -> Size { @permit_numbers.size }
 
 pub inline fn Roster.permit(self, id: Id) -> read Permit { @permits[@permit_numbers[id]] }
+
+// Returns the lowest channel that any antenna is allowed.
+pub fn Roster.lowest_channel(self) -> Channel {
+  @permits.filter_map(permit => permit.allowed.first()?.low).min() else 0
+}
 
 pub inline fn Roster.family_number(self, id: Id) -> Int {
   signpost = @signposts[id / 32]

@@ -1,0 +1,108 @@
+// Every antenna's channel, in a byte each, so that a nation's fit in a core's cache.
+import masks
+import parallel
+import ./channels { Channel }
+import ./roster { Id }
+
+// An antenna that's `waiting` has no channel, and is about to be served.
+pub type Dial = off | waiting | on(Channel)
+
+pub fn Dial.of(channel: Channel?) -> Dial {
+  if channel is some(found) { :on(found) } else { :off }
+}
+
+// The codes from `base_code` up count channels from the base. Any other channel is in a list.
+pub const off_code: u8 = 0
+pub const waiting_code: u8 = 1
+pub const base_code: u8 = 2
+pub const far_code: u8 = 255
+
+// `far` stays empty until some antenna has a `far_code`.
+pub type Tuning { pub readonly base: Channel, pub readonly codes: List<u8>, far: List<Channel> }
+
+const chunk_size = 1 << 14
+
+// Most channels should be a little above `base`.
+pub inline fn Tuning.filled_by(size: Size, base: Channel, dial_of: pure fn(Id) -> Dial) -> Tuning {
+  var codes = List.filled(size, off_code)
+  codes.parallel_chunks(chunk_size, (start, edit chunk) => {
+    for at in 0..chunk.size { chunk[at] = code_of(dial_of(Id(start + at)), base) }
+  })
+
+  far_size = if codes.has(far_code) { size } else { 0 }
+  far = parallel.filled_by(far_size, id => if dial_of(Id(id)) is :on(channel) {
+    channel
+  } else {
+    0
+  })
+
+  Tuning { base, codes, far }
+}
+
+inline fn code_of(dial: Dial, base: Channel) -> u8 {
+  match dial {
+    :off => off_code
+    :waiting => waiting_code
+    :on(channel) => {
+      code = Int(channel) - Int(base) + base_code
+      if base_code <= code < far_code { u8(code) } else { far_code }
+    }
+  }
+}
+
+pub inline fn Tuning.size(self) -> Size { @codes.size }
+
+pub inline fn Tuning.channel(self, id: Id) -> Channel? {
+  code = @codes[id]
+  if code < base_code { return none }
+  if code == far_code { @far[id] } else { @base + Channel(code - base_code) }
+}
+
+pub inline fn Tuning.dial(self, id: Id) -> Dial {
+  if @codes[id] == waiting_code { :waiting } else { Dial.of(@channel(id)) }
+}
+
+pub inline fn Tuning.set(edit self, id: Id, dial: Dial) {
+  code = code_of(dial, @base)
+  @codes[id] = code
+  if code == far_code and dial is :on(channel) {
+    @far.grow_to(@codes.size, 0)
+    @far[id] = channel
+  }
+}
+
+// These return antennas in order of id.
+pub simd fn Tuning.waiting(self) -> List<Id> {
+  ids_where(@size(), id => @codes[id] == waiting_code)
+}
+
+pub simd fn Tuning.untuned(self) -> List<Id> { ids_where(@size(), id => @codes[id] < base_code) }
+
+// Returns the antennas that have a channel in either tuning, and not the same one in both.
+pub simd fn Tuning.changed_from(self, other: Tuning) -> List<Id> {
+  require other.size() == @size(), other.base == @base
+
+  unsure = ids_where(@size(), id => (@codes[id] != other.codes[id]) | (@codes[id] == far_code))
+  unsure.filter(id => @channel(id) != other.channel(id))
+}
+
+inline fn ids_where(size: Size, is_wanted: fn(Int) -> Bool) -> List<Id> {
+  var found = List<Id>(), start = 0
+  while start + 64 <= size {
+    var wanted = masks.bitmask_x64(k => is_wanted(start + k))
+    while wanted != 0 {
+      found.push(Id(start + masks.first_set_bit(wanted)))
+      wanted = masks.clear_first_set_bit(wanted)
+    }
+
+    start += 64
+  }
+
+  for id in start..size {
+    if is_wanted(id) { found.push(Id(id)) }
+  }
+
+  found
+}
+
+pub fn Tuning.channels(self) -> List<Channel?> { List.filled_by(@size(), id => @channel(Id(id))) }
