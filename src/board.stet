@@ -1,7 +1,7 @@
 // A plan that's being worked on: the network, and the channels that its antennas have so far.
 import parallel
 import ./channels { Channel, Span }
-import ./graph { Graph }
+import ./graph { Graph, Link, gap_of }
 import ./lines { Mistake }
 import ./network { Network }
 import ./permit { Permit }
@@ -39,7 +39,9 @@ pub fn Board.new(network: Network) -> Board {
 // each one that's allowed. Ties go by a scramble of the id. Going by the id itself would make a row
 // of like antennas wait for each other, one to a round.
 fn priority(id: Id, permit: Permit, graph: Graph) -> u64 {
-  threatened = graph.links(id).sum(link => 2.0 * F64(link.gap) - 1.0)
+  links = graph.links(id)
+  threatened = F64(2 * links.narrow.sum(link => Int(gap_of(link))) - links.narrow.size)
+    + links.wide.sum(link => 2.0 * F64(link.gap) - 1.0)
   crowding = F32(threatened / F64(channels.count(permit.allowed)))
 
   // The bits of a float that isn't negative are in the same order as its value.
@@ -59,23 +61,25 @@ pub fn Board.tune(edit self, antenna: Id, channel: Channel?) {
   @tuned.set(antenna, Dial.of(channel))
 }
 
-// Returns the first neighbor that's too close to this channel.
-pub fn Board.clash(self, antenna: Id, channel: Channel) -> graph.Link? {
-  for link in @graph.links(antenna) {
-    other = @tuned.channel(link.neighbor) else continue
-    if (Int(other) - Int(channel)).abs() < link.gap { return link }
-  }
+// Returns the link to the first antenna in the network that's too close to this channel.
+pub fn Board.clash(self, antenna: Id, channel: Channel) -> Link? {
+  var first: Link? = none
+  @graph.links(antenna).each(link => {
+    other = @tuned.channel(link.neighbor) else return
+    if (Int(other) - Int(channel)).abs() >= link.gap { return }
+    if first is none or first is some(found) and link.neighbor < found.neighbor { first = link }
+  })
 
-  none
+  first
 }
 
 // Returns the set of allowed channels that no neighbor rules out.
 pub fn Board.free_channels(self, antenna: Id) -> List<Span> {
   var blocked = List<Span>()
-  for link in @graph.links(antenna) {
-    channel = @tuned.channel(link.neighbor) else continue
+  @graph.links(antenna).each(link => {
+    channel = @tuned.channel(link.neighbor) else return
     blocked.push(channels.too_close_to(channel, link.gap))
-  }
+  })
 
   channels.without(@roster.permit(antenna).allowed, edit blocked)
 }

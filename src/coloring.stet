@@ -45,19 +45,23 @@ pub fn color(edit board: Board, antennas: [Id]) -> ignorable Int {
 
 fn leader_count(board: Board, takes_part: [Bool], antenna: Id) -> u32 {
   own = board.priorities[antenna]
-  links = board.graph.links(antenna)
-  u32(links.count(link => takes_part[link.neighbor] & (board.priorities[link.neighbor] > own)))
+  var count: u32 = 0
+  board.graph.links(antenna).each(link => {
+    count += u32(takes_part[link.neighbor] & (board.priorities[link.neighbor] > own))
+  })
+
+  count
 }
 
 fn decide(board: Board, takes_part: [Bool], batch: [Id]) -> Decisions {
   var followers = List<Id>()
   for antenna in batch {
     own = board.priorities[antenna]
-    for link in board.graph.links(antenna) {
+    board.graph.links(antenna).each(link => {
       if takes_part[link.neighbor] & (board.priorities[link.neighbor] < own) {
         followers.push(link.neighbor)
       }
-    }
+    })
   }
 
   Decisions { chosen: batch.map(antenna => board.lowest_free_channel(antenna)), followers }

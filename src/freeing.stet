@@ -6,7 +6,7 @@
 import parallel
 import ./board { Board }
 import ./channels { Channel, Gap, Span }
-import ./graph { Link }
+import ./graph { Links, most_unsorted }
 import ./roster { Id }
 import ./old_plan { Past }
 
@@ -54,9 +54,9 @@ fn with_neighbors(board: Board, antennas: [Id], edit seen: [Bool]) -> List<Id> {
   var found = List<Id>()
   for antenna in antennas {
     if not replace(edit seen[antenna], true) { found.push(antenna) }
-    for link in board.graph.links(antenna) {
+    board.graph.links(antenna).each(link => {
       if not replace(edit seen[link.neighbor], true) { found.push(link.neighbor) }
-    }
+    })
   }
 
   for antenna in found { seen[antenna] = false }
@@ -77,15 +77,15 @@ fn choices_of(board: Board, antenna: Id) -> List<Span> {
 // channels, then the fewest moves, and then the lowest channel.
 fn propose(board: Board, choices: [List<Span>], pasts: [Past], antenna: Id) -> Proposal? {
   var fixed = List<Span>(), blockers = List<Blocker>()
-  for link in board.graph.links(antenna) {
-    channel = board.tuned.channel(link.neighbor) else continue
+  board.graph.links(antenna).each(link => {
+    channel = board.tuned.channel(link.neighbor) else return
     span = channels.too_close_to(channel, link.gap)
     if choices[link.neighbor].is_empty() {
       fixed.push(span)
     } else {
       blockers.push(Blocker { antenna: link.neighbor, channel, gap: link.gap, span })
     }
-  }
+  })
 
   open = channels.without(board.roster.permit(antenna).allowed, edit fixed)
   if open.is_empty() { return none }
@@ -148,23 +148,22 @@ fn move_away(
 }
 
 // Returns the channels that these moves rule out for the antenna that has these links. Either list
-// can be huge, so it walks the shorter one and searches the other.
-fn ruled_out_by(moves: [Move], links: [Link]) -> List<Span> {
-  if moves.size <= links.size {
-    moves.filter_map(move => {
-      link = try links.get(links.partition_point(each => each.neighbor < move.antenna))
-      ruled_out(move, link)
-    })
-  } else {
-    links.filter_map(link => {
-      move = try moves.get(moves.partition_point(each => each.antenna < link.neighbor))
-      ruled_out(move, link)
+// can be huge, so it walks the shorter one and searches the other, if that's sorted.
+fn ruled_out_by(moves: [Move], links: Links) -> List<Span> {
+  var blocked = List<Span>()
+  if links.size() > max(moves.size, most_unsorted) {
+    for move in moves {
+      link = links.search(move.antenna) else continue
+      blocked.push(channels.too_close_to(move.to, link.gap))
+    }
+  } else if not moves.is_empty() {
+    links.each(link => {
+      move = moves.get(moves.partition_point(each => each.antenna < link.neighbor)) else return
+      if move.antenna == link.neighbor { blocked.push(channels.too_close_to(move.to, link.gap)) }
     })
   }
-}
 
-fn ruled_out(move: Move, link: Link) -> Span? {
-  if move.antenna == link.neighbor { channels.too_close_to(move.to, link.gap) } else { none }
+  blocked
 }
 
 // Returns false, and changes nothing, if an earlier proposal of this round has got in the way.

@@ -1,100 +1,189 @@
 // Each antenna's neighbors, in flat lists that are built on all cores.
 import parallel
 import ./channels { Gap }
-import ./separations { Batch, Separation }
+import ./mail { Inbox, Mail, Sorter, block_size }
 import ./roster { Id }
+import ./separations { Batch, Rows }
 
 pub data Link { neighbor: Id, gap: Gap }
 
-// A block is small enough to be built inside one core's cache.
-const block_size = 2048
+// A link in one word, whose lowest bits are the gap.
+pub type Narrow = u32
 
-// The separations are shared out in this many batches, whatever the number of threads.
-const batch_count = 32
+pub const gap_bits = 4
+const gap_limit = 1 << gap_bits
 
-// The links of the block's antenna k are links[starts[k]..starts[k + 1]].
-type Block { starts: List<Size>, links: List<Link> }
+pub inline fn neighbor_of(link: Narrow) -> Id { link >> gap_bits }
+
+pub inline fn gap_of(link: Narrow) -> Gap { link % gap_limit }
+
+// An antenna has one link for each neighbor, and no gap is 0. They're all in one of the two lists.
+pub data Links { narrow: [Narrow], wide: [Link] }
+
+// Links are in no set order, unless there are more than this many. Then they rise by neighbor.
+pub const most_unsorted = 128
+
+pub inline fn Links.size(self) -> Size { @narrow.size + @wide.size }
+
+pub fn Links.search(self, neighbor: Id) -> Link? {
+  require @size() > most_unsorted
+
+  link = if @narrow.get(@narrow.partition_point(each => neighbor_of(each) < neighbor))
+      is some(found) {
+    Link { neighbor: neighbor_of(found), gap: gap_of(found) }
+  } else {
+    try @wide.get(@wide.partition_point(each => each.neighbor < neighbor))
+  }
+
+  if link.neighbor == neighbor { link } else { none }
+}
+
+pub fn Links.sorted(self) -> List<Link> {
+  var all = List<Link>()
+  @each(link => all.push(link))
+  all.sorted_by(link => link.neighbor)
+}
+
+pub inline fn Links.each(self, visit: fn(Link)) {
+  for link in @narrow {
+    visit(Link { neighbor: neighbor_of(link), gap: gap_of(link) })
+  }
+
+  for link in @wide { visit(link) }
+}
+
+// The links of the block's antenna k are narrow[starts[k]..starts[k + 1]]. But if any of the
+// block's links doesn't fit in a word, they're wide[k], and `wide` is otherwise empty.
+data Block { starts: List<u32> = [], narrow: List<Narrow> = [], wide: List<List<Link>> = [] }
 
 pub type Graph { blocks: List<Block> }
 
-// A link on its way to its owner's block. `place` is the owner's position there.
-data Posted { place: u32, link: Link }
+pub inline fn Graph.links(self, antenna: Id) -> Links {
+  block = @blocks[antenna / block_size]
+  place = Int(antenna % block_size)
+  if not block.wide.is_empty() { return Links { narrow: [], wide: block.wide[place] } }
+  Links { narrow: block.narrow[block.starts[place]..block.starts[place + 1]], wide: [] }
+}
 
-// A thread can only write to its own list. So each batch first sorts its links by block, and then
-// each block collects its links from every batch.
+// The separations are shared out in this many stretches, whatever the number of threads.
+const stretch_count = 32
+
 pub fn Graph.new(antenna_count: Size, separations: [Batch]) -> Graph {
-  block_count = antenna_count.ceil_div(block_size)
-  batches = separations.chunks(separations.size / batch_count + 1).list()
-  posted = parallel.map(batches, batch => post(batch, block_count))
-  blocks = parallel.filled_by(block_count, block => {
-    size = min(block_size, antenna_count - block * block_size)
-    collect(size, posted.map(by_block => by_block[block][..]))
+  stretch_size = separations.size / stretch_count + 1
+  sent = parallel.filled_by(separations.size.ceil_div(stretch_size), stretch => {
+    var sorter = Sorter.new(antenna_count), rows = Rows {}
+    for at, batch in separations.chunk_up_to(stretch, stretch_size) {
+      sorter.post_batch(stretch * stretch_size + at, batch, edit rows)
+    }
+
+    sorter.finish()
+  })
+
+  Graph.from_mail(antenna_count, sent, separations)
+}
+
+fn Graph.from_mail(antenna_count: Size, take sent: List<Mail>, separations: [Batch]) -> Graph {
+  var inboxes = mail.deliver(sent, antenna_count)
+  var blocks = List.filled(inboxes.size, Block {})
+  parallel.each_index(blocks.size, number => {
+    size = min(block_size, antenna_count - number * block_size)
+    blocks[number] = collect(size, inboxes[number], separations)
+    inboxes[number].clear()
   })
 
   Graph { blocks }
 }
 
-// Returns one link for each neighbor, in rising order of id. No gap is 0.
-pub inline fn Graph.links(self, antenna: Id) -> [Link] {
-  block = @blocks[Int(antenna) / block_size]
-  place = Int(antenna) % block_size
-  block.links[block.starts[place]..block.starts[place + 1]]
-}
+fn collect(size: Size, inbox: Inbox, separations: [Batch]) -> Block {
+  var count = 0, fits = true
+  inbox.each_batch(separations, (batch, _) => {
+    count += batch.size
+    highest_id = max(batch.first.high, batch.second.high)
+    fits = fits and batch.gap.high < gap_limit and highest_id < 1 << (32 - gap_bits)
+  })
 
-fn post(batch: [Batch], block_count: Size) -> List<List<Posted>> {
-  var by_block = List.filled_by(block_count, _ => List<Posted>())
-  for separation in batch.flat_map(each => List.filled_by(each.size, row => each.get(row))) {
-    Separation { first, second, gap } = separation
-    if gap == 0 { continue }
-    for (owner, neighbor) in [(first, second), (second, first)] {
-      posted = Posted { place: owner % block_size, link: Link { neighbor, gap } }
-      by_block[Int(owner) / block_size].push(posted)
-    }
+  if fits and count <= u32.max_value() {
+    collect_narrow(size, count, inbox, separations)
+  } else {
+    collect_wide(size, inbox, separations)
   }
-
-  by_block
 }
 
 // A counting sort by owner.
-fn collect(size: Size, inbox: [[Posted]]) -> Block {
-  var starts = List<Size>.filled(size + 1, 0)
-  for batch in inbox {
-    for posted in batch { starts[Int(posted.place) + 1] += 1 }
-  }
+simd fn collect_narrow(size: Size, count: Size, inbox: Inbox, separations: [Batch]) -> Block {
+  var next = [u32(0); block_size]
+  inbox.each_columns(separations, (owners, _, _) => {
+    for owner in owners { next[owner % block_size] += 1 }
+  })
 
-  for place in 0..size { starts[place + 1] += starts[place] }
+  var total: u32 = 0
+  for edit start in next[..size] { (start, total) = (total, total + start) }
 
-  var links = List.filled(starts[size], Link { neighbor: 0, gap: 0 }), next = copy starts
-  for batch in inbox {
-    for posted in batch {
-      links[next[posted.place]] = posted.link
-      next[posted.place] += 1
+  var narrow = List<Narrow>.filled(count, 0)
+  inbox.each_columns(separations, (owners, neighbors, gaps) => {
+    for row, owner in owners {
+      edit at = next[owner % block_size]
+      narrow[at] = (neighbors[row] << gap_bits) | gaps[row]
+      at += 1
     }
-  }
+  })
 
-  var block = Block { starts, links }
-  block.merge_repeats()
-  block
+  starts = drop_repeats(edit narrow, next[..size])
+  Block { starts, narrow }
 }
 
-// Sorts each antenna's links. Where a pair is stated more than once, its widest gap is kept.
-fn Block.merge_repeats(edit self) {
-  var kept = 0
-  for place in 0..@starts.size - 1 {
-    (start, end) = (@starts[place], @starts[place + 1])
-    @starts[place] = kept
-    @links[start..end].sort_by(link => link.neighbor)
-    for at in start..end {
-      link = @links[at]
-      if at > start and @links[kept - 1].neighbor == link.neighbor {
-        @links[kept - 1].gap = max(@links[kept - 1].gap, link.gap)
-      } else {
-        @links[kept] = link
-        kept += 1
-      }
+// Drops the links that forbid nothing more than another does, and returns the starts of what's
+// left.
+fn drop_repeats(edit links: List<Narrow>, ends: [u32]) -> List<u32> {
+  // Which antenna last had a neighbor with these low bits. Two such neighbors are seldom different.
+  var last_owners = [u16.max_value(); 1 << 14]
+  var starts = List<u32>.filled(ends.size + 1, 0), start: Size = 0, kept: Size = 0
+  for place, end in ends {
+    owner = u16(place)
+    var is_doubtful = end - start > most_unsorted
+    for link in links[start..end] {
+      last_owner = replace(edit last_owners[neighbor_of(link) % last_owners.size], owner)
+      is_doubtful = is_doubtful | (last_owner == owner) | (gap_of(link) == 0)
     }
+
+    size = if is_doubtful { sort_and_merge(edit links[start..end]) } else { end - start }
+    if kept != start { links.copy_items(start, kept, size) }
+    (start, kept) = (end, kept + size)
+    starts[place + 1] = u32(kept)
   }
 
-  @starts[@starts.size - 1] = kept
-  @links.truncate(kept)
+  links.truncate(kept)
+  starts
+}
+
+// Moves the links that are kept to the front, and returns how many there are. Where a pair is
+// stated more than once, the sort puts its widest gap last.
+fn sort_and_merge(edit links: [Narrow]) -> Size {
+  links.sort()
+  var kept = 0
+  for at in 0..links.size {
+    link = links[at]
+    is_widest = at + 1 == links.size or neighbor_of(links[at + 1]) != neighbor_of(link)
+    links[kept] = link
+    kept += Int(is_widest and gap_of(link) > 0)
+  }
+
+  kept
+}
+
+fn collect_wide(size: Size, inbox: Inbox, separations: [Batch]) -> Block {
+  var wide = List.filled(size, List<Link>())
+  inbox.each_columns(separations, (owners, neighbors, gaps) => {
+    for row, owner in owners {
+      link = Link { neighbor: neighbors[row], gap: gaps[row] }
+      if link.gap > 0 { wide[owner % block_size].push(link) }
+    }
+  })
+
+  for edit links in wide {
+    links.sort_by(link => (link.neighbor, ~link.gap))
+    links.dedup_by(link => link.neighbor)
+  }
+
+  Block { wide }
 }

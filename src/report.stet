@@ -64,7 +64,7 @@ fn add_antenna(edit text: Text, plan: Plan, graph: Graph, id: Id) {
   }
 
   text.add("blocked {name} by")
-  for link in graph.links(id) {
+  for link in graph.links(id).sorted() {
     channel = plan.tuned.channel(link.neighbor) else continue
     if channels.overlaps(plan.roster.permit(id).allowed, channels.too_close_to(channel, link.gap)) {
       text.add(" {plan.roster.name_text(link.neighbor)}={channel}")

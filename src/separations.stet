@@ -52,7 +52,7 @@ pub type Batch {
   pub readonly size: Count,
   pub readonly first: Field,
   pub readonly second: Field,
-  gap: Field,
+  pub readonly gap: Field,
   words: List<u32>,
 }
 
