@@ -1,12 +1,13 @@
 // A plan that's being worked on: the network, and the channels that its antennas have so far.
 import parallel
 import ./channels { Channel, Span }
-import ./graph { Graph, Link, gap_of }
+import ./graph { Graph, Link, Links, gap_of, neighbor_of }
 import ./lines { Mistake }
 import ./network { Network }
 import ./permit { Permit }
 import ./roster { Id, Roster }
 import ./tuning { Dial, Tuning }
+import ./window
 
 pub type Board {
   pub readonly roster: read Roster,
@@ -14,6 +15,8 @@ pub type Board {
   // No two antennas have the same priority, and the higher one is served first.
   pub readonly priorities: List<u64>,
   pub readonly tuned: Tuning,
+  // Each permit's allowed channels, as a window's bits.
+  permit_bits: List<u64>,
 }
 
 // Starts with just the locked antennas tuned. Fails if two of them are too close.
@@ -24,7 +27,8 @@ pub fn Board.new(network: Network) -> Board {
     parallel.filled_by(roster.size(), id => priority(Id(id), roster.permit(Id(id)), graph))
   tuned =
     Tuning.filled_by(roster.size(), roster.lowest_channel(), id => Dial.of(roster.permit(id).lock))
-  board = Board { roster, graph, priorities, tuned }
+  permit_bits = roster.permits.map(permit => window.bits_of(permit.allowed, tuned.base))
+  board = Board { roster, graph, priorities, tuned, permit_bits }
   for id in 0..roster.size() {
     lock = board.tuned.channel(Id(id)) else continue
     clash = board.clash(Id(id), lock) else continue
@@ -73,8 +77,27 @@ pub fn Board.clash(self, antenna: Id, channel: Channel) -> Link? {
   first
 }
 
+// Returns the antenna's allowed channels, or `window.outside` if bits won't do for it.
+pub inline fn Board.allowed_bits(self, antenna: Id, links: Links) -> u64 {
+  if links.wide.is_empty() { @permit_bits[@roster.permit_numbers[antenna]] } else { window.outside }
+}
+
+// Like `free_channels`, but returns none if a window can't show them.
+pub inline fn Board.free_bits(self, antenna: Id) -> u64? {
+  links = @graph.links(antenna)
+  codes = @tuned.codes[..]
+  var ruled_out: u64 = 0
+  for link in links.narrow {
+    ruled_out |= window.ruled_out_by(link, codes[neighbor_of(link)])
+  }
+
+  window.without(@allowed_bits(antenna, links), ruled_out)
+}
+
 // Returns the set of allowed channels that no neighbor rules out.
 pub fn Board.free_channels(self, antenna: Id) -> List<Span> {
+  if @free_bits(antenna) is some(bits) { return window.set_of(bits, @tuned.base) }
+
   var blocked = List<Span>()
   @graph.links(antenna).each(link => {
     channel = @tuned.channel(link.neighbor) else return
@@ -85,5 +108,10 @@ pub fn Board.free_channels(self, antenna: Id) -> List<Span> {
 }
 
 pub fn Board.lowest_free_channel(self, antenna: Id) -> Channel? {
-  @free_channels(antenna).first()?.low
+  bits = @free_bits(antenna) else return @free_channels(antenna).first()?.low
+  @lowest_of(bits)
+}
+
+pub inline fn Board.lowest_of(self, bits: u64) -> Channel? {
+  if bits == 0 { none } else { @tuned.base + Channel(bits.trailing_zeros()) }
 }
