@@ -4,16 +4,13 @@ import ./channels { Channel, Span }
 import ./graph { Graph, Link, Links, gap_of, neighbor_of }
 import ./lines { Mistake }
 import ./network { Network }
-import ./permit { Permit }
 import ./roster { Id, Roster }
-import ./tuning { Dial, Tuning }
+import ./tuning { Change, Dial, Tuning }
 import ./window
 
 pub type Board {
   pub readonly roster: read Roster,
   pub readonly graph: Graph,
-  // No two antennas have the same priority, and the higher one is served first.
-  pub readonly priorities: List<u64>,
   pub readonly tuned: Tuning,
   // Each permit's allowed channels, as a window's bits.
   permit_bits: List<u64>,
@@ -23,12 +20,10 @@ pub type Board {
 pub fn Board.new(network: Network) -> Board {
   roster = network.roster
   graph = Graph.new(roster.size(), network.separations)
-  priorities =
-    parallel.filled_by(roster.size(), id => priority(Id(id), roster.permit(Id(id)), graph))
   tuned =
     Tuning.filled_by(roster.size(), roster.lowest_channel(), id => Dial.of(roster.permit(id).lock))
   permit_bits = roster.permits.map(permit => window.bits_of(permit.allowed, tuned.base))
-  board = Board { roster, graph, priorities, tuned, permit_bits }
+  board = Board { roster, graph, tuned, permit_bits }
   for id in 0..roster.size() {
     lock = board.tuned.channel(Id(id)) else continue
     clash = board.clash(Id(id), lock) else continue
@@ -39,17 +34,26 @@ pub fn Board.new(network: Network) -> Board {
   board
 }
 
+// No two antennas have the same priority, and the higher one is served first.
+//
 // The most crowded antennas come first: those whose neighbors could rule out the most channels, for
 // each one that's allowed. Ties go by a scramble of the id. Going by the id itself would make a row
 // of like antennas wait for each other, one to a round.
-fn priority(id: Id, permit: Permit, graph: Graph) -> u64 {
-  links = graph.links(id)
+pub inline fn Board.priority(self, id: Id) -> u64 {
+  links = @graph.links(id)
   threatened = F64(2 * links.narrow.sum(link => Int(gap_of(link))) - links.narrow.size)
     + links.wide.sum(link => 2.0 * F64(link.gap) - 1.0)
-  crowding = F32(threatened / F64(channels.count(permit.allowed)))
+  crowding = F32(threatened / F64(channels.count(@roster.permit(id).allowed)))
 
   // The bits of a float that isn't negative are in the same order as its value.
   (u64(crowding.bits()) << 32) | u64(scramble(id))
+}
+
+// Returns the antennas from the highest priority down.
+pub fn Board.by_priority(self, antennas: [Id]) -> List<Id> {
+  var ranked = parallel.map(antennas, antenna => (@priority(antenna), antenna))
+  ranked.sort_by_int(((priority, _)) => -Int(priority))
+  ranked.map(((_, antenna)) => antenna)
 }
 
 // Each step can be undone, so no two ids give the same result.
@@ -63,6 +67,21 @@ pub fn Board.tune(edit self, antenna: Id, channel: Channel?) {
   require @roster.permit(antenna).lock is none
 
   @tuned.set(antenna, Dial.of(channel))
+}
+
+// The changes are to waiting antennas, which are never locked.
+pub fn Board.tune_by_region(edit self, region_size: Size, changes: [List<Change>]) {
+  @tuned.set_by_region(region_size, changes)
+}
+
+// Has these untuned antennas wait for the next coloring.
+pub fn Board.line_up(edit self, antennas: [Id]) {
+  for antenna in antennas { @tuned.set(antenna, :waiting) }
+}
+
+pub inline fn Board.prefetch_place(self, antenna: Id) {
+  @graph.prefetch_start(antenna)
+  @roster.permit_numbers.prefetch(antenna)
 }
 
 // Returns the link to the first antenna in the network that's too close to this channel.

@@ -6,8 +6,8 @@ test "an antenna with fewer channels, or more neighbors, comes first" {
     apart hub picky 2
     apart hub easy 2
     """)
-  [hub, picky, easy] = Board.new(network).priorities else panic("there are three antennas")
-  expect picky > hub > easy
+  (hub, picky, easy) = (Id(0), Id(1), Id(2))
+  expect Board.new(network).by_priority([hub, picky, easy]) == [picky, hub, easy]
 }
 
 test "locks that are too close are refused, and locks that are just far enough apart aren't" {

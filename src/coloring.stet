@@ -1,68 +1,161 @@
 // Jones-Plassmann coloring. Each round decides every antenna whose higher-priority neighbors are
 // all decided. No two of those are neighbors, so threads can choose their channels at the same
 // time, and the result is that of taking the antennas one by one in order of priority.
+//
+// The antennas are divided into regions by id. In a round, each region first chooses channels for
+// its ready antennas, and notes who was waiting for them. Then each reads the notes for its own.
 import parallel
 import ./board { Board }
-import ./channels { Channel }
+import ./graph { neighbor_of }
 import ./roster { Id }
+import ./tuning { Change, Dial, waiting_code }
+import ./window
 
-const batch_size = 256
+const most_regions = 16
 
-// What one thread decided for a batch of antennas, and the neighbors that were waiting for them.
-data Decisions { chosen: List<Channel?>, followers: List<Id> }
+// A round with fewer antennas than this isn't worth waking the threads for.
+const usual_threshold = 128
 
-// Gives each of these untuned antennas its lowest free channel, if it has one when its turn comes.
-// Returns the number of rounds.
-pub fn color(edit board: Board, antennas: [Id]) -> ignorable Int {
-  var takes_part = List.filled(board.roster.size(), false)
-  for antenna in antennas { takes_part[antenna] = true }
+// How many antennas ahead their links are sent for.
+const lookahead = 8
 
-  // How many higher-priority neighbors each antenna is still waiting for.
-  var waits = List<u32>.filled(board.roster.size(), 0), ready = List<Id>()
-  for at, count in parallel.map(antennas, antenna => leader_count(board, takes_part, antenna)) {
-    waits[antennas[at]] = count
-    if count == 0 { ready.push(antennas[at]) }
-  }
+// `waits` has how many higher-priority neighbors each antenna from `start` on is still waiting for.
+type Region { start: Size, waits: List<u32>, ready: List<Id> }
+
+// What one region decided in a round, and for each region, the antennas that were waiting for that.
+data Notes { followers: List<List<Id>>, unsorted: List<Id> = [] }
+
+// Gives each waiting antenna its lowest free channel, if it has one when its turn comes. Returns
+// the number of rounds.
+pub fn color(edit board: Board, threshold: Size = usual_threshold) -> ignorable Int {
+  size = board.roster.size()
+  region_bits = (size / most_regions).bit_width()
+  var regions = start_regions(board, 1 << region_bits)
+  var notes = List.filled(regions.size, Notes { followers: List.filled(regions.size, []) })
+  var changes = List.filled(regions.size, List<Change>())
 
   var rounds = 0
-  while not ready.is_empty() {
-    batches = ready.chunks(batch_size).list()
-    var next = List<Id>()
-    for number, decisions in parallel.map(batches, batch => decide(board, takes_part, batch)) {
-      for at, antenna in batches[number] { board.tune(antenna, decisions.chosen[at]) }
-      for follower in decisions.followers {
-        waits[follower] -= 1
-        if waits[follower] == 0 { next.push(follower) }
-      }
+  loop {
+    ready_count = regions.sum(region => region.ready.size)
+    if ready_count == 0 { return rounds }
+    rounds += 1
+    if ready_count < threshold {
+      run_small_round(edit board, edit regions, region_bits)
+      continue
     }
 
-    ready = next
-    rounds += 1
-  }
+    parallel.each_index(regions.size, number => {
+      decide(board, regions[number].ready, region_bits, edit changes[number], edit notes[number])
+    })
 
-  rounds
-}
-
-fn leader_count(board: Board, takes_part: [Bool], antenna: Id) -> u32 {
-  own = board.priorities[antenna]
-  var count: u32 = 0
-  board.graph.links(antenna).each(link => {
-    count += u32(takes_part[link.neighbor] & (board.priorities[link.neighbor] > own))
-  })
-
-  count
-}
-
-fn decide(board: Board, takes_part: [Bool], batch: [Id]) -> Decisions {
-  var followers = List<Id>()
-  for antenna in batch {
-    own = board.priorities[antenna]
-    board.graph.links(antenna).each(link => {
-      if takes_part[link.neighbor] & (board.priorities[link.neighbor] < own) {
-        followers.push(link.neighbor)
-      }
+    board.tune_by_region(1 << region_bits, changes)
+    regions.parallel_each((number, edit region) => {
+      region.ready.clear()
+      for each in notes { region.release(each.followers[number]) }
     })
   }
+}
 
-  Decisions { chosen: batch.map(antenna => board.lowest_free_channel(antenna)), followers }
+fn start_regions(board: Board, region_size: Size) -> List<Region> {
+  // An antenna that isn't waiting has the lowest priority, and so nobody waits for it.
+  var priorities = List<u64>.filled(board.roster.size(), 0)
+  priorities.parallel_chunks(region_size, (start, edit own) => {
+    board.tuned.each_waiting(start, start + own.size, id => own[id - start] = board.priority(id))
+  })
+
+  parallel.filled_by(priorities.size.ceil_div(region_size), number => {
+    start = number * region_size
+    Region.new(board, priorities, start, min(start + region_size, priorities.size))
+  })
+}
+
+simd fn Region.new(board: Board, priorities: [u64], start: Size, end: Size) -> Region {
+  var waits = List<u32>(), ready = List<Id>()
+  if board.tuned.codes[start..end].has(waiting_code) { waits = List.filled(end - start, 0) }
+  board.tuned.each_waiting(start, end, id => {
+    own = priorities[id]
+    var leaders = 0
+    board.graph.links(id).each(link => { leaders += Int(priorities[link.neighbor] > own) })
+    waits[id - start] = u32(leaders)
+    if leaders == 0 { ready.push(id) }
+  })
+
+  Region { start, waits, ready }
+}
+
+// When an antenna is ready, the neighbors that are still waiting are those that wait for it.
+simd fn decide(
+  board: Board,
+  ready: [Id],
+  region_bits: Int,
+  edit changes: List<Change>,
+  edit notes: Notes,
+) {
+  changes.clear()
+  for edit followers in notes.followers { followers.clear() }
+  codes = board.tuned.codes[..]
+  var count: Size = 0
+  for at, antenna in ready {
+    if ready.get(at + 2 * lookahead) is some(later) { board.prefetch_place(later) }
+    if ready.get(at + lookahead) is some(later) { board.graph.prefetch_links(later) }
+
+    links = board.graph.links(antenna)
+    notes.unsorted.grow_to(count + links.size(), 0)
+    edit unsorted = notes.unsorted[..]
+    var ruled_out: u64 = 0
+    for link in links.narrow {
+      code = codes[neighbor_of(link)]
+      ruled_out |= window.ruled_out_by(link, code)
+      unsorted[count] = neighbor_of(link)
+      count += Int(code == waiting_code)
+    }
+
+    for link in links.wide {
+      unsorted[count] = link.neighbor
+      count += Int(codes[link.neighbor] == waiting_code)
+    }
+
+    free = window.without(board.allowed_bits(antenna, links), ruled_out)
+    channel = if free is some(bits) {
+      board.lowest_of(bits)
+    } else {
+      board.lowest_free_channel(antenna)
+    }
+
+    changes.push(Change { antenna, dial: Dial.of(channel) })
+
+    if count >= 1024 or at + 1 == ready.size {
+      for follower in unsorted[..count] { notes.followers[follower >> region_bits].push(follower) }
+      count = 0
+    }
+  }
+}
+
+// Each of these has one neighbor fewer to wait for.
+fn Region.release(edit self, followers: [Id]) {
+  var count = @ready.size
+  @ready.grow_by(followers.size, 0)
+  for follower in followers {
+    edit waits = @waits[follower - @start]
+    waits -= 1
+    @ready[count] = follower
+    count += Int(waits == 0)
+  }
+
+  @ready.truncate(count)
+}
+
+fn run_small_round(edit board: Board, edit regions: [Region], region_bits: Int) {
+  var ready = List<Id>()
+  for edit region in regions {
+    ready.extend(region.ready)
+    region.ready.clear()
+  }
+
+  for antenna in ready {
+    board.tune(antenna, board.lowest_free_channel(antenna))
+    board.graph.links(antenna).each(link => if board.tuned.codes[link.neighbor] == waiting_code {
+      regions[link.neighbor >> region_bits].release([link.neighbor])
+    })
+  }
 }

@@ -2,18 +2,19 @@ import ./network { Network }
 import ./samples
 
 test "the rounds give the same plan as going one by one in order of priority" (seed: u32) {
-  sample = samples.sample(seed)
+  sample = samples.sample(seed).scaled(samples.any_scale(seed))
   file = sample.file()
   network = Network.parse(file)
   var board = Board.new(network)
   antennas = board.tuned.untuned()
 
   var expected = sample.locks()
-  for antenna in reverse antennas.sorted_by(antenna => board.priorities[antenna]) {
+  for antenna in reverse antennas.sorted_by(antenna => board.priority(antenna)) {
     expected[antenna] = sample.lowest_free(expected, antenna)
   }
 
-  color(edit board, antennas)
+  board.line_up(antennas)
+  color(edit board, each(0, 3, usual_threshold))
   expect board.tuned.channels() == expected
 }
 
@@ -23,7 +24,7 @@ test "a long row of like antennas takes only a few rounds" {
   for id in 1..3000 { file.add("apart a{id - 1} a{id} 1\n") }
   network = Network.parse(file)
   var board = Board.new(network)
-  antennas = board.tuned.untuned()
-  expect color(edit board, antennas) <= 12
+  board.line_up(board.tuned.untuned())
+  expect color(edit board) <= 12
   expect board.tuned.untuned().is_empty()
 }

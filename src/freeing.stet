@@ -28,7 +28,7 @@ pub fn make_room(edit board: Board, antennas: [Id], pasts: [Past]) {
   var seen = List.filled(board.roster.size(), false)
   var choices = List.filled_by(board.roster.size(), _ => List<Span>())
   while not waiting.is_empty() {
-    waiting.sort_by(antenna => ~board.priorities[antenna])
+    waiting = board.by_priority(waiting)
     near = with_neighbors(board, waiting, edit seen)
     for at, set in take parallel.map(near, antenna => choices_of(board, antenna)) {
       choices[near[at]] = set

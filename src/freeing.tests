@@ -83,7 +83,8 @@ test "nobody loses a channel, and nobody is left out whom one move would help" (
   network = Network.parse(file)
   var board = Board.new(network)
   antennas = board.tuned.untuned()
-  coloring.color(edit board, antennas)
+  board.line_up(antennas)
+  coloring.color(edit board)
   before = copy board.tuned.channels()
   make_room(edit board, antennas, List.filled(board.tuned.size(), Past.added))
   for id, tuned in board.tuned.channels() {

@@ -65,6 +65,17 @@ pub inline fn Graph.links(self, antenna: Id) -> Links {
   Links { narrow: block.narrow[block.starts[place]..block.starts[place + 1]], wide: [] }
 }
 
+// An antenna's links take two trips to memory. This starts the first, to find where they are.
+pub inline fn Graph.prefetch_start(self, antenna: Id) {
+  @blocks[antenna / block_size].starts.prefetch(antenna % block_size)
+}
+
+pub inline fn Graph.prefetch_links(self, antenna: Id) {
+  block = @blocks[antenna / block_size]
+  start = block.starts.get(antenna % block_size) else return
+  for line in 0..3 { block.narrow.prefetch(Int(start) + 16 * line) }
+}
+
 // The separations are shared out in this many stretches, whatever the number of threads.
 const stretch_count = 32
 

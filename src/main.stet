@@ -39,6 +39,7 @@ data Failure { trouble: Trouble, message: Text }
 fn main() -> u8 {
   options = cli.read<Options>("towers") catch e { return cli.report(e) }
   if options.threads is some(count) { cores.at_most(count) }
+  cores.use_huge_pages()
   summary = run(options) catch failure {
     return io.report(failure.trouble.exit_code, "towers: {system.unquoted_line(failure.message)}")
   }

@@ -34,12 +34,14 @@ pub fn repair(network: Network, old_plan: OldPlan) -> Report {
 
   // Antennas that were already blocked may be anywhere in the country, so nobody moves for them.
   left_out = board.tuned.untuned()
-  coloring.color(edit board, left_out)
+  board.line_up(left_out)
+  coloring.color(edit board)
   finish(network, board, old_plan)
 }
 
 fn settle(edit board: Board, antennas: [Id], pasts: [Past]) {
-  coloring.color(edit board, antennas)
+  board.line_up(antennas)
+  coloring.color(edit board)
   freeing.make_room(edit board, antennas, pasts)
 }
 
@@ -68,7 +70,7 @@ fn restore(edit board: Board, pasts: [Past]) {
     if board.tuned.channel(Id(id)) != channel { away.push((Id(id), channel)) }
   }
 
-  away.sort_by(((antenna, _)) => ~board.priorities[antenna])
+  away.sort_by_int(((antenna, _)) => -Int(board.priority(antenna)))
   loop {
     before = away.size
     away.retain(((antenna, channel)) => {

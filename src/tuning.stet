@@ -71,6 +71,33 @@ pub inline fn Tuning.set(edit self, id: Id, dial: Dial) {
   }
 }
 
+pub data Change { antenna: Id, dial: Dial }
+
+// Makes the changes on all cores. List k has those for the `region_size` antennas of region k.
+pub fn Tuning.set_by_region(edit self, region_size: Size, changes: [List<Change>]) {
+  base = @base
+  edit codes = @codes[..]
+  var has_far = List.filled(changes.size, false)
+  parallel.each_index(changes.size, number => {
+    edit own = codes.chunk_up_to(number, region_size)
+    for change in changes[number] {
+      code = code_of(change.dial, base)
+      own[change.antenna - number * region_size] = code
+      if code == far_code { has_far[number] = true }
+    }
+  })
+
+  for number, region in changes {
+    if has_far[number] {
+      for change in region { @set(change.antenna, change.dial) }
+    }
+  }
+}
+
+pub inline fn Tuning.each_waiting(self, start: Size, end: Size, visit: fn(Id)) {
+  each_where(start, end, id => @codes[id] == waiting_code, visit)
+}
+
 // These return antennas in order of id.
 pub simd fn Tuning.waiting(self) -> List<Id> {
   ids_where(@size(), id => @codes[id] == waiting_code)
@@ -87,22 +114,24 @@ pub simd fn Tuning.changed_from(self, other: Tuning) -> List<Id> {
 }
 
 inline fn ids_where(size: Size, is_wanted: fn(Int) -> Bool) -> List<Id> {
-  var found = List<Id>(), start = 0
-  while start + 64 <= size {
-    var wanted = masks.bitmask_x64(k => is_wanted(start + k))
-    while wanted != 0 {
-      found.push(Id(start + masks.first_set_bit(wanted)))
-      wanted = masks.clear_first_set_bit(wanted)
+  var found = List<Id>()
+  each_where(0, size, is_wanted, id => found.push(id))
+  found
+}
+
+inline fn each_where(start: Size, end: Size, is_wanted: fn(Int) -> Bool, visit: fn(Id)) {
+  for from in start..end by 64 {
+    var wanted = if from + 64 <= end {
+      masks.bitmask_x64(k => is_wanted(from + k))
+    } else {
+      masks.bitmask_x64(k => from + k < end and is_wanted(from + k))
     }
 
-    start += 64
+    while wanted != 0 {
+      visit(Id(from + masks.first_set_bit(wanted)))
+      wanted = masks.clear_first_set_bit(wanted)
+    }
   }
-
-  for id in start..size {
-    if is_wanted(id) { found.push(Id(id)) }
-  }
-
-  found
 }
 
 pub fn Tuning.channels(self) -> List<Channel?> { List.filled_by(@size(), id => @channel(Id(id))) }
