@@ -2,6 +2,7 @@
 import parallel
 import ./channels { Channel, Span }
 import ./graph { Graph, Link, Links, gap_of, neighbor_of }
+import ./id_set { IdSet }
 import ./lines { Mistake }
 import ./network { Network }
 import ./roster { Id, Roster }
@@ -49,13 +50,6 @@ pub inline fn Board.priority(self, id: Id) -> u64 {
   (u64(crowding.bits()) << 32) | u64(scramble(id))
 }
 
-// Returns the antennas from the highest priority down.
-pub fn Board.by_priority(self, antennas: [Id]) -> List<Id> {
-  var ranked = parallel.map(antennas, antenna => (@priority(antenna), antenna))
-  ranked.sort_by_int(((priority, _)) => -Int(priority))
-  ranked.map(((_, antenna)) => antenna)
-}
-
 // Each step can be undone, so no two ids give the same result.
 fn scramble(id: Id) -> u32 {
   var mixed = id *% 0x9e37_79b1
@@ -79,9 +73,45 @@ pub fn Board.line_up(edit self, antennas: [Id]) {
   for antenna in antennas { @tuned.set(antenna, :waiting) }
 }
 
-pub inline fn Board.prefetch_place(self, antenna: Id) {
-  @graph.prefetch_start(antenna)
-  @roster.permit_numbers.prefetch(antenna)
+// How many antennas ahead their links are sent for.
+const lookahead = 8
+
+// Starts loading what will soon be needed, for a loop that's at this place among the antennas.
+pub inline fn Board.prefetch_ahead(self, antennas: [Id], at: Size) {
+  if antennas.get(at + lookahead) is some(later) { @graph.prefetch_links(later) }
+  later = antennas.get(at + 2 * lookahead) else return
+  @graph.prefetch_start(later)
+  @roster.permit_numbers.prefetch(later)
+}
+
+// Returns the antennas and their neighbors, once each and in rising order.
+pub fn Board.with_neighbors(self, antennas: [Id]) -> List<Id> {
+  // A set costs a little for each antenna in the network, which a few links wouldn't repay.
+  few = @roster.size() / 256
+  if antennas.size < few and antennas.sum(antenna => @graph.links(antenna).size()) < few {
+    var found = antennas.list()
+    for antenna in antennas {
+      @graph.links(antenna).each(link => found.push(link.neighbor))
+    }
+
+    found.sort()
+    found.dedup()
+    return found
+  }
+
+  parallel
+    .fold(
+      antennas.size,
+      min(antennas.size / 1024 + 1, 8),
+      IdSet.new(@roster.size()),
+      (edit set, at) => {
+        @prefetch_ahead(antennas, at)
+        set.add(antennas[at])
+        @graph.links(antennas[at]).each(link => set.add(link.neighbor))
+      },
+      (edit set, take other) => set.add_all(other),
+    )
+    .list()
 }
 
 // Returns the link to the first antenna in the network that's too close to this channel.
@@ -128,9 +158,5 @@ pub fn Board.free_channels(self, antenna: Id) -> List<Span> {
 
 pub fn Board.lowest_free_channel(self, antenna: Id) -> Channel? {
   bits = @free_bits(antenna) else return @free_channels(antenna).first()?.low
-  @lowest_of(bits)
-}
-
-pub inline fn Board.lowest_of(self, bits: u64) -> Channel? {
-  if bits == 0 { none } else { @tuned.base + Channel(bits.trailing_zeros()) }
+  window.lowest(bits, @tuned.base)
 }

@@ -6,8 +6,9 @@ test "an antenna with fewer channels, or more neighbors, comes first" {
     apart hub picky 2
     apart hub easy 2
     """)
-  (hub, picky, easy) = (Id(0), Id(1), Id(2))
-  expect Board.new(network).by_priority([hub, picky, easy]) == [picky, hub, easy]
+  board = Board.new(network)
+  (hub, picky, easy) = (board.priority(0), board.priority(1), board.priority(2))
+  expect picky > hub > easy
 }
 
 test "locks that are too close are refused, and locks that are just far enough apart aren't" {
@@ -19,4 +20,11 @@ test "locks that are too close are refused, and locks that are just far enough a
     message: "a and b are both locked, but aren't 3 apart",
     ..,
   }
+}
+
+test "neighbors are found the same way in a small network and a large one" {
+  var file = "apart a1 a2 1\napart a2 a3 1\napart a0 a1 1\napart a4 a3 1\n"
+  for id in 0..each(5, 2000) { file.add("antenna a{id} s 1\n") }
+  network = Network.parse(file)
+  expect Board.new(network).with_neighbors([2, 1]) == [0, 1, 2, 3]
 }

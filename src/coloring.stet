@@ -16,9 +16,6 @@ const most_regions = 16
 // A round with fewer antennas than this isn't worth waking the threads for.
 const usual_threshold = 128
 
-// How many antennas ahead their links are sent for.
-const lookahead = 8
-
 // `waits` has how many higher-priority neighbors each antenna from `start` on is still waiting for.
 type Region { start: Size, waits: List<u32>, ready: List<Id> }
 
@@ -96,9 +93,7 @@ simd fn decide(
   codes = board.tuned.codes[..]
   var count: Size = 0
   for at, antenna in ready {
-    if ready.get(at + 2 * lookahead) is some(later) { board.prefetch_place(later) }
-    if ready.get(at + lookahead) is some(later) { board.graph.prefetch_links(later) }
-
+    board.prefetch_ahead(ready, at)
     links = board.graph.links(antenna)
     notes.unsorted.grow_to(count + links.size(), 0)
     edit unsorted = notes.unsorted[..]
@@ -117,7 +112,7 @@ simd fn decide(
 
     free = window.without(board.allowed_bits(antenna, links), ruled_out)
     channel = if free is some(bits) {
-      board.lowest_of(bits)
+      window.lowest(bits, board.tuned.base)
     } else {
       board.lowest_free_channel(antenna)
     }

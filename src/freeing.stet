@@ -6,14 +6,17 @@
 import parallel
 import ./board { Board }
 import ./channels { Channel, Gap, Span }
-import ./graph { Links, most_unsorted }
+import ./choices { Choices }
+import ./graph { Links, most_unsorted, neighbor_of }
+import ./id_set { IdSet }
 import ./roster { Id }
 import ./old_plan { Past }
+import ./window
 
 data Move { antenna: Id, was: Channel, to: Channel }
 
 // The moves are in order of id.
-data Proposal { channel: Channel, moves: List<Move> }
+data Proposal { antenna: Id, priority: u64, channel: Channel, moves: List<Move> }
 
 // A neighbor that could move, and the channels that it rules out if it stays.
 data Blocker { antenna: Id, channel: Channel, gap: Gap, span: Span }
@@ -22,76 +25,98 @@ data Blocker { antenna: Id, channel: Channel, gap: Gap, span: Span }
 // always fits, so every round but the last tunes at least one.
 pub fn make_room(edit board: Board, antennas: [Id], pasts: [Past]) {
   var waiting = antennas.filter(antenna => board.tuned.channel(antenna) is none)
-  var takes_part = List.filled(board.roster.size(), false)
-  for antenna in waiting { takes_part[antenna] = true }
+  if waiting.is_empty() { return }
+  var takes_part = IdSet.new(board.roster.size())
+  for antenna in waiting { takes_part.add(antenna) }
 
-  var seen = List.filled(board.roster.size(), false)
-  var choices = List.filled_by(board.roster.size(), _ => List<Span>())
+  everyone = copy waiting
+  var choices = Choices.new(board, board.with_neighbors(everyone))
   while not waiting.is_empty() {
-    waiting = board.by_priority(waiting)
-    near = with_neighbors(board, waiting, edit seen)
-    for at, set in take parallel.map(near, antenna => choices_of(board, antenna)) {
-      choices[near[at]] = set
-    }
-
+    proposals = propose_all(board, choices, pasts, waiting)
     var changed = List<Id>()
-    for at, found in parallel.map(waiting, antenna => propose(board, choices, pasts, antenna)) {
-      proposal = found else continue
-      if not apply(edit board, waiting[at], proposal) { continue }
-      changed.push(waiting[at])
+    for proposal in proposals {
+      if not apply(edit board, proposal) { continue }
+      changed.push(proposal.antenna)
       for move in proposal.moves { changed.push(move.antenna) }
     }
 
-    // A proposal depends only on the antennas within two links, so the rest needn't try again.
-    affected = with_neighbors(board, with_neighbors(board, changed, edit seen), edit seen)
-    waiting =
-      affected.filter(antenna => takes_part[antenna] and board.tuned.channel(antenna) is none)
-  }
-}
+    stale = board.with_neighbors(changed)
+    choices.update(board, stale)
 
-// Returns the antennas and their neighbors, once each. `seen` is all false before and after.
-fn with_neighbors(board: Board, antennas: [Id], edit seen: [Bool]) -> List<Id> {
-  var found = List<Id>()
-  for antenna in antennas {
-    if not replace(edit seen[antenna], true) { found.push(antenna) }
-    board.graph.links(antenna).each(link => {
-      if not replace(edit seen[link.neighbor], true) { found.push(link.neighbor) }
+    // A proposal depends only on the antennas within two links, so the rest would find nothing
+    // again. After many changes, it's quicker to let them try than to work out who they are.
+    affected = if stale.size > everyone.size { copy everyone } else { board.with_neighbors(stale) }
+    waiting = affected.filter(antenna => {
+      takes_part.has(antenna) and board.tuned.channel(antenna) is none
     })
   }
-
-  for antenna in found { seen[antenna] = false }
-  found
 }
 
-// Returns the channels that a tuned antenna could be on, or nothing if it can't leave its own.
-fn choices_of(board: Board, antenna: Id) -> List<Span> {
-  if board.tuned.channel(antenna) is none or board.roster.permit(antenna).lock is not none {
-    return []
+const batch_size = 64
+
+// Returns the proposals in order of priority.
+fn propose_all(board: Board, choices: Choices, pasts: [Past], waiting: [Id]) -> List<Proposal> {
+  var proposals = List<Proposal>()
+  batches = waiting.chunks(batch_size).list()
+  for found in take parallel.map(batches, batch => propose_each(board, choices, pasts, batch)) {
+    proposals.append(found)
   }
 
-  free = board.free_channels(antenna)
-  if channels.count(free) > 1 { free } else { [] }
+  proposals.sort_by_int(proposal => -Int(proposal.priority))
+  proposals
+}
+
+simd fn propose_each(board: Board, choices: Choices, pasts: [Past], batch: [Id]) -> List<Proposal> {
+  var proposals = List<Proposal>()
+  for at, antenna in batch {
+    board.prefetch_ahead(batch, at)
+    if propose(board, choices, pasts, antenna) is some(proposal) { proposals.push(proposal) }
+  }
+
+  proposals
+}
+
+// Returns the antenna's allowed channels that only neighbors who can move rule out.
+inline fn open_channels(board: Board, choices: Choices, antenna: Id) -> List<Span> {
+  links = board.graph.links(antenna)
+  var ruled_out: u64 = 0
+  for link in links.narrow {
+    bits = window.ruled_out_by(link, board.tuned.codes[neighbor_of(link)])
+    ruled_out |= bits * u64(not choices.can_move(neighbor_of(link)))
+  }
+
+  if window.without(board.allowed_bits(antenna, links), ruled_out) is some(open) {
+    return window.set_of(open, board.tuned.base)
+  }
+
+  var fixed = List<Span>()
+  links.each(link => {
+    channel = board.tuned.channel(link.neighbor) else return
+    if not choices.can_move(link.neighbor) { fixed.push(channels.too_close_to(channel, link.gap)) }
+  })
+
+  channels.without(board.roster.permit(antenna).allowed, edit fixed)
 }
 
 // Returns the way to tune this antenna that takes the fewest antennas off their old plan's
 // channels, then the fewest moves, and then the lowest channel.
-fn propose(board: Board, choices: [List<Span>], pasts: [Past], antenna: Id) -> Proposal? {
-  var fixed = List<Span>(), blockers = List<Blocker>()
+inline fn propose(board: Board, choices: Choices, pasts: [Past], antenna: Id) -> Proposal? {
+  open = open_channels(board, choices, antenna)
+  if open.is_empty() { return none }
+
+  var blockers = List<Blocker>()
   board.graph.links(antenna).each(link => {
+    if not choices.can_move(link.neighbor) { return }
     channel = board.tuned.channel(link.neighbor) else return
     span = channels.too_close_to(channel, link.gap)
-    if choices[link.neighbor].is_empty() {
-      fixed.push(span)
-    } else {
+    if channels.overlaps(open, span) {
       blockers.push(Blocker { antenna: link.neighbor, channel, gap: link.gap, span })
     }
   })
 
-  open = channels.without(board.roster.permit(antenna).allowed, edit fixed)
-  if open.is_empty() { return none }
-
   // The sweep goes up the channels, and `active` has the blockers of the current one.
   blockers.sort_by(blocker => blocker.span.low)
+  priority = board.priority(antenna)
   var best: Proposal? = none, best_cost = (0, 0), active = List<Blocker>(), next = 0
   for channel in candidates(open, blockers) {
     while next < blockers.size and blockers[next].span.low <= channel {
@@ -105,7 +130,7 @@ fn propose(board: Board, choices: [List<Span>], pasts: [Past], antenna: Id) -> P
     if best is not none and best_cost <= cost { continue }
     active.sort_by(blocker => blocker.antenna)
     moves = move_away(board, choices, active, channel) else continue
-    best = Proposal { channel, moves }
+    best = Proposal { antenna, priority, channel, moves }
     best_cost = cost
   }
 
@@ -130,18 +155,13 @@ fn candidates(open: [Span], blockers: [Blocker]) -> List<Channel> {
 }
 
 // Finds each blocker in turn a channel that's clear of this one, and of the earlier moves.
-fn move_away(
-  board: Board,
-  choices: [List<Span>],
-  blockers: [Blocker],
-  channel: Channel,
-) -> List<Move>? {
+fn move_away(board: Board, choices: Choices, blockers: [Blocker], channel: Channel) -> List<Move>? {
   var moves = List<Move>()
   for blocker in blockers {
     var blocked = ruled_out_by(moves, board.graph.links(blocker.antenna))
     blocked.push(channels.too_close_to(channel, blocker.gap))
-    left = channels.without(choices[blocker.antenna], edit blocked)
-    moves.push(Move { antenna: blocker.antenna, was: blocker.channel, to: (try left.first()).low })
+    to = try choices.lowest(blocker.antenna, board.tuned.base, edit blocked)
+    moves.push(Move { antenna: blocker.antenna, was: blocker.channel, to })
   }
 
   moves
@@ -167,7 +187,8 @@ fn ruled_out_by(moves: [Move], links: Links) -> List<Span> {
 }
 
 // Returns false, and changes nothing, if an earlier proposal of this round has got in the way.
-fn apply(edit board: Board, antenna: Id, proposal: Proposal) -> Bool {
+fn apply(edit board: Board, proposal: Proposal) -> Bool {
+  antenna = proposal.antenna
   if proposal.moves.any(move => board.tuned.channel(move.antenna) != move.was) { return false }
   for move in proposal.moves { board.tune(move.antenna, move.to) }
   board.tune(antenna, proposal.channel)

@@ -15,6 +15,15 @@ fn run(low: Int, high: Int) -> u64 {
   if start < end { (u64(1) << end) - (u64(1) << start) } else { 0 }
 }
 
+// Returns those of the span's channels that are in the window.
+pub fn overlap(span: Span, base: Channel) -> u64 {
+  run(Int(span.low) - Int(base), Int(span.high) - Int(base))
+}
+
+pub inline fn lowest(bits: u64, base: Channel) -> Channel? {
+  if bits == 0 { none } else { base + Channel(bits.trailing_zeros()) }
+}
+
 pub fn bits_of(set: [Span], base: Channel) -> u64 {
   var bits: u64 = 0
   for span in set {
