@@ -10,7 +10,7 @@ import ./choices { Choices }
 import ./graph { Links, most_unsorted, neighbor_of }
 import ./id_set { IdSet }
 import ./roster { Id }
-import ./old_plan { Past }
+import ./tuning { Tuning }
 import ./window
 
 data Move { antenna: Id, was: Channel, to: Channel }
@@ -23,7 +23,7 @@ data Blocker { antenna: Id, channel: Channel, gap: Gap, span: Span }
 
 // Tries to find a channel for each of these antennas that has none. The first proposal of a round
 // always fits, so every round but the last tunes at least one.
-pub fn make_room(edit board: Board, antennas: [Id], pasts: [Past]) {
+pub fn make_room(edit board: Board, antennas: [Id], pasts: Tuning) {
   var waiting = antennas.filter(antenna => board.tuned.channel(antenna) is none)
   if waiting.is_empty() { return }
   var takes_part = IdSet.new(board.roster.size())
@@ -55,7 +55,7 @@ pub fn make_room(edit board: Board, antennas: [Id], pasts: [Past]) {
 const batch_size = 64
 
 // Returns the proposals in order of priority.
-fn propose_all(board: Board, choices: Choices, pasts: [Past], waiting: [Id]) -> List<Proposal> {
+fn propose_all(board: Board, choices: Choices, pasts: Tuning, waiting: [Id]) -> List<Proposal> {
   var proposals = List<Proposal>()
   batches = waiting.chunks(batch_size).list()
   for found in take parallel.map(batches, batch => propose_each(board, choices, pasts, batch)) {
@@ -66,7 +66,7 @@ fn propose_all(board: Board, choices: Choices, pasts: [Past], waiting: [Id]) -> 
   proposals
 }
 
-simd fn propose_each(board: Board, choices: Choices, pasts: [Past], batch: [Id]) -> List<Proposal> {
+simd fn propose_each(board: Board, choices: Choices, pasts: Tuning, batch: [Id]) -> List<Proposal> {
   var proposals = List<Proposal>()
   for at, antenna in batch {
     board.prefetch_ahead(batch, at)
@@ -100,7 +100,7 @@ inline fn open_channels(board: Board, choices: Choices, antenna: Id) -> List<Spa
 
 // Returns the way to tune this antenna that takes the fewest antennas off their old plan's
 // channels, then the fewest moves, and then the lowest channel.
-inline fn propose(board: Board, choices: Choices, pasts: [Past], antenna: Id) -> Proposal? {
+inline fn propose(board: Board, choices: Choices, pasts: Tuning, antenna: Id) -> Proposal? {
   open = open_channels(board, choices, antenna)
   if open.is_empty() { return none }
 
@@ -125,7 +125,7 @@ inline fn propose(board: Board, choices: Choices, pasts: [Past], antenna: Id) ->
     }
 
     active.retain(blocker => blocker.span.high >= channel)
-    retunes = active.count(blocker => pasts[blocker.antenna] == :on(blocker.channel))
+    retunes = active.count(blocker => pasts.channel(blocker.antenna) == blocker.channel)
     cost = (retunes, active.size)
     if best is not none and best_cost <= cost { continue }
     active.sort_by(blocker => blocker.antenna)

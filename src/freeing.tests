@@ -11,7 +11,7 @@ fn after_making_room(file: Str, start: [Channel?]) -> List<Channel?> {
   }
 
   antennas = board.tuned.untuned()
-  make_room(edit board, antennas, List.filled(board.tuned.size(), Past.added))
+  make_room(edit board, antennas, Tuning.all_waiting(board.tuned.size(), 0))
   board.tuned.channels()
 }
 
@@ -86,7 +86,7 @@ test "nobody loses a channel, and nobody is left out whom one move would help" (
   board.line_up(antennas)
   coloring.color(edit board)
   before = copy board.tuned.channels()
-  make_room(edit board, antennas, List.filled(board.tuned.size(), Past.added))
+  make_room(edit board, antennas, Tuning.all_waiting(board.tuned.size(), 0))
   for id, tuned in board.tuned.channels() {
     if tuned is some(channel) {
       expect sample.masts[id].allowed.has(channel)

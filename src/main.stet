@@ -67,8 +67,7 @@ fn plan(network_file: cli.File, out: cli.File?) -> Report {
 
 fn repair(network_file: cli.File, plan_file: cli.File, out: cli.File?) -> Report {
   network = read_network(network_file, out)
-  plan_text = io.read(plan_file.path()) catch e { fail unreadable(e) }
-  old_plan = OldPlan.parse(plan_text, network) catch mistake { fail bad_input(plan_file, mistake) }
+  old_plan = read_old_plan(plan_file, network)
   planner.repair(network, old_plan) catch mistake { fail bad_input(network_file, mistake) }
 }
 
@@ -83,6 +82,15 @@ fn read_network(file: cli.File, out: cli.File?) -> Network {
   if source.read_in_place(file.path(), Network.read) is some(network) { return network }
   text = io.read(file.path()) catch e { fail unreadable(e) }
   Network.parse(text) catch mistake { fail bad_input(file, mistake) }
+}
+
+fn read_old_plan(file: cli.File, network: Network) -> OldPlan {
+  if source.read_in_place(file.path(), each => OldPlan.read(each, network)) is some(old_plan) {
+    return old_plan
+  }
+
+  text = io.read(file.path()) catch e { fail unreadable(e) }
+  OldPlan.parse(text, network) catch mistake { fail bad_input(file, mistake) }
 }
 
 fn unreadable(error: io.Error) -> Failure {

@@ -90,17 +90,12 @@ test "a network is the same however it's laid out and cut" (seed: u32, size: u8)
     == sample.pairs.map(pair => (pair.first, pair.second, pair.gap)).sorted()
 }
 
-fn succeeds_in<E>(check: fn() fails E) -> Bool {
-  check() catch _ { return false }
-  true
-}
-
 test "a damaged file is refused exactly if proofreading finds a mistake" (seed: u32) {
   whole = samples.sample(seed).renamed(seed).untidy_file(seed)
   for attempt in 0..20 {
     file = samples.damaged(whole, seed +% u32(attempt))
-    expect succeeds_in(() => { _ = Network.read(Source.of(file)) })
-      == succeeds_in(() => proofreading.check_network(file))
+    expect samples.passes(() => { _ = Network.read(Source.of(file)) })
+      == samples.passes(() => proofreading.check_network(file))
   }
 }
 

@@ -1,3 +1,11 @@
+import random
+import ./lines { Mistake }
+import ./samples
+
+fn dials_of(plan: OldPlan) -> List<Dial> {
+  List.filled_by(plan.pasts.size(), id => plan.pasts.dial(Id(id)))
+}
+
 fn parsed(file: [u8]) -> OldPlan {
   OldPlan.parse(file, Network.parse("antenna a s 1-9 locked 2\nantenna b s 1-9\nantenna c s 1-9"))
 }
@@ -5,7 +13,7 @@ fn parsed(file: [u8]) -> OldPlan {
 const whole = "blocked c by a=2\nchannel gone 4\nchannel a 2\nrevisit s: c has no channel\nend"
 
 test "antennas are matched by name, in any order" {
-  expect parsed(whole) == OldPlan { pasts: [:on(2), :added, :blocked], removed: 1 }
+  expect dials_of(parsed(whole)) == [:on(2), :waiting, :off] and parsed(whole).removed == 1
   expect parsed("blocked gone by a=2\nend").removed == 1
 }
 
@@ -25,4 +33,39 @@ test complaint {
   "channel b 3\n"               => "the plan has no 'end' line, so it may be cut short"
   "end\nchannel b 3"            => "the plan goes on after its 'end' line"
   "apart a b 1"                 => "expected 'channel', 'blocked', 'revisit' or 'end', but found 'apart'"
+}
+
+test "a plan is the same however it's laid out and cut" (seed: u32, size: u8, is_shuffled: Bool) {
+  sample = samples.sample(seed).scaled(samples.any_scale(seed)).renamed(seed)
+  network = Network.parse(sample.file())
+  var rng = random.new(seed), entries: List<Text> = ["channel gone 1"]
+  expected = sample.masts.map(mast => {
+    channel = mast.lock else mast.allowed[rng.below(mast.allowed.size)]
+    dial = [Dial.waiting, :off, :on(channel), :on(channel), :on(channel)][rng.below(5)]
+    if dial is :off { entries.push("blocked {mast.name} by") }
+    if dial is :on(_) { entries.push("channel {mast.name} {channel}") }
+    dial
+  })
+
+  if is_shuffled { rng.shuffle(edit entries) }
+  file = samples.untidy(entries + ["end", "revisit s: later"], edit rng)
+  plan = OldPlan.read(Source.of(file, 1 + Int(size), 1 + Int(size) / 2), network)
+  expect dials_of(plan) == expected and plan.removed == 1
+
+  for attempt in 0..20 {
+    damaged = samples.damaged(file, seed +% u32(attempt))
+    expect samples.passes(() => { _ = OldPlan.read(Source.of(damaged, 1 + Int(size)), network) })
+      == samples.passes(() => proofreading.check_plan(damaged, network))
+  }
+}
+
+test "a repeat, or a line after the end, is refused in whichever part it is" {
+  network = Network.parse("antenna a s 1\nantenna b s 1")
+  file = each(
+    "channel a 1\nchannel b 1\nchannel b 1\nend",
+    "channel a 1\nend\nchannel b 1\n",
+    "end\nchannel gone 1",
+    "end\nend",
+  )
+  expect OldPlan.read(Source.of(file, each(1..40)), network) fails Refused {}
 }

@@ -2,6 +2,8 @@
 // that something is wrong. These read the whole file plainly, and choose the mistake to report.
 import parallel
 import ./lines { Mistake, Reader }
+import ./network { Network }
+import ./roster { Id }
 import ./statements { Apart }
 
 // A separation's names are checked once this many separations have been read.
@@ -58,4 +60,53 @@ fn check_names(apart: Apart, line: Reader, known: Set<[u8]>) {
   }
 
   if apart.first == apart.second { fail line.mistake("an antenna can't be apart from itself") }
+}
+
+type Listed = antenna(Id) | removed | end
+
+pub fn check_plan(file: [u8], network: Network) {
+  var is_listed = List.filled(network.roster.size(), false), has_ended = false
+  for piece in parallel.map(lines.pieces(file), piece => read_listed(piece, network)) {
+    for listed in piece {
+      if has_ended {
+        fail Mistake { message: "the plan goes on after its 'end' line" }
+      }
+
+      has_ended = listed is :end
+      if listed is :antenna(id) and replace(edit is_listed[id], true) {
+        fail Mistake { message: "antenna {network.roster.name_text(id)} is listed twice" }
+      }
+    }
+  }
+
+  // Without this, every antenna after the cut would count as added, and might get a new channel.
+  if not has_ended {
+    fail Mistake { message: "the plan has no 'end' line, so it may be cut short" }
+  }
+}
+
+fn read_listed(take reader: Reader, network: Network) -> List<Listed> {
+  var found = List<Listed>()
+  while reader.next_line() is some(keyword) {
+    entry = statements.read_entry(keyword, edit reader) else continue
+    :antenna(name, dial) = entry else {
+      found.push(:end)
+      continue
+    }
+
+    id = network.find(name) else {
+      found.push(:removed)
+      continue
+    }
+
+    if network.roster.permit(id).lock is some(lock) and dial is some(channel) and channel != lock {
+      fail reader.mistake(
+        "{name.utf8_lossy()} is on channel {channel} here, but is locked to {lock}"
+      )
+    }
+
+    found.push(:antenna(id))
+  }
+
+  found
 }

@@ -38,19 +38,10 @@ pub fn Report.new(plan: Plan, graph: Graph, old_plan: read OldPlan?) -> Report {
 }
 
 fn changes_since(old_plan: OldPlan, plan: Plan) -> Text {
-  var added = 0, retuned = 0, lost = 0
-  for id, past in old_plan.pasts {
-    match past {
-      :added => added += 1
-      :blocked => {}
-      :on(was) => if plan.tuned.channel(Id(id)) is some(now) {
-        retuned += Int(now != was)
-      } else {
-        lost += 1
-      }
-    }
-  }
-
+  added = old_plan.pasts.waiting().size
+  were_on = plan.tuned.changed_from(old_plan.pasts).filter(id => old_plan.pasts.dial(id) is :on(_))
+  lost = were_on.count(id => plan.tuned.channel(id) is none)
+  retuned = were_on.size - lost
   "{added.with_commas()} added, {old_plan.removed.with_commas()} removed, "
     + "{retuned.with_commas()} retuned, {lost.with_commas()} off the air"
 }
@@ -79,7 +70,7 @@ fn jobs_by_site(plan: Plan, old_plan: read OldPlan?) -> Map<Text, Text> {
   var jobs = Map<Text, Text>()
   for id, now in plan.tuned.channels() {
     // A first plan has nothing to differ from.
-    was = if old_plan is some(earlier) { earlier.pasts[id].channel() } else { now }
+    was = if old_plan is some(earlier) { earlier.pasts.channel(Id(id)) } else { now }
     change = job(was, now) else continue
     edit work = jobs.get_or_insert(plan.roster.site_text(Id(id)), "")
     work.add("{if work.is_empty() { "" } else { ", " }}{plan.roster.name_text(Id(id))} {change}")

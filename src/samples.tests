@@ -127,6 +127,11 @@ pub fn damaged(file: Str, seed: u32) -> List<u8> {
   bytes
 }
 
+pub fn passes<E>(check: fn() fails E) -> Bool {
+  check() catch _ { return false }
+  true
+}
+
 pub fn Sample.locks(self) -> List<u32?> { @masts.map(mast => mast.lock) }
 
 // Returns the antennas that are too close to this channel, in order.

@@ -1,5 +1,5 @@
-// The two kinds of line in a network file, read a word at a time. The keyword has been read.
-import ./channels { Gap, Span }
+// The kinds of line in a network file and a plan, read a word at a time. The keyword has been read.
+import ./channels { Channel, Gap, Span }
 import ./lines { Reader }
 import ./permit { Permit }
 
@@ -57,4 +57,26 @@ pub fn read_apart(edit reader: Reader) -> Apart {
   gap = reader.number("a separation")
   reader.finish_line()
   Apart { first, second, gap }
+}
+
+// An antenna that has no channel is blocked.
+pub type Entry = antenna(name: [u8], channel: Channel?) | end
+
+// Reads a plan's line. Returns none for a site to revisit, since a repair has no use for those.
+pub fn read_entry(keyword: [u8], edit reader: Reader) -> Entry? {
+  if keyword == "channel" {
+    name = reader.word("an antenna's name")
+    channel = reader.number("a channel")
+    reader.finish_line()
+    return :antenna(name, channel)
+  }
+
+  if keyword == "blocked" { return :antenna(reader.word("an antenna's name"), none) }
+  if keyword == "revisit" { return none }
+  if keyword != "end" {
+    fail reader.unexpected(keyword, "'channel', 'blocked', 'revisit' or 'end'")
+  }
+
+  reader.finish_line()
+  :end
 }

@@ -17,7 +17,7 @@ pub const waiting_code: u8 = 1
 pub const base_code: u8 = 2
 pub const far_code: u8 = 255
 
-// `far` stays empty until some antenna has a `far_code`.
+// `far` only reaches as far as it has to, and so is usually empty.
 pub type Tuning { pub readonly base: Channel, pub readonly codes: List<u8>, far: List<Channel> }
 
 const chunk_size = 1 << 14
@@ -37,6 +37,10 @@ pub inline fn Tuning.filled_by(size: Size, base: Channel, dial_of: pure fn(Id) -
   })
 
   Tuning { base, codes, far }
+}
+
+pub fn Tuning.all_waiting(size: Size, base: Channel) -> Tuning {
+  Tuning { base, codes: List.filled(size, waiting_code), far: [] }
 }
 
 inline fn code_of(dial: Dial, base: Channel) -> u8 {
@@ -69,6 +73,25 @@ pub inline fn Tuning.set(edit self, id: Id, dial: Dial) {
     @far.grow_to(@codes.size, 0)
     @far[id] = channel
   }
+}
+
+pub inline fn Tuning.push(edit self, dial: Dial) {
+  @codes.push(off_code)
+  @set(Id(@codes.size - 1), dial)
+}
+
+// Copies some of another tuning's dials. Returns false if any that they'd replace isn't waiting.
+pub fn Tuning.fill_waiting(edit self, first: Id, other: Tuning, from: Size, size: Size) -> Bool {
+  require other.base == @base
+
+  edit codes = @codes[first..first + size]
+  if codes.count(code => code == waiting_code) < size { return false }
+  codes.copy_from(other.codes[from..from + size])
+  if not other.far.is_empty() {
+    for step in 0..size { @set(Id(first + step), other.dial(Id(from + step))) }
+  }
+
+  true
 }
 
 pub data Change { antenna: Id, dial: Dial }
