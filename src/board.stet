@@ -1,7 +1,7 @@
 // A plan that's being worked on: the network, and the channels that its antennas have so far.
 import parallel
 import ./channels { Channel, Span }
-import ./graph { Graph, Link, Links, gap_of, neighbor_of }
+import ./graph { Graph, Links, gap_of, neighbor_of }
 import ./id_set { IdSet }
 import ./lines { Mistake }
 import ./network { Network }
@@ -17,22 +17,37 @@ pub type Board {
   permit_bits: List<u64>,
 }
 
-// Starts with just the locked antennas tuned. Fails if two of them are too close.
+// Starts with just the locked antennas tuned, and the rest waiting.
 pub fn Board.new(network: Network) -> Board {
   roster = network.roster
-  graph = Graph.new(roster.size(), network.separations)
-  tuned =
-    Tuning.filled_by(roster.size(), roster.lowest_channel(), id => Dial.of(roster.permit(id).lock))
-  permit_bits = roster.permits.map(permit => window.bits_of(permit.allowed, tuned.base))
-  board = Board { roster, graph, tuned, permit_bits }
-  for id in 0..roster.size() {
-    lock = board.tuned.channel(Id(id)) else continue
-    clash = board.clash(Id(id), lock) else continue
-    names = "{roster.name_text(Id(id))} and {roster.name_text(clash.neighbor)}"
-    fail Mistake { message: "{names} are both locked, but aren't {clash.gap} apart" }
-  }
+  tuned = Tuning.filled_by(roster.size(), roster.lowest_channel(), id => {
+    if roster.permit(id).lock is some(lock) { :on(lock) } else { :waiting }
+  })
 
+  board = Board.of(roster, Graph.new(roster.size(), network.separations), tuned)
+  board.check_locks(board.tuned.on_air())
   board
+}
+
+// The locked antennas have to be on their locks.
+pub fn Board.of(roster: Roster, take graph: Graph, take tuned: Tuning) -> Board {
+  permit_bits = roster.permits.map(permit => window.bits_of(permit.allowed, tuned.base))
+  Board { roster, graph, tuned, permit_bits }
+}
+
+// Fails if one of these antennas is locked too close to another locked one. They're in order.
+pub fn Board.check_locks(self, antennas: [Id]) {
+  for at, antenna in antennas {
+    @prefetch_ahead(antennas, at)
+    lock = @roster.permit(antenna).lock else continue
+    if @is_free(antenna, lock) { continue }
+    for link in @graph.links(antenna).sorted() {
+      other = @roster.permit(link.neighbor).lock else continue
+      if (Int(other) - Int(lock)).abs() >= link.gap { continue }
+      names = "{@roster.name_text(antenna)} and {@roster.name_text(link.neighbor)}"
+      fail Mistake { message: "{names} are both locked, but aren't {link.gap} apart" }
+    }
+  }
 }
 
 // No two antennas have the same priority, and the higher one is served first.
@@ -114,16 +129,11 @@ pub fn Board.with_neighbors(self, antennas: [Id]) -> List<Id> {
     .list()
 }
 
-// Returns the link to the first antenna in the network that's too close to this channel.
-pub fn Board.clash(self, antenna: Id, channel: Channel) -> Link? {
-  var first: Link? = none
-  @graph.links(antenna).each(link => {
-    other = @tuned.channel(link.neighbor) else return
-    if (Int(other) - Int(channel)).abs() >= link.gap { return }
-    if first is none or first is some(found) and link.neighbor < found.neighbor { first = link }
+// Returns true if no neighbor is too close to this channel.
+pub fn Board.is_free(self, antenna: Id, channel: Channel) -> Bool {
+  not @graph.links(antenna).any(link => {
+    @tuned.channel(link.neighbor) is some(other) and (Int(other) - Int(channel)).abs() < link.gap
   })
-
-  first
 }
 
 // Returns the antenna's allowed channels, or `window.outside` if bits won't do for it.

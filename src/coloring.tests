@@ -13,7 +13,6 @@ test "the rounds give the same plan as going one by one in order of priority" (s
     expected[antenna] = sample.lowest_free(expected, antenna)
   }
 
-  board.line_up(antennas)
   color(edit board, each(0, 3, usual_threshold))
   expect board.tuned.channels() == expected
 }
@@ -24,7 +23,6 @@ test "a long row of like antennas takes only a few rounds" {
   for id in 1..3000 { file.add("apart a{id - 1} a{id} 1\n") }
   network = Network.parse(file)
   var board = Board.new(network)
-  board.line_up(board.tuned.untuned())
   expect color(edit board) <= 12
   expect board.tuned.untuned().is_empty()
 }

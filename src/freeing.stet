@@ -192,8 +192,8 @@ fn apply(edit board: Board, proposal: Proposal) -> Bool {
   if proposal.moves.any(move => board.tuned.channel(move.antenna) != move.was) { return false }
   for move in proposal.moves { board.tune(move.antenna, move.to) }
   board.tune(antenna, proposal.channel)
-  fits = board.clash(antenna, proposal.channel) is none
-    and proposal.moves.all(move => board.clash(move.antenna, move.to) is none)
+  fits = board.is_free(antenna, proposal.channel)
+    and proposal.moves.all(move => board.is_free(move.antenna, move.to))
   if not fits {
     for move in proposal.moves { board.tune(move.antenna, move.was) }
     board.tune(antenna, none)

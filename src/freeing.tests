@@ -83,7 +83,6 @@ test "nobody loses a channel, and nobody is left out whom one move would help" (
   network = Network.parse(file)
   var board = Board.new(network)
   antennas = board.tuned.untuned()
-  board.line_up(antennas)
   coloring.color(edit board)
   before = copy board.tuned.channels()
   make_room(edit board, antennas, Tuning.all_waiting(board.tuned.size(), 0))

@@ -52,6 +52,11 @@ pub inline fn Links.each(self, visit: fn(Link)) {
   for link in @wide { visit(link) }
 }
 
+pub inline fn Links.any(self, test: fn(Link) -> Bool) -> Bool {
+  @narrow.any(link => test(Link { neighbor: neighbor_of(link), gap: gap_of(link) }))
+    or @wide.any(test)
+}
+
 // The links of the block's antenna k are narrow[starts[k]..starts[k + 1]]. But if any of the
 // block's links doesn't fit in a word, they're wide[k], and `wide` is otherwise empty.
 data Block { starts: List<u32> = [], narrow: List<Narrow> = [], wide: List<List<Link>> = [] }
@@ -79,12 +84,16 @@ pub inline fn Graph.prefetch_links(self, antenna: Id) {
 // The separations are shared out in this many stretches, whatever the number of threads.
 const stretch_count = 32
 
+pub fn stretches_of(separations: [Batch]) -> List<[Batch]> {
+  separations.chunks(separations.size / stretch_count + 1).list()
+}
+
 pub fn Graph.new(antenna_count: Size, separations: [Batch]) -> Graph {
-  stretch_size = separations.size / stretch_count + 1
-  sent = parallel.filled_by(separations.size.ceil_div(stretch_size), stretch => {
+  stretches = stretches_of(separations)
+  sent = parallel.filled_by(stretches.size, number => {
     var sorter = Sorter.new(antenna_count), rows = Rows {}
-    for at, batch in separations.chunk_up_to(stretch, stretch_size) {
-      sorter.post_batch(stretch * stretch_size + at, batch, edit rows)
+    for at, batch in stretches[number] {
+      sorter.post_batch(number * stretches[0].size + at, batch, edit rows)
     }
 
     sorter.finish()
@@ -93,7 +102,8 @@ pub fn Graph.new(antenna_count: Size, separations: [Batch]) -> Graph {
   Graph.from_mail(antenna_count, sent, separations)
 }
 
-fn Graph.from_mail(antenna_count: Size, take sent: List<Mail>, separations: [Batch]) -> Graph {
+// `separations` has the batches that the mail points to.
+pub fn Graph.from_mail(antenna_count: Size, take sent: List<Mail>, separations: [Batch]) -> Graph {
   var inboxes = mail.deliver(sent, antenna_count)
   var blocks = List.filled(inboxes.size, Block {})
   parallel.each_index(blocks.size, number => {

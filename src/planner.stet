@@ -6,61 +6,75 @@ import ./coloring
 import ./freeing
 import ./network { Network }
 import ./old_plan { OldPlan }
+import ./permit { Permit }
 import ./plan { Plan }
 import ./report { Report }
 import ./roster { Id }
-import ./tuning { Tuning }
+import ./survey { Survey }
+import ./tuning { Dial, Tuning }
 
 pub fn plan_all(network: Network) -> Report {
   var board = Board.new(network)
-  unlocked = board.tuned.untuned()
-  settle(edit board, unlocked, Tuning.all_waiting(network.roster.size(), board.tuned.base))
+  coloring.color(edit board)
+  no_pasts = Tuning.all_waiting(network.roster.size(), board.tuned.base)
+  freeing.make_room(edit board, board.tuned.untuned(), no_pasts)
   finish(network, board, none)
 }
 
 // Keeps as much of the old plan as the network allows, and fits the added antennas into it.
 pub fn repair(network: Network, old_plan: OldPlan) -> Report {
   pasts = old_plan.pasts
-  var board = Board.new(network)
-  keep_old_channels(edit board, pasts)
+  var board = keep_old_channels(network, pasts)
 
   // Antennas that were on the air come before added ones.
-  displaced = board.tuned.untuned().filter(antenna => pasts.dial(antenna) is :on(_))
-  settle(edit board, displaced, pasts)
-  added = board.tuned.untuned().filter(antenna => pasts.dial(antenna) is :waiting)
-  settle(edit board, added, pasts)
+  untuned = board.tuned.untuned()
+  settle(edit board, untuned.filter(antenna => pasts.dial(antenna) is :on(_)), pasts)
+  settle(edit board, untuned.filter(antenna => pasts.dial(antenna) is :waiting), pasts)
 
   // A later move can make an earlier one needless.
   restore(edit board, pasts)
 
   // Antennas that were already blocked may be anywhere in the country, so nobody moves for them.
-  left_out = board.tuned.untuned()
-  board.line_up(left_out)
+  // Coloring only takes channels away, so those that have none free needn't take part.
+  board.line_up(parallel.filter(board.tuned.untuned(), antenna => {
+    board.lowest_free_channel(antenna) is not none
+  }))
+
   coloring.color(edit board)
   finish(network, board, old_plan)
 }
 
 fn settle(edit board: Board, antennas: [Id], pasts: Tuning) {
+  if antennas.is_empty() { return }
   board.line_up(antennas)
   coloring.color(edit board)
   freeing.make_room(edit board, antennas, pasts)
 }
 
 // Where the network has changed so that two old channels clash, the higher priority keeps its own.
-fn keep_old_channels(edit board: Board, pasts: Tuning) {
-  for id in 0..pasts.size() {
-    if old_channel(board, Id(id), pasts) is some(channel) { board.tune(Id(id), channel) }
-  }
+fn keep_old_channels(network: Network, pasts: Tuning) -> Board {
+  roster = network.roster
+  tuned = Tuning.filled_by(
+    roster.size(),
+    pasts.base,
+    id => starting_dial(roster.permit(id), pasts.dial(id)),
+  )
+  Survey { graph, clashing } = Survey.new(network.separations, tuned)
 
-  clashes = parallel.filled_by(pasts.size(), id => {
-    board.tuned.channel(Id(id)) is some(channel) and board.clash(Id(id), channel) is not none
-  })
-
-  for id, has_clash in clashes {
-    if has_clash and board.roster.permit(Id(id)).lock is none { board.tune(Id(id), none) }
+  var board = Board.of(roster, graph, tuned)
+  board.check_locks(clashing)
+  for antenna in board.tuned.waiting() + clashing {
+    if roster.permit(antenna).lock is none { board.tune(antenna, none) }
   }
 
   restore(edit board, pasts)
+  board
+}
+
+// An antenna waits if it was added, or if its old channel is no longer allowed.
+inline fn starting_dial(permit: Permit, past: Dial) -> Dial {
+  if permit.lock is some(lock) { return :on(lock) }
+  if past is :on(channel) and not channels.has(permit.allowed, channel) { :waiting } else { past }
 }
 
 // Puts antennas back on their old channels, in order of priority, until no more of those are free.
@@ -74,7 +88,7 @@ fn restore(edit board: Board, pasts: Tuning) {
   loop {
     before = away.size
     away.retain(((antenna, channel)) => {
-      is_free = board.clash(antenna, channel) is none
+      is_free = board.is_free(antenna, channel)
       if is_free { board.tune(antenna, channel) }
       not is_free
     })

@@ -128,6 +128,8 @@ pub simd fn Tuning.waiting(self) -> List<Id> {
 
 pub simd fn Tuning.untuned(self) -> List<Id> { ids_where(@size(), id => @codes[id] < base_code) }
 
+pub simd fn Tuning.on_air(self) -> List<Id> { ids_where(@size(), id => @codes[id] >= base_code) }
+
 // Returns the antennas that have a channel in either tuning, and not the same one in both.
 pub simd fn Tuning.changed_from(self, other: Tuning) -> List<Id> {
   require other.size() == @size(), other.base == @base
