@@ -35,6 +35,8 @@ pub fn Board.of(roster: Roster, take graph: Graph, take tuned: Tuning) -> Board 
   Board { roster, graph, tuned, permit_bits }
 }
 
+pub fn Board.into_graph(take self) -> Graph { take @graph }
+
 // Fails if one of these antennas is locked too close to another locked one. They're in order.
 pub fn Board.check_locks(self, antennas: [Id]) {
   for at, antenna in antennas {

@@ -7,6 +7,7 @@ import system
 import ./lines { Mistake }
 import ./network { Network }
 import ./old_plan { OldPlan }
+import ./output
 import ./planner
 import ./report { Report }
 import ./source
@@ -48,27 +49,32 @@ fn main() -> u8 {
 }
 
 fn run(options: Options) -> Text {
-  report = match options.command {
+  match options.command {
     :plan(network) => plan(network, options.out)
     :repair(network, old_plan) => repair(network, old_plan, options.out)
   }
+}
 
-  io.save_or_print(options.out?.path(), add => for piece in report.pieces { add(piece) }) catch e {
+fn plan(network_file: cli.File, out: cli.File?) -> Text {
+  network = read_network(network_file, out)
+  report = planner.plan_all(network) catch mistake { fail bad_input(network_file, mistake) }
+  publish(report, out)
+}
+
+fn repair(network_file: cli.File, plan_file: cli.File, out: cli.File?) -> Text {
+  network = read_network(network_file, out)
+  old_plan = read_old_plan(plan_file, network)
+  report = planner.repair(network, old_plan) catch mistake { fail bad_input(network_file, mistake) }
+  publish(report, out)
+}
+
+// Returns the summary.
+fn publish(report: Report, out: cli.File?) -> Text {
+  site_count = output.write(report, out?.path()) catch e {
     fail Failure { trouble: :lost_output, message: "the plan wasn't written: {e.unquoted()}" }
   }
 
-  report.summary
-}
-
-fn plan(network_file: cli.File, out: cli.File?) -> Report {
-  network = read_network(network_file, out)
-  planner.plan_all(network) catch mistake { fail bad_input(network_file, mistake) }
-}
-
-fn repair(network_file: cli.File, plan_file: cli.File, out: cli.File?) -> Report {
-  network = read_network(network_file, out)
-  old_plan = read_old_plan(plan_file, network)
-  planner.repair(network, old_plan) catch mistake { fail bad_input(network_file, mistake) }
+  report.summary(site_count)
 }
 
 fn read_network(file: cli.File, out: cli.File?) -> Network {

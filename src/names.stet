@@ -87,13 +87,3 @@ pub fn Spellings.spells(self, name: Name, word: [u8]) -> Bool {
   if not name.is_long() { return Name.short(word) == name }
   word.last() == name.last_byte() and word[..word.size - 1] == @stem(name)
 }
-
-pub fn Spellings.write(self, name: Name, edit out: List<u8>) {
-  if name.is_long() {
-    out.extend(@stem(name))
-    out.push(name.last_byte())
-  } else {
-    out.extend(name.high.be_bytes()[name.high.leading_zeros() / 8..])
-    out.extend(name.low.be_bytes()[name.low.leading_zeros() / 8..])
-  }
-}

@@ -7,11 +7,7 @@ import ./tuning { Tuning, base_code, far_code }
 import ./permit { Permit }
 import ./roster { Id, Roster }
 
-pub type Plan {
-  pub readonly roster: read Roster,
-  separations: [Batch],
-  pub readonly tuned: read Tuning,
-}
+pub type Plan { pub readonly roster: read Roster, separations: [Batch], pub readonly tuned: Tuning }
   claim is_safe(@roster, @separations, @tuned)
 
 spec fn is_safe(roster: Roster, separations: [Batch], tuned: Tuning) -> Bool {
@@ -40,7 +36,7 @@ spec fn is_respected(separation: Separation, tuned: Tuning) -> Bool {
 }
 
 // Returns none if these channels would break a separation, a lock or a list of allowed channels.
-pub fn Plan.checked(roster: Roster, separations: [Batch], tuned: Tuning) -> Plan? {
+pub fn Plan.checked(roster: Roster, separations: [Batch], take tuned: Tuning) -> Plan? {
   tested claim (result is not none) == is_safe(roster, separations, tuned)
   tested claim if result is some(plan) {
     plan.roster == roster and plan.separations == separations and plan.tuned == tuned

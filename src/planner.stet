@@ -104,8 +104,8 @@ fn old_channel(board: Board, id: Id, pasts: Tuning) -> Channel? {
   if permit.lock is none and channels.has(permit.allowed, channel) { channel } else { none }
 }
 
-fn finish(network: Network, board: Board, old_plan: read OldPlan?) -> Report {
+fn finish(network: Network, take board: Board, old_plan: read OldPlan?) -> Report {
   plan = Plan.checked(network.roster, network.separations, board.tuned)
     else panic("the search broke a rule, so no plan was written")
-  Report.new(plan, board.graph, old_plan)
+  Report.new(plan, board.into_graph(), old_plan)
 }

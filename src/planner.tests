@@ -2,7 +2,11 @@ import random
 import ./plain_planner
 import ./samples { Pair, Sample }
 
-fn planned(file: Str) -> Text { plan_all(Network.parse(file)).pieces.join("") }
+fn text_of(report: Report) -> Text {
+  List.filled_by(report.piece_count(), number => report.piece(number).text).flatten().utf8_lossy()
+}
+
+fn planned(file: Str) -> Text { text_of(plan_all(Network.parse(file))) }
 
 test "a plan keeps every rule, and lists exactly the blockers and the sites" (seed: u32) {
   sample = samples.sample(seed)
@@ -14,7 +18,7 @@ test "a plan keeps every rule, and lists exactly the blockers and the sites" (se
 
 fn repaired(file: Str, plan_file: Str) -> Text {
   network = Network.parse(file)
-  repair(network, OldPlan.parse(plan_file, network)).pieces.join("")
+  text_of(repair(network, OldPlan.parse(plan_file, network)))
 }
 
 fn revisits(plan_file: Str) -> List<Text> {

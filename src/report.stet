@@ -1,40 +1,42 @@
 // Writes a plan file: a line for each antenna, a line for each site to revisit, and then `end`.
-import parallel
 import ./channels { Channel }
 import ./graph { Graph }
-import ./roster { Id }
 import ./old_plan { OldPlan }
+import ./pen { Pen, Stamp }
 import ./plan { Plan }
+import ./roster { Id }
+import ./tuning { base_code, far_code }
 
-const antennas_per_piece = 8192
+const families_per_piece = 4096
 
-// The file is its pieces, one after another. The summary is one line, for whoever ran the command.
-pub data Report { pieces: List<Text>, summary: Text }
+// The graph has the links of the antennas that have no channel. `numbers` has the channel that each
+// code stands for, as text.
+pub type Report { plan: Plan, graph: Graph, old_plan: read OldPlan?, numbers: List<Stamp> }
 
-pub fn Report.new(plan: Plan, graph: Graph, old_plan: read OldPlan?) -> Report {
-  count = plan.roster.size()
-  var pieces = parallel.filled_by(count.ceil_div(antennas_per_piece), piece => {
-    start = piece * antennas_per_piece
-    var text = ""
-    for id in start..min(start + antennas_per_piece, count) {
-      add_antenna(edit text, plan, graph, Id(id))
-    }
+pub fn Report.new(take plan: Plan, take graph: Graph, old_plan: read OldPlan?) -> Report {
+  numbers = List.filled_by(256, code => Stamp.of("{Int(plan.tuned.base) + code - base_code}"))
+  Report { plan, graph, old_plan, numbers }
+}
 
-    text
-  })
+// Some of the file, and how many sites to revisit it lists.
+pub data Piece { text: List<u8>, site_count: Int = 0 }
 
-  jobs = jobs_by_site(plan, old_plan)
-  var ending = ""
-  for site, work in jobs { ending.add("revisit {site}: {work}\n") }
-  ending.add("end\n")
-  pieces.push(ending)
+// The file is its pieces, one after another.
+pub fn Report.piece_count(self) -> Size {
+  @plan.roster.families.size.ceil_div(families_per_piece) + 1
+}
 
-  blocked = plan.tuned.untuned().size
-  changes = if old_plan is some(earlier) { " ({changes_since(earlier, plan)})" } else { "" }
-  summary =
-    "{count.with_noun("antenna", "antennas")}{changes}, {blocked.with_commas()} without a channel, "
-      + "{jobs.size.with_noun("site", "sites")} to revisit"
-  Report { pieces, summary }
+pub fn Report.piece(self, number: Size) -> Piece {
+  if number + 1 == @piece_count() { @ending() } else { Piece { text: @antenna_lines(number) } }
+}
+
+// One line, for whoever ran the command.
+pub fn Report.summary(self, site_count: Int) -> Text {
+  count = @plan.roster.size()
+  blocked = @plan.tuned.untuned().size
+  changes = if @old_plan is some(earlier) { " ({changes_since(earlier, @plan)})" } else { "" }
+  "{count.with_noun("antenna", "antennas")}{changes}, {blocked.with_commas()} without a channel, "
+    + "{site_count.with_noun("site", "sites")} to revisit"
 }
 
 fn changes_since(old_plan: OldPlan, plan: Plan) -> Text {
@@ -46,34 +48,94 @@ fn changes_since(old_plan: OldPlan, plan: Plan) -> Text {
     + "{retuned.with_commas()} retuned, {lost.with_commas()} off the air"
 }
 
-// A neighbor blocks an antenna if it rules out any of that antenna's allowed channels.
-fn add_antenna(edit text: Text, plan: Plan, graph: Graph, id: Id) {
-  name = plan.roster.name_text(id)
-  if plan.tuned.channel(id) is some(channel) {
-    text.add("channel {name} {channel}\n")
-    return
-  }
+const channel_keyword = Stamp.of("channel ")
+const space = Stamp.of(" ")
+const equals = Stamp.of("=")
+const newline = Stamp.of("\n")
 
-  text.add("blocked {name} by")
-  for link in graph.links(id).sorted() {
-    channel = plan.tuned.channel(link.neighbor) else continue
-    if channels.overlaps(plan.roster.permit(id).allowed, channels.too_close_to(channel, link.gap)) {
-      text.add(" {plan.roster.name_text(link.neighbor)}={channel}")
+// About what an antenna takes, with its share of the lists of blockers.
+const usual_line_size = 30
+
+simd fn Report.antenna_lines(self, number: Size) -> List<u8> {
+  roster = @plan.roster
+  families = roster.families.chunk_up_to(number, families_per_piece)
+  var pen = Pen.new(usual_line_size * families.sum(family => Int(family.size)))
+  for family in families {
+    for member in 0..family.size {
+      id = family.first + Id(member)
+      if @plan.tuned.codes[id] < base_code {
+        @add_blocked(edit pen, id)
+        continue
+      }
+
+      pen.stamp(channel_keyword)
+      pen.add_name(family.name.plus(member), roster.spellings)
+      pen.stamp(space)
+      @add_channel(edit pen, id)
+      pen.stamp(newline)
     }
   }
 
-  text.add("\n")
+  pen.finish()
+}
+
+inline fn Report.add_channel(self, edit pen: Pen, id: Id) {
+  code = @plan.tuned.codes[id]
+  if code != far_code {
+    pen.stamp(@numbers[code])
+  } else if @plan.tuned.channel(id) is some(channel) {
+    pen.add("{channel}")
+  }
+}
+
+// A neighbor blocks an antenna if it rules out any of that antenna's allowed channels.
+simd fn Report.add_blocked(self, edit pen: Pen, id: Id) {
+  roster = @plan.roster
+  allowed = roster.permit(id).allowed[..]
+  var blockers = List<Id>()
+  blockers.reserve(@graph.links(id).size())
+  @graph.links(id).each(link => {
+    channel = @plan.tuned.channel(link.neighbor) else return
+    if channels.overlaps(allowed, channels.too_close_to(channel, link.gap)) {
+      roster.families.prefetch(roster.family_number(link.neighbor))
+      blockers.push(link.neighbor)
+    }
+  })
+
+  blockers.sort()
+  pen.add("blocked ")
+  pen.add_name(roster.name(id), roster.spellings)
+  pen.add(" by")
+  for blocker in blockers {
+    pen.stamp(space)
+    pen.add_name(roster.name(blocker), roster.spellings)
+    pen.stamp(equals)
+    @add_channel(edit pen, blocker)
+  }
+
+  pen.stamp(newline)
+}
+
+fn Report.ending(self) -> Piece {
+  jobs = jobs_by_site(@plan, @old_plan)
+  var text = ""
+  for site, work in jobs { text.add("revisit {site}: {work}\n") }
+  text.add("end\n")
+  Piece { text: text.into_bytes(), site_count: jobs.size }
 }
 
 // Returns what needs attention at each site, in the order of the antennas.
 fn jobs_by_site(plan: Plan, old_plan: read OldPlan?) -> Map<Text, Text> {
+  // A first plan has nothing to differ from.
+  pasts = if old_plan is some(earlier) { earlier.pasts } else { plan.tuned }
+  var antennas = (plan.tuned.untuned() + plan.tuned.changed_from(pasts)).sorted()
+  antennas.dedup()
+
   var jobs = Map<Text, Text>()
-  for id, now in plan.tuned.channels() {
-    // A first plan has nothing to differ from.
-    was = if old_plan is some(earlier) { earlier.pasts.channel(Id(id)) } else { now }
-    change = job(was, now) else continue
-    edit work = jobs.get_or_insert(plan.roster.site_text(Id(id)), "")
-    work.add("{if work.is_empty() { "" } else { ", " }}{plan.roster.name_text(Id(id))} {change}")
+  for id in antennas {
+    change = job(pasts.channel(id), plan.tuned.channel(id)) else continue
+    edit work = jobs.get_or_insert(plan.roster.site_text(id), "")
+    work.add("{if work.is_empty() { "" } else { ", " }}{plan.roster.name_text(id)} {change}")
   }
 
   jobs

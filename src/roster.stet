@@ -4,6 +4,7 @@
 // Such a run is kept as one *family*. Any other antenna is a family by itself.
 import ./channels { Channel }
 import ./names { Name, Spellings }
+import ./pen { Pen }
 import ./permit { Permit }
 
 // An antenna's position in the network's list.
@@ -61,9 +62,9 @@ pub fn Roster.name_text(self, id: Id) -> Text { @text_of(@name(id)) }
 pub fn Roster.site_text(self, id: Id) -> Text { @text_of(@families[@family_number(id)].site) }
 
 fn Roster.text_of(self, name: Name) -> Text {
-  var bytes = List<u8>()
-  @spellings.write(name, edit bytes)
-  bytes.into_text() else panic("names were checked when they were read")
+  var pen = Pen.new(16)
+  pen.add_name(name, @spellings)
+  pen.finish().into_text() else panic("names were checked when they were read")
 }
 
 // The antennas of one part of the file, which a thread collects by itself.

@@ -25,6 +25,14 @@ diff expected out
 expect_exit 0 "$PROGRAM" plan net --threads 2 --out saved
 diff expected saved
 
+# A link to the plan stays a link, and a device is written directly.
+ln -s linked link
+expect_exit 0 "$PROGRAM" plan net --out link
+test -L link
+diff expected linked
+expect_exit 0 "$PROGRAM" plan net --out /dev/stdout
+diff expected out
+
 # The network may come from a pipe.
 cat net | expect_exit 0 "$PROGRAM" plan /dev/stdin
 diff expected out
