@@ -1,9 +1,9 @@
-// The first pass over a network file, which reads the antennas.
+// Reads the antennas in one part of a network file.
 import masks
-import ./lines { Reader, Refused }
+import ./lines { Reader }
 import ./names { Place, short_size }
 import ./roster { Section }
-import ./source { Part, Piece, Source, padding }
+import ./source { Piece, padding }
 import ./statements
 
 const keyword = "antenna "
@@ -15,51 +15,26 @@ const recent_bits = 5
 
 // A permit is only parsed the first time that its text comes up. `recent` is a quick way to find
 // most of them again.
-type Collector {
+pub type Collector {
   section: Section,
   permit_numbers: Map<List<u8>, u32>,
   recent: [Recent; 1 << recent_bits] = [Recent {}; 1 << recent_bits],
 }
 
-pub fn read(source: Source, part: Part) -> Section {
-  var collector = Collector { section: Section.new(), permit_numbers: Map() }
-  source.each_piece(part, piece => collector.read_piece(piece) catch _ { fail Refused {} })
-  take collector.section
-}
+pub fn Collector.new() -> Collector { Collector { section: Section.new(), permit_numbers: Map() } }
 
-simd fn Collector.read_piece(edit self, piece: Piece) {
-  var at: Size = 0
-  while at < piece.end {
-    ahead = piece.text[at..at + padding]
-    if ahead[1] == 'p' {
-      at = after_separations(piece, at)
-    } else if @add_usual(ahead) is some(size) {
-      at += size
-    } else {
-      line = piece.line(at)
-      @add_any(line)
-      at += line.size
-    }
+pub fn Collector.finish(edit self) -> Section { replace(edit @section, Section.new()) }
+
+// Adds the antennas whose lines start at these places.
+pub simd fn Collector.add_lines(edit self, piece: Piece, starts: [Size]) {
+  for at in starts {
+    if not @add_usual(piece.text[at..at + padding]) { @add_any(piece.line(at)) }
   }
 }
 
-// Returns where the next line starts that doesn't have a p as its second byte, as `apart` does. No
-// antenna's line has one there, and the second pass checks the rest.
-inline fn after_separations(piece: Piece, from: Size) -> Size {
-  var at = from
-  while at < piece.end {
-    ahead = piece.text[at..at + padding]
-    found = masks.bitmask_x64(k => (ahead[k] == '\n') & (ahead[k + 2] != 'p'))
-    if found != 0 { return at + masks.first_set_bit(found) + 1 }
-    at += 64
-  }
-
-  at
-}
-
-// Adds a short line's antenna, if its names are short and ASCII, with one space after each. Returns
-// the line's size.
-inline fn Collector.add_usual(edit self, line: [u8]) -> Size? {
+// Returns false unless the line is short, and its names are short and ASCII, with a space after
+// each.
+inline fn Collector.add_usual(edit self, line: [u8]) -> Bool {
   require line.size == padding
 
   newline = masks.first_set_bit(masks.bitmask_x64(k => line[k] == '\n'))
@@ -71,13 +46,13 @@ inline fn Collector.add_usual(edit self, line: [u8]) -> Size? {
     and (1 <= name_size <= short_size and line[name_end] == ' ')
     and (1 <= site_size <= short_size and line[site_end] == ' ')
     and site_end < newline < 64
-  if not is_usual { return none }
+  if not is_usual { return false }
 
   permit_number = @recent_permit_number(line[site_end + 1..], newline - site_end)
   name = Place.new(keyword.size, name_size).name_in(line)
   site = Place.new(name_end + 1, site_size).name_in(line)
   @section.add_short(name, site, permit_number)
-  newline + 1
+  true
 }
 
 // The permit is the first `size` bytes of the text, counting its newline.
@@ -106,8 +81,7 @@ fn Collector.permit_number(edit self, text: [u8]) -> u32 {
 
 fn Collector.add_any(edit self, line: [u8]) {
   var reader = Reader.new(line)
-  if reader.next_word() is some(word) and word == "antenna" {
-    (name, site) = statements.read_names(edit reader)
-    @section.add(name, site, @permit_number(reader.rest_of_line()))
-  }
+  _ = reader.next_word()
+  (name, site) = statements.read_names(edit reader)
+  @section.add(name, site, @permit_number(reader.rest_of_line()))
 }

@@ -1,15 +1,15 @@
 // Finds antennas by name. Reading a network is mostly these lookups, so a slot serves a whole
 // family, has a short name in it, and can be fetched before it's needed.
 import parallel
-import ./names { Name, long_mark }
-import ./roster { Family, Id, Roster, member_bits }
+import ./names { Name, Spellings, long_mark, member_bits, member_count }
+import ./roster { Family, Id, Roster }
 
 // The table is filled in this many parts, side by side.
 const part_count = 8
 
 // What a name is looked up by. That's the name itself if it's short, and otherwise has a hash in
 // place of where it's spelled.
-pub type Key = Name
+type Key = Name
 
 // `tag` is the key's high part, above a byte that has the family's size. It's 0 in an empty slot.
 data Slot { low: u64 = 0, tag: u32 = 0, first: Id = 0 }
@@ -17,10 +17,8 @@ data Slot { low: u64 = 0, tag: u32 = 0, first: Id = 0 }
 // At least half of the slots are empty.
 pub type Index { slots: List<Slot> }
 
-fn key_of(word: [u8]) -> Key {
-  require not word.is_empty()
-
-  Name.short(word) else long_key(word[..word.size - 1], word[word.size - 1])
+inline fn key_of(name: Name, spellings: Spellings) -> Key {
+  if name.is_long() { long_key(spellings.stem(name), name.last_byte()) } else { name }
 }
 
 fn long_key(stem: [u8], last_byte: u8) -> Key {
@@ -36,11 +34,6 @@ fn long_key(stem: [u8], last_byte: u8) -> Key {
 // 2^64 over the golden ratio.
 const golden_ratio: u64 = 0x9e37_79b9_7f4a_7c15
 
-inline fn family_key(roster: Roster, family: Family) -> Key {
-  name = family.name
-  if name.is_long() { long_key(roster.spellings.stem(name), name.last_byte()) } else { name }
-}
-
 // Returns the slot where a search starts, which is the same for all of a family.
 inline fn home_of(key: Key, slot_count: Size) -> Size {
   mixed = ((key.low >> member_bits) +% (u64(key.high) *% 0xd6e8_feb8_6659_fd93)) *% golden_ratio
@@ -52,8 +45,10 @@ pub fn Index.new(roster: Roster) -> Index? {
   families = roster.families[..]
   part_size = 3 * families.size / part_count + 1
   var slots = List.filled(part_count * part_size, Slot {})
-  homes =
-    parallel.map(families, family => home_of(family_key(roster, family), part_count * part_size))
+  homes = parallel.map(
+    families,
+    family => home_of(key_of(family.name, roster.spellings), part_count * part_size),
+  )
   bounds = List.filled_by(part_count + 1, part => part * part_size)
   leftovers = parallel.map_parts(edit slots, bounds, (part, edit own) => {
     fill_part(edit own, part * part_size, homes, roster)
@@ -91,7 +86,7 @@ fn fill_part(edit part: [Slot], start: Size, homes: [Size], roster: Roster) -> L
 type Outcome = added | repeated | past_end
 
 inline fn add(edit slots: [Slot], from: Size, family: Family, roster: Roster) -> Outcome {
-  key = family_key(roster, family)
+  key = key_of(family.name, roster.spellings)
   new = Slot { low: key.low, tag: (key.high << 8) | family.size, first: family.first }
   for at in from..slots.size {
     slot = slots[at]
@@ -100,7 +95,7 @@ inline fn add(edit slots: [Slot], from: Size, family: Family, roster: Roster) ->
       return :added
     }
 
-    overlaps = slot.member(key) is not none or new.member(slot.key()) is not none
+    overlaps = slot.has(key) or new.has(slot.key())
     if overlaps and (not key.is_long() or have_same_stem(roster, slot.first, new.first)) {
       return :repeated
     }
@@ -115,42 +110,57 @@ fn have_same_stem(roster: Roster, one: Id, other: Id) -> Bool {
 
 inline fn Slot.key(self) -> Key { Name { low: @low, high: @tag >> 8 } }
 
-// Returns the member of the slot's family that has this key.
-inline fn Slot.member(self, key: Key) -> Id? {
+inline fn Slot.has(self, key: Key) -> Bool {
   // A key that's below the family's wraps around, to far more steps than any family has.
   steps = key.low -% @low
   size = @tag ^ (key.high <<% 8)
-  if steps < u64(size) and size <= 1 << member_bits { @first + Id(steps) } else { none }
+  steps < u64(size) and size <= member_count
 }
 
-// Returns where to start looking for the key, and starts loading that slot.
-pub inline fn Index.prepare(self, key: Key) -> Size {
-  home = home_of(key, @slots.size)
-  @slots.prefetch(home)
-  home
+// Starts loading the name's slot, so that a later search needn't wait for it.
+pub inline fn Index.prefetch(self, name: Name, spellings: Spellings) {
+  @slots.prefetch(home_of(key_of(name, spellings), @slots.size))
 }
 
-inline fn Index.search(self, key: Key, home: Size, is_right: fn(Id) -> Bool) -> Id? {
-  var at = home
+// A family's ids. `first` has the member bits `lowest`.
+pub data Members { first: Id, lowest: u32, size: u32 }
+
+// Returns the antenna that has these member bits, if it's in the family.
+pub inline fn Members.member(self, bits: Int) -> Id? {
+  steps = u32(bits) -% @lowest
+  if steps < @size { @first + steps } else { none }
+}
+
+// Returns the family of the antenna that has this name.
+pub inline fn Index.find_family(
+  self,
+  name: Name,
+  spellings: Spellings,
+  roster: Roster,
+) -> Members? {
+  key = key_of(name, spellings)
+  var at = home_of(key, @slots.size)
   loop {
     slot = @slots[at]
-    if slot.member(key) is some(id) and is_right(id) { return id }
+    is_found = slot.has(key)
+      and (not key.is_long()
+        or roster.spellings.stem(roster.name(slot.first)) == spellings.stem(name))
+    if is_found {
+      return Members {
+        first: slot.first,
+        lowest: u32(slot.low % member_count),
+        size: slot.tag % 256,
+      }
+    }
+
     if slot.tag == 0 { return none }
     at = if at + 1 == @slots.size { 0 } else { at + 1 }
   }
 }
 
-// Finds a name that isn't long, from the place that `prepare` returned.
-pub inline fn Index.find_short(self, name: Name, home: Size) -> Id? {
-  @search(name, home, _ => true)
-}
-
-pub fn Index.prefetch(self, word: [u8]) { _ = @prepare(key_of(word)) }
-
 pub fn Index.find(self, word: [u8], roster: Roster) -> Id? {
   if word.is_empty() { return none }
-  key = key_of(word)
-  @search(key, home_of(key, @slots.size), id => {
-    not key.is_long() or roster.spellings.spells(roster.name(id), word)
-  })
+  var spellings = Spellings.new()
+  name = spellings.add(word)
+  @find_family(name, spellings, roster)?.member(name.last_byte() % member_count)
 }

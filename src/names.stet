@@ -6,6 +6,10 @@ pub const short_size = 11
 // No short name starts with these three bytes, since they aren't UTF-8.
 pub const long_mark: u32 = 0xff_ffff
 
+// A site's antennas usually have names that differ only in this many of their lowest bits.
+pub const member_bits = 2
+pub const member_count = 1 << member_bits
+
 // A short name is its bytes, read as one big-endian number: the last eight are in `low`. A long one
 // has `long_mark`, and `low` holds its last byte below where the rest is in a list of spellings.
 // Either way, adding 1 to `low` gives the name that ends in the next letter.
@@ -38,9 +42,9 @@ pub inline fn Place.name_in(self, line: [u8]) -> Name {
   }
 }
 
-// Returns none if the word isn't short, or would be taken for one that has fewer bytes.
+// Returns none if the word isn't short, or would be taken for a shorter one or a long one.
 pub fn Name.short(word: [u8]) -> Name? {
-  if word.is_empty() or word.size > short_size or word[0] == 0 { return none }
+  if word.is_empty() or word.size > short_size or word[0] is 0 | 0xff { return none }
   if word.size <= 8 {
     return Name { low: word.load_le64_padded().swap_bytes() >> (64 - 8 * word.size), high: 0 }
   }
@@ -54,12 +58,16 @@ pub inline fn Name.last_byte(self) -> u8 { u8.wrap(@low) }
 
 pub inline fn Name.plus(self, steps: Size) -> Name { Name { low: @low + u64(steps), high: @high } }
 
+pub inline fn Name.with_member(self, member: Int) -> Name {
+  Name { low: @low.round_down(member_count) + u64(member), high: @high }
+}
+
 // The text of some long names, without their last bytes. Each ends with a newline.
 pub type Spellings { text: List<u8> }
 
 pub fn Spellings.new() -> Spellings { Spellings { text: [] } }
 
-// Returns the name of a word that's printable UTF-8.
+// The word mustn't have a newline.
 pub fn Spellings.add(edit self, word: [u8]) -> Name {
   require not word.is_empty()
 

@@ -1,9 +1,9 @@
 // The antennas and their separations, as the network file states them.
 import cores
-import ./antenna_lines
-import ./apart_lines
+import ./draft { Draft }
 import ./index { Index }
 import ./lines { Refused }
+import ./network_lines
 import ./proofreading
 import ./roster { Id, Roster }
 import ./separations { Batch }
@@ -26,22 +26,28 @@ pub fn Network.parse(file: [u8]) -> Network {
   }
 }
 
-// Reads the file twice, since a separation may come before the antennas that it names.
+data Reading { roster: Roster = Roster.new(), drafts: List<Draft> = [] }
+
+// Names are looked up last, since a separation may come before the antennas that it names.
 pub fn Network.read(source: Source) -> Network fails Refused {
-  parts = source.parts()
-  roster = cores.fold(
-    parts,
+  var reading = cores.fold(
+    source.parts(),
     :in_order,
-    Roster.new(),
-    part => antenna_lines.read(source, part),
-    (edit all, take section) => all.append(section),
+    Reading {},
+    part => network_lines.read(source, part),
+    (edit all, take found) => {
+      (section, draft) = take found
+      all.roster.append(section)
+      all.drafts.push(draft)
+    },
   )
 
+  roster = take reading.roster
   index = Index.new(roster) else fail Refused {}
-  var separations = List<Batch>()
-  for batches in take cores.map(parts, part => apart_lines.read(source, part, roster, index)) {
-    separations.append(batches)
-  }
+  reading.drafts.parallel_each((_, edit draft) => draft.resolve(roster, index))
 
+  var separations = List<Batch>()
+  separations.reserve(reading.drafts.sum(draft => draft.batches.size))
+  for edit draft in reading.drafts { separations.append(draft.batches.take()) }
   Network { roster, separations, index }
 }

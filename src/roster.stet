@@ -3,15 +3,12 @@
 // A site's antennas usually come one after another, with names such as hill-1, hill-2 and hill-3.
 // Such a run is kept as one *family*. Any other antenna is a family by itself.
 import ./channels { Channel }
-import ./names { Name, Spellings }
+import ./names { Name, Spellings, member_count }
 import ./pen { Pen }
 import ./permit { Permit }
 
 // An antenna's position in the network's list.
 pub type Id = u32
-
-// A family's names differ only in this many of their lowest bits.
-pub const member_bits = 2
 
 // The members are `size` antennas from `first` on, and their names count up from `name`.
 pub data Family { name: Name, site: Name, first: Id, size: u32 }
@@ -114,7 +111,7 @@ inline fn Section.add_member(edit self, permit_number: u32) {
 // Returns none if the family is full.
 inline fn next_name(family: Family) -> Name? {
   next = family.name.plus(family.size)
-  if next.low % (1 << member_bits) == 0 { none } else { next }
+  if next.low % member_count == 0 { none } else { next }
 }
 
 pub fn Roster.append(edit self, take section: Section) {

@@ -56,7 +56,12 @@ pub type Batch {
   words: List<u32>,
 }
 
-pub simd fn Batch.pack(rows: Rows) -> Batch {
+pub fn Batch.pack(rows: Rows) -> Batch { pack_into([], rows) }
+
+// Replaces the batch's rows, in the same memory if they fit.
+pub fn Batch.repack(edit self, rows: Rows) { self = pack_into(@words.take(), rows) }
+
+simd fn pack_into(take words: List<u32>, rows: Rows) -> Batch {
   require rows.size > 0
 
   size = rows.size
@@ -65,11 +70,17 @@ pub simd fn Batch.pack(rows: Rows) -> Batch {
   second = place(rows.seconds[..size], edit used_bits)
   gap = place(rows.gaps[..size], edit used_bits)
 
-  var words = List<u32>.filled(used_bits.ceil_div(32) * size, 0)
+  words.clear()
+  words.grow_to(used_bits.ceil_div(32) * size, 0)
   first.pack(rows.firsts[..size], edit words)
   second.pack(rows.seconds[..size], edit words)
   gap.pack(rows.gaps[..size], edit words)
   Batch { size, first, second, gap, words }
+}
+
+// Starts loading the rows.
+pub inline fn Batch.prefetch(self) {
+  for at in 0..batch_size by 16 { @words.prefetch(at) }
 }
 
 // Gives a column the next bits of each row, or starts another word if they wouldn't fit in one.

@@ -3,7 +3,7 @@
 import hint
 import masks
 import ./channels { Gap }
-import ./names { Name, Place, short_size }
+import ./names { Place, member_bits, short_size }
 
 // The longest line that can have a shape, counting its newline.
 pub const width = 64
@@ -17,18 +17,32 @@ const most_digits = 9
 
 type Offset = Int where 0 <= it < width
 
-// Byte k of a line has to be from lowest[k] to lowest[k] + leeway[k].
+// A name is the bytes from `start` to `last`, and `bytes` has a bit for each of those.
+pub data Word { start: Offset, last: Offset, bytes: u64 }
+
+inline fn Word.new(start: Offset, end: Offset) -> Word {
+  Word { start, last: end - 1, bytes: below(end) & ~below(start) }
+}
+
+pub inline fn Word.short_place(self) -> Place? {
+  size = @last + 1 - @start
+  if size <= short_size { Place.new(@start, size) } else { none }
+}
+
+// Byte k of a line has to be from lowest[k] to lowest[k] + leeway[k]. `stem_bits` has every bit of
+// a line but its names' member bits.
 pub type Shape {
   lowest: [u8; width],
   leeway: [u8; width],
+  stem_bits: [u8; width],
   pub readonly size: Int where 1 <= it <= width,
-  pub readonly first: Place,
-  pub readonly second: Place,
+  pub readonly first: Word,
+  pub readonly second: Word,
   gap_start: Offset,
   gap_end: Offset,
 }
 
-// Returns none unless this is an `apart` line with two short names and nothing wrong with it.
+// Returns none unless this is an `apart` line with nothing wrong with it.
 pub inline fn Shape.of(line: [u8]) -> Shape? {
   require line.size == width
 
@@ -48,15 +62,16 @@ pub inline fn Shape.of(line: [u8]) -> Shape? {
   (gap_start, gap_end) = next_word(edit edges)
 
   if line[keyword_start..keyword_end] != "apart" { return none }
-  if max(first_end - first_start, second_end - second_start) > short_size { return none }
   if gap_end - gap_start > most_digits { return none }
   if not line[gap_start..gap_end].all(byte => byte.is_digit()) { return none }
 
-  var lowest = [u8(0); width], leeway = [u8(0); width]
+  var lowest = [u8(0); width], leeway = [u8(0); width], stem_bits = [u8(0); width]
   for k in 0..width {
     at = u8(k)
     is_name = is_within(at, first_start, first_end) | is_within(at, second_start, second_end)
     is_gap = is_within(at, gap_start, gap_end)
+    is_last = (at + 1 == u8(first_end)) | (at + 1 == u8(second_end))
+    stem_bits[k] = if is_last { u8(0xff) <<% member_bits } else { 0xff }
     lowest[k] = if is_name { lowest_letter } else if is_gap { '0' } else { line[k] }
     leeway[k] = if is_name {
       highest_letter - lowest_letter
@@ -72,9 +87,10 @@ pub inline fn Shape.of(line: [u8]) -> Shape? {
   Shape {
     lowest,
     leeway,
+    stem_bits,
     size: newline + 1,
-    first: Place.new(first_start, first_end - first_start),
-    second: Place.new(second_start, second_end - second_start),
+    first: Word.new(first_start, first_end),
+    second: Word.new(second_start, second_end),
     gap_start,
     gap_end,
   }
@@ -94,11 +110,25 @@ inline fn next_word(edit edges: u64) -> (Offset, Offset) {
   (start, end)
 }
 
-pub inline fn Shape.fits(self, line: [u8]) -> Bool {
-  require line.size >= width
-
+// These look at the first n bytes, which have to cover the shape.
+pub inline fn Shape.fits<n>(self, line: [u8]) -> Bool {
   // A byte that's too low wraps around, and is then too high.
-  masks.bitmask_x64(k => (line[k] -% @lowest[k]) <= @leeway[k]) == u64.max_value()
+  others<n>(k => (line[k] -% @lowest[k]) <= @leeway[k]) == 0
+}
+
+// Returns a bit for each byte that has changed since the last line, apart from in its member bits.
+// No name starts with zeros, so every name differs from those.
+pub inline fn Shape.changes_from<n>(self, line: [u8], edit last_stems: [u8; n]) -> u64 {
+  var stems = [u8(0); n]
+  for k in 0..n { stems[k] = line[k] & @stem_bits[k] }
+  changes = others<n>(k => stems[k] == last_stems[k])
+  last_stems = stems
+  changes
+}
+
+// Returns a bit for each of n bytes that fails the test.
+inline fn others<n>(test: fn(Int) -> Bool) -> u64 {
+  if n == 32 { u64(~masks.bitmask_x32(k => test(k))) } else { ~masks.bitmask_x64(k => test(k)) }
 }
 
 // Returns the gap of a line that fits.
