@@ -27,7 +27,12 @@ pub fn Collector.finish(edit self) -> Section { replace(edit @section, Section.n
 
 // Adds the antennas whose lines start at these places.
 pub simd fn Collector.add_lines(edit self, piece: Piece, starts: [Size]) {
-  for at in starts {
+  for number, at in starts {
+    if starts.get(number + 8) is some(later) {
+      piece.text.prefetch(later)
+      piece.text.prefetch(later + 63)
+    }
+
     if not @add_usual(piece.text[at..at + padding]) { @add_any(piece.line(at)) }
   }
 }

@@ -16,10 +16,9 @@ pub data Draft {
   spellings: Spellings = Spellings.new(),
 }
 
-// Returns what a row has for a name that ends with this byte, and is in the last of `run_count`
-// runs.
-pub inline fn reference(run_count: Size, last_byte: u8) -> u32 {
-  u32((run_count - 1) * member_count + last_byte % member_count)
+// Returns what a row has for a name that's in this run, and ends with this byte.
+pub inline fn reference(run: u32, last_byte: u8) -> u32 {
+  run * member_count + u32(last_byte % member_count)
 }
 
 // Stands for a member that isn't in the same family as its run's first name.

@@ -4,8 +4,10 @@ import parallel
 import ./names { Name, Spellings, long_mark, member_bits, member_count }
 import ./roster { Family, Id, Roster }
 
-// The table is filled in this many parts, side by side.
-const part_count = 8
+// The table is filled in parts, side by side. These count families.
+const least_part_size = 64
+const most_parts = 31
+const stretch_count = 16
 
 // What a name is looked up by. That's the name itself if it's short, and otherwise has a hash in
 // place of where it's spelled.
@@ -14,7 +16,6 @@ type Key = Name
 // `tag` is the key's high part, above a byte that has the family's size. It's 0 in an empty slot.
 data Slot { low: u64 = 0, tag: u32 = 0, first: Id = 0 }
 
-// At least half of the slots are empty.
 pub type Index { slots: List<Slot> }
 
 inline fn key_of(name: Name, spellings: Spellings) -> Key {
@@ -34,29 +35,47 @@ fn long_key(stem: [u8], last_byte: u8) -> Key {
 // 2^64 over the golden ratio.
 const golden_ratio: u64 = 0x9e37_79b9_7f4a_7c15
 
-// Returns the slot where a search starts, which is the same for all of a family.
+// Returns the slot where a search starts, which is the same for all of a family. Given the number
+// of equal parts in place of the number of slots, it returns the part that has that slot.
 inline fn home_of(key: Key, slot_count: Size) -> Size {
   mixed = ((key.low >> member_bits) +% (u64(key.high) *% 0xd6e8_feb8_6659_fd93)) *% golden_ratio
   Size(mixed.mul_high(u64(slot_count)))
 }
 
+// The table has this many slots for each family.
+const spread = 3
+
 // Returns none if two antennas have the same name.
 pub fn Index.new(roster: Roster) -> Index? {
   families = roster.families[..]
-  part_size = 3 * families.size / part_count + 1
-  var slots = List.filled(part_count * part_size, Slot {})
-  homes = parallel.map(
-    families,
-    family => home_of(key_of(family.name, roster.spellings), part_count * part_size),
-  )
+  part_count = min(families.size.ceil_div(least_part_size), most_parts) + 1
+  part_size = spread * families.size / part_count + 1
+  slot_count = part_count * part_size
+
+  // Each part's families are listed by several threads, and then added by one.
+  stretch_size = families.size / stretch_count + 1
+  sorted = parallel.filled_by(families.size.ceil_div(stretch_size), stretch => {
+    var by_part = List.filled(part_count, List<u32>())
+    for at, family in families.chunk_up_to(stretch, stretch_size) {
+      part = home_of(key_of(family.name, roster.spellings), part_count)
+      by_part[part].push(u32(stretch * stretch_size + at))
+    }
+
+    by_part
+  })
+
+  var slots = List.filled(slot_count, Slot {})
   bounds = List.filled_by(part_count + 1, part => part * part_size)
   leftovers = parallel.map_parts(edit slots, bounds, (part, edit own) => {
-    fill_part(edit own, part * part_size, homes, roster)
+    numbers = sorted.flat_map(by_part => by_part[part].list())
+    fill_part(edit own, part * part_size, slot_count, numbers, roster)
   })
 
   for number in leftovers.flatten() {
-    var outcome = add(edit slots, homes[number], families[number], roster)
-    if outcome is :past_end { outcome = add(edit slots, 0, families[number], roster) }
+    family = families[number]
+    home = home_of(key_of(family.name, roster.spellings), slot_count)
+    var outcome = add(edit slots, home, family, roster)
+    if outcome is :past_end { outcome = add(edit slots, 0, family, roster) }
     if outcome is not :added { return none }
   }
 
@@ -64,20 +83,23 @@ pub fn Index.new(roster: Roster) -> Index? {
 }
 
 // Adds the families whose homes are in this part, and returns those that it couldn't.
-fn fill_part(edit part: [Slot], start: Size, homes: [Size], roster: Roster) -> List<Size> {
-  var leftovers = List<Size>(), own = [0; 1024]
-  for from in 0..homes.size by own.size {
-    var count = 0
-    for number in from..min(from + own.size, homes.size) {
-      own[count] = number
-      count += Int((start <= homes[number]) & (homes[number] < start + part.size))
-    }
+simd fn fill_part(
+  edit part: [Slot],
+  start: Size,
+  slot_count: Size,
+  numbers: [u32],
+  roster: Roster,
+) -> List<u32> {
+  // The part is empty already, but writing it in order is the quickest way to get it into the
+  // cache.
+  part.fill(Slot {})
 
-    for number in own[..count] { part.prefetch(homes[number] - start) }
-    for number in own[..count] {
-      outcome = add(edit part, homes[number] - start, roster.families[number], roster)
-      if outcome is not :added { leftovers.push(number) }
-    }
+  var leftovers = List<u32>()
+  for at, number in numbers {
+    if numbers.get(at + 16) is some(later) { roster.families.prefetch(later) }
+    family = roster.families[number]
+    home = home_of(key_of(family.name, roster.spellings), slot_count)
+    if add(edit part, home - start, family, roster) is not :added { leftovers.push(number) }
   }
 
   leftovers

@@ -1,4 +1,5 @@
 // Reads one part of a network file.
+import hint
 import masks
 import ./antenna_lines { Collector }
 import ./draft { Draft, reference }
@@ -10,8 +11,13 @@ import ./shape { Shape, Word, width }
 import ./source { Part, Piece, Source, padding }
 import ./statements
 
+// A guess, which only saves the lists from growing.
+const bytes_per_run = 64
+
 pub fn read(source: Source, part: Part) -> (Section, Draft) {
   var antennas = Collector.new(), drafter = Drafter {}
+  drafter.draft.firsts.reserve((part.end - part.start) / bytes_per_run)
+  drafter.draft.seconds.reserve((part.end - part.start) / bytes_per_run)
   source.each_piece(part, piece => {
     read_piece(piece, edit antennas, edit drafter) catch _ { fail Refused {} }
   })
@@ -19,14 +25,23 @@ pub fn read(source: Source, part: Part) -> (Section, Draft) {
   (antennas.finish(), drafter.finish())
 }
 
-// `rows` is the batch that's being filled. The last three say where some of the piece's lines are:
-// those that start a run on each side, and those with an antenna.
+// `rows` is the batch that's being filled, and `antenna_starts` has where the piece's antennas are.
 data Drafter {
   draft: Draft = Draft {},
   rows: Rows = Rows {},
-  first_runs: [Size; batch_size] = [0; batch_size],
-  second_runs: [Size; batch_size] = [0; batch_size],
+  first: Side = Side {},
+  second: Side = Side {},
   antenna_starts: List<Size> = [],
+}
+
+// Notes on one of the two names in some lines of one shape. They're turned into rows afterward,
+// many at a time, so that the loop over the lines has as little to do as it can.
+data Side {
+  // For each row, its name's last byte, and how many runs have started by then.
+  last_bytes: [u8; batch_size] = [0; batch_size],
+  run_counts: [u32; batch_size] = [0; batch_size],
+  // For each run, where its first line starts.
+  run_starts: [Size; batch_size] = [0; batch_size],
 }
 
 simd fn read_piece(piece: Piece, edit antennas: Collector, edit drafter: Drafter) {
@@ -65,59 +80,82 @@ inline fn antenna_line_size(line: [u8]) -> Size? {
 simd fn Drafter.add_lines<n>(edit self, piece: Piece, from: Size, shape: Shape) -> Size {
   var at = from
   loop {
-    var row = @rows.size, first_count: Size = 0, second_count: Size = 0, last_stems = [u8(0); n]
-    while row < batch_size and at < piece.end {
-      line = piece.text[at..at + padding]
-      if not shape.fits<n>(line) {
-        size = antenna_line_size(line) else break
-        @antenna_starts.push(at)
-        at += size
-        continue
-      }
-
-      // Every line is noted as if it started a run, and the next overwrites it if it didn't.
-      changes = shape.changes_from<n>(line, edit last_stems)
-      (@first_runs[first_count], @second_runs[second_count]) = (at, at)
-      first_count += Int(changes & shape.first.bytes != 0)
-      second_count += Int(changes & shape.second.bytes != 0)
-      @rows.firsts[row] = reference(@draft.firsts.size + first_count, line[shape.first.last])
-      @rows.seconds[row] = reference(@draft.seconds.size + second_count, line[shape.second.last])
-      @rows.gaps[row] = shape.gap(line)
-      row += 1
-      at += shape.size
-    }
-
-    @rows.size = row
-    add_names(
-      edit @draft.firsts,
-      edit @draft.spellings,
+    start = @rows.size
+    at = @note_lines<n>(piece, at, shape)
+    edit rows = @rows
+    edit draft = @draft
+    @first.add_to(
+      edit draft.firsts,
+      edit draft.spellings,
+      edit rows.firsts[start..rows.size],
       piece,
-      @first_runs[..first_count],
       shape.first,
     )
-    add_names(
-      edit @draft.seconds,
-      edit @draft.spellings,
+    @second.add_to(
+      edit draft.seconds,
+      edit draft.spellings,
+      edit rows.seconds[start..rows.size],
       piece,
-      @second_runs[..second_count],
       shape.second,
     )
-    if row < batch_size { return at }
+    if rows.size < batch_size { return at }
     @flush()
   }
 }
 
-inline fn add_names(
+// Stops early if the batch is full.
+simd fn Drafter.note_lines<n>(edit self, piece: Piece, from: Size, shape: Shape) -> Size {
+  hint.no_inline()
+  edit gaps = @rows.gaps[@rows.size..]
+  var at = from, row = 0, first_runs = 0, second_runs = 0, last_stems = [u8(0); n]
+  while row < gaps.size and at < piece.end {
+    invariant 0 <= first_runs <= row and 0 <= second_runs <= row
+
+    piece.text.prefetch(at + 512)
+    line = piece.text[at..at + padding]
+    if not shape.fits<n>(line) {
+      size = antenna_line_size(line) else break
+      @antenna_starts.push(at)
+      at += size
+      continue
+    }
+
+    // Every line is noted as if it started a run, and the next overwrites that if it didn't.
+    changes = shape.changes_from<n>(line, edit last_stems)
+    (@first.run_starts[first_runs], @second.run_starts[second_runs]) = (at, at)
+    first_runs += Int(changes & shape.first.bytes != 0)
+    second_runs += Int(changes & shape.second.bytes != 0)
+    (@first.run_counts[row], @second.run_counts[row]) = (u32(first_runs), u32(second_runs))
+    @first.last_bytes[row] = line[shape.first.last]
+    @second.last_bytes[row] = line[shape.second.last]
+    gaps[row] = shape.gap(line)
+    row += 1
+    at += shape.size
+  }
+
+  @rows.size += row
+  at
+}
+
+inline fn Side.add_to(
+  self,
   edit names: List<Name>,
   edit spellings: Spellings,
+  edit references: [u32],
   piece: Piece,
-  line_starts: [Size],
   word: Word,
 ) {
+  if references.is_empty() { return }
+  earlier = u32(names.size)
+  for row in 0..references.size {
+    references[row] = reference(earlier + @run_counts[row] - 1, @last_bytes[row])
+  }
+
+  starts = @run_starts[..@run_counts[references.size - 1]]
   if word.short_place() is some(place) {
-    for at in line_starts { names.push(place.name_in(piece.text[at..at + padding])) }
+    for at in starts { names.push(place.name_in(piece.text[at..at + padding])) }
   } else {
-    for at in line_starts {
+    for at in starts {
       names.push(spellings.add(piece.text[at + word.start..=at + word.last]))
     }
   }
@@ -135,8 +173,8 @@ fn Drafter.add_any(edit self, line: [u8], at: Size) {
   @draft.firsts.push(first)
   @draft.seconds.push(second)
   @rows.push(Separation {
-    first: reference(@draft.firsts.size, first.last_byte()),
-    second: reference(@draft.seconds.size, second.last_byte()),
+    first: reference(u32(@draft.firsts.size - 1), first.last_byte()),
+    second: reference(u32(@draft.seconds.size - 1), second.last_byte()),
     gap: apart.gap,
   })
 

@@ -114,6 +114,12 @@ inline fn next_name(family: Family) -> Name? {
   if next.low % member_count == 0 { none } else { next }
 }
 
+// Makes room for about this many sections like the sample. Room that isn't used costs nothing.
+pub fn Roster.reserve(edit self, sample: Section, count: Size) {
+  @families.reserve(2 * count * sample.families.size)
+  @permit_numbers.reserve(2 * count * sample.permit_numbers.size)
+}
+
 pub fn Roster.append(edit self, take section: Section) {
   (first_id, first_permit) = (Id(@size()), u32(@permits.size))
   for number in section.permit_numbers { @permit_numbers.push(first_permit + number) }

@@ -70,11 +70,20 @@ simd fn pack_into(take words: List<u32>, rows: Rows) -> Batch {
   second = place(rows.seconds[..size], edit used_bits)
   gap = place(rows.gaps[..size], edit used_bits)
 
-  words.clear()
-  words.grow_to(used_bits.ceil_div(32) * size, 0)
-  first.pack(rows.firsts[..size], edit words)
-  second.pack(rows.seconds[..size], edit words)
-  gap.pack(rows.gaps[..size], edit words)
+  if used_bits <= 32 {
+    words.grow_to(size, 0)
+    words.truncate(size)
+    for row, edit word in words {
+      word =
+        first.bits(rows.firsts[row]) | second.bits(rows.seconds[row]) | gap.bits(rows.gaps[row])
+    }
+  } else {
+    words = List.filled(used_bits.ceil_div(32) * size, 0)
+    first.pack(rows.firsts[..size], edit words)
+    second.pack(rows.seconds[..size], edit words)
+    gap.pack(rows.gaps[..size], edit words)
+  }
+
   Batch { size, first, second, gap, words }
 }
 
@@ -97,10 +106,12 @@ inline fn place(values: [u32], edit used_bits: Int) -> Field {
 
 inline fn Field.pack(self, values: [u32], edit words: [u32]) {
   edit own = words[@start..Int(@start) + values.size]
-  for row, value in values { own[row] |= (value -% @low) <<% Int(@shift) }
+  for row, value in values { own[row] |= @bits(value) }
 }
 
-// Every value is at least `low`, and fits in the mask, so neither this nor packing it wraps.
+// Every value is at least `low`, and its distance from there fits in the mask, so neither wraps.
+inline fn Field.bits(self, value: u32) -> u32 { (value -% @low) <<% Int(@shift) }
+
 inline fn Field.value(self, word: u32) -> u32 { @low +% ((word >> Int(@shift)) & @mask) }
 
 inline fn Field.unpack(self, words: [u32], edit values: [u32]) {

@@ -17,8 +17,8 @@ type Contents = on_disk(read io.File) | in_memory([u8])
 // The first line is at `start`, after any byte order mark.
 pub type Source { contents: Contents, start: Size, size: Size, part_size: Size, piece_size: Size }
 
-const usual_part_size = 1 << 20
-const usual_piece_size = 1 << 17
+const usual_part_size = 1 << 21
+const usual_piece_size = 1 << 16
 
 pub fn Source.of(
   bytes: [u8],

@@ -76,7 +76,8 @@ simd fn scan(batches: [Batch], tuned: Tuning, marked: Tuning) -> (Mail, List<Id>
   var sorter = Sorter.new(tuned.size()), clashing = List<Id>(), rows = Rows {}
   var ones = [u8(0); batch_size], others = [u8(0); batch_size], gaps = [u8(0); batch_size]
   codes = marked.codes[..]
-  for batch in batches {
+  for number, batch in batches {
+    if batches.get(number + 1) is some(next) { next.prefetch() }
     batch.unpack(edit rows)
     for row in 0..rows.size {
       (ones[row], others[row]) = (codes[rows.firsts[row]], codes[rows.seconds[row]])
