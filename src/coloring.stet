@@ -54,25 +54,37 @@ pub fn color(edit board: Board, threshold: Size = usual_threshold) -> ignorable 
 }
 
 fn start_regions(board: Board, region_size: Size) -> List<Region> {
-  // An antenna that isn't waiting has the lowest priority, and so nobody waits for it.
-  var priorities = List<u64>.filled(board.roster.size(), 0)
-  priorities.parallel_chunks(region_size, (start, edit own) => {
-    board.tuned.each_waiting(start, start + own.size, id => own[id - start] = board.priority(id))
-  })
+  size = board.roster.size()
+  starts = List.filled_by(size.ceil_div(region_size), number => number * region_size)
 
-  parallel.filled_by(priorities.size.ceil_div(region_size), number => {
-    start = number * region_size
-    Region.new(board, priorities, start, min(start + region_size, priorities.size))
+  // An antenna that isn't waiting has the lowest priority, and so nobody waits for it. Where few
+  // are waiting, as in a repair, it isn't worth finding the memory to list everyone's.
+  if board.tuned.waiting_count() < size / 256 {
+    priorities = Map.of(board.tuned.waiting(), id => (id, board.priority(id)))
+    return starts.map(
+      start => Region.new(board, start, region_size, id => priorities.get(id) else 0)
+    )
+  }
+
+  var priorities = List<u64>.filled(size, 0)
+  priorities.parallel_chunks(region_size, (start, edit own) => rank(board, start, edit own))
+  parallel.map(starts, start => Region.new(board, start, region_size, id => priorities[id]))
+}
+
+simd fn rank(board: Board, start: Size, edit priorities: [u64]) {
+  board.tuned.each_waiting(start, start + priorities.size, id => {
+    priorities[id - start] = board.priority(id)
   })
 }
 
-simd fn Region.new(board: Board, priorities: [u64], start: Size, end: Size) -> Region {
+simd fn Region.new(board: Board, start: Size, size: Size, priority_of: fn(Id) -> u64) -> Region {
+  end = min(start + size, board.roster.size())
   var waits = List<u32>(), ready = List<Id>()
   if board.tuned.codes[start..end].has(waiting_code) { waits = List.filled(end - start, 0) }
   board.tuned.each_waiting(start, end, id => {
-    own = priorities[id]
+    own = priority_of(id)
     var leaders = 0
-    board.graph.links(id).each(link => { leaders += Int(priorities[link.neighbor] > own) })
+    board.graph.links(id).each(link => { leaders += Int(priority_of(link.neighbor) > own) })
     waits[id - start] = u32(leaders)
     if leaders == 0 { ready.push(id) }
   })

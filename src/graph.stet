@@ -160,6 +160,8 @@ fn drop_repeats(edit links: List<Narrow>, ends: [u32]) -> List<u32> {
   var last_owners = [u16.max_value(); 1 << 14]
   var starts = List<u32>.filled(ends.size + 1, 0), start: Size = 0, kept: Size = 0
   for place, end in ends {
+    starts[place + 1] = u32(kept)
+    if end == start { continue }
     owner = u16(place)
     var is_doubtful = end - start > most_unsorted
     for link in links[start..end] {

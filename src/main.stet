@@ -56,14 +56,16 @@ fn run(options: Options) -> Text {
 }
 
 fn plan(network_file: cli.File, out: cli.File?) -> Text {
-  network = read_network(network_file, out)
+  var network = read_network(network_file, out)
+  network.drop_index()
   report = planner.plan_all(network) catch mistake { fail bad_input(network_file, mistake) }
   publish(report, out)
 }
 
 fn repair(network_file: cli.File, plan_file: cli.File, out: cli.File?) -> Text {
-  network = read_network(network_file, out)
+  var network = read_network(network_file, out)
   old_plan = read_old_plan(plan_file, network)
+  network.drop_index()
   report = planner.repair(network, old_plan) catch mistake { fail bad_input(network_file, mistake) }
   publish(report, out)
 }

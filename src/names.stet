@@ -54,6 +54,11 @@ pub fn Name.short(word: [u8]) -> Name? {
 
 pub inline fn Name.is_long(self) -> Bool { @high == long_mark }
 
+// Returns how many bytes a short name has.
+pub inline fn Name.size(self) -> Int {
+  @high.bit_width().ceil_div(8) + @low.bit_width().ceil_div(8)
+}
+
 pub inline fn Name.last_byte(self) -> u8 { u8.wrap(@low) }
 
 pub inline fn Name.plus(self, steps: Size) -> Name { Name { low: @low + u64(steps), high: @high } }

@@ -13,10 +13,16 @@ import ./source { Source }
 pub type Network {
   pub readonly roster: Roster,
   pub readonly separations: List<Batch>,
-  index: Index,
+  index: Index?,
 }
 
-pub fn Network.find(self, name: [u8]) -> Id? { @index.find(name, @roster) }
+pub fn Network.find(self, name: [u8]) -> Id? {
+  index = @index else panic("the index has been dropped")
+  index.find(name, @roster)
+}
+
+// Frees the index's memory for the planner, which doesn't look up names.
+pub fn Network.drop_index(edit self) { @index = none }
 
 // Fails with the file's mistake.
 pub fn Network.parse(file: [u8]) -> Network {

@@ -1,12 +1,11 @@
 // Reads a plan file back, to repair it.
 import cores
-import masks
 import ./channels { Channel }
 import ./lines { Reader, Refused }
-import ./names { Place, short_size }
+import ./names { Place }
 import ./network { Network }
 import ./proofreading
-import ./roster { Id }
+import ./roster { Id, Roster }
 import ./source { Part, Piece, Source, padding }
 import ./statements
 import ./tuning { Dial, Tuning }
@@ -41,8 +40,9 @@ pub fn OldPlan.read(source: Source, network: Network) -> OldPlan fails Refused {
   take progress.plan
 }
 
-// Antennas that the plan lists one after another, as the network does.
-data Run { first: Id, size: Size }
+// Antennas that the plan lists one after another, as the network does. Their dials are from `start`
+// up to the next run's.
+data Run { first: Id, start: Size }
 
 // What one part of the file says. `dials` has each run's in turn, and `next` would extend the last.
 data Entries {
@@ -57,10 +57,9 @@ fn Progress.add(edit self, entries: Entries) {
   has_entries = not entries.runs.is_empty() or entries.removed > 0 or entries.has_ended
   if @has_ended and has_entries { fail Refused {} }
 
-  var from = 0
-  for run in entries.runs {
-    if not @plan.pasts.fill_waiting(run.first, entries.dials, from, run.size) { fail Refused {} }
-    from += run.size
+  for number, run in entries.runs {
+    size = (entries.runs.get(number + 1)?.start else entries.dials.size()) - run.start
+    if not @plan.pasts.fill_waiting(run.first, entries.dials, run.start, size) { fail Refused {} }
   }
 
   @plan.removed += entries.removed
@@ -76,39 +75,60 @@ fn read_part(source: Source, part: Part, network: Network, base: Channel) -> Ent
 simd fn Entries.read_piece(edit self, piece: Piece, network: Network) {
   var at: Size = 0
   while at < piece.end {
-    if @add_usual(piece.text[at..at + padding], network) is some(size) {
-      at += size
-    } else {
-      line = piece.line(at)
-      @add_any(line, network)
-      at += line.size
+    if not @has_ended and @next < network.roster.size() and not @runs.is_empty() {
+      at = @extend_run(piece, at, network.roster)
+      if at == piece.end { return }
+    }
+
+    line = piece.line(at)
+    @add_any(line, network)
+    at += line.size
+  }
+}
+
+// Adds lines for as long as they give the next antenna a channel, and are as the planner writes
+// them. Returns where the next line starts.
+inline fn Entries.extend_run(edit self, piece: Piece, from: Size, roster: Roster) -> Size {
+  var at = from
+  for family in roster.families[roster.family_number(Id(@next))..] {
+    if family.name.is_long() { return at }
+    name_size = family.name.size()
+    place = Place.new(keyword.size, name_size)
+    for member in @next - family.first..family.size {
+      if at == piece.end { return at }
+      line = piece.text[at..at + padding]
+      rest = line[keyword.size + name_size..]
+      is_named = line.starts_with(keyword) and place.name_in(line) == family.name.plus(member)
+      if not is_named or rest[0] != ' ' { return at }
+
+      (channel, digit_count) = short_number(rest.load_le64(1))
+      if digit_count == 0 or rest[1 + digit_count] != '\n' { return at }
+      if roster.permit(Id(@next)).lock is some(lock) and lock != channel { return at }
+      @dials.push(:on(channel))
+      @next += 1
+      at += keyword.size + name_size + digit_count + 2
     }
   }
+
+  at
 }
 
 const keyword = "channel "
 
-// Adds a line as the planner writes it, if it gives the next antenna a channel, and that antenna's
-// name is short. Returns the line's size.
-inline fn Entries.add_usual(edit self, line: [u8], network: Network) -> Size? {
-  require line.size == padding
+// Returns the number that these eight bytes start with, and how many digits it has.
+inline fn short_number(bytes: u64) -> (Channel, Int) {
+  // Digits become 0 to 9, and any other byte gets its top bit set in `others`.
+  values = bytes ^ 0x3030_3030_3030_3030
+  others =
+    (((values & 0x7f7f_7f7f_7f7f_7f7f) + 0x7676_7676_7676_7676) | values) & 0x8080_8080_8080_8080
+  count = others.trailing_zeros() / 8
+  if count == 0 { return (0, 0) }
 
-  stops = u64(~masks.bitmask_x32(k => line[k] >= '$')) & (u64.max_value() <<% keyword.size)
-  name_end = masks.first_set_bit(stops)
-  newline = masks.first_set_bit(masks.clear_first_set_bit(stops))
-  name_size = name_end - keyword.size
-  is_usual = line.starts_with(keyword)
-    and (1 <= name_size <= short_size and line[name_end] == ' ')
-    and (name_end + 1 < newline < 32 and line[newline] == '\n')
-    and @next < network.roster.size()
-  if not is_usual { return none }
-
-  id = Id(@next)
-  name = network.roster.name(id)
-  if name != Place.new(keyword.size, name_size).name_in(line) or name.is_long() { return none }
-  channel = try Channel.of(try line[name_end + 1..newline].parse_digits(10))
-  @add(id, :on(channel), network)
-  newline + 1
+  // The digits are joined in pairs, then in fours, and then all together.
+  digits = values <<% (64 - 8 * count)
+  pairs = ((digits *% (10 * 256 + 1)) >> 8) & 0x00ff_00ff_00ff_00ff
+  fours = ((pairs *% (100 * 65_536 + 1)) >> 16) & 0x0000_ffff_0000_ffff
+  (Channel((fours *% (10_000 * 4_294_967_296 + 1)) >> 32), count)
 }
 
 fn Entries.add_any(edit self, line: [u8], network: Network) {
@@ -126,13 +146,12 @@ fn Entries.add_any(edit self, line: [u8], network: Network) {
   }
 }
 
-inline fn Entries.add(edit self, id: Id, dial: Dial, network: Network) {
+fn Entries.add(edit self, id: Id, dial: Dial, network: Network) {
   is_off_lock =
     network.roster.permit(id).lock is some(lock) and dial is :on(channel) and channel != lock
-  if is_off_lock or @has_ended { fail Refused {} }
+  if is_off_lock { fail Refused {} }
 
-  if id != @next or @runs.is_empty() { @runs.push(Run { first: id, size: 0 }) }
-  @runs[@runs.size - 1].size += 1
+  if id != @next or @runs.is_empty() { @runs.push(Run { first: id, start: @dials.size() }) }
   @dials.push(dial)
   @next = Size(id) + 1
 }

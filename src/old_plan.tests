@@ -69,3 +69,10 @@ test "a repeat, or a line after the end, is refused in whichever part it is" {
   )
   expect OldPlan.read(Source.of(file, each(1..40)), network) fails Refused {}
 }
+
+test "a short number is read as far as its digits go" (number: u32, next: u8) {
+  text = "{number}".first_bytes(each(0..=8))
+  if next.is_digit() { return }
+  bytes = concat([text, [next], "11111111"])
+  expect short_number(bytes.load_le64(0)) == (Channel(text.to_int() else 0), text.size)
+}

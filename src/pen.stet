@@ -22,31 +22,37 @@ inline fn Pen.make_room(edit self, size: Size) {
   if @size + size > @bytes.size { @bytes.grow_to(@size + @size / 4 + size, 0) }
 }
 
-pub inline fn Pen.stamp(edit self, stamp: Stamp) {
-  @make_room(16)
-  @bytes[@size..@size + 16].copy_from(stamp.bytes)
-  @size += stamp.size
-}
-
 pub fn Pen.add(edit self, text: [u8]) {
   @make_room(text.size)
   @bytes[@size..@size + text.size].copy_from(text)
   @size += text.size
 }
 
-pub inline fn Pen.add_name(edit self, name: Name, spellings: Spellings) {
+// Writes a name between two stamps.
+pub inline fn Pen.add_between(
+  edit self,
+  before: Stamp,
+  name: Name,
+  spellings: Spellings,
+  after: Stamp,
+) {
   if name.is_long() {
+    @add(before.bytes[..before.size])
     @add(spellings.stem(name))
     @add([name.last_byte()])
+    @add(after.bytes[..after.size])
     return
   }
 
-  @make_room(16)
-  edit room = @bytes[@size..@size + 16]
+  @make_room(48)
+  edit room = @bytes[@size..@size + 48]
   (high_size, low_size) = (name.high.bit_width().ceil_div(8), name.low.bit_width().ceil_div(8))
-  room.store_be32(0, u32(u64(name.high) << (32 - 8 * high_size)))
-  room.store_be64(high_size, name.low << (64 - 8 * low_size))
-  @size += high_size + low_size
+  name_end = before.size + high_size + low_size
+  room[..16].copy_from(before.bytes)
+  room.store_be32(before.size, u32(u64(name.high) << (32 - 8 * high_size)))
+  room.store_be64(before.size + high_size, name.low << (64 - 8 * low_size))
+  room[name_end..name_end + 16].copy_from(after.bytes)
+  @size += name_end + after.size
 }
 
 pub fn Pen.finish(take self) -> List<u8> {

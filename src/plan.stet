@@ -45,7 +45,15 @@ pub fn Plan.checked(roster: Roster, separations: [Batch], take tuned: Tuning) ->
   if tuned.size() != roster.size() { return none }
   stretches = List.filled_by(roster.size().ceil_div(stretch_size), number => number * stretch_size)
   if parallel.map(stretches, start => has_mistuned(roster, tuned, start)).has(true) { return none }
-  if parallel.map(separations, batch => has_broken(batch, tuned)).has(true) { return none }
+  if parallel
+      .filled_by(separations.size, at => {
+        if separations.get(at + 1) is some(next) { next.prefetch() }
+        has_broken(separations[at], tuned)
+      })
+      .has(true) {
+    return none
+  }
+
   Plan { roster, separations, tuned }
 }
 

@@ -6,12 +6,12 @@ import ./coloring
 import ./freeing
 import ./network { Network }
 import ./old_plan { OldPlan }
-import ./permit { Permit }
 import ./plan { Plan }
 import ./report { Report }
-import ./roster { Id }
+import ./roster { Id, Roster }
 import ./survey { Survey }
-import ./tuning { Dial, Tuning }
+import ./tuning { Tuning, base_code }
+import ./window
 
 pub fn plan_all(network: Network) -> Report {
   var board = Board.new(network)
@@ -54,11 +54,7 @@ fn settle(edit board: Board, antennas: [Id], pasts: Tuning) {
 // Where the network has changed so that two old channels clash, the higher priority keeps its own.
 fn keep_old_channels(network: Network, pasts: Tuning) -> Board {
   roster = network.roster
-  tuned = Tuning.filled_by(
-    roster.size(),
-    pasts.base,
-    id => starting_dial(roster.permit(id), pasts.dial(id)),
-  )
+  tuned = starting_dials(roster, pasts)
   Survey { graph, clashing } = Survey.new(network.separations, tuned)
 
   var board = Board.of(roster, graph, tuned)
@@ -72,9 +68,25 @@ fn keep_old_channels(network: Network, pasts: Tuning) -> Board {
 }
 
 // An antenna waits if it was added, or if its old channel is no longer allowed.
-inline fn starting_dial(permit: Permit, past: Dial) -> Dial {
-  if permit.lock is some(lock) { return :on(lock) }
-  if past is :on(channel) and not channels.has(permit.allowed, channel) { :waiting } else { past }
+fn starting_dials(roster: Roster, pasts: Tuning) -> Tuning {
+  // Nearly every antenna just keeps its channel, which a permit's bits are quick to show.
+  keepable = roster.permits.map(permit => if permit.lock is none {
+    permit.allowed.sum(span => window.overlap(span, pasts.base))
+  } else {
+    0
+  })
+
+  (codes, permit_numbers) = (pasts.codes[..], roster.permit_numbers[..])
+  Tuning.filled_by(roster.size(), pasts.base, id => {
+    offset = codes[id] -% base_code
+    if offset < 64 and (keepable[permit_numbers[id]] >> Int(offset)) & 1 == 1 {
+      return :on(pasts.base + offset)
+    }
+
+    (permit, past) = (roster.permit(id), pasts.dial(id))
+    if permit.lock is some(lock) { return :on(lock) }
+    if past is :on(channel) and not channels.has(permit.allowed, channel) { :waiting } else { past }
+  })
 }
 
 // Puts antennas back on their old channels, in order of priority, until no more of those are free.

@@ -3,7 +3,8 @@ import ./plain_planner
 import ./samples { Pair, Sample }
 
 fn text_of(report: Report) -> Text {
-  List.filled_by(report.piece_count(), number => report.piece(number).text).flatten().utf8_lossy()
+  pieces = List.filled_by(report.piece_count(), number => report.piece(number))
+  pieces.flatten().utf8_lossy() + report.ending().text
 }
 
 fn planned(file: Str) -> Text { text_of(plan_all(Network.parse(file))) }

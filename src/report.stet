@@ -1,4 +1,5 @@
 // Writes a plan file: a line for each antenna, a line for each site to revisit, and then `end`.
+import parallel
 import ./channels { Channel }
 import ./graph { Graph }
 import ./old_plan { OldPlan }
@@ -9,26 +10,32 @@ import ./tuning { base_code, far_code }
 
 const families_per_piece = 4096
 
-// The graph has the links of the antennas that have no channel. `numbers` has the channel that each
-// code stands for, as text.
-pub type Report { plan: Plan, graph: Graph, old_plan: read OldPlan?, numbers: List<Stamp> }
+// The graph has the links of the antennas that have no channel. The last two have what follows an
+// antenna's name, for each code.
+pub type Report {
+  plan: Plan,
+  graph: Graph,
+  old_plan: read OldPlan?,
+  line_endings: List<Stamp>,
+  blocker_endings: List<Stamp>,
+}
 
 pub fn Report.new(take plan: Plan, take graph: Graph, old_plan: read OldPlan?) -> Report {
-  numbers = List.filled_by(256, code => Stamp.of("{Int(plan.tuned.base) + code - base_code}"))
-  Report { plan, graph, old_plan, numbers }
+  line_endings = endings(plan.tuned.base, " ", "\n")
+  blocker_endings = endings(plan.tuned.base, "=", "")
+  Report { plan, graph, old_plan, line_endings, blocker_endings }
 }
 
-// Some of the file, and how many sites to revisit it lists.
-pub data Piece { text: List<u8>, site_count: Int = 0 }
-
-// The file is its pieces, one after another.
-pub fn Report.piece_count(self) -> Size {
-  @plan.roster.families.size.ceil_div(families_per_piece) + 1
+fn endings(base: Channel, before: Str, after: Str) -> List<Stamp> {
+  List.filled_by(256, code => {
+    Stamp.of(
+      if code == far_code { before } else { "{before}{Int(base) + code - base_code}{after}" }
+    )
+  })
 }
 
-pub fn Report.piece(self, number: Size) -> Piece {
-  if number + 1 == @piece_count() { @ending() } else { Piece { text: @antenna_lines(number) } }
-}
+// The file is its pieces, one after another, and then its ending.
+pub fn Report.piece_count(self) -> Size { @plan.roster.families.size.ceil_div(families_per_piece) }
 
 // One line, for whoever ran the command.
 pub fn Report.summary(self, site_count: Int) -> Text {
@@ -49,43 +56,37 @@ fn changes_since(old_plan: OldPlan, plan: Plan) -> Text {
 }
 
 const channel_keyword = Stamp.of("channel ")
+const blocked_keyword = Stamp.of("blocked ")
+const by_keyword = Stamp.of(" by")
 const space = Stamp.of(" ")
-const equals = Stamp.of("=")
-const newline = Stamp.of("\n")
 
 // About what an antenna takes, with its share of the lists of blockers.
 const usual_line_size = 30
 
-simd fn Report.antenna_lines(self, number: Size) -> List<u8> {
+pub simd fn Report.piece(self, number: Size) -> List<u8> {
   roster = @plan.roster
   families = roster.families.chunk_up_to(number, families_per_piece)
+  codes = @plan.tuned.codes[..]
   var pen = Pen.new(usual_line_size * families.sum(family => Int(family.size)))
   for family in families {
     for member in 0..family.size {
       id = family.first + Id(member)
-      if @plan.tuned.codes[id] < base_code {
+      (name, code) = (family.name.plus(member), codes[id])
+      if code < base_code {
         @add_blocked(edit pen, id)
-        continue
+      } else {
+        pen.add_between(channel_keyword, name, roster.spellings, @line_endings[code])
+        if code == far_code { @add_far(edit pen, id, "\n") }
       }
-
-      pen.stamp(channel_keyword)
-      pen.add_name(family.name.plus(member), roster.spellings)
-      pen.stamp(space)
-      @add_channel(edit pen, id)
-      pen.stamp(newline)
     }
   }
 
   pen.finish()
 }
 
-inline fn Report.add_channel(self, edit pen: Pen, id: Id) {
-  code = @plan.tuned.codes[id]
-  if code != far_code {
-    pen.stamp(@numbers[code])
-  } else if @plan.tuned.channel(id) is some(channel) {
-    pen.add("{channel}")
-  }
+// Writes a channel that its code doesn't give.
+fn Report.add_far(self, edit pen: Pen, id: Id, after: Str) {
+  if @plan.tuned.channel(id) is some(channel) { pen.add("{channel}{after}") }
 }
 
 // A neighbor blocks an antenna if it rules out any of that antenna's allowed channels.
@@ -103,25 +104,24 @@ simd fn Report.add_blocked(self, edit pen: Pen, id: Id) {
   })
 
   blockers.sort()
-  pen.add("blocked ")
-  pen.add_name(roster.name(id), roster.spellings)
-  pen.add(" by")
+  pen.add_between(blocked_keyword, roster.name(id), roster.spellings, by_keyword)
   for blocker in blockers {
-    pen.stamp(space)
-    pen.add_name(roster.name(blocker), roster.spellings)
-    pen.stamp(equals)
-    @add_channel(edit pen, blocker)
+    code = @plan.tuned.codes[blocker]
+    pen.add_between(space, roster.name(blocker), roster.spellings, @blocker_endings[code])
+    if code == far_code { @add_far(edit pen, blocker, "") }
   }
 
-  pen.stamp(newline)
+  pen.add("\n")
 }
 
-fn Report.ending(self) -> Piece {
+pub data Ending { text: Text, site_count: Int }
+
+pub fn Report.ending(self) -> Ending {
   jobs = jobs_by_site(@plan, @old_plan)
   var text = ""
   for site, work in jobs { text.add("revisit {site}: {work}\n") }
   text.add("end\n")
-  Piece { text: text.into_bytes(), site_count: jobs.size }
+  Ending { text, site_count: jobs.size }
 }
 
 // Returns what needs attention at each site, in the order of the antennas.
@@ -131,11 +131,15 @@ fn jobs_by_site(plan: Plan, old_plan: read OldPlan?) -> Map<Text, Text> {
   var antennas = (plan.tuned.untuned() + plan.tuned.changed_from(pasts)).sorted()
   antennas.dedup()
 
+  found = parallel.map(antennas, id => {
+    change = job(pasts.channel(id), plan.tuned.channel(id)) else return none
+    (plan.roster.site_text(id), "{plan.roster.name_text(id)} {change}")
+  })
+
   var jobs = Map<Text, Text>()
-  for id in antennas {
-    change = job(pasts.channel(id), plan.tuned.channel(id)) else continue
-    edit work = jobs.get_or_insert(plan.roster.site_text(id), "")
-    work.add("{if work.is_empty() { "" } else { ", " }}{plan.roster.name_text(id)} {change}")
+  for each in take found {
+    (site, task) = take each else continue
+    if edit jobs.get(site) is some(work) { work.add(", {task}") } else { jobs.put(site, task) }
   }
 
   jobs

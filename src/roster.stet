@@ -4,7 +4,7 @@
 // Such a run is kept as one *family*. Any other antenna is a family by itself.
 import ./channels { Channel }
 import ./names { Name, Spellings, member_count }
-import ./pen { Pen }
+import ./pen { Pen, Stamp }
 import ./permit { Permit }
 
 // An antenna's position in the network's list.
@@ -58,9 +58,11 @@ pub fn Roster.name_text(self, id: Id) -> Text { @text_of(@name(id)) }
 
 pub fn Roster.site_text(self, id: Id) -> Text { @text_of(@families[@family_number(id)].site) }
 
+const no_text = Stamp.of("")
+
 fn Roster.text_of(self, name: Name) -> Text {
-  var pen = Pen.new(16)
-  pen.add_name(name, @spellings)
+  var pen = Pen.new(48)
+  pen.add_between(no_text, name, @spellings, no_text)
   pen.finish().into_text() else panic("names were checked when they were read")
 }
 

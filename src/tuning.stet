@@ -76,8 +76,9 @@ pub inline fn Tuning.set(edit self, id: Id, dial: Dial) {
 }
 
 pub inline fn Tuning.push(edit self, dial: Dial) {
-  @codes.push(off_code)
-  @set(Id(@codes.size - 1), dial)
+  code = code_of(dial, @base)
+  @codes.push(code)
+  if code == far_code { @set(Id(@codes.size - 1), dial) }
 }
 
 // Copies some of another tuning's dials. Returns false if any that they'd replace isn't waiting.
@@ -120,6 +121,8 @@ pub fn Tuning.set_by_region(edit self, region_size: Size, changes: [List<Change>
 pub inline fn Tuning.each_waiting(self, start: Size, end: Size, visit: fn(Id)) {
   each_where(start, end, id => @codes[id] == waiting_code, visit)
 }
+
+pub simd fn Tuning.waiting_count(self) -> Int { @codes.count(code => code == waiting_code) }
 
 // These return antennas in order of id.
 pub simd fn Tuning.waiting(self) -> List<Id> {
