@@ -58,10 +58,7 @@ pub fn Board.check_locks(self, antennas: [Id]) {
 // each one that's allowed. Ties go by a scramble of the id. Going by the id itself would make a row
 // of like antennas wait for each other, one to a round.
 pub inline fn Board.priority(self, id: Id) -> u64 {
-  links = @graph.links(id)
-  threatened = F64(2 * links.narrow.sum(link => Int(gap_of(link))) - links.narrow.size)
-    + links.wide.sum(link => 2.0 * F64(link.gap) - 1.0)
-  crowding = F32(threatened / F64(channels.count(@roster.permit(id).allowed)))
+  crowding = F32(@graph.threatened(id) / F64(@roster.permit(id).count))
 
   // The bits of a float that isn't negative are in the same order as its value.
   (u64(crowding.bits()) << 32) | u64(scramble(id))

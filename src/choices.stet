@@ -6,16 +6,21 @@ import ./id_set { IdSet, Numbering }
 import ./roster { Id }
 import ./window
 
-// For each antenna in `near`, `bits` has the channels that it could be on, or 0 if it can't leave
-// its own. If they don't fit a window, it has `window.outside`, and `sets` has the channels.
-pub type Choices { near: Numbering, bits: List<u64>, sets: List<List<Span>> = [] }
+// `movable` has the near antennas that could leave their channels, and `bits` has the channels that
+// each could be on. If they don't fit a window, it has `window.outside`, and `sets` has them.
+pub type Choices { near: Numbering, movable: IdSet, bits: List<u64>, sets: List<List<Span>> = [] }
 
 // `near` is in rising order.
 pub fn Choices.new(board: Board, near: [Id]) -> Choices {
   var members = IdSet.new(board.roster.size())
   for antenna in near { members.add(antenna) }
 
-  var choices = Choices { near: Numbering.new(members), bits: List.filled(near.size, 0) }
+  var choices = Choices {
+    near: Numbering.new(members),
+    movable: IdSet.new(board.roster.size()),
+    bits: List.filled(near.size, 0),
+  }
+
   choices.update(board, near)
   choices
 }
@@ -33,12 +38,13 @@ pub simd fn Choices.update(edit self, board: Board, antennas: [Id]) {
   var awkward = List<Id>()
   for at, antenna in near {
     @bits[@near.of(antenna)] = found[at]
+    @movable.put(antenna, found[at] != 0)
     if found[at] == window.outside { awkward.push(antenna) }
   }
 
   for at, set in take parallel.map(awkward, antenna => board.free_channels(antenna)) {
     number = @near.of(awkward[at])
-    if channels.count(set) <= 1 { @bits[number] = 0 }
+    if channels.count(set) <= 1 { @movable.put(awkward[at], false) }
     @sets.grow_to(@bits.size, [])
     @sets[number] = set
   }
@@ -59,7 +65,7 @@ simd fn find_bits(board: Board, antennas: [Id], edit bits: [u64]) {
   }
 }
 
-pub inline fn Choices.can_move(self, antenna: Id) -> Bool { @bits[@near.of(antenna)] != 0 }
+pub inline fn Choices.can_move(self, antenna: Id) -> Bool { @movable.has(antenna) }
 
 // Returns the lowest channel that the antenna could move to, and that isn't in any of these spans.
 pub fn Choices.lowest(self, antenna: Id, base: Channel, edit blocked: [Span]) -> Channel? {

@@ -19,7 +19,8 @@ const usual_threshold = 128
 // `waits` has how many higher-priority neighbors each antenna from `start` on is still waiting for.
 type Region { start: Size, waits: List<u32>, ready: List<Id> }
 
-// What one region decided in a round, and for each region, the antennas that were waiting for that.
+// For each region, its antennas that were waiting for those that this one has just decided.
+// `unsorted` is scratch space.
 data Notes { followers: List<List<Id>>, unsorted: List<Id> = [] }
 
 // Gives each waiting antenna its lowest free channel, if it has one when its turn comes. Returns
@@ -62,13 +63,22 @@ fn start_regions(board: Board, region_size: Size) -> List<Region> {
   if board.tuned.waiting_count() < size / 256 {
     priorities = Map.of(board.tuned.waiting(), id => (id, board.priority(id)))
     return starts.map(
-      start => Region.new(board, start, region_size, id => priorities.get(id) else 0)
+      start => Region.new(board, start, region_size, id => priorities.get(id) else 0, _ => {})
     )
   }
 
   var priorities = List<u64>.filled(size, 0)
   priorities.parallel_chunks(region_size, (start, edit own) => rank(board, start, edit own))
-  parallel.map(starts, start => Region.new(board, start, region_size, id => priorities[id]))
+  parallel.map(
+    starts,
+    start => Region.new(
+      board,
+      start,
+      region_size,
+      id => priorities[id],
+      id => priorities.prefetch(id),
+    ),
+  )
 }
 
 simd fn rank(board: Board, start: Size, edit priorities: [u64]) {
@@ -77,14 +87,24 @@ simd fn rank(board: Board, start: Size, edit priorities: [u64]) {
   })
 }
 
-simd fn Region.new(board: Board, start: Size, size: Size, priority_of: fn(Id) -> u64) -> Region {
+simd fn Region.new(
+  board: Board,
+  start: Size,
+  size: Size,
+  priority_of: fn(Id) -> u64,
+  prefetch: fn(Id),
+) -> Region {
   end = min(start + size, board.roster.size())
   var waits = List<u32>(), ready = List<Id>()
   if board.tuned.codes[start..end].has(waiting_code) { waits = List.filled(end - start, 0) }
   board.tuned.each_waiting(start, end, id => {
-    own = priority_of(id)
-    var leaders = 0
-    board.graph.links(id).each(link => { leaders += Int(priority_of(link.neighbor) > own) })
+    (own, links, upcoming) = (priority_of(id), board.graph.links(id), board.graph.upcoming(id))
+    var leaders = links.wide.count(link => priority_of(link.neighbor) > own)
+    for at, link in links.narrow {
+      if upcoming.get(at) is some(later) { prefetch(neighbor_of(later)) }
+      leaders += Int(priority_of(neighbor_of(link)) > own)
+    }
+
     waits[id - start] = u32(leaders)
     if leaders == 0 { ready.push(id) }
   })
@@ -142,7 +162,8 @@ simd fn decide(
 fn Region.release(edit self, followers: [Id]) {
   var count = @ready.size
   @ready.grow_by(followers.size, 0)
-  for follower in followers {
+  for at, follower in followers {
+    if followers.get(at + 24) is some(later) { @waits.prefetch(later - @start) }
     edit waits = @waits[follower - @start]
     waits -= 1
     @ready[count] = follower

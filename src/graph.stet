@@ -1,7 +1,7 @@
 // Each antenna's neighbors, in flat lists that are built on all cores.
 import parallel
 import ./channels { Gap }
-import ./mail { Inbox, Mail, Sorter, block_size }
+import ./mail { Letter, Mail, Sorter, block_size }
 import ./roster { Id }
 import ./separations { Batch, Rows }
 
@@ -59,7 +59,13 @@ pub inline fn Links.any(self, test: fn(Link) -> Bool) -> Bool {
 
 // The links of the block's antenna k are narrow[starts[k]..starts[k + 1]]. But if any of the
 // block's links doesn't fit in a word, they're wide[k], and `wide` is otherwise empty.
-data Block { starts: List<u32> = [], narrow: List<Narrow> = [], wide: List<List<Link>> = [] }
+// `gap_sums` has the total of each antenna's narrow gaps, or 255 if it's that or more.
+data Block {
+  starts: List<u32> = [],
+  gap_sums: List<u8> = [],
+  narrow: List<Narrow> = [],
+  wide: List<List<Link>> = [],
+}
 
 pub type Graph { blocks: List<Block> }
 
@@ -68,6 +74,28 @@ pub inline fn Graph.links(self, antenna: Id) -> Links {
   place = Int(antenna % block_size)
   if not block.wide.is_empty() { return Links { narrow: [], wide: block.wide[place] } }
   Links { narrow: block.narrow[block.starts[place]..block.starts[place + 1]], wide: [] }
+}
+
+// Returns how many channels the antenna's neighbors could rule out, counting each neighbor's.
+pub inline fn Graph.threatened(self, antenna: Id) -> F64 {
+  links = @links(antenna)
+  if links.narrow.is_empty() { return links.wide.sum(link => 2.0 * F64(link.gap) - 1.0) }
+  noted = @blocks[antenna / block_size].gap_sums[antenna % block_size]
+  gap_sum = if noted < u8.max_value() {
+    Int(noted)
+  } else {
+    links.narrow.sum(link => Int(gap_of(link)))
+  }
+
+  F64(2 * gap_sum - links.narrow.size)
+}
+
+// Returns the narrow links that lie a little way on in memory from the antenna's own. A loop over
+// the antennas in order will come to them soon.
+pub inline fn Graph.upcoming(self, antenna: Id) -> [Narrow] {
+  block = @blocks[antenna / block_size]
+  start = block.starts.get(antenna % block_size) else return []
+  block.narrow[min(Int(start) + 64, block.narrow.size)..]
 }
 
 // An antenna's links take two trips to memory. This starts the first, to find where they are.
@@ -108,32 +136,27 @@ pub fn Graph.from_mail(antenna_count: Size, take sent: List<Mail>, separations: 
   var blocks = List.filled(inboxes.size, Block {})
   parallel.each_index(blocks.size, number => {
     size = min(block_size, antenna_count - number * block_size)
-    blocks[number] = collect(size, inboxes[number], separations)
+    blocks[number] = collect(size, inboxes[number].letters(separations))
     inboxes[number].clear()
   })
 
   Graph { blocks }
 }
 
-fn collect(size: Size, inbox: Inbox, separations: [Batch]) -> Block {
-  var count = 0, fits = true
-  inbox.each_batch(separations, (batch, _) => {
-    count += batch.size
-    highest_id = max(batch.first.high, batch.second.high)
-    fits = fits and batch.gap.high < gap_limit and highest_id < 1 << (32 - gap_bits)
+fn collect(size: Size, letters: [Letter]) -> Block {
+  count = letters.sum(letter => Int(letter.batch.size))
+  fits = count <= u32.max_value() and letters.all(letter => {
+    batch = letter.batch
+    batch.gap.high < gap_limit and max(batch.first.high, batch.second.high) < 1 << (32 - gap_bits)
   })
 
-  if fits and count <= u32.max_value() {
-    collect_narrow(size, count, inbox, separations)
-  } else {
-    collect_wide(size, inbox, separations)
-  }
+  if fits { collect_narrow(size, count, letters) } else { collect_wide(size, letters) }
 }
 
 // A counting sort by owner.
-simd fn collect_narrow(size: Size, count: Size, inbox: Inbox, separations: [Batch]) -> Block {
+simd fn collect_narrow(size: Size, count: Size, letters: [Letter]) -> Block {
   var next = [u32(0); block_size]
-  inbox.each_columns(separations, (owners, _, _) => {
+  mail.read_each(letters, (owners, _, _) => {
     for owner in owners { next[owner % block_size] += 1 }
   })
 
@@ -141,7 +164,7 @@ simd fn collect_narrow(size: Size, count: Size, inbox: Inbox, separations: [Batc
   for edit start in next[..size] { (start, total) = (total, total + start) }
 
   var narrow = List<Narrow>.filled(count, 0)
-  inbox.each_columns(separations, (owners, neighbors, gaps) => {
+  mail.read_each(letters, (owners, neighbors, gaps) => {
     for row, owner in owners {
       edit at = next[owner % block_size]
       narrow[at] = (neighbors[row] << gap_bits) | gaps[row]
@@ -149,34 +172,44 @@ simd fn collect_narrow(size: Size, count: Size, inbox: Inbox, separations: [Batc
     }
   })
 
-  starts = drop_repeats(edit narrow, next[..size])
-  Block { starts, narrow }
+  drop_repeats(narrow, next[..size])
 }
 
-// Drops the links that forbid nothing more than another does, and returns the starts of what's
-// left.
-fn drop_repeats(edit links: List<Narrow>, ends: [u32]) -> List<u32> {
+// Drops the links that forbid nothing more than another does. Antenna k's end at ends[k].
+simd fn drop_repeats(take links: List<Narrow>, ends: [u32]) -> Block {
   // Which antenna last had a neighbor with these low bits. Two such neighbors are seldom different.
   var last_owners = [u16.max_value(); 1 << 14]
-  var starts = List<u32>.filled(ends.size + 1, 0), start: Size = 0, kept: Size = 0
+  var starts = List<u32>.filled(ends.size + 1, 0), gap_sums = List<u8>.filled(ends.size, 0)
+  var start: Size = 0, kept: Size = 0
+  has_zero_gap = links.count(link => gap_of(link) == 0) > 0
   for place, end in ends {
-    starts[place + 1] = u32(kept)
-    if end == start { continue }
-    owner = u16(place)
-    var is_doubtful = end - start > most_unsorted
-    for link in links[start..end] {
-      last_owner = replace(edit last_owners[neighbor_of(link) % last_owners.size], owner)
-      is_doubtful = is_doubtful | (last_owner == owner) | (gap_of(link) == 0)
+    if end > start {
+      owner = u16(place)
+      var repeats = 0, gap_sum = 0, size = end - start
+      for link in links[start..end] {
+        repeats += Int(
+          replace(edit last_owners[neighbor_of(link) % last_owners.size], owner) == owner
+        )
+        gap_sum += gap_of(link)
+      }
+
+      if repeats > 0
+          or size > most_unsorted
+          or (has_zero_gap and links[start..end].any(link => gap_of(link) == 0)) {
+        size = sort_and_merge(edit links[start..end])
+        gap_sum = links[start..start + size].sum(link => Int(gap_of(link)))
+      }
+
+      if kept != start { links.copy_items(start, kept, size) }
+      gap_sums[place] = u8(min(gap_sum, 255))
+      (start, kept) = (end, kept + size)
     }
 
-    size = if is_doubtful { sort_and_merge(edit links[start..end]) } else { end - start }
-    if kept != start { links.copy_items(start, kept, size) }
-    (start, kept) = (end, kept + size)
     starts[place + 1] = u32(kept)
   }
 
   links.truncate(kept)
-  starts
+  Block { starts, gap_sums, narrow: links }
 }
 
 // Moves the links that are kept to the front, and returns how many there are. Where a pair is
@@ -194,9 +227,9 @@ fn sort_and_merge(edit links: [Narrow]) -> Size {
   kept
 }
 
-fn collect_wide(size: Size, inbox: Inbox, separations: [Batch]) -> Block {
+fn collect_wide(size: Size, letters: [Letter]) -> Block {
   var wide = List.filled(size, List<Link>())
-  inbox.each_columns(separations, (owners, neighbors, gaps) => {
+  mail.read_each(letters, (owners, neighbors, gaps) => {
     for row, owner in owners {
       link = Link { neighbor: neighbors[row], gap: gaps[row] }
       if link.gap > 0 { wide[owner % block_size].push(link) }

@@ -10,6 +10,11 @@ pub fn IdSet.new(antenna_count: Size) -> IdSet {
 
 pub inline fn IdSet.add(edit self, id: Id) { @words[id / 64] |= u64(1) << Int(id % 64) }
 
+pub inline fn IdSet.put(edit self, id: Id, is_member: Bool) {
+  edit word = @words[id / 64]
+  word = (word & ~(u64(1) << Int(id % 64))) | (u64(is_member) << Int(id % 64))
+}
+
 pub inline fn IdSet.has(self, id: Id) -> Bool { (@words[id / 64] >> Int(id % 64)) & 1 == 1 }
 
 pub fn IdSet.add_all(edit self, other: IdSet) {

@@ -67,23 +67,31 @@ pub fn deliver(take mail: List<Mail>, antenna_count: Size) -> List<Inbox> {
   inboxes
 }
 
-// Passes on each batch, and whether its second antennas are the owners.
-pub inline fn Inbox.each_batch(self, separations: [Batch], visit: fn(Batch, Bool)) {
+// The batch's first antennas are the owners of its links, unless it's swapped.
+pub data Letter { batch: read Batch, is_swapped: Bool }
+
+pub fn Inbox.letters(self, separations: [Batch]) -> List<Letter> {
+  var letters = List<Letter>()
   for slot in @slots {
-    for batch in slot.posted { visit(batch, false) }
-    for pointer in slot.pointers { visit(separations[pointer.number], pointer.is_swapped) }
+    for batch in slot.posted { letters.push(Letter { batch, is_swapped: false }) }
+    for pointer in slot.pointers {
+      letters.push(Letter { batch: separations[pointer.number], is_swapped: pointer.is_swapped })
+    }
   }
+
+  letters
 }
 
 // Passes on each batch's owners, their neighbors and their gaps.
-pub inline fn Inbox.each_columns(self, separations: [Batch], visit: fn([Id], [Id], [u32])) {
+pub inline fn read_each(letters: [Letter], visit: fn([Id], [Id], [u32])) {
   var rows = Rows {}
-  @each_batch(separations, (batch, is_swapped) => {
-    batch.unpack(edit rows)
+  for at, letter in letters {
+    if letters.get(at + 1) is some(next) { next.batch.prefetch() }
+    letter.batch.unpack(edit rows)
     (firsts, seconds) = (rows.firsts[..rows.size], rows.seconds[..rows.size])
-    (owners, neighbors) = if is_swapped { (seconds, firsts) } else { (firsts, seconds) }
+    (owners, neighbors) = if letter.is_swapped { (seconds, firsts) } else { (firsts, seconds) }
     visit(owners, neighbors, rows.gaps[..rows.size])
-  })
+  }
 }
 
 pub fn Inbox.clear(edit self) { @slots = [] }
