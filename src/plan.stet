@@ -1,25 +1,26 @@
 // A finished plan, and the check that it has to pass. The check reads the separations as the file
-// stated them, and shares no code with the search, so a bug there can't get past it.
+// stated them, and uses neither the search's graph nor its windows of bits.
 import parallel
-import ./channels { Channel }
+import ./channels
+import ./roster { Roster }
 import ./separations { Batch, Rows, Separation, batch_size }
 import ./tuning { Tuning, base_code, far_code }
-import ./permit { Permit }
-import ./roster { Id, Roster }
 
 pub type Plan { pub readonly roster: read Roster, separations: [Batch], pub readonly tuned: Tuning }
   claim is_safe(@roster, @separations, @tuned)
 
 spec fn is_safe(roster: Roster, separations: [Batch], tuned: Tuning) -> Bool {
   tuned.size() == roster.size()
-    and (every id in 0..roster.size() { suits(roster.permit(Id(id)), tuned.channel(Id(id))) })
+    and (every id in 0..roster.size() { is_suited(roster, tuned, id) })
     and (every batch in separations { is_all_respected(batch, tuned) })
 }
 
 // A locked antenna is on its lock, and no antenna is on a channel that it isn't allowed.
-spec fn suits(permit: Permit, tuned: Channel?) -> Bool {
-  (if permit.lock is some(lock) { tuned == lock })
-    and (if tuned is some(channel) { channels.includes(permit.allowed, channel) })
+spec fn is_suited(roster: Roster, tuned: Tuning, id: Int) -> Bool {
+  number = roster.permit_numbers.get(id) else return false
+  permit = roster.permits.get(number) else return false
+  (if permit.lock is some(lock) { tuned.meaning(id) == Int(lock) })
+    and (if tuned.meaning(id) is some(channel) { channels.includes(permit.allowed, channel) })
 }
 
 spec fn is_all_respected(batch: Batch, tuned: Tuning) -> Bool {
@@ -29,55 +30,76 @@ spec fn is_all_respected(batch: Batch, tuned: Tuning) -> Bool {
 spec fn is_respected(separation: Separation, tuned: Tuning) -> Bool {
   separation.first < tuned.size()
     and separation.second < tuned.size()
-    and if tuned.channel(separation.first) is some(one)
-        and tuned.channel(separation.second) is some(other) {
-          (Int(one) - Int(other)).abs() >= separation.gap
+    and if tuned.meaning(separation.first) is some(one)
+        and tuned.meaning(separation.second) is some(other) {
+          (one - other).abs() >= separation.gap
         }
 }
 
 // Returns none if these channels would break a separation, a lock or a list of allowed channels.
 pub fn Plan.checked(roster: Roster, separations: [Batch], take tuned: Tuning) -> Plan? {
-  tested claim (result is not none) == is_safe(roster, separations, tuned)
-  tested claim if result is some(plan) {
+  claim (result is not none) == is_safe(roster, separations, tuned)
+  claim if result is some(plan) {
     plan.roster == roster and plan.separations == separations and plan.tuned == tuned
   }
 
   if tuned.size() != roster.size() { return none }
-  stretches = List.filled_by(roster.size().ceil_div(stretch_size), number => number * stretch_size)
-  if parallel.map(stretches, start => has_mistuned(roster, tuned, start)).has(true) { return none }
-  if parallel
-      .filled_by(separations.size, at => {
-        if separations.get(at + 1) is some(next) { next.prefetch() }
-        has_broken(separations[at], tuned)
-      })
-      .has(true) {
-    return none
-  }
-
+  if not all_suit(roster, tuned) or not all_respected(separations, tuned) { return none }
   Plan { roster, separations, tuned }
 }
 
 // How many antennas a thread checks at a time.
 const stretch_size = 4096
 
-fn has_mistuned(roster: Roster, tuned: Tuning, start: Size) -> Bool {
+fn all_suit(roster: Roster, tuned: Tuning) -> Bool {
+  require tuned.size() == roster.size()
+  claim result == every id in 0..roster.size() { is_suited(roster, tuned, id) }
+
+  verdicts = parallel.filled_by(roster.size().ceil_div(stretch_size), stretch => {
+    has_mistuned(roster, tuned, stretch)
+  })
+
+  prove every id in 0..roster.size() { verdicts[id / stretch_size] or is_suited(roster, tuned, id) }
+
+  not verdicts.has(true)
+}
+
+fn has_mistuned(roster: Roster, tuned: Tuning, stretch: Size) -> Bool {
+  require tuned.size() == roster.size()
+  claim result == any id in 0..roster.size() {
+    id / stretch_size == stretch and not is_suited(roster, tuned, id)
+  }
+
+  start = stretch * stretch_size
   for id in start..min(start + stretch_size, roster.size()) {
-    if is_mistuned(roster.permit(Id(id)), tuned.channel(Id(id))) { return true }
+    if is_mistuned(roster, tuned, id) { return true }
   }
 
   false
 }
 
-fn is_mistuned(permit: Permit, tuned: Channel?) -> Bool {
-  claim result == not suits(permit, tuned)
+inline fn is_mistuned(roster: Roster, tuned: Tuning, id: Size) -> Bool {
+  claim result == not is_suited(roster, tuned, id)
 
-  channel = tuned else return permit.lock is not none
+  permit = roster.permit(id)
+  channel = tuned.channel(id) else return permit.lock is not none
   if permit.lock is some(lock) and lock != channel { return true }
   permit.allowed.all(span => channel < span.low or span.high < channel)
 }
 
+fn all_respected(separations: [Batch], tuned: Tuning) -> Bool {
+  claim result == every batch in separations { is_all_respected(batch, tuned) }
+
+  verdicts = parallel.filled_by(separations.size, at => {
+    if separations.get(at + 1) is some(next) { next.prefetch() }
+    has_broken(separations[at], tuned)
+  })
+
+  not verdicts.has(true)
+}
+
 simd fn has_broken(batch: Batch, tuned: Tuning) -> Bool {
-  tested claim result == not is_all_respected(batch, tuned)
+  claim result == not is_all_respected(batch, tuned)
 
   var rows = Rows {}
   batch.unpack(edit rows)
@@ -120,8 +142,8 @@ pub proof fn neighbors_never_share_a_channel(plan: Plan) {
   claim every batch in plan.separations {
     every row in 0..batch.size {
       pair = batch.get(row)
-      if pair.gap > 0 and plan.tuned.channel(pair.first) is some(channel) {
-        plan.tuned.channel(pair.second) != channel
+      if pair.gap > 0 and plan.tuned.meaning(pair.first) is some(channel) {
+        plan.tuned.meaning(pair.second) != channel
       }
     }
   }
@@ -130,6 +152,9 @@ pub proof fn neighbors_never_share_a_channel(plan: Plan) {
 // A locked antenna is never taken off the air to make room.
 pub proof fn locked_antennas_stay_on_the_air(plan: Plan) {
   claim every id in 0..plan.roster.size() {
-    if plan.roster.permit(Id(id)).lock is not none { plan.tuned.channel(Id(id)) is not none }
+    if plan.roster.permits.get(plan.roster.permit_numbers[id]) is some(permit)
+        and permit.lock is not none {
+      plan.tuned.meaning(id) is not none
+    }
   }
 }

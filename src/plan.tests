@@ -1,3 +1,4 @@
+import ./channels { Channel }
 import ./network { Network }
 import ./tuning { Dial }
 

@@ -37,7 +37,7 @@ pub fn Roster.new() -> Roster {
 
 pub inline fn Roster.size(self) -> Size { @permit_numbers.size }
 
-pub inline fn Roster.permit(self, id: Id) -> read Permit { @permits[@permit_numbers[id]] }
+pub inline fn Roster.permit(self, id: Size) -> read Permit { @permits[@permit_numbers[id]] }
 
 // Returns the lowest channel that any antenna is allowed.
 pub fn Roster.lowest_channel(self) -> Channel {

@@ -56,7 +56,17 @@ inline fn code_of(dial: Dial, base: Channel) -> u8 {
 
 pub inline fn Tuning.size(self) -> Size { @codes.size }
 
-pub inline fn Tuning.channel(self, id: Id) -> Channel? {
+// What the codes mean, for claims.
+pub spec fn Tuning.meaning(self, id: Int) -> Int? {
+  code = @codes.get(id) else return none
+  if code < base_code { return none }
+  if code < far_code { return Int(@base) + Int(code) - Int(base_code) }
+  if @far.get(id) is some(channel) { Int(channel) } else { none }
+}
+
+pub inline fn Tuning.channel(self, id: Size) -> Channel? {
+  claim @meaning(id) == if result is some(channel) { Int(channel) } else { none }
+
   code = @codes[id]
   if code < base_code { return none }
   if code == far_code { @far[id] } else { @base + Channel(code - base_code) }
@@ -162,4 +172,4 @@ inline fn each_where(start: Size, end: Size, is_wanted: fn(Int) -> Bool, visit: 
   }
 }
 
-pub fn Tuning.channels(self) -> List<Channel?> { List.filled_by(@size(), id => @channel(Id(id))) }
+pub fn Tuning.channels(self) -> List<Channel?> { List.filled_by(@size(), id => @channel(id)) }
