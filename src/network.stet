@@ -36,15 +36,15 @@ data Reading { roster: Roster = Roster.new(), drafts: List<Draft> = [] }
 
 // Names are looked up last, since a separation may come before the antennas that it names.
 pub fn Network.read(source: Source) -> Network fails Refused {
-  parts = source.parts()
+  var empty = Reading {}
+  empty.roster.reserve(source.size)
   var reading = cores.fold(
-    parts,
+    source.parts(),
     :in_order,
-    Reading {},
+    empty,
     part => network_lines.read(source, part),
     (edit all, take found) => {
       (section, draft) = take found
-      if all.drafts.is_empty() { all.roster.reserve(section, parts.size) }
       all.roster.append(section)
       all.drafts.push(draft)
     },

@@ -1,5 +1,4 @@
 // Reads one part of a network file.
-import hint
 import masks
 import ./antenna_lines { Collector }
 import ./draft { Draft, reference }
@@ -7,7 +6,7 @@ import ./lines { Reader, Refused }
 import ./names { Name, Spellings }
 import ./roster { Section }
 import ./separations { Batch, Rows, Separation, batch_size }
-import ./shape { Shape, Word, width }
+import ./shape { Shape, Word, compact_width, width }
 import ./source { Part, Piece, Source, padding }
 import ./statements
 
@@ -52,8 +51,8 @@ simd fn read_piece(piece: Piece, edit antennas: Collector, edit drafter: Drafter
       drafter.antenna_starts.push(at)
       at += size
     } else if Shape.of(ahead[..width]) is some(shape) {
-      at = if shape.size <= 32 {
-        drafter.add_lines<32>(piece, at, shape)
+      at = if shape.is_compact() {
+        drafter.add_lines<compact_width>(piece, at, shape)
       } else {
         drafter.add_lines<width>(piece, at, shape)
       }
@@ -77,7 +76,7 @@ inline fn antenna_line_size(line: [u8]) -> Size? {
 
 // Adds lines until one doesn't fit the shape, and returns where that starts. Antennas don't count,
 // so that they don't make the shape be learned again. A line of this shape has at most n bytes.
-simd fn Drafter.add_lines<n>(edit self, piece: Piece, from: Size, shape: Shape) -> Size {
+fn Drafter.add_lines<n>(edit self, piece: Piece, from: Size, shape: Shape) -> Size {
   var at = from
   loop {
     start = @rows.size
@@ -105,7 +104,6 @@ simd fn Drafter.add_lines<n>(edit self, piece: Piece, from: Size, shape: Shape) 
 
 // Stops early if the batch is full.
 simd fn Drafter.note_lines<n>(edit self, piece: Piece, from: Size, shape: Shape) -> Size {
-  hint.no_inline()
   edit gaps = @rows.gaps[@rows.size..]
   var at = from, row = 0, first_runs = 0, second_runs = 0, last_stems = [u8(0); n]
   while row < gaps.size and at < piece.end {
@@ -128,7 +126,7 @@ simd fn Drafter.note_lines<n>(edit self, piece: Piece, from: Size, shape: Shape)
     (@first.run_counts[row], @second.run_counts[row]) = (u32(first_runs), u32(second_runs))
     @first.last_bytes[row] = line[shape.first.last]
     @second.last_bytes[row] = line[shape.second.last]
-    gaps[row] = shape.gap(line)
+    gaps[row] = shape.gap<n>(line)
     row += 1
     at += shape.size
   }
@@ -137,7 +135,7 @@ simd fn Drafter.note_lines<n>(edit self, piece: Piece, from: Size, shape: Shape)
   at
 }
 
-inline fn Side.add_to(
+simd fn Side.add_to(
   self,
   edit names: List<Name>,
   edit spellings: Spellings,

@@ -93,6 +93,8 @@ fn Report.add_far(self, edit pen: Pen, id: Id, after: Str) {
 simd fn Report.add_blocked(self, edit pen: Pen, id: Id) {
   roster = @plan.roster
   allowed = roster.permit(id).allowed[..]
+  @graph.links(id).each(link => @plan.tuned.codes.prefetch(link.neighbor))
+
   var blockers = List<Id>()
   blockers.reserve(@graph.links(id).size())
   @graph.links(id).each(link => {

@@ -116,10 +116,11 @@ inline fn next_name(family: Family) -> Name? {
   if next.low % member_count == 0 { none } else { next }
 }
 
-// Makes room for about this many sections like the sample. Room that isn't used costs nothing.
-pub fn Roster.reserve(edit self, sample: Section, count: Size) {
-  @families.reserve(2 * count * sample.families.size)
-  @permit_numbers.reserve(2 * count * sample.permit_numbers.size)
+// Makes room for as many antennas as a file of this size usually has at most. That's only a guess,
+// which saves the lists from growing, and room that isn't used costs nothing.
+pub fn Roster.reserve(edit self, file_size: Size) {
+  @families.reserve(file_size / 256)
+  @permit_numbers.reserve(file_size / 64)
 }
 
 pub fn Roster.append(edit self, take section: Section) {

@@ -1,12 +1,14 @@
 // Most `apart` lines are laid out just like the one before. So the layout of one is learned, and
 // the next are tested against it all at once, with no search for where their words end.
-import hint
 import masks
 import ./channels { Gap }
 import ./names { Place, member_bits, short_size }
 
 // The longest line that can have a shape, counting its newline.
 pub const width = 64
+
+// A line this short, with a gap of one digit, is read by a quicker copy of the code.
+pub const compact_width = 32
 
 // These bytes can be part of a word, and include all that a usual name has.
 const lowest_letter: u8 = '$'
@@ -110,7 +112,10 @@ inline fn next_word(edit edges: u64) -> (Offset, Offset) {
   (start, end)
 }
 
-// These look at the first n bytes, which have to cover the shape.
+pub fn Shape.is_compact(self) -> Bool { @size <= compact_width and @gap_end == @gap_start + 1 }
+
+// The rest look at a line's first n bytes. That's `width`, or for a compact shape, `compact_width`.
+
 pub inline fn Shape.fits<n>(self, line: [u8]) -> Bool {
   // A byte that's too low wraps around, and is then too high.
   others<n>(k => (line[k] -% @lowest[k]) <= @leeway[k]) == 0
@@ -128,19 +133,19 @@ pub inline fn Shape.changes_from<n>(self, line: [u8], edit last_stems: [u8; n]) 
 
 // Returns a bit for each of n bytes that fails the test.
 inline fn others<n>(test: fn(Int) -> Bool) -> u64 {
-  if n == 32 { u64(~masks.bitmask_x32(k => test(k))) } else { ~masks.bitmask_x64(k => test(k)) }
+  if n == compact_width {
+    u64(~masks.bitmask_x32(k => test(k)))
+  } else {
+    ~masks.bitmask_x64(k => test(k))
+  }
 }
 
 // Returns the gap of a line that fits.
-pub inline fn Shape.gap(self, line: [u8]) -> Gap {
+pub inline fn Shape.gap<n>(self, line: [u8]) -> Gap {
   require line.size >= width
 
-  var gap = Gap(line[@gap_start] & 0xf), at = @gap_start + 1
-  while at < @gap_end {
-    hint.cold_path()
-    gap = 10 * gap + Gap(line[at] & 0xf)
-    at += 1
-  }
-
+  if n == compact_width { return Gap(line[@gap_start] & 0xf) }
+  var gap: Gap = 0
+  for digit in line[@gap_start..@gap_end] { gap = 10 * gap + Gap(digit & 0xf) }
   gap
 }

@@ -1,5 +1,5 @@
 // A file that threads read side by side, each through a buffer that stays in its core's cache.
-// Reading a large file twice that way costs less than finding the memory to hold it once.
+// That takes far less time than finding the memory to hold it all.
 import io
 import ./lines { Refused, byte_order_mark }
 
@@ -15,7 +15,13 @@ pub data Part { start: Size, end: Size }
 type Contents = on_disk(read io.File) | in_memory([u8])
 
 // The first line is at `start`, after any byte order mark.
-pub type Source { contents: Contents, start: Size, size: Size, part_size: Size, piece_size: Size }
+pub type Source {
+  contents: Contents,
+  start: Size,
+  pub readonly size: Size,
+  part_size: Size,
+  piece_size: Size,
+}
 
 const usual_part_size = 1 << 21
 const usual_piece_size = 1 << 16

@@ -7,7 +7,7 @@ import ./id_set { IdSet }
 import ./mail { Mail, Sorter }
 import ./roster { Id }
 import ./separations { Batch, Field, Rows, batch_size }
-import ./tuning { Tuning, base_code, far_code }
+import ./tuning { Tuning, base_code, far_code, off_code }
 
 // `clashing` has the antennas that are too close to another, in order. The graph has the links of
 // those, of the waiting antennas, of the neighbors of both, and of the antennas that are off.
@@ -24,7 +24,7 @@ pub fn Survey.new(separations: [Batch], tuned: Tuning) -> Survey {
 fn around(causes: [Id], separations: [Batch], tuned: Tuning) -> Survey {
   // The antennas whose links are wanted are those with no channel here.
   var marked = copy tuned
-  for antenna in with_neighbors(causes, separations, tuned.size()) { marked.set(antenna, :off) }
+  for antenna in with_neighbors(causes, separations, tuned.size()) { marked.set(antenna, :waiting) }
 
   var sent = List<Mail>(), clashing = IdSet.new(tuned.size())
   stretches = stretches_of(separations)
@@ -96,6 +96,7 @@ simd fn scan(batches: [Batch], tuned: Tuning, marked: Tuning) -> (Mail, List<Id>
         (first, second, gap) = (rows.firsts[row], rows.seconds[row], rows.gaps[row])
         if ones[row] < base_code { sorter.post(first, second, gap) }
         if others[row] < base_code { sorter.post(second, first, gap) }
+        if ones[row] == off_code or others[row] == off_code { continue }
         one = tuned.channel(first) else continue
         other = tuned.channel(second) else continue
         if (Int(one) - Int(other)).abs() < gap { clashing.extend([first, second]) }
