@@ -1,3 +1,5 @@
+import ./dials { channels_of }
+
 test "an antenna with fewer channels, or more neighbors, comes first" {
   network = Network.parse("""
     antenna hub s 1-9
@@ -15,7 +17,7 @@ test "locks that are too close are refused, and locks that are just far enough a
   antennas = "antenna a s 1-9 locked 3\nantenna b s 1-9 locked 5\n"
   fine = antennas + "apart a b 2"
   clashing = antennas + "apart a b 3"
-  expect Board.new(Network.parse(fine)).tuned.channels() == [3, 5]
+  expect channels_of(Board.new(Network.parse(fine)).tuned) == [3, 5]
   expect Board.new(Network.parse(clashing)) fails Mistake {
     message: "a and b are both locked, but aren't 3 apart",
     ..,

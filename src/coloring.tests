@@ -1,3 +1,4 @@
+import ./dials { channels_of }
 import ./network { Network }
 import ./samples
 
@@ -14,7 +15,7 @@ test "the rounds give the same plan as going one by one in order of priority" (s
   }
 
   color(edit board, each(0, 3, usual_threshold))
-  expect board.tuned.channels() == expected
+  expect channels_of(board.tuned) == expected
 }
 
 test "a long row of like antennas takes only a few rounds" {
@@ -33,5 +34,5 @@ test "a few waiting antennas among many are served in order of priority too" {
   network = Network.parse(file)
   var board = Board.new(network)
   expect color(edit board) == 2
-  expect board.tuned.channels()[..2] == [2, 1]
+  expect channels_of(board.tuned)[..2] == [2, 1]
 }

@@ -1,4 +1,5 @@
 import ./coloring
+import ./dials { channels_of }
 import ./network { Network }
 import ./samples { Sample }
 
@@ -12,7 +13,7 @@ fn after_making_room(file: Str, start: [Channel?]) -> List<Channel?> {
 
   antennas = board.tuned.untuned()
   make_room(edit board, antennas, Tuning.all_waiting(board.tuned.size(), 0))
-  board.tuned.channels()
+  channels_of(board.tuned)
 }
 
 test "a blocker moves, unless it's locked" {
@@ -84,14 +85,14 @@ test "nobody loses a channel, and nobody is left out whom one move would help" (
   var board = Board.new(network)
   antennas = board.tuned.untuned()
   coloring.color(edit board)
-  before = copy board.tuned.channels()
+  before = copy channels_of(board.tuned)
   make_room(edit board, antennas, Tuning.all_waiting(board.tuned.size(), 0))
-  for id, tuned in board.tuned.channels() {
+  for id, tuned in channels_of(board.tuned) {
     if tuned is some(channel) {
       expect sample.masts[id].allowed.has(channel)
-        and sample.fits(board.tuned.channels(), id, channel)
+        and sample.fits(channels_of(board.tuned), id, channel)
     } else {
-      expect before[id] is none and not one_move_would_do(sample, board.tuned.channels(), id)
+      expect before[id] is none and not one_move_would_do(sample, channels_of(board.tuned), id)
     }
   }
 }

@@ -93,6 +93,44 @@ test "a plan and its repair are exactly the plain planner's" (seed: u32, is_roug
     == after.plan_file(plain_planner.repair(after, earlier), padded)
 }
 
+// Enough antennas for rounds that use the threads, and a few hubs whose links are a long list.
+fn town(seed: u32) -> Sample {
+  var rng = random.new(seed), made = Sample {}
+  for _ in 0..300 { made.add_antenna(edit rng) }
+  for hub in 0..3 {
+    made.masts.push(samples.Mast {
+      name: "hub{hub}",
+      site: "s0",
+      allowed: [0, 3, 6, 30, 31],
+      lock: none,
+    })
+
+    for second in 0..300 {
+      if rng.chance(0.6) {
+        made.pairs.push(Pair { first: 300 + hub, second, gap: 1 + rng.below(2) })
+      }
+    }
+  }
+
+  made
+}
+
+test "a town with hubs is planned and repaired exactly as the plain planner would" {
+  set_time_limit(120s)
+  seed = u32(each(0..6))
+  scale = samples.any_scale(seed)
+  small = town(seed)
+
+  // The hubs' highest channels are past those that a scale leaves room for.
+  fitting = samples.Scale { ..scale, base: 512, stretch: min(scale.stretch, 100_000) }
+  (before, after) = (small.scaled(fitting), grown(small, seed, true).scaled(fitting))
+
+  first = planned(before.file())
+  earlier = plain_planner.plan(before)
+  expect samples.channels_in(first) == earlier
+  expect samples.channels_in(repaired(after.file(), first)) == plain_planner.repair(after, earlier)
+}
+
 test "an added antenna is moved in preference to one that's on the air" {
   file = """
     antenna old town 1,8

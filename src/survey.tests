@@ -1,4 +1,5 @@
 import random
+import ./dials { channels_of }
 import ./network { Network }
 import ./samples
 import ./tuning { Dial }
@@ -18,7 +19,7 @@ test "it finds every clash, and the links of all who may be retuned" (seed: u32)
   whole = Graph.new(dials.size, network.separations)
   everyone = List.filled_by(dials.size, id => Id(id))
   expect survey.clashing
-    == everyone.filter(id => dials[id] is :on(own) and not sample.fits(tuned.channels(), id, own))
+    == everyone.filter(id => dials[id] is :on(own) and not sample.fits(channels_of(tuned), id, own))
 
   causes = tuned.waiting() + survey.clashing
   for id in everyone {

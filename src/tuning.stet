@@ -171,5 +171,3 @@ inline fn each_where(start: Size, end: Size, is_wanted: fn(Int) -> Bool, visit: 
     }
   }
 }
-
-pub fn Tuning.channels(self) -> List<Channel?> { List.filled_by(@size(), id => @channel(id)) }

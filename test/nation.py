@@ -115,6 +115,9 @@ network.append_to("net")
 plan = run("plan", "net", threads=1)
 for threads in (2, 4, 13):
     assert run("plan", "net", threads=threads) == plan
+run("plan", "net", "--out", "plan", threads=4)
+with open("plan") as file:
+    assert file.read() == plan, "a saved plan is written by other code than a printed one"
 before, revisit = check(network, plan)
 blocked = [n for n in range(COUNT) if before[n] is None]
 assert 0 < len(blocked) < 0.03 * COUNT, "the network is crowded on purpose, but 2.6% is attainable"
@@ -129,8 +132,6 @@ for n in added:
     network.bands.append("1-6")
     network.add_pairs([n] * 25, [*neighbors, COUNT + (n + 1) % 3], [1] * 25)
 network.append_to("net", COUNT, old_pair_count)
-with open("plan", "w") as file:
-    file.write(plan)
 
 repaired = run("repair", "net", "plan", threads=1)
 assert run("repair", "net", "plan", threads=4) == repaired
@@ -141,3 +142,11 @@ assert len(free) < len(added), "the tower should have too few free channels"
 assert retuned and all(n in neighbors and after[n] is not None for n in retuned)
 assert any(after[n] is not None for n in added)
 assert revisit == sites([*blocked, *retuned, *added])
+
+# A large file is read in parts, but a mistake still has its line's number in the whole.
+with open("net", "a") as file:
+    file.write("apart t0-0 nobody 1\n")
+refusal = subprocess.run([os.environ["PROGRAM"], "plan", "net"], capture_output=True, text=True)
+line = len(network.names) + len(network.gaps) + 1
+assert (refusal.returncode, refusal.stdout) == (1, "")
+assert refusal.stderr == f"towers: net:{line}: there's no antenna named nobody\n"
