@@ -5,6 +5,8 @@
 import ./channels { Gap }
 import ./roster { Id }
 
+part proofs/packing
+
 pub data Separation { first: Id, second: Id, gap: Gap }
 
 pub const batch_size = 256
@@ -55,20 +57,50 @@ pub type Batch {
   pub readonly gap: Field,
   words: List<u32>,
 }
+  claim @first.has_column(@words, @size)
+  claim @second.has_column(@words, @size)
+  claim @gap.has_column(@words, @size)
 
-pub fn Batch.pack(rows: Rows) -> Batch { pack_into([], rows) }
+// The graph and the survey trust a column's limits, so that they needn't unpack it.
+spec fn Field.has_column(self, words: [u32], size: Int) -> Bool {
+  @start + size <= words.size
+    and every row in 0..size { @low <= @value(words[@start + row]) <= @high }
+}
+
+// The batch has exactly these separations, in this order.
+pub spec fn Batch.holds(self, rows: Rows) -> Bool {
+  @size == rows.size and every row in 0..@size { @get(row) == rows.get(row) }
+}
+
+pub fn Batch.pack(rows: Rows) -> Batch {
+  claim result.holds(rows)
+
+  pack_into([], rows)
+}
 
 // Replaces the batch's rows, in the same memory if they fit.
-pub fn Batch.repack(edit self, rows: Rows) { self = pack_into(@words.take(), rows) }
+pub fn Batch.repack(edit self, rows: Rows) {
+  claim @holds(rows)
+
+  self = pack_into(@words.take(), rows)
+}
 
 simd fn pack_into(take words: List<u32>, rows: Rows) -> Batch {
   require rows.size > 0
+  claim result.holds(rows)
 
   size = rows.size
   var used_bits = 0
   first = place(rows.firsts[..size], edit used_bits)
+  spec first_end = used_bits
   second = place(rows.seconds[..size], edit used_bits)
+  spec second_end = used_bits
   gap = place(rows.gaps[..size], edit used_bits)
+  proof {
+    placed_apart(first, 0, first_end, second, first_end, second_end, size)
+    placed_apart(first, 0, first_end, gap, second_end, used_bits, size)
+    placed_apart(second, first_end, second_end, gap, second_end, used_bits, size)
+  }
 
   if used_bits <= 32 {
     words.grow_to(size, 0)
@@ -77,11 +109,33 @@ simd fn pack_into(take words: List<u32>, rows: Rows) -> Batch {
       word =
         first.bits(rows.firsts[row]) | second.bits(rows.seconds[row]) | gap.bits(rows.gaps[row])
     }
+
+    prove every row in 0..size {
+      first.value(words[row]) == rows.firsts[row]
+        and second.value(words[row]) == rows.seconds[row]
+        and gap.value(words[row]) == rows.gaps[row]
+    } by {
+      share_a_word(first, second, gap, rows.firsts[row], rows.seconds[row], rows.gaps[row])
+    }
   } else {
     words = List.filled(used_bits.ceil_div(32) * size, 0)
+    spec blank = words
     first.pack(rows.firsts[..size], edit words)
+    spec with_first = words
     second.pack(rows.seconds[..size], edit words)
+    spec with_second = words
     gap.pack(rows.gaps[..size], edit words)
+    proof {
+      others_stay(first, rows.firsts[..size], blank, with_first, second)
+      others_stay(first, rows.firsts[..size], blank, with_first, gap)
+      others_stay(second, rows.seconds[..size], with_first, with_second, first)
+      others_stay(second, rows.seconds[..size], with_first, with_second, gap)
+      others_stay(gap, rows.gaps[..size], with_second, words, first)
+      others_stay(gap, rows.gaps[..size], with_second, words, second)
+      column_reads_back(first, rows.firsts[..size], blank, with_first, words)
+      column_reads_back(second, rows.seconds[..size], with_first, with_second, words)
+      column_reads_back(gap, rows.gaps[..size], with_second, words, words)
+    }
   }
 
   Batch { size, first, second, gap, words }
@@ -94,6 +148,11 @@ pub inline fn Batch.prefetch(self) {
 
 // Gives a column the next bits of each row, or starts another word if they wouldn't fit in one.
 inline fn place(values: [u32], edit used_bits: Int) -> Field {
+  proved require 0 <= used_bits <= 64
+  claim every value in values { result.can_hold(value) }
+  claim result.is_placed(old used_bits, used_bits, values.size)
+  claim used_bits <= (old used_bits).round_up(32) + 32
+
   var low = u32.max_value(), high = u32(0)
   for value in values { (low, high) = (min(low, value), max(high, value)) }
 
@@ -105,6 +164,8 @@ inline fn place(values: [u32], edit used_bits: Int) -> Field {
 }
 
 inline fn Field.pack(self, values: [u32], edit words: [u32]) {
+  claim @is_added(values, old words, words)
+
   edit own = words[@start..Int(@start) + values.size]
   for row, value in values { own[row] |= @bits(value) }
 }
@@ -131,6 +192,8 @@ pub fn Batch.get(self, row: Int) -> Separation {
 }
 
 pub simd fn Batch.unpack(self, edit rows: Rows) {
+  claim @holds(rows)
+
   rows.size = @size
   @first.unpack(@words, edit rows.firsts[..@size])
   @second.unpack(@words, edit rows.seconds[..@size])
