@@ -12,6 +12,13 @@ pub spec fn includes(spans: [Span], channel: Int) -> Bool {
   any span in spans { span.low <= channel <= span.high }
 }
 
+// A *set* has spans in rising order, of which no two touch.
+pub spec fn is_set(spans: [Span]) -> Bool {
+  every later in 0..spans.size {
+    every earlier in 0..later { spans[earlier].high + 1 < spans[later].low }
+  }
+}
+
 // Returns the channels that an antenna on `channel` rules out for a neighbor.
 pub fn too_close_to(channel: Channel, gap: Gap) -> Span {
   require gap > 0
@@ -26,11 +33,21 @@ pub fn too_close_to(channel: Channel, gap: Gap) -> Span {
   }
 }
 
-// Returns the same channels as a *set*: spans in rising order, of which no two touch.
 pub fn to_set(take spans: List<Span>) -> List<Span> {
+  claim is_set(result)
+  claim every channel: Channel { includes(result, channel) == includes(old spans, channel) }
+
   spans.sort_by(span => span.low)
+  spec sorted = spans
   var size = 0
   for at in 0..spans.size {
+    invariant 0 <= size <= at and spans.size == sorted.size and spans[at..] == sorted[at..]
+    invariant is_set(spans[..size])
+    invariant if size > 0 and at < sorted.size { spans[size - 1].low <= sorted[at].low }
+    invariant every channel: Channel {
+      includes(spans[..size], channel) == includes(sorted[..at], channel)
+    }
+
     span = spans[at]
     if size > 0 and Int(span.low) <= Int(spans[size - 1].high) + 1 {
       last = spans[size - 1]
@@ -49,11 +66,17 @@ pub fn count(set: [Span]) -> Int { set.sum(span => Int(span.high) - Int(span.low
 
 // Returns true if the set has any of the span's channels.
 pub fn overlaps(set: [Span], span: Span) -> Bool {
+  claim if is_set(set) {
+    result == any each in set { each.low <= span.high and span.low <= each.high }
+  }
+
   at = set.partition_point(each => each.high < span.low)
   at < set.size and set[at].low <= span.high
 }
 
 pub fn has(set: [Span], channel: Channel) -> Bool {
+  claim if is_set(set) { result == includes(set, channel) }
+
   overlaps(set, Span { low: channel, high: channel })
 }
 
