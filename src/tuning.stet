@@ -1,8 +1,8 @@
 // Every antenna's channel, in a byte each, so that a nation's fit in a core's cache.
-import masks
 import parallel
 import ./channels { Channel }
 import ./roster { Id }
+import ./sieve
 
 // An antenna that's `waiting` has no channel, and is about to be served.
 pub type Dial = off | waiting | on(Channel)
@@ -61,7 +61,9 @@ pub spec fn Tuning.meaning(self, id: Int) -> Int? {
   code = @codes.get(id) else return none
   if code < base_code { return none }
   if code < far_code { return Int(@base) + Int(code) - Int(base_code) }
-  if @far.get(id) is some(channel) { Int(channel) } else { none }
+
+  // `channel` panics sooner than return this 0.
+  Int(@far.get(id) else 0)
 }
 
 pub inline fn Tuning.channel(self, id: Size) -> Channel? {
@@ -129,45 +131,32 @@ pub fn Tuning.set_by_region(edit self, region_size: Size, changes: [List<Change>
 }
 
 pub inline fn Tuning.each_waiting(self, start: Size, end: Size, visit: fn(Id)) {
-  each_where(start, end, id => @codes[id] == waiting_code, visit)
+  sieve.each_where(start, end, id => @codes[id] == waiting_code, visit)
 }
 
 pub simd fn Tuning.waiting_count(self) -> Int { @codes.count(code => code == waiting_code) }
 
 // These return antennas in order of id.
 pub simd fn Tuning.waiting(self) -> List<Id> {
-  ids_where(@size(), id => @codes[id] == waiting_code)
+  sieve.all_where(@size(), id => @codes[id] == waiting_code)
 }
 
-pub simd fn Tuning.untuned(self) -> List<Id> { ids_where(@size(), id => @codes[id] < base_code) }
+pub simd fn Tuning.untuned(self) -> List<Id> {
+  claim every id: Id { result.has(id) == (id < @size() and @meaning(id) is none) }
 
-pub simd fn Tuning.on_air(self) -> List<Id> { ids_where(@size(), id => @codes[id] >= base_code) }
+  sieve.all_where(@size(), id => @codes[id] < base_code)
+}
+
+pub simd fn Tuning.on_air(self) -> List<Id> {
+  sieve.all_where(@size(), id => @codes[id] >= base_code)
+}
 
 // Returns the antennas that have a channel in either tuning, and not the same one in both.
 pub simd fn Tuning.changed_from(self, other: Tuning) -> List<Id> {
   require other.size() == @size(), other.base == @base
+  claim every id: Id { result.has(id) == (@meaning(id) != other.meaning(id)) }
 
-  unsure = ids_where(@size(), id => (@codes[id] != other.codes[id]) | (@codes[id] == far_code))
+  unsure =
+    sieve.all_where(@size(), id => (@codes[id] != other.codes[id]) | (@codes[id] == far_code))
   unsure.filter(id => @channel(id) != other.channel(id))
-}
-
-inline fn ids_where(size: Size, is_wanted: fn(Int) -> Bool) -> List<Id> {
-  var found = List<Id>()
-  each_where(0, size, is_wanted, id => found.push(id))
-  found
-}
-
-inline fn each_where(start: Size, end: Size, is_wanted: fn(Int) -> Bool, visit: fn(Id)) {
-  for from in start..end by 64 {
-    var wanted = if from + 64 <= end {
-      masks.bitmask_x64(k => is_wanted(from + k))
-    } else {
-      masks.bitmask_x64(k => from + k < end and is_wanted(from + k))
-    }
-
-    while wanted != 0 {
-      visit(Id(from + masks.first_set_bit(wanted)))
-      wanted = masks.clear_first_set_bit(wanted)
-    }
-  }
 }
