@@ -1,40 +1,14 @@
 // A finished plan, and the check that it has to pass. The check reads the separations as the file
 // stated them, and uses neither the search's graph nor its windows of bits.
 import parallel
-import ./channels
+import ./audit { Audit }
 import ./roster { Roster }
-import ./separations { Batch, Rows, Separation, batch_size }
-import ./tuning { Tuning, base_code, far_code }
+import ./rules { is_safe, is_suited }
+import ./separations { Batch }
+import ./tuning { Tuning }
 
 pub type Plan { pub readonly roster: read Roster, separations: [Batch], pub readonly tuned: Tuning }
   claim is_safe(@roster, @separations, @tuned)
-
-spec fn is_safe(roster: Roster, separations: [Batch], tuned: Tuning) -> Bool {
-  tuned.size() == roster.size()
-    and (every id in 0..roster.size() { is_suited(roster, tuned, id) })
-    and (every batch in separations { is_all_respected(batch, tuned) })
-}
-
-// A locked antenna is on its lock, and no antenna is on a channel that it isn't allowed.
-spec fn is_suited(roster: Roster, tuned: Tuning, id: Int) -> Bool {
-  number = roster.permit_numbers.get(id) else return false
-  permit = roster.permits.get(number) else return false
-  (if permit.lock is some(lock) { tuned.meaning(id) == Int(lock) })
-    and (if tuned.meaning(id) is some(channel) { channels.includes(permit.allowed, channel) })
-}
-
-spec fn is_all_respected(batch: Batch, tuned: Tuning) -> Bool {
-  every row in 0..batch.size { is_respected(batch.get(row), tuned) }
-}
-
-spec fn is_respected(separation: Separation, tuned: Tuning) -> Bool {
-  separation.first < tuned.size()
-    and separation.second < tuned.size()
-    and if tuned.meaning(separation.first) is some(one)
-        and tuned.meaning(separation.second) is some(other) {
-          (one - other).abs() >= separation.gap
-        }
-}
 
 // Returns none if these channels would break a separation, a lock or a list of allowed channels.
 pub fn Plan.checked(roster: Roster, separations: [Batch], take tuned: Tuning) -> Plan? {
@@ -44,7 +18,10 @@ pub fn Plan.checked(roster: Roster, separations: [Batch], take tuned: Tuning) ->
   }
 
   if tuned.size() != roster.size() { return none }
-  if not all_suit(roster, tuned) or not all_respected(separations, tuned) { return none }
+  if not all_suit(roster, tuned) or not Audit.new(separations, tuned, []).is_respected {
+    return none
+  }
+
   Plan { roster, separations, tuned }
 }
 
@@ -85,56 +62,6 @@ inline fn is_mistuned(roster: Roster, tuned: Tuning, id: Size) -> Bool {
   channel = tuned.channel(id) else return permit.lock is not none
   if permit.lock is some(lock) and lock != channel { return true }
   permit.allowed.all(span => channel < span.low or span.high < channel)
-}
-
-fn all_respected(separations: [Batch], tuned: Tuning) -> Bool {
-  claim result == every batch in separations { is_all_respected(batch, tuned) }
-
-  verdicts = parallel.filled_by(separations.size, at => {
-    if separations.get(at + 1) is some(next) { next.prefetch() }
-    has_broken(separations[at], tuned)
-  })
-
-  not verdicts.has(true)
-}
-
-simd fn has_broken(batch: Batch, tuned: Tuning) -> Bool {
-  claim result == not is_all_respected(batch, tuned)
-
-  var rows = Rows {}
-  batch.unpack(edit rows)
-  if are_plainly_apart(rows, tuned.codes) { return false }
-  for row in 0..rows.size {
-    if is_broken(rows.get(row), tuned) { return true }
-  }
-
-  false
-}
-
-// Returns true if the codes alone show that every row is respected. They differ as the channels do.
-inline fn are_plainly_apart(rows: Rows, codes: [u8]) -> Bool {
-  var ones = [u8(0); batch_size], others = [u8(0); batch_size]
-  for row in 0..rows.size {
-    ones[row] = codes.get(rows.firsts[row]) else return false
-    others[row] = codes.get(rows.seconds[row]) else return false
-  }
-
-  var doubts: u32 = 0
-  for row in 0..rows.size {
-    (low, high) = (min(ones[row], others[row]), max(ones[row], others[row]))
-    doubts |= u32((low >= base_code) & ((high == far_code) | (u32(high - low) < rows.gaps[row])))
-  }
-
-  doubts == 0
-}
-
-fn is_broken(separation: Separation, tuned: Tuning) -> Bool {
-  claim result == not is_respected(separation, tuned)
-
-  if max(separation.first, separation.second) >= tuned.size() { return true }
-  one = tuned.channel(separation.first) else return false
-  other = tuned.channel(separation.second) else return false
-  max(one, other) - min(one, other) < separation.gap
 }
 
 // The harm that separations are for: two antennas that interfere are never on the same channel.

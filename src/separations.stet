@@ -9,6 +9,10 @@ part proofs/packing
 
 pub data Separation { first: Id, second: Id, gap: Gap }
 
+pub inline fn Separation.swapped(self) -> Separation {
+  Separation { first: @second, second: @first, gap: @gap }
+}
+
 pub const batch_size = 256
 
 pub type Count = Int where 0 <= it <= batch_size
