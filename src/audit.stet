@@ -49,6 +49,7 @@ spec fn is_in_order(links: [Separation]) -> Bool {
 
 // Watches the antennas that have no channel, and those that are listed.
 pub fn Audit.new(separations: [Batch], tuned: Tuning, listed: [Id]) -> Audit {
+  from separations
   claim result.separations == separations
   claim result.is_respected == every batch in separations { is_all_respected(batch, tuned) }
   claim every id: Id {

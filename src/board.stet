@@ -35,7 +35,8 @@ pub fn Board.of(roster: Roster, take graph: Graph, take tuned: Tuning) -> Board 
   Board { roster, graph, tuned, permit_bits }
 }
 
-pub fn Board.into_graph(take self) -> Graph { take @graph }
+// Frees the graph's memory for the check.
+pub fn Board.into_tuning(take self) -> Tuning { take @tuned }
 
 // Fails if one of these antennas is locked too close to another locked one. They're in order.
 pub fn Board.check_locks(self, antennas: [Id]) {

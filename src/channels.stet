@@ -67,10 +67,11 @@ pub fn count(set: [Span]) -> Int { set.sum(span => Int(span.high) - Int(span.low
 // Returns true if the set has any of the span's channels.
 pub fn overlaps(set: [Span], span: Span) -> Bool {
   claim if is_set(set) {
-    result == any each in set { each.low <= span.high and span.low <= each.high }
+    result == any channel: Channel { includes(set, channel) and span.low <= channel <= span.high }
   }
 
   at = set.partition_point(each => each.high < span.low)
+  prove if at < set.size { includes(set, max(set[at].low, span.low)) or not is_set(set) }
   at < set.size and set[at].low <= span.high
 }
 
@@ -78,6 +79,48 @@ pub fn has(set: [Span], channel: Channel) -> Bool {
   claim if is_set(set) { result == includes(set, channel) }
 
   overlaps(set, Span { low: channel, high: channel })
+}
+
+// Returns the set's lowest channel that isn't blocked. Those spans may overlap, and are reordered.
+pub fn lowest_without(set: [Span], edit blocked: [Span]) -> Channel? {
+  proved require is_set(set)
+  claim if result is some(channel) {
+    includes(set, channel) and not includes(old blocked, channel)
+  }
+
+  claim if result is none {
+    every channel: Channel {
+      if includes(set, channel) { includes(old blocked, channel) }
+    }
+  }
+
+  blocked.sort_by(span => span.low)
+
+  // The set's channels below `from` are all blocked.
+  var next = 0, from = 0
+  for at, span in set {
+    invariant 0 <= next <= blocked.size and every block in blocked[..next] { block.high < from }
+    invariant every each in set[..at] { each.high < from }
+    invariant every channel: Channel {
+      if channel < from and includes(set, channel) { includes(blocked, channel) }
+    }
+
+    from = max(from, Int(span.low))
+    while next < blocked.size and blocked[next].low <= from {
+      invariant 0 <= next <= blocked.size and every block in blocked[..next] { block.high < from }
+      invariant span.low <= from and every each in set[..at] { each.high < from }
+      invariant every channel: Channel {
+        if channel < from and includes(set, channel) { includes(blocked, channel) }
+      }
+
+      from = max(from, Int(blocked[next].high) + 1)
+      next += 1
+    }
+
+    if from <= span.high { return Channel(from) }
+  }
+
+  none
 }
 
 // Returns the set without the blocked channels. Those spans may overlap, and are reordered.

@@ -54,7 +54,7 @@ test "exactly the blocked channels are removed" (allowed: List<Draft>, removed: 
     blocked = spans_of(removed, base)
     var scratch = copy blocked
     left = without(set, edit scratch)
-    expect is_set(left)
+    expect is_set(left) and lowest_without(set, edit scratch) == left.first()?.low
     for channel in base..base + band_size {
       expect plain_has(left, channel)
         == (plain_has(set, channel) and not plain_has(blocked, channel))

@@ -1,28 +1,61 @@
-// A finished plan, and the check that it has to pass. The check reads the separations as the file
-// stated them, and uses neither the search's graph nor its windows of bits.
+// A finished plan, and the check that it has to pass.
 import parallel
 import ./audit { Audit }
-import ./roster { Roster }
-import ./rules { is_safe, is_suited }
+import ./blocking
+import ./roster { Id, Roster }
+import ./rules { blocks, is_complete, is_safe, is_suited }
 import ./separations { Batch }
+import ./sieve { is_rising }
 import ./tuning { Tuning }
 
-pub type Plan { pub readonly roster: read Roster, separations: [Batch], pub readonly tuned: Tuning }
-  claim is_safe(@roster, @separations, @tuned)
+pub type Plan {
+  pub readonly roster: read Roster,
+  pub readonly audit: Audit,
+  pub readonly tuned: Tuning,
+}
+  claim is_safe(@roster, @audit.separations, @tuned)
+  claim is_complete(@roster, @audit.separations, @tuned)
+  claim every id: Id {
+    if id < @roster.size() and @tuned.meaning(id) is none { @audit.watches(id) }
+  }
 
-// Returns none if these channels would break a separation, a lock or a list of allowed channels.
+// Returns none if these channels would break a separation, a lock or a list of allowed channels, or
+// leave out an antenna that has a free channel.
 pub fn Plan.checked(roster: Roster, separations: [Batch], take tuned: Tuning) -> Plan? {
-  claim (result is not none) == is_safe(roster, separations, tuned)
+  claim (result is not none)
+    == (is_safe(roster, separations, tuned) and is_complete(roster, separations, tuned))
   claim if result is some(plan) {
-    plan.roster == roster and plan.separations == separations and plan.tuned == tuned
+    plan.roster == roster and plan.audit.separations == separations and plan.tuned == tuned
   }
 
-  if tuned.size() != roster.size() { return none }
-  if not all_suit(roster, tuned) or not Audit.new(separations, tuned, []).is_respected {
-    return none
+  if tuned.size() != roster.size() or not all_suit(roster, tuned) { return none }
+  audit = Audit.new(separations, tuned, [])
+  if not audit.is_respected or not all_blocked(roster, audit, tuned) { return none }
+  Plan { roster, audit, tuned }
+}
+
+// Returns the neighbors that block an antenna that has no channel.
+pub fn Plan.blockers(self, antenna: Id) -> List<Id> {
+  proved require antenna < @roster.size() and @tuned.meaning(antenna) is none
+  claim is_rising(result)
+  claim every neighbor: Id {
+    result.has(neighbor) == blocks(@roster, @audit.separations, @tuned, neighbor, antenna)
   }
 
-  Plan { roster, separations, tuned }
+  blocking.blockers(@roster, @audit, @tuned, antenna)
+}
+
+fn all_blocked(roster: Roster, audit: Audit, tuned: Tuning) -> Bool {
+  proved require tuned.size() == roster.size()
+  proved require every id: Id {
+    if id < roster.size() and tuned.meaning(id) is none { audit.watches(id) }
+  }
+
+  claim result == is_complete(roster, audit.separations, tuned)
+
+  untuned = tuned.untuned()
+  free = parallel.map(untuned, antenna => blocking.lowest_free(roster, audit, tuned, antenna))
+  free.all(channel => channel is none)
 }
 
 // How many antennas a thread checks at a time.
@@ -66,7 +99,7 @@ inline fn is_mistuned(roster: Roster, tuned: Tuning, id: Size) -> Bool {
 
 // The harm that separations are for: two antennas that interfere are never on the same channel.
 pub proof fn neighbors_never_share_a_channel(plan: Plan) {
-  claim every batch in plan.separations {
+  claim every batch in plan.audit.separations {
     every row in 0..batch.size {
       pair = batch.get(row)
       if pair.gap > 0 and plan.tuned.meaning(pair.first) is some(channel) {

@@ -117,7 +117,7 @@ fn old_channel(board: Board, id: Id, pasts: Tuning) -> Channel? {
 }
 
 fn finish(network: Network, take board: Board, old_plan: read OldPlan?) -> Report {
-  plan = Plan.checked(network.roster, network.separations, board.tuned)
+  plan = Plan.checked(network.roster, network.separations, board.into_tuning())
     else panic("the search broke a rule, so no plan was written")
-  Report.new(plan, board.into_graph(), old_plan)
+  Report.new(plan, old_plan)
 }

@@ -1,7 +1,6 @@
 // Writes a plan file: a line for each antenna, a line for each site to revisit, and then `end`.
 import parallel
 import ./channels { Channel }
-import ./graph { Graph }
 import ./old_plan { OldPlan }
 import ./pen { Pen, Stamp }
 import ./plan { Plan }
@@ -10,20 +9,18 @@ import ./tuning { base_code, far_code }
 
 const families_per_piece = 4096
 
-// The graph has the links of the antennas that have no channel. The last two have what follows an
-// antenna's name, for each code.
+// The last two have what follows an antenna's name, for each code.
 pub type Report {
   plan: Plan,
-  graph: Graph,
   old_plan: read OldPlan?,
   line_endings: List<Stamp>,
   blocker_endings: List<Stamp>,
 }
 
-pub fn Report.new(take plan: Plan, take graph: Graph, old_plan: read OldPlan?) -> Report {
+pub fn Report.new(take plan: Plan, old_plan: read OldPlan?) -> Report {
   line_endings = endings(plan.tuned.base, " ", "\n")
   blocker_endings = endings(plan.tuned.base, "=", "")
-  Report { plan, graph, old_plan, line_endings, blocker_endings }
+  Report { plan, old_plan, line_endings, blocker_endings }
 }
 
 fn endings(base: Channel, before: Str, after: Str) -> List<Stamp> {
@@ -89,23 +86,10 @@ fn Report.add_far(self, edit pen: Pen, id: Id, after: Str) {
   if @plan.tuned.channel(id) is some(channel) { pen.add("{channel}{after}") }
 }
 
-// A neighbor blocks an antenna if it rules out any of that antenna's allowed channels.
 simd fn Report.add_blocked(self, edit pen: Pen, id: Id) {
-  roster = @plan.roster
-  allowed = roster.permit(id).allowed[..]
-  @graph.links(id).each(link => @plan.tuned.codes.prefetch(link.neighbor))
+  require id < @plan.roster.size(), @plan.tuned.codes[id] < base_code
 
-  var blockers = List<Id>()
-  blockers.reserve(@graph.links(id).size())
-  @graph.links(id).each(link => {
-    channel = @plan.tuned.channel(link.neighbor) else return
-    if channels.overlaps(allowed, channels.too_close_to(channel, link.gap)) {
-      roster.families.prefetch(roster.family_number(link.neighbor))
-      blockers.push(link.neighbor)
-    }
-  })
-
-  blockers.sort()
+  (roster, blockers) = (@plan.roster, @plan.blockers(id))
   pen.add_between(blocked_keyword, roster.name(id), roster.spellings, by_keyword)
   for blocker in blockers {
     code = @plan.tuned.codes[blocker]

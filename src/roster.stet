@@ -54,6 +54,8 @@ pub inline fn Roster.name(self, id: Id) -> Name {
   family.name.plus(id - family.first)
 }
 
+pub inline fn Roster.prefetch_name(self, id: Id) { @families.prefetch(@family_number(id)) }
+
 pub fn Roster.name_text(self, id: Id) -> Text { @text_of(@name(id)) }
 
 pub fn Roster.site_text(self, id: Id) -> Text { @text_of(@families[@family_number(id)].site) }

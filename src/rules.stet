@@ -1,5 +1,5 @@
 // The rules of NOTES.md, in the words that the claims use. Nothing here runs.
-import ./channels { Channel, Gap }
+import ./channels { Channel }
 import ./roster { Id, Roster }
 import ./separations { Batch, Separation }
 import ./tuning { Tuning }
@@ -39,4 +39,65 @@ pub spec fn is_stated(separations: [Batch], link: Separation) -> Bool {
 
 pub spec fn is_in_batch(batch: Batch, link: Separation) -> Bool {
   any row in 0..batch.size { batch.get(row) == link or batch.get(row).swapped() == link }
+}
+
+pub spec fn is_allowed(roster: Roster, antenna: Id, channel: Int) -> Bool {
+  number = roster.permit_numbers.get(antenna) else return false
+  permit = roster.permits.get(number) else return false
+  channels.includes(permit.allowed, channel)
+}
+
+// A stated separation forbids the antenna this channel, while the neighbor is on `theirs`.
+pub spec fn forbids(
+  separations: [Batch],
+  antenna: Id,
+  channel: Int,
+  neighbor: Id,
+  theirs: Int?,
+) -> Bool {
+  any link: Separation {
+    link.first == antenna
+      and link.second == neighbor
+      and is_stated(separations, link)
+      and is_too_close(channel, theirs, link.gap)
+  }
+}
+
+pub spec fn is_too_close(channel: Int, theirs: Int?, gap: Int) -> Bool {
+  theirs is some(other) and (channel - other).abs() < gap
+}
+
+pub spec fn is_taken(separations: [Batch], tuned: Tuning, antenna: Id, channel: Int) -> Bool {
+  any neighbor: Id {
+    forbids(separations, antenna, channel, neighbor, tuned.meaning(neighbor))
+  }
+}
+
+// Rule 4: an antenna is left without a channel only if every one of its channels is blocked.
+pub spec fn is_complete(roster: Roster, separations: [Batch], tuned: Tuning) -> Bool {
+  every antenna: Id {
+    if antenna < roster.size() and tuned.meaning(antenna) is none {
+      has_no_room(roster, separations, tuned, antenna)
+    }
+  }
+}
+
+pub spec fn has_no_room(roster: Roster, separations: [Batch], tuned: Tuning, antenna: Id) -> Bool {
+  every channel: Channel {
+    if is_allowed(roster, antenna, channel) { is_taken(separations, tuned, antenna, channel) }
+  }
+}
+
+// A neighbor blocks an antenna if it rules out at least one of that antenna's allowed channels.
+pub spec fn blocks(
+  roster: Roster,
+  separations: [Batch],
+  tuned: Tuning,
+  neighbor: Id,
+  antenna: Id,
+) -> Bool {
+  any channel: Channel {
+    is_allowed(roster, antenna, channel)
+      and forbids(separations, antenna, channel, neighbor, tuned.meaning(neighbor))
+  }
 }
