@@ -2,17 +2,25 @@
 import ./audit { Audit }
 import ./channels { Channel, Span }
 import ./roster { Id, Roster }
-import ./rules { blocks, has_no_room, is_allowed, is_taken, is_too_close }
+import ./rules { blocks, has_no_room, is_allowed, is_too_close }
 import ./separations { Separation }
 import ./sieve { is_rising }
 import ./tuning { Tuning }
+
+pub fn is_taken(audit: Audit, tuned: Tuning, antenna: Id, channel: Channel) -> Bool {
+  proved require audit.watches(antenna)
+  claim result == rules.is_taken(audit.separations, tuned, antenna, channel)
+
+  audit.links(antenna)
+    .any(link => channels.is_within(channel, tuned.channel(link.second), link.gap))
+}
 
 pub fn lowest_free(roster: Roster, audit: Audit, tuned: Tuning, antenna: Id) -> Channel? {
   proved require audit.watches(antenna)
   claim (result is none) == has_no_room(roster, audit.separations, tuned, antenna)
   claim if result is some(channel) {
     is_allowed(roster, antenna, channel)
-      and not is_taken(audit.separations, tuned, antenna, channel)
+      and not rules.is_taken(audit.separations, tuned, antenna, channel)
   }
 
   links = audit.links(antenna)
@@ -28,7 +36,7 @@ pub fn lowest_free(roster: Roster, audit: Audit, tuned: Tuning, antenna: Id) -> 
   }
 
   prove every channel: Channel {
-    channels.includes(taken, channel) == is_taken(audit.separations, tuned, antenna, channel)
+    channels.includes(taken, channel) == rules.is_taken(audit.separations, tuned, antenna, channel)
   }
 
   channels.lowest_without(roster.permit(antenna).allowed, edit taken)

@@ -19,6 +19,11 @@ pub spec fn is_set(spans: [Span]) -> Bool {
   }
 }
 
+// Returns true if there's another channel, and it's less than the gap away.
+pub inline fn is_within(channel: Channel, other: Channel?, gap: Gap) -> Bool {
+  other is some(theirs) and (Int(channel) - Int(theirs)).abs() < gap
+}
+
 // Returns the channels that an antenna on `channel` rules out for a neighbor.
 pub fn too_close_to(channel: Channel, gap: Gap) -> Span {
   require gap > 0

@@ -2,36 +2,49 @@
 import parallel
 import ./audit { Audit }
 import ./blocking
+import ./locality
 import ./roster { Id, Roster }
-import ./rules { blocks, is_complete, is_safe, is_suited }
-import ./separations { Batch }
+import ./rules { blocks, is_complete, is_suited }
+import ./separations { Batch, Separation }
 import ./sieve { is_rising }
 import ./tuning { Tuning }
 
+// A repair's `pasts` has the old plan's channels.
 pub type Plan {
   pub readonly roster: read Roster,
   pub readonly audit: Audit,
+  pub readonly pasts: read Tuning?,
   pub readonly tuned: Tuning,
 }
-  claim is_safe(@roster, @audit.separations, @tuned)
-  claim is_complete(@roster, @audit.separations, @tuned)
+  claim rules.are_kept(@roster, @audit.separations, @pasts, @tuned)
   claim every id: Id {
     if id < @roster.size() and @tuned.meaning(id) is none { @audit.watches(id) }
   }
 
-// Returns none if these channels would break a separation, a lock or a list of allowed channels, or
-// leave out an antenna that has a free channel.
-pub fn Plan.checked(roster: Roster, separations: [Batch], take tuned: Tuning) -> Plan? {
-  claim (result is not none)
-    == (is_safe(roster, separations, tuned) and is_complete(roster, separations, tuned))
+// Returns none if these channels would break a rule.
+pub fn Plan.checked(
+  roster: Roster,
+  separations: [Batch],
+  pasts: read Tuning?,
+  take tuned: Tuning,
+) -> Plan? {
+  claim (result is not none) == rules.are_kept(roster, separations, pasts, tuned)
   claim if result is some(plan) {
-    plan.roster == roster and plan.audit.separations == separations and plan.tuned == tuned
+    plan.roster == roster
+      and plan.audit.separations == separations
+      and plan.pasts == pasts
+      and plan.tuned == tuned
   }
 
   if tuned.size() != roster.size() or not all_suit(roster, tuned) { return none }
-  audit = Audit.new(separations, tuned, [])
+  retuned = if pasts is some(earlier) { locality.retuned(earlier, tuned) } else { List<Id>() }
+  audit = Audit.new(separations, tuned, retuned)
   if not audit.is_respected or not all_blocked(roster, audit, tuned) { return none }
-  Plan { roster, audit, tuned }
+  if pasts is some(earlier) and not locality.is_local(roster, audit, earlier, tuned, retuned) {
+    return none
+  }
+
+  Plan { roster, audit, pasts, tuned }
 }
 
 // Returns the neighbors that block an antenna that has no channel.
@@ -116,5 +129,32 @@ pub proof fn locked_antennas_stay_on_the_air(plan: Plan) {
         and permit.lock is not none {
       plan.tuned.meaning(id) is not none
     }
+  }
+}
+
+// Adding unlocked antennas to a plan that was sound takes nobody off the air, and only retunes
+// their neighbors.
+pub proof fn a_new_tower_silences_nobody(plan: Plan, pasts: Tuning, antenna: Id) {
+  require plan.pasts == pasts
+  require every id: Id {
+    if rules.lock_of(plan.roster, id) is some(lock) { pasts.meaning(id) == lock }
+  }
+
+  require every id: Id {
+    if pasts.meaning(id) is some(was) { rules.is_allowed(plan.roster, id, was) }
+  }
+
+  require every batch in plan.audit.separations { rules.is_all_respected(batch, pasts) }
+  claim if pasts.meaning(antenna) is not none { plan.tuned.meaning(antenna) is not none }
+  claim if rules.is_retuned(pasts, plan.tuned, antenna) {
+    any link: Separation {
+      link.first == antenna
+        and rules.is_added(pasts, link.second)
+        and rules.is_stated(plan.audit.separations, link)
+    }
+  }
+
+  prove every id: Id {
+    not rules.is_ruled_out(plan.roster, plan.audit.separations, pasts, id)
   }
 }

@@ -16,7 +16,7 @@ fn passes(tuned: [Channel?], file: Str = three_antennas) -> Bool {
   // The first base puts every channel in the far list, and the second only some.
   verdicts = [Channel(1000), 3, 0].map(base => {
     tuning = Tuning.filled_by(tuned.size, base, id => Dial.of(tuned[id]))
-    Plan.checked(network.roster, network.separations, tuning) is not none
+    Plan.checked(network.roster, network.separations, none, tuning) is not none
   })
 
   if verdicts.has(not verdicts[0]) { panic("the verdict depends on the base") }
@@ -56,5 +56,6 @@ test "a blocker is listed once, and not if it only rules out channels that aren'
     """)
   dials: [Dial] = [:off, :on(1), :on(5), :on(9), :on(1)]
   tuning = Tuning.filled_by(dials.size, 1, id => dials[id])
-  expect Plan.checked(network.roster, network.separations, tuning)?.blockers(0) == [Id(1), 3].list()
+  expect Plan.checked(network.roster, network.separations, none, tuning)?.blockers(0)
+    == [Id(1), 3].list()
 }

@@ -117,7 +117,8 @@ fn old_channel(board: Board, id: Id, pasts: Tuning) -> Channel? {
 }
 
 fn finish(network: Network, take board: Board, old_plan: read OldPlan?) -> Report {
-  plan = Plan.checked(network.roster, network.separations, board.into_tuning())
+  pasts: read Tuning? = if old_plan is some(earlier) { earlier.pasts } else { none }
+  plan = Plan.checked(network.roster, network.separations, pasts, board.into_tuning())
     else panic("the search broke a rule, so no plan was written")
-  Report.new(plan, old_plan)
+  Report.new(plan, old_plan?.removed else 0)
 }

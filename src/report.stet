@@ -1,26 +1,27 @@
 // Writes a plan file: a line for each antenna, a line for each site to revisit, and then `end`.
 import parallel
 import ./channels { Channel }
-import ./old_plan { OldPlan }
+import ./locality
 import ./pen { Pen, Stamp }
 import ./plan { Plan }
 import ./roster { Id }
-import ./tuning { base_code, far_code }
+import ./tuning { Tuning, base_code, far_code }
 
 const families_per_piece = 4096
 
-// The last two have what follows an antenna's name, for each code.
+// `removed` counts the antennas that a repair dropped. The last two have what follows an antenna's
+// name, for each code.
 pub type Report {
   plan: Plan,
-  old_plan: read OldPlan?,
+  removed: Int,
   line_endings: List<Stamp>,
   blocker_endings: List<Stamp>,
 }
 
-pub fn Report.new(take plan: Plan, old_plan: read OldPlan?) -> Report {
+pub fn Report.new(take plan: Plan, removed: Int) -> Report {
   line_endings = endings(plan.tuned.base, " ", "\n")
   blocker_endings = endings(plan.tuned.base, "=", "")
-  Report { plan, old_plan, line_endings, blocker_endings }
+  Report { plan, removed, line_endings, blocker_endings }
 }
 
 fn endings(base: Channel, before: Str, after: Str) -> List<Stamp> {
@@ -38,17 +39,17 @@ pub fn Report.piece_count(self) -> Size { @plan.roster.families.size.ceil_div(fa
 pub fn Report.summary(self, site_count: Int) -> Text {
   count = @plan.roster.size()
   blocked = @plan.tuned.untuned().size
-  changes = if @old_plan is some(earlier) { " ({changes_since(earlier, @plan)})" } else { "" }
+  changes = if @plan.pasts is some(pasts) { " ({@changes_since(pasts)})" } else { "" }
   "{count.with_noun("antenna", "antennas")}{changes}, {blocked.with_commas()} without a channel, "
     + "{site_count.with_noun("site", "sites")} to revisit"
 }
 
-fn changes_since(old_plan: OldPlan, plan: Plan) -> Text {
-  added = old_plan.pasts.waiting().size
-  were_on = plan.tuned.changed_from(old_plan.pasts).filter(id => old_plan.pasts.dial(id) is :on(_))
-  lost = were_on.count(id => plan.tuned.channel(id) is none)
+fn Report.changes_since(self, pasts: Tuning) -> Text {
+  added = pasts.waiting().size
+  were_on = locality.retuned(pasts, @plan.tuned)
+  lost = were_on.count(id => @plan.tuned.channel(id) is none)
   retuned = were_on.size - lost
-  "{added.with_commas()} added, {old_plan.removed.with_commas()} removed, "
+  "{added.with_commas()} added, {@removed.with_commas()} removed, "
     + "{retuned.with_commas()} retuned, {lost.with_commas()} off the air"
 }
 
@@ -103,7 +104,7 @@ simd fn Report.add_blocked(self, edit pen: Pen, id: Id) {
 pub data Ending { text: Text, site_count: Int }
 
 pub fn Report.ending(self) -> Ending {
-  jobs = jobs_by_site(@plan, @old_plan)
+  jobs = jobs_by_site(@plan)
   var text = ""
   for site, work in jobs { text.add("revisit {site}: {work}\n") }
   text.add("end\n")
@@ -111,9 +112,9 @@ pub fn Report.ending(self) -> Ending {
 }
 
 // Returns what needs attention at each site, in the order of the antennas.
-fn jobs_by_site(plan: Plan, old_plan: read OldPlan?) -> Map<Text, Text> {
+fn jobs_by_site(plan: Plan) -> Map<Text, Text> {
   // A first plan has nothing to differ from.
-  pasts = if old_plan is some(earlier) { earlier.pasts } else { plan.tuned }
+  pasts = if plan.pasts is some(earlier) { earlier } else { plan.tuned }
   var antennas = (plan.tuned.untuned() + plan.tuned.changed_from(pasts)).sorted()
   antennas.dedup()
 

@@ -2,7 +2,7 @@
 import ./channels { Channel }
 import ./roster { Id, Roster }
 import ./separations { Batch, Separation }
-import ./tuning { Tuning }
+import ./tuning { Tuning, waiting_code }
 
 // Rules 1 to 3.
 pub spec fn is_safe(roster: Roster, separations: [Batch], tuned: Tuning) -> Bool {
@@ -100,4 +100,100 @@ pub spec fn blocks(
     is_allowed(roster, antenna, channel)
       and forbids(separations, antenna, channel, neighbor, tuned.meaning(neighbor))
   }
+}
+
+// What an antenna would be on if a repair retuned nobody: its lock, or else its old channel, if
+// that's still allowed.
+pub spec fn standing(roster: Roster, pasts: Tuning, antenna: Id) -> Int? {
+  if lock_of(roster, antenna) is some(lock) { return lock }
+  was = pasts.meaning(antenna) else return none
+  if is_allowed(roster, antenna, was) { was } else { none }
+}
+
+pub spec fn lock_of(roster: Roster, antenna: Id) -> Int? {
+  number = roster.permit_numbers.get(antenna) else return none
+  permit = roster.permits.get(number) else return none
+  if permit.lock is some(lock) { Int(lock) } else { none }
+}
+
+// The network itself doesn't let a working antenna and its neighbors all stay as they were.
+pub spec fn is_ruled_out(roster: Roster, separations: [Batch], pasts: Tuning, antenna: Id) -> Bool {
+  opaque
+  was = pasts.meaning(antenna) else return false
+  not is_allowed(roster, antenna, was) or any neighbor: Id {
+    forbids(separations, antenna, was, neighbor, standing(roster, pasts, neighbor))
+  }
+}
+
+// The old plan doesn't mention the antenna.
+pub spec fn is_added(pasts: Tuning, antenna: Id) -> Bool {
+  pasts.codes.get(antenna) == waiting_code
+}
+
+pub spec fn is_next_to_cause(
+  roster: Roster,
+  separations: [Batch],
+  pasts: Tuning,
+  antenna: Id,
+) -> Bool {
+  any link: Separation {
+    link.first == antenna
+      and link.gap > 0
+      and is_stated(separations, link)
+      and (is_added(pasts, link.second) or is_ruled_out(roster, separations, pasts, link.second))
+  }
+}
+
+// A working antenna is on another channel, or has none.
+pub spec fn is_retuned(pasts: Tuning, tuned: Tuning, antenna: Id) -> Bool {
+  pasts.meaning(antenna) is not none and tuned.meaning(antenna) != pasts.meaning(antenna)
+}
+
+// Rules 3, 6 and 7, for a repair.
+pub spec fn is_local(roster: Roster, separations: [Batch], pasts: Tuning, tuned: Tuning) -> Bool {
+  every antenna: Id {
+    if is_retuned(pasts, tuned, antenna) {
+      cant_go_back(roster, separations, pasts, tuned, antenna)
+        and has_reason(roster, separations, pasts, tuned, antenna)
+    }
+  }
+}
+
+// The antenna isn't locked, and its old channel doesn't end up free for it.
+pub spec fn cant_go_back(
+  roster: Roster,
+  separations: [Batch],
+  pasts: Tuning,
+  tuned: Tuning,
+  antenna: Id,
+) -> Bool {
+  opaque
+  was = pasts.meaning(antenna) else return false
+  lock_of(roster, antenna) is none
+    and (not is_allowed(roster, antenna, was) or is_taken(separations, tuned, antenna, was))
+}
+
+// An antenna may move for a neighbor, but only the network can take it off the air.
+pub spec fn has_reason(
+  roster: Roster,
+  separations: [Batch],
+  pasts: Tuning,
+  tuned: Tuning,
+  antenna: Id,
+) -> Bool {
+  is_ruled_out(roster, separations, pasts, antenna)
+    or (tuned.meaning(antenna) is not none
+      and is_next_to_cause(roster, separations, pasts, antenna))
+}
+
+// All the rules that are about the channels. A first plan has no pasts.
+pub spec fn are_kept(
+  roster: Roster,
+  separations: [Batch],
+  pasts: read Tuning?,
+  tuned: Tuning,
+) -> Bool {
+  is_safe(roster, separations, tuned)
+    and is_complete(roster, separations, tuned)
+    and if pasts is some(earlier) { is_local(roster, separations, earlier, tuned) }
 }
