@@ -92,6 +92,8 @@ pub fn Spellings.append(edit self, other: Spellings) { @text.extend(other.text) 
 
 // Returns all but the last byte of a long name.
 pub fn Spellings.stem(self, name: Name) -> [u8] {
+  claim result == @stem_text(name)
+
   rest = @text[Int(name.low >> 8)..]
   rest[..rest.find_or_end('\n')]
 }
@@ -99,4 +101,22 @@ pub fn Spellings.stem(self, name: Name) -> [u8] {
 pub fn Spellings.spells(self, name: Name, word: [u8]) -> Bool {
   if not name.is_long() { return Name.short(word) == name }
   word.last() == name.last_byte() and word[..word.size - 1] == @stem(name)
+}
+
+// The bytes that a name stands for.
+pub spec fn Spellings.spelled(self, name: Name) -> [u8] {
+  if name.is_long() {
+    @stem_text(name) + [name.last_byte()]
+  } else {
+    significant_bytes(u64(name.high)) + significant_bytes(name.low)
+  }
+}
+
+pub spec fn Spellings.stem_text(self, name: Name) -> [u8] {
+  rest = @text[min(Int(name.low >> 8), @text.size)..]
+  rest[..rest.find_where(byte => byte == '\n') else rest.size]
+}
+
+pub spec fn significant_bytes(number: u64) -> [u8] {
+  big_endian_bytes(Int(number), number.bit_width().ceil_div(8))
 }

@@ -4,27 +4,40 @@ import ./channels { Channel }
 import ./locality
 import ./pen { Pen, Stamp }
 import ./plan { Plan }
+import ./plan_text
 import ./roster { Id }
 import ./tuning { Tuning, base_code, far_code }
 
-const families_per_piece = 4096
+const piece_size = 12_288
 
 // `removed` counts the antennas that a repair dropped. The last two have what follows an antenna's
 // name, for each code.
 pub type Report {
-  plan: Plan,
+  pub readonly plan: Plan,
   removed: Int,
   line_endings: List<Stamp>,
   blocker_endings: List<Stamp>,
 }
+  claim are_endings(@line_endings, @plan.tuned.base, " ", "\n")
+  claim are_endings(@blocker_endings, @plan.tuned.base, "=", "")
+
+spec fn are_endings(stamps: [Stamp], base: Int, before: [u8], after: [u8]) -> Bool {
+  stamps.size == 256 and stamps[far_code].text() == before and every code in 0..Int(far_code) {
+    stamps[code].text() == before + signed_decimal(base + code - base_code) + after
+  }
+}
 
 pub fn Report.new(take plan: Plan, removed: Int) -> Report {
+  claim result.plan == old plan
+
   line_endings = endings(plan.tuned.base, " ", "\n")
   blocker_endings = endings(plan.tuned.base, "=", "")
   Report { plan, removed, line_endings, blocker_endings }
 }
 
 fn endings(base: Channel, before: Str, after: Str) -> List<Stamp> {
+  claim are_endings(result, base, before, after)
+
   List.filled_by(256, code => {
     Stamp.of(
       if code == far_code { before } else { "{before}{Int(base) + code - base_code}{after}" }
@@ -33,7 +46,7 @@ fn endings(base: Channel, before: Str, after: Str) -> List<Stamp> {
 }
 
 // The file is its pieces, one after another, and then its ending.
-pub fn Report.piece_count(self) -> Size { @plan.roster.families.size.ceil_div(families_per_piece) }
+pub fn Report.piece_count(self) -> Size { @plan.roster.size().ceil_div(piece_size) }
 
 // One line, for whoever ran the command.
 pub fn Report.summary(self, site_count: Int) -> Text {
@@ -62,43 +75,67 @@ const space = Stamp.of(" ")
 const usual_line_size = 30
 
 pub simd fn Report.piece(self, number: Size) -> List<u8> {
-  roster = @plan.roster
-  families = roster.families.chunk_up_to(number, families_per_piece)
-  codes = @plan.tuned.codes[..]
-  var pen = Pen.new(usual_line_size * families.sum(family => Int(family.size)))
-  for family in families {
-    for member in 0..family.size {
-      id = family.first + Id(member)
-      (name, code) = (family.name.plus(member), codes[id])
-      if code < base_code {
-        @add_blocked(edit pen, id)
-      } else {
-        pen.add_between(channel_keyword, name, roster.spellings, @line_endings[code])
-        if code == far_code { @add_far(edit pen, id, "\n") }
-      }
-    }
+  claim result == plan_text.lines(
+    @plan,
+    number * piece_size,
+    min((number + 1) * piece_size, @plan.roster.size()),
+  )
+
+  start = number * piece_size
+  end = min(start + piece_size, @plan.roster.size())
+  var pen = Pen.new(usual_line_size * (end - start))
+  for id in start..end {
+    invariant pen.written() == plan_text.lines(@plan, start, id)
+
+    @add_line(edit pen, Id(id))
   }
 
   pen.finish()
 }
 
+inline fn Report.add_line(self, edit pen: Pen, id: Id) {
+  claim pen.written() == (old pen).written() + plan_text.line(@plan, id)
+
+  (roster, code) = (@plan.roster, @plan.tuned.codes[id])
+  if code < base_code { return @add_blocked(edit pen, id) }
+  pen.add_between(channel_keyword, roster.name(id), roster.spellings, @line_endings[code])
+  if code == far_code { @add_far(edit pen, id, "\n") }
+}
+
 // Writes a channel that its code doesn't give.
 fn Report.add_far(self, edit pen: Pen, id: Id, after: Str) {
+  claim if @plan.tuned.meaning(id) is some(channel) {
+    pen.written() == (old pen).written() + signed_decimal(channel) + after.bytes
+  }
+
   if @plan.tuned.channel(id) is some(channel) { pen.add("{channel}{after}") }
 }
 
 simd fn Report.add_blocked(self, edit pen: Pen, id: Id) {
-  require id < @plan.roster.size(), @plan.tuned.codes[id] < base_code
+  proved require id < @plan.roster.size() and @plan.tuned.meaning(id) is none
+  claim pen.written() == (old pen).written() + plan_text.line(@plan, id)
 
   (roster, blockers) = (@plan.roster, @plan.blockers(id))
   pen.add_between(blocked_keyword, roster.name(id), roster.spellings, by_keyword)
-  for blocker in blockers {
-    code = @plan.tuned.codes[blocker]
-    pen.add_between(space, roster.name(blocker), roster.spellings, @blocker_endings[code])
-    if code == far_code { @add_far(edit pen, blocker, "") }
+  spec opening = pen.written()
+  spec ids = blockers.map(blocker => Int(blocker))
+  for at, blocker in blockers {
+    invariant pen.written() == opening + plan_text.mentions(@plan, ids[..at])
+
+    @add_mention(edit pen, blocker)
   }
 
+  proof plan_text.are_the_blockers(@plan, id, blockers)
   pen.add("\n")
+}
+
+inline fn Report.add_mention(self, edit pen: Pen, blocker: Id) {
+  proved require @plan.tuned.meaning(blocker) is not none
+  claim pen.written() == (old pen).written() + plan_text.mention(@plan, blocker)
+
+  (roster, code) = (@plan.roster, @plan.tuned.codes[blocker])
+  pen.add_between(space, roster.name(blocker), roster.spellings, @blocker_endings[code])
+  if code == far_code { @add_far(edit pen, blocker, "") }
 }
 
 pub data Ending { text: Text, site_count: Int }

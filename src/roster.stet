@@ -50,8 +50,24 @@ pub inline fn Roster.family_number(self, id: Id) -> Int {
 }
 
 pub inline fn Roster.name(self, id: Id) -> Name {
+  claim @spellings.spelled(result) == @spelled_name(id)
+
   family = @families[@family_number(id)]
   family.name.plus(id - family.first)
+}
+
+// The text of an antenna's name, for claims. That it's the name in the file is only tested.
+pub spec fn Roster.spelled_name(self, id: Int) -> [u8] {
+  opaque
+  family = @family_of(id) else return []
+  low = u64.of(Int(family.name.low) + id - family.first) else return []
+  @spellings.spelled(Name { low, high: family.name.high })
+}
+
+spec fn Roster.family_of(self, id: Int) -> Family? {
+  signpost = @signposts.get(id / 32) else return none
+  if id < 0 { return none }
+  @families.get(signpost.earlier + (signpost.starts <<% (31 - id % 32)).count_ones() - 1)
 }
 
 pub inline fn Roster.prefetch_name(self, id: Id) { @families.prefetch(@family_number(id)) }

@@ -1,0 +1,58 @@
+// The text of a plan file, in the words that the claims use. Nothing here runs.
+import ./plan { Plan }
+import ./roster { Id }
+import ./rules
+import ./sieve { is_rising }
+
+// The lines of the antennas from `start` up to `end`.
+pub spec fn lines(plan: Plan, start: Int, end: Int) -> [u8] {
+  decreases end - start
+
+  if end <= start { [] } else { lines(plan, start, end - 1) + line(plan, end - 1) }
+}
+
+pub spec fn line(plan: Plan, antenna: Int) -> [u8] {
+  opaque
+  name = plan.roster.spelled_name(antenna)
+  if plan.tuned.meaning(antenna) is some(channel) {
+    "channel ".bytes + name + " ".bytes + signed_decimal(channel) + "\n".bytes
+  } else {
+    "blocked ".bytes + name + " by".bytes + mentions(plan, blockers(plan, antenna)) + "\n".bytes
+  }
+}
+
+pub spec fn blockers(plan: Plan, antenna: Int) -> [Int] {
+  range_list(0, plan.roster.size()).filter(neighbor => blocks(plan, neighbor, antenna))
+}
+
+pub spec fn blocks(plan: Plan, neighbor: Int, antenna: Int) -> Bool {
+  0 <= neighbor <= Id.max_value()
+    and 0 <= antenna <= Id.max_value()
+    and rules.blocks(plan.roster, plan.audit.separations, plan.tuned, Id(neighbor), Id(antenna))
+}
+
+pub spec fn mentions(plan: Plan, neighbors: [Int]) -> [u8] {
+  neighbors.flat_map(neighbor => mention(plan, neighbor))
+}
+
+pub spec fn mention(plan: Plan, neighbor: Int) -> [u8] {
+  channel = plan.tuned.meaning(neighbor) else return []
+  " ".bytes + plan.roster.spelled_name(neighbor) + "=".bytes + signed_decimal(channel)
+}
+
+pub proof fn are_the_blockers(plan: Plan, antenna: Id, found: [Id]) {
+  require is_rising(found)
+  require every neighbor: Id { found.has(neighbor) == blocks(plan, neighbor, antenna) }
+  claim found.map(neighbor => Int(neighbor)) == blockers(plan, antenna)
+
+  ids = found.map(neighbor => Int(neighbor))
+  prove every id in found { id < plan.roster.size() }
+  prove every id in ids {
+    range_list(0, plan.roster.size())[id] == id and blocks(plan, id, antenna)
+  }
+
+  prove every id in ids { blockers(plan, antenna).has(id) }
+  prove every id in blockers(plan, antenna) { found.has(Id(id)) }
+  prove every id in blockers(plan, antenna) { ids.has(id) }
+  same_members_sorted(ids, blockers(plan, antenna), (a, b) => a < b)
+}
