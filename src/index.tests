@@ -30,7 +30,7 @@ test "it agrees with a plain list" (drafts: List<Draft>, strangers: List<Draft>)
   antennas = drafts.map(draft => (word_of(draft, 'a'), List.filled(draft.site_length, u8('s'))))
   roster = roster_of(antennas, 5)
   for id, (name, site) in antennas {
-    expect roster.name_text(Id(id)).bytes == name and roster.site_text(Id(id)).bytes == site
+    expect roster.name_text(Id(id)).bytes == name and roster.site_bytes(Id(id)) == site
   }
 
   index = Index.new(roster) else {

@@ -13,8 +13,10 @@ test "every part of the format is read" {
     apart a b 0
     """)
   roster = network.roster
-  expect List.filled_by(roster.size(), id => (roster.name_text(Id(id)), roster.site_text(Id(id))))
-    == [("a", "north"), ("b", "south")]
+  expect List.filled_by(
+    roster.size(),
+    id => (roster.name_text(Id(id)), roster.site_bytes(Id(id)).utf8_lossy()),
+  ) == [("a", "north"), ("b", "south")]
   expect roster.permit(0)
     == Permit.new([Span { low: 1, high: 9 }, Span { low: 12, high: 12 }], none)
   expect roster.permit(1) == Permit.new([Span { low: 5, high: 5 }], 5)
@@ -80,7 +82,7 @@ test "a network is the same however it's laid out and cut" (seed: u32, size: u8)
   expect network.roster.size() == sample.masts.size
   for id, mast in sample.masts {
     expect network.roster.name_text(Id(id)) == mast.name
-    expect network.roster.site_text(Id(id)) == mast.site
+    expect network.roster.site_bytes(Id(id)) == mast.site.bytes
     allowed = channels.to_set(mast.allowed.map(channel => Span { low: channel, high: channel }))
     expect network.roster.permit(Id(id)) == Permit.new(allowed, mast.lock)
   }

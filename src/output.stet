@@ -25,7 +25,7 @@ fn is_plain_file(path: Path) -> Bool {
 }
 
 // One core writes while the others make the next pieces.
-fn save(report: Report, numbers: [Size], ending: Str, path: Path) {
+fn save(report: Report, numbers: [Size], ending: [u8], path: Path) {
   file_changes.save_by_writer(path, (edit writer) => {
     writer = cores.fold(
       numbers,
@@ -41,7 +41,7 @@ fn save(report: Report, numbers: [Size], ending: Str, path: Path) {
 
 const pieces_at_once = 32
 
-fn stream(report: Report, numbers: [Size], ending: Str, out: Path?) {
+fn stream(report: Report, numbers: [Size], ending: [u8], out: Path?) {
   io.save_or_print(out, add => {
     for batch in numbers.chunks(pieces_at_once) {
       for piece in parallel.map(batch, number => report.piece(number)) { add(piece) }

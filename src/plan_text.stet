@@ -56,3 +56,41 @@ pub proof fn are_the_blockers(plan: Plan, antenna: Id, found: [Id]) {
   prove every id in blockers(plan, antenna) { ids.has(id) }
   same_members_sorted(ids, blockers(plan, antenna), (a, b) => a < b)
 }
+
+// What an antenna was on before this plan. A first plan has nothing to differ from.
+pub spec fn earlier(plan: Plan, antenna: Id) -> Int? {
+  if plan.pasts is some(pasts) { pasts.meaning(antenna) } else { plan.tuned.meaning(antenna) }
+}
+
+// An antenna is only passed over if it stays on the channel that it had.
+pub spec fn needs_visit(plan: Plan, antenna: Id) -> Bool {
+  antenna < plan.roster.size()
+    and (plan.tuned.meaning(antenna) is none
+      or plan.tuned.meaning(antenna) != earlier(plan, antenna))
+}
+
+pub spec fn job(plan: Plan, antenna: Id) -> [u8] {
+  opaque
+  plan.roster.spelled_name(antenna) + change(earlier(plan, antenna), plan.tuned.meaning(antenna))
+}
+
+pub spec fn change(was: Int?, now: Int?) -> [u8] {
+  match (was, now) {
+    (none, none) => " has no channel".bytes
+    (none, some(after)) => " gets ".bytes + signed_decimal(after)
+    (some(before), none) => " loses ".bytes + signed_decimal(before)
+    (some(before), some(after)) =>
+      " moves from ".bytes + signed_decimal(before) + " to ".bytes + signed_decimal(after)
+  }
+}
+
+pub spec fn visit_line(plan: Plan, site: [u8], antennas: [Id]) -> [u8] {
+  "revisit ".bytes + site + ":".bytes + jobs(plan, antennas) + "\n".bytes
+}
+
+pub spec fn jobs(plan: Plan, antennas: [Id]) -> [u8] {
+  last = antennas.last() else return []
+  jobs(plan, antennas[..antennas.size - 1])
+    + (if antennas.size == 1 { " ".bytes } else { ", ".bytes })
+    + job(plan, last)
+}

@@ -4,7 +4,7 @@ import ./samples { Pair, Sample }
 
 fn text_of(report: Report) -> Text {
   pieces = List.filled_by(report.piece_count(), number => report.piece(number))
-  pieces.flatten().utf8_lossy() + report.ending().text
+  (pieces.flatten() + report.ending().text).utf8_lossy()
 }
 
 fn planned(file: Str) -> Text { text_of(plan_all(Network.parse(file))) }

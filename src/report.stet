@@ -1,10 +1,10 @@
 // Writes a plan file: a line for each antenna, a line for each site to revisit, and then `end`.
-import parallel
 import ./channels { Channel }
 import ./locality
 import ./pen { Pen, Stamp }
 import ./plan { Plan }
 import ./plan_text
+import ./revisits
 import ./roster { Id }
 import ./tuning { Tuning, base_code, far_code }
 
@@ -138,46 +138,12 @@ inline fn Report.add_mention(self, edit pen: Pen, blocker: Id) {
   if code == far_code { @add_far(edit pen, blocker, "") }
 }
 
-pub data Ending { text: Text, site_count: Int }
+pub data Ending { text: List<u8>, site_count: Int }
 
 pub fn Report.ending(self) -> Ending {
-  jobs = jobs_by_site(@plan)
-  var text = ""
-  for site, work in jobs { text.add("revisit {site}: {work}\n") }
-  text.add("end\n")
-  Ending { text, site_count: jobs.size }
-}
+  claim result.text == revisits.ending(@plan, revisits.by_site(@plan))
+  claim result.site_count == revisits.by_site(@plan).size
 
-// Returns what needs attention at each site, in the order of the antennas.
-fn jobs_by_site(plan: Plan) -> Map<Text, Text> {
-  // A first plan has nothing to differ from.
-  pasts = if plan.pasts is some(earlier) { earlier } else { plan.tuned }
-  var antennas = (plan.tuned.untuned() + plan.tuned.changed_from(pasts)).sorted()
-  antennas.dedup()
-
-  found = parallel.map(antennas, id => {
-    change = job(pasts.channel(id), plan.tuned.channel(id)) else return none
-    (plan.roster.site_text(id), "{plan.roster.name_text(id)} {change}")
-  })
-
-  var jobs = Map<Text, Text>()
-  for each in take found {
-    (site, task) = take each else continue
-    if edit jobs.get(site) is some(work) { work.add(", {task}") } else { jobs.put(site, task) }
-  }
-
-  jobs
-}
-
-fn job(was: Channel?, now: Channel?) -> Text? {
-  // A site is passed over only for an antenna that stays on the channel that it had.
-  claim (result is none) == (now is not none and now == was)
-
-  match (was, now) {
-    (none, none) => "has no channel"
-    (none, some(after)) => "gets {after}"
-    (some(before), none) => "loses {before}"
-    (some(before), some(after)) if before != after => "moves from {before} to {after}"
-    (some(_), some(_)) => none
-  }
+  visits = revisits.by_site(@plan)
+  Ending { text: revisits.ending(@plan, visits), site_count: visits.size }
 }

@@ -64,6 +64,11 @@ pub spec fn Roster.spelled_name(self, id: Int) -> [u8] {
   @spellings.spelled(Name { low, high: family.name.high })
 }
 
+pub spec fn Roster.spelled_site(self, id: Int) -> [u8] {
+  opaque
+  if @family_of(id) is some(family) { @spellings.spelled(family.site) } else { [] }
+}
+
 spec fn Roster.family_of(self, id: Int) -> Family? {
   signpost = @signposts.get(id / 32) else return none
   if id < 0 { return none }
@@ -72,16 +77,24 @@ spec fn Roster.family_of(self, id: Int) -> Family? {
 
 pub inline fn Roster.prefetch_name(self, id: Id) { @families.prefetch(@family_number(id)) }
 
-pub fn Roster.name_text(self, id: Id) -> Text { @text_of(@name(id)) }
+pub fn Roster.name_text(self, id: Id) -> Text {
+  @bytes_of(@name(id)).into_text() else panic("names were checked when they were read")
+}
 
-pub fn Roster.site_text(self, id: Id) -> Text { @text_of(@families[@family_number(id)].site) }
+pub fn Roster.site_bytes(self, id: Id) -> List<u8> {
+  claim result == @spelled_site(id)
+
+  @bytes_of(@families[@family_number(id)].site)
+}
 
 const no_text = Stamp.of("")
 
-fn Roster.text_of(self, name: Name) -> Text {
+fn Roster.bytes_of(self, name: Name) -> List<u8> {
+  claim result == @spellings.spelled(name)
+
   var pen = Pen.new(48)
   pen.add_between(no_text, name, @spellings, no_text)
-  pen.finish().into_text() else panic("names were checked when they were read")
+  pen.finish()
 }
 
 // The antennas of one part of the file, which a thread collects by itself.
