@@ -11,6 +11,14 @@ pub spec fn lines(plan: Plan, start: Int, end: Int) -> [u8] {
   if end <= start { [] } else { lines(plan, start, end - 1) + line(plan, end - 1) }
 }
 
+pub proof fn lines_join(plan: Plan, middle: Int, end: Int) {
+  require 0 <= middle <= end
+  decreases end
+  claim lines(plan, 0, middle) + lines(plan, middle, end) == lines(plan, 0, end)
+
+  if middle < end { lines_join(plan, middle, end - 1) }
+}
+
 pub spec fn line(plan: Plan, antenna: Int) -> [u8] {
   opaque
   name = plan.roster.spelled_name(antenna)

@@ -46,7 +46,35 @@ fn endings(base: Channel, before: Str, after: Str) -> List<Stamp> {
 }
 
 // The file is its pieces, one after another, and then its ending.
-pub fn Report.piece_count(self) -> Size { @plan.roster.size().ceil_div(piece_size) }
+pub fn Report.piece_count(self) -> Size {
+  claim @pieces_text(result) == plan_text.lines(@plan, 0, @plan.roster.size())
+
+  count = @plan.roster.size().ceil_div(piece_size)
+  proof pieces_join(self, count)
+  count
+}
+
+spec fn Report.piece_start(self, number: Int) -> Int {
+  min(number * piece_size, @plan.roster.size())
+}
+
+pub spec fn Report.piece_text(self, number: Int) -> [u8] {
+  plan_text.lines(@plan, @piece_start(number), @piece_start(number + 1))
+}
+
+pub spec fn Report.pieces_text(self, count: Int) -> [u8] {
+  if count <= 0 { [] } else { @pieces_text(count - 1) + @piece_text(count - 1) }
+}
+
+proof fn pieces_join(report: Report, count: Int) {
+  require count >= 0
+  claim report.pieces_text(count) == plan_text.lines(report.plan, 0, report.piece_start(count))
+
+  if count > 0 {
+    pieces_join(report, count - 1)
+    plan_text.lines_join(report.plan, report.piece_start(count - 1), report.piece_start(count))
+  }
+}
 
 // One line, for whoever ran the command.
 pub fn Report.summary(self, site_count: Int) -> Text {
@@ -75,11 +103,7 @@ const space = Stamp.of(" ")
 const usual_line_size = 30
 
 pub simd fn Report.piece(self, number: Size) -> List<u8> {
-  claim result == plan_text.lines(
-    @plan,
-    number * piece_size,
-    min((number + 1) * piece_size, @plan.roster.size()),
-  )
+  claim result == @piece_text(number)
 
   start = number * piece_size
   end = min(start + piece_size, @plan.roster.size())
