@@ -3,7 +3,9 @@ import parallel
 import ./board { Board }
 import ./channels { Channel }
 import ./coloring
+import ./fallback
 import ./freeing
+import ./lines { Mistake }
 import ./network { Network }
 import ./old_plan { OldPlan }
 import ./plan { Plan }
@@ -18,7 +20,7 @@ pub fn plan_all(network: Network) -> Report {
   coloring.color(edit board)
   no_pasts = Tuning.all_waiting(network.roster.size(), board.tuned.base)
   freeing.make_room(edit board, board.tuned.untuned(), no_pasts)
-  finish(network, board, none)
+  finish(network, board.into_tuning(), none)
 }
 
 // Keeps as much of the old plan as the network allows, and fits the added antennas into it.
@@ -41,7 +43,7 @@ pub fn repair(network: Network, old_plan: OldPlan) -> Report {
   }))
 
   coloring.color(edit board)
-  finish(network, board, old_plan)
+  finish(network, board.into_tuning(), old_plan)
 }
 
 fn settle(edit board: Board, antennas: [Id], pasts: Tuning) {
@@ -116,9 +118,14 @@ fn old_channel(board: Board, id: Id, pasts: Tuning) -> Channel? {
   if permit.lock is none and channels.has(permit.allowed, channel) { channel } else { none }
 }
 
-fn finish(network: Network, take board: Board, old_plan: read OldPlan?) -> Report {
+fn finish(network: Network, take tuned: Tuning, old_plan: read OldPlan?) -> Report {
   pasts: read Tuning? = if old_plan is some(earlier) { earlier.pasts } else { none }
-  plan = Plan.checked(network.roster, network.separations, pasts, board.into_tuning())
-    else panic("the search broke a rule, so no plan was written")
-  Report.new(plan, old_plan?.removed else 0)
+  removed = old_plan?.removed else 0
+  if Plan.checked(network.roster, network.separations, pasts, tuned) is some(plan) {
+    return Report.new(plan, removed, :search)
+  }
+
+  plan = fallback.plan(network.roster, network.separations, pasts)
+    else fail Mistake { message: "its locks can't all be kept" }
+  Report.new(plan, removed, :fallback)
 }

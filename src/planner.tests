@@ -1,8 +1,11 @@
 import random
 import ./plain_planner
+import ./report { Method }
 import ./samples { Pair, Sample }
 
-fn text_of(report: Report) -> Text {
+// The fallback would keep the rules too, but mustn't hide a bug in the search from these tests.
+fn text_of(report: Report, method: Method = :search) -> Text {
+  if report.method != method { panic("the plan was made by the {report.method.name}") }
   pieces = List.filled_by(report.piece_count(), number => report.piece(number))
   (pieces.flatten() + report.ending().text).utf8_lossy()
 }
@@ -163,4 +166,41 @@ test "a new lock can take an antenna off the air, but a new unlocked antenna can
     == ["north: a loses 1", "south: b gets 1"]
   expect revisits(repaired(old_part + "antenna b south 1", "channel a 1\nend"))
     == ["south: b has no channel"]
+}
+
+// No plan has this many antennas, so the check refuses it.
+fn spoiled(network: Network) -> Tuning { Tuning.all_waiting(network.roster.size() + 1, 0) }
+
+test "if the search's plan fails the check, the fallback's keeps every rule" (
+  seed: u32,
+  is_rough: Bool,
+) {
+  (small, scale) = (samples.sample(seed), samples.any_scale(seed))
+  (before, after) = (small.scaled(scale), grown(small, seed, is_rough).scaled(scale))
+  network = Network.parse(before.file())
+  first = text_of(finish(network, spoiled(network), none), :fallback)
+  var earlier = samples.channels_in(first)
+  expect before.is_sound(earlier) and first == before.plan_file(earlier, earlier)
+
+  changed = Network.parse(after.file())
+  old_plan = OldPlan.parse(first, changed)
+  file = text_of(finish(changed, spoiled(changed), old_plan), :fallback)
+  tuned = samples.channels_in(file)
+  earlier.grow_to(after.masts.size, none)
+  expect after.is_sound(tuned) and file == after.plan_file(tuned, earlier)
+}
+
+test "the fallback serves a working antenna before an added one, and owns up in the summary" {
+  network = Network.parse("antenna new s 1\nantenna old s 1\napart new old 1")
+  old_plan = OldPlan.parse("channel old 2\nend", network)
+  report = finish(network, Tuning.filled_by(2, 1, _ => :on(1)), old_plan)
+  expect samples.channels_in(text_of(report, :fallback)) == [none, 1]
+  expect report.summary(1).ends_with(
+    "1 site to revisit (a bug spoiled the usual search, so this plan is from a simpler one)"
+  )
+}
+
+test "the fallback refuses locks that clash, even if the search has missed them" {
+  network = Network.parse("antenna a s 1 locked 1\nantenna b s 1 locked 1\napart a b 1")
+  expect finish(network, Tuning.filled_by(2, 1, _ => :on(1)), none) fails Mistake { .. }
 }

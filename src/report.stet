@@ -10,11 +10,18 @@ import ./tuning { Tuning, base_code, far_code }
 
 const piece_size = 12_288
 
+// What chose the channels, and what the summary says about that.
+pub table Method | warning: Str {
+  search         | ""
+  fallback       | " (a bug spoiled the usual search, so this plan is from a simpler one)"
+}
+
 // `removed` counts the antennas that a repair dropped. The last two have what follows an antenna's
 // name, for each code.
 pub type Report {
   pub readonly plan: Plan,
   removed: Int,
+  pub readonly method: Method,
   line_endings: List<Stamp>,
   blocker_endings: List<Stamp>,
 }
@@ -27,12 +34,12 @@ spec fn are_endings(stamps: [Stamp], base: Int, before: [u8], after: [u8]) -> Bo
   }
 }
 
-pub fn Report.new(take plan: Plan, removed: Int) -> Report {
+pub fn Report.new(take plan: Plan, removed: Int, method: Method) -> Report {
   claim result.plan == old plan
 
   line_endings = endings(plan.tuned.base, " ", "\n")
   blocker_endings = endings(plan.tuned.base, "=", "")
-  Report { plan, removed, line_endings, blocker_endings }
+  Report { plan, removed, method, line_endings, blocker_endings }
 }
 
 fn endings(base: Channel, before: Str, after: Str) -> List<Stamp> {
@@ -82,7 +89,7 @@ pub fn Report.summary(self, site_count: Int) -> Text {
   blocked = @plan.tuned.untuned().size
   changes = if @plan.pasts is some(pasts) { " ({@changes_since(pasts)})" } else { "" }
   "{count.with_noun("antenna", "antennas")}{changes}, {blocked.with_commas()} without a channel, "
-    + "{site_count.with_noun("site", "sites")} to revisit"
+    + "{site_count.with_noun("site", "sites")} to revisit{@method.warning}"
 }
 
 fn Report.changes_since(self, pasts: Tuning) -> Text {

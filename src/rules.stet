@@ -197,3 +197,14 @@ pub spec fn are_kept(
     and is_complete(roster, separations, tuned)
     and if pasts is some(earlier) { is_local(roster, separations, earlier, tuned) }
 }
+
+// A lock is too close to another, or isn't the channel that the old plan has its antenna on.
+pub spec fn locks_conflict(roster: Roster, separations: [Batch], pasts: read Tuning?) -> Bool {
+  any antenna: Id {
+    lock_of(roster, antenna) is some(lock)
+      and ((pasts is some(earlier) and earlier.meaning(antenna) is some(was) and was != lock)
+        or any neighbor: Id {
+          forbids(separations, antenna, lock, neighbor, lock_of(roster, neighbor))
+        })
+  }
+}

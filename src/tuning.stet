@@ -40,6 +40,8 @@ pub inline fn Tuning.filled_by(size: Size, base: Channel, dial_of: pure fn(Id) -
 }
 
 pub fn Tuning.all_waiting(size: Size, base: Channel) -> Tuning {
+  claim result.size() == size and every id: Int { result.meaning(id) is none }
+
   Tuning { base, codes: List.filled(size, waiting_code), far: [] }
 }
 
@@ -79,6 +81,10 @@ pub inline fn Tuning.dial(self, id: Id) -> Dial {
 }
 
 pub inline fn Tuning.set(edit self, id: Id, dial: Dial) {
+  claim @size() == (old self).size()
+  claim @meaning(id) == if dial is :on(channel) { Int(channel) } else { none }
+  claim every other: Int { other == id or @meaning(other) == (old self).meaning(other) }
+
   code = code_of(dial, @base)
   @codes[id] = code
   if code == far_code and dial is :on(channel) {

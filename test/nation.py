@@ -58,11 +58,12 @@ def run(*arguments, threads):
     environment = {**os.environ, "STET_CORES": str(threads)}
     command = [os.environ["PROGRAM"], *arguments, "--threads", str(threads)]
     start = time.monotonic()
-    output = subprocess.run(command, env=environment, stdout=subprocess.PIPE, check=True).stdout
+    done = subprocess.run(command, env=environment, capture_output=True, check=True)
     seconds = time.monotonic() - start
     print(f"{arguments[0]} on {threads} threads: {seconds:.2f} s")
     assert seconds < 30, "a million antennas should take seconds"
-    return output.decode()
+    assert done.stderr.endswith(b" to revisit\n"), "the search's own plan should pass the check"
+    return done.stdout.decode()
 
 
 def check(network, plan):

@@ -155,7 +155,7 @@ def run_everywhere(*arguments):
             outcomes |= {(printed.stdout, printed.stderr), (file.read(), saved.stderr)}
     assert len(outcomes) == 1, f"{arguments[0]} gave {len(outcomes)} different answers"
     ((plan, summary),) = outcomes
-    assert summary.count(b"\n") == 1, summary
+    assert summary.endswith(b" to revisit\n"), "the search's own plan should pass the check"
     print(summary.decode(), end="")
     return plan.decode()
 
