@@ -1,4 +1,5 @@
-// The steps from a network to a checked plan.
+// The steps from a network to a checked plan. They may use no port, and so can't ask for the number
+// of threads, the time or a random number.
 import parallel
 import ./board { Board }
 import ./channels { Channel }
@@ -11,11 +12,18 @@ import ./old_plan { OldPlan }
 import ./plan { Plan }
 import ./report { Report }
 import ./roster { Id, Roster }
+import ./rules
 import ./survey { Survey }
 import ./tuning { Tuning, base_code }
 import ./window
 
-pub fn plan_all(network: Network) -> Report {
+spec fn is_for(plan: Plan, network: Network) -> Bool {
+  plan.roster == network.roster and plan.audit.separations == network.separations
+}
+
+pub fn plan_all(network: Network) -> Report uses nothing {
+  claim if succeeds { is_for(result.plan, network) and result.plan.pasts is none }
+
   var board = Board.new(network)
   coloring.color(edit board)
   no_pasts = Tuning.all_waiting(network.roster.size(), board.tuned.base)
@@ -24,7 +32,11 @@ pub fn plan_all(network: Network) -> Report {
 }
 
 // Keeps as much of the old plan as the network allows, and fits the added antennas into it.
-pub fn repair(network: Network, old_plan: OldPlan) -> Report {
+pub fn repair(network: Network, old_plan: OldPlan) -> Report uses nothing {
+  claim if succeeds {
+    is_for(result.plan, network) and result.plan.pasts == old_plan.pasts
+  }
+
   pasts = old_plan.pasts
   var board = keep_old_channels(network, pasts)
 
@@ -119,6 +131,14 @@ fn old_channel(board: Board, id: Id, pasts: Tuning) -> Channel? {
 }
 
 fn finish(network: Network, take tuned: Tuning, old_plan: read OldPlan?) -> Report {
+  claim if succeeds {
+    is_for(result.plan, network) and result.plan.pasts == old_plan?.pasts
+  }
+
+  claim if fails {
+    rules.locks_conflict(network.roster, network.separations, old_plan?.pasts)
+  }
+
   pasts: read Tuning? = if old_plan is some(earlier) { earlier.pasts } else { none }
   removed = old_plan?.removed else 0
   if Plan.checked(network.roster, network.separations, pasts, tuned) is some(plan) {

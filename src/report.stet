@@ -109,7 +109,7 @@ const space = Stamp.of(" ")
 // About what an antenna takes, with its share of the lists of blockers.
 const usual_line_size = 30
 
-pub simd fn Report.piece(self, number: Size) -> List<u8> {
+pub simd fn Report.piece(self, number: Size) -> List<u8> uses nothing {
   claim result == @piece_text(number)
 
   start = number * piece_size
@@ -171,7 +171,7 @@ inline fn Report.add_mention(self, edit pen: Pen, blocker: Id) {
 
 pub data Ending { text: List<u8>, site_count: Int }
 
-pub fn Report.ending(self) -> Ending {
+pub fn Report.ending(self) -> Ending uses nothing {
   claim result.text == revisits.ending(@plan, revisits.by_site(@plan))
   claim result.site_count == revisits.by_site(@plan).size
 
