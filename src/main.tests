@@ -40,6 +40,15 @@ test "a plan is printed or saved" with scenarios {
   })
 }
 
+test "files from an editor that adds a byte order mark and CRs are read the same" with scenarios {
+  with_tool(() => {
+    write_file("net", "\u{feff}" + first_network.replace("\n", "\r\n"))
+    write_file("plan", "\u{feff}" + first_plan.replace("\n", "\r\n"))
+    expect run_command("plan net").stdout == first_plan
+    expect run_command("repair net plan").stdout == first_plan
+  })
+}
+
 test "an empty network has an empty plan" with scenarios {
   with_tool(() => {
     write_file("net", "")

@@ -1,7 +1,9 @@
+import random
 import ./batches
 import ./channels { Span }
 import ./lines { Mistake }
 import ./permit { Permit }
+import ./plain_reader
 import ./samples
 import ./separations { Separation }
 
@@ -104,4 +106,69 @@ test "a damaged file is refused exactly if proofreading finds a mistake" (seed: 
 test "more separations of one shape than a batch holds are all read" {
   file = "antenna a s 1\nantenna b s 1\n" + "apart a b 1\n".repeat(each(255, 256, 257, 700))
   expect batches.unpacked(Network.parse(file).separations).size == file.lines().size - 2
+}
+
+// The check and the search both take the network as it was read, so only tests can see a slip here.
+fn expect_read_plainly(network: Network, file: [u8]) {
+  (roster, antennas) = (network.roster, plain_reader.antennas(file))
+  expect roster.size() == antennas.size
+  for id, antenna in antennas {
+    expect roster.name_text(Id(id)) == antenna.name
+    expect roster.site_bytes(Id(id)) == antenna.site.bytes
+    spans = antenna.allowed.map(((low, high)) => Span { low: u32(low), high: u32(high) })
+    expect roster.permit(id).allowed == channels.to_set(spans)
+    expect roster.permit(id).lock == antenna.lock.map(lock => u32(lock))
+  }
+
+  found = batches.unpacked(network.separations).map(each => {
+    (roster.name_text(each.first), roster.name_text(each.second), Int(each.gap))
+  })
+
+  expect found == plain_reader.separations(file)
+}
+
+test "a damaged file that's still a network is read as it's now written" (seed: u32) {
+  whole = samples.sample(seed).scaled(samples.any_scale(seed)).renamed(seed).untidy_file(seed)
+  for attempt in 0..10 {
+    file = samples.damaged(whole, seed +% u32(attempt))
+    network = Network.read(Source.of(file)) catch _ { continue }
+    expect_read_plainly(network, file)
+  }
+}
+
+// Sites of up to six antennas, whose lines keep one shape for several batches. Their names and
+// permits often differ in just one byte, which may be anywhere.
+fn sites_file(seed: u32) -> Text {
+  var rng = random.new(seed), file = "", names = List<Text>()
+  (before, after) = ("n".repeat(rng.below(12)), "n".repeat([0, 0, 1, 8, 20, 60][rng.below(6)]))
+  band = ["", "1,3,5,", "1,3,5,7,9,11,13,15,17,19,21,23,"][rng.below(3)]
+  lowest_gap = [0, 0, 10, 999_999_990, 4_294_967_286][rng.below(5)]
+  for site in 10..50 {
+    sectors = ["012345", "ABCDEF", "ACEGIK", "321098"][rng.below(4)]
+    for sector in sectors.first_bytes(1 + rng.below(6)).chars {
+      name = "{before}{site}{after}{sector}"
+      lock = if rng.chance(0.2) { " locked {40 + rng.below(2)}" } else { "" }
+      file.add("antenna {name} s{site / 2} {band}40-4{1 + rng.below(3)}{lock}\n")
+      start = rng.below(names.size + 1)
+      for other in names[start..].first_items(rng.below(12)) {
+        file.add("apart {name} {other} {lowest_gap + rng.below(10)}\n")
+      }
+
+      names.push(name)
+    }
+  }
+
+  file
+}
+
+test "a network that's listed site by site is read as it's written" (seed: u32, is_cut: Bool) {
+  file = sites_file(seed)
+  source = if is_cut { Source.of(file, 9000, 700) } else { Source.of(file) }
+  expect_read_plainly(Network.read(source), file)
+}
+
+test "more separations of no shape than a batch holds are all read" {
+  lines = List.filled_by(each(255, 256, 257, 700), gap => "apart a! b! {gap}\n")
+  file = "antenna a! s 1\nantenna b! s 1\n" + lines.join("")
+  expect_read_plainly(Network.parse(file), file)
 }

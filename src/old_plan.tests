@@ -1,5 +1,6 @@
 import random
 import ./lines { Mistake }
+import ./plain_reader
 import ./samples
 
 fn dials_of(plan: OldPlan) -> List<Dial> {
@@ -56,6 +57,14 @@ test "a plan is the same however it's laid out and cut" (seed: u32, size: u8, is
     damaged = samples.damaged(file, seed +% u32(attempt))
     expect samples.passes(() => { _ = OldPlan.read(Source.of(damaged, 1 + Int(size)), network) })
       == samples.passes(() => proofreading.check_plan(damaged, network))
+
+    // If it's still a plan, it's read as it's now written.
+    reread = OldPlan.read(Source.of(damaged, 1 + Int(size)), network) catch _ { continue }
+    listed = Map.of_pairs(plain_reader.entries(damaged))
+    expect dials_of(reread) == sample.masts.map(mast => {
+      channel = listed.get(mast.name) else return Dial.waiting
+      Dial.of(channel.map(number => Channel(number)))
+    })
   }
 }
 
