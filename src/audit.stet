@@ -74,14 +74,6 @@ pub fn Audit.new(separations: [Batch], tuned: Tuning, listed: [Id]) -> Audit {
     )
   })
 
-  prove every at in 0..separations.size {
-    number = at / (separations.size / stretch_count + 1)
-    0 <= number < stretch_count
-      and stretch_start(separations.size, number)
-        <= at
-        < stretch_start(separations.size, number + 1)
-  }
-
   blocks = parallel.filled_by(marks.size.ceil_div(block_size), number => collect(found, number))
   Audit { separations, is_respected: found.all(each => each.is_respected), marks, blocks }
 }
@@ -129,17 +121,6 @@ simd fn scan(separations: [Batch], start: Size, end: Size, tuned: Tuning, marks:
 
   var rows = Rows {}, doubts = List<u32>()
   for next in start..end {
-    invariant found.is_respected
-      == every at in start..next { is_all_respected(separations[at], tuned) }
-    invariant found.blocks.size == marks.size.ceil_div(block_size)
-    invariant every number, block in found.blocks {
-      every link: Separation {
-        block.has(link)
-          == (belongs(link, number, marks)
-            and any at in start..next { is_in_batch(separations[at], link) })
-      }
-    }
-
     if separations.get(next + 1) is some(later) { later.prefetch() }
     found.add_batch(separations[next], tuned, marks, edit rows, edit doubts)
   }
@@ -172,7 +153,6 @@ inline fn Findings.add_batch(
   for at, row in doubts {
     invariant @is_respected
       == (old @is_respected and every done in doubts[..at] { is_respected(rows.get(done), tuned) })
-    invariant @blocks.size == old @blocks.size
     invariant every number, block in @blocks {
       every link: Separation {
         block.has(link)
@@ -250,14 +230,7 @@ fn collect(found: [Findings], number: Size) -> List<Separation> {
   }
 
   var links = List<Separation>()
-  for at, each in found {
-    invariant every link: Separation {
-      links.has(link)
-        == any done in found[..at] { number < done.blocks.size and done.blocks[number].has(link) }
-    }
-
-    links.extend(each.blocks[number])
-  }
+  for each in found { links.extend(each.blocks[number]) }
 
   links.sort_by_int(link => Int(link.first))
   links

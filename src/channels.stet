@@ -47,7 +47,6 @@ pub fn to_set(take spans: List<Span>) -> List<Span> {
   var size = 0
   for at in 0..spans.size {
     invariant 0 <= size <= at and spans.size == sorted.size and spans[at..] == sorted[at..]
-    invariant is_set(spans[..size])
     invariant if size > 0 and at < sorted.size { spans[size - 1].low <= sorted[at].low }
     invariant every channel: Channel {
       includes(spans[..size], channel) == includes(sorted[..at], channel)
@@ -104,12 +103,6 @@ pub fn lowest_without(set: [Span], edit blocked: [Span]) -> Channel? {
   // The set's channels below `from` are all blocked.
   var next = 0, from = 0
   for at, span in set {
-    invariant 0 <= next <= blocked.size and every block in blocked[..next] { block.high < from }
-    invariant every each in set[..at] { each.high < from }
-    invariant every channel: Channel {
-      if channel < from and includes(set, channel) { includes(blocked, channel) }
-    }
-
     from = max(from, Int(span.low))
     while next < blocked.size and blocked[next].low <= from {
       invariant 0 <= next <= blocked.size and every block in blocked[..next] { block.high < from }

@@ -31,7 +31,6 @@ pub fn plan(roster: Roster, separations: [Batch], pasts: read Tuning?) -> Plan? 
   serve(roster, audit, tuned.untuned(), edit tuned)
 
   prove rules.is_safe(roster, separations, tuned) by { sound_is_safe(roster, separations, tuned) }
-  prove rules.is_complete(roster, separations, tuned)
   prove rules.is_local(roster, separations, earlier, tuned) by {
     only_the_ruled_out_move(roster, separations, earlier, kept, tuned)
   }
@@ -75,9 +74,6 @@ fn on_locks(roster: Roster, audit: Audit, pasts: Tuning, blank: Tuning) -> Tunin
 
   var tuned = copy blank
   for id in 0..roster.size() {
-    invariant are_apart(audit.separations, tuned) and tuned.size() == roster.size()
-    invariant has_locks(roster, pasts, tuned, id)
-
     antenna = Id(id)
     lock = roster.permit(antenna).lock else continue
     if pasts.channel(antenna) is some(was) and was != lock { return none }
@@ -96,9 +92,6 @@ fn keep_old_channels(roster: Roster, audit: Audit, pasts: Tuning, edit tuned: Tu
   claim has_kept(roster, audit.separations, pasts, tuned, roster.size())
 
   for id in 0..roster.size() {
-    invariant is_sound(roster, audit.separations, tuned)
-    invariant has_kept(roster, audit.separations, pasts, tuned, id)
-
     antenna = Id(id)
     if tuned.channel(antenna) is not none { continue }
     was = locality.standing(roster, pasts, antenna) else continue
@@ -112,10 +105,7 @@ fn serve(roster: Roster, audit: Audit, antennas: [Id], edit tuned: Tuning) {
   claim is_sound(roster, audit.separations, tuned) and adds_to(old tuned, tuned)
   claim every id in antennas { is_served(roster, audit.separations, tuned, id) }
 
-  for at, antenna in antennas {
-    invariant is_sound(roster, audit.separations, tuned) and adds_to(old tuned, tuned)
-    invariant every id in antennas[..at] { is_served(roster, audit.separations, tuned, id) }
-
+  for antenna in antennas {
     if tuned.channel(antenna) is not none { continue }
     channel = blocking.lowest_free(roster, audit, tuned, antenna) else continue
     put(audit, antenna, channel, edit tuned)

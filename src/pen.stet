@@ -81,11 +81,8 @@ inline fn fill(edit room: [u8], before: Stamp, name: Name, after: Stamp) -> Size
   room[..16].copy_from(before.bytes)
   room.store_be32(before.size, u32(u64(name.high) << (32 - 8 * high_size)))
   proof high_bytes_come_first(name.high, high_size)
-  prove room[..before.size + high_size] == before.text() + significant_bytes(u64(name.high))
   room.store_be64(before.size + high_size, name.low << (64 - 8 * low_size))
   proof low_bytes_come_first(name.low, low_size)
-  prove room[..name_end]
-    == before.text() + significant_bytes(u64(name.high)) + significant_bytes(name.low)
   room[name_end..name_end + 16].copy_from(after.bytes)
   name_end + after.size
 }

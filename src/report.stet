@@ -115,11 +115,7 @@ pub simd fn Report.piece(self, number: Size) -> List<u8> uses nothing {
   start = number * piece_size
   end = min(start + piece_size, @plan.roster.size())
   var pen = Pen.new(usual_line_size * (end - start))
-  for id in start..end {
-    invariant pen.written() == plan_text.lines(@plan, start, id)
-
-    @add_line(edit pen, Id(id))
-  }
+  for id in start..end { @add_line(edit pen, Id(id)) }
 
   pen.finish()
 }

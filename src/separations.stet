@@ -129,6 +129,8 @@ simd fn pack_into(take words: List<u32>, rows: Rows) -> Batch {
     second.pack(rows.seconds[..size], edit words)
     spec with_second = words
     gap.pack(rows.gaps[..size], edit words)
+
+    // Adding a column leaves the other two alone, so all three read back.
     proof {
       others_stay(first, rows.firsts[..size], blank, with_first, second)
       others_stay(first, rows.firsts[..size], blank, with_first, gap)

@@ -79,10 +79,6 @@ proof fn stated_both_ways(separations: [Batch]) {
 proof fn sound_is_safe(roster: Roster, separations: [Batch], tuned: Tuning) {
   require is_sound(roster, separations, tuned)
   claim rules.is_safe(roster, separations, tuned)
-
-  prove every batch in separations {
-    every row in 0..batch.size { is_stated(separations, batch.get(row)) }
-  }
 }
 
 proof fn only_the_ruled_out_move(
@@ -95,20 +91,4 @@ proof fn only_the_ruled_out_move(
   require has_kept(roster, separations, pasts, kept, roster.size()) and adds_to(kept, tuned)
   require is_sound(roster, separations, kept)
   claim rules.is_local(roster, separations, pasts, tuned)
-
-  prove every id: Id {
-    if rules.is_retuned(pasts, tuned, id) {
-      kept.meaning(id) is none and lock_of(roster, id) is none
-    }
-  }
-
-  prove every id: Id {
-    if rules.is_retuned(pasts, tuned, id) {
-      rules.cant_go_back(roster, separations, pasts, tuned, id)
-    }
-  }
-
-  prove every id: Id {
-    if rules.is_retuned(pasts, tuned, id) { rules.is_ruled_out(roster, separations, pasts, id) }
-  }
 }

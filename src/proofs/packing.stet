@@ -66,6 +66,7 @@ proof fn share_a_word(first: Field, second: Field, gap: Field, a: u32, b: u32, c
   spec word = first.bits(a) | second.bits(b) | gap.bits(c)
   claim first.value(word) == a and second.value(word) == b and gap.value(word) == c
 
+  // Each value only sets bits in its own region, so the other two can't disturb it.
   stays_in_region(first, a)
   stays_in_region(second, b)
   stays_in_region(gap, c)

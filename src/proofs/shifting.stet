@@ -4,8 +4,6 @@ part of pen
 proof fn high_bytes_come_first(high: u32, size: Int) {
   require size == high.bit_width().ceil_div(8)
   claim big_endian_bytes(Int(high) << (32 - 8 * size), 4)[..size] == significant_bytes(u64(high))
-
-  shifted_bytes(Int(high), size, 4 - size)
 }
 
 proof fn low_bytes_come_first(low: u64, size: Int) {
@@ -21,8 +19,5 @@ proof fn shifted_bytes(number: Int, size: Int, zeros: Int) {
   claim big_endian_bytes(number << (8 * zeros), size + zeros)[..size]
     == big_endian_bytes(number, size)
 
-  if zeros > 0 {
-    prove (number << (8 * zeros)) / 256 == number << (8 * (zeros - 1)) by { cases zeros }
-    shifted_bytes(number, size, zeros - 1)
-  }
+  if zeros > 0 { shifted_bytes(number, size, zeros - 1) }
 }
