@@ -157,9 +157,8 @@ inline fn Findings.add_batch(
       every link: Separation {
         block.has(link)
           == ((old @blocks)[number].has(link)
-            or (belongs(link, number, marks) and any done in doubts[..at] {
-              rows.get(done) == link or rows.get(done).swapped() == link
-            }))
+            or (belongs(link, number, marks)
+              and any done in doubts[..at] { rules.is_same_pair(rows.get(done), link) }))
       }
     }
 

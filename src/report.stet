@@ -55,6 +55,7 @@ fn endings(base: Channel, before: Str, after: Str) -> List<Stamp> {
 // The file is its pieces, one after another, and then its ending.
 pub fn Report.piece_count(self) -> Size {
   claim @pieces_text(result) == plan_text.lines(@plan, 0, @plan.roster.size())
+  claim result == 0 or @piece_start(result - 1) < @plan.roster.size()
 
   count = @plan.roster.size().ceil_div(piece_size)
   proof pieces_join(self, count)

@@ -38,7 +38,11 @@ pub spec fn is_stated(separations: [Batch], link: Separation) -> Bool {
 }
 
 pub spec fn is_in_batch(batch: Batch, link: Separation) -> Bool {
-  any row in 0..batch.size { batch.get(row) == link or batch.get(row).swapped() == link }
+  any row in 0..batch.size { is_same_pair(batch.get(row), link) }
+}
+
+pub spec fn is_same_pair(one: Separation, other: Separation) -> Bool {
+  one == other or (one.first == other.second and one.second == other.first and one.gap == other.gap)
 }
 
 pub spec fn is_allowed(roster: Roster, antenna: Id, channel: Int) -> Bool {
