@@ -27,3 +27,4 @@
 - To free a channel, a repair prefers the one that retunes the fewest working antennas. No antenna is left retuned if its old channel ends up free.
 - An antenna that the old plan lists as blocked takes a channel that has come free, but nobody is retuned for it. Delete its line to have it treated as added.
 - `--out` may name the old plan, but not the network.
+- If a bug makes the usual search break one of the rules above, a simpler method makes a plan that keeps them. The summary says so, and the exit code is still 0. That method retunes nobody to make room, and settles a clash by the network's order and not by priority.

@@ -32,6 +32,7 @@ CHANNELS is a list such as `1-8,12`. `apart` says that two antennas' channels mu
 1. **Coloring.** The most crowded antennas have the highest priority. In each Jones-Plassmann round, threads give every antenna whose higher-priority neighbors are decided its lowest free channel (src/coloring.stet).
 2. **Freeing.** Later rounds move the neighbors that block a left-out antenna to other free channels (src/freeing.stet). They don't move those neighbors' neighbors, so an antenna can stay blocked where a wider reshuffle would have fitted it in.
 3. **Repair** keeps the old plan's channels, and runs those two steps on just the antennas that are new, or whose channels the network now rules out (src/planner.stet).
+4. **The check** holds the result to the rules before anything is written (src/plan.stet). If a bug ever made it fail, a plain method would make the plan instead, and the summary would say so (src/fallback.stet). That one moves nobody to make room, so it leaves more antennas out.
 
 ## Speed
 On four cores, a million antennas with nearly eight million separations (250 MB) take about 0.35 s and 160 MB to plan, and 0.17 s and 110 MB to repair. On one core they take 1 s and 0.4 s. To time that load:
@@ -44,16 +45,27 @@ Any valid file gives the plan that the plain method would, but these are the qui
 - Names of up to 11 bytes, of which a site's differ only in their last character (src/names.stet, src/roster.stet).
 - Channels within 62 of the network's lowest, and gaps below 16 (src/window.stet, src/graph.stet).
 
-A repair only builds the links of the antennas that it could tune (src/survey.stet). A file with a mistake is read again, whole and plainly, to find it (src/proofreading.stet), so refusing a nation takes about a second. Freeing can take time in proportion to the square of one antenna's neighbors, which only shows with tens of thousands of them.
+The check's work grows with the blocked antennas: with nearly half of a nation blocked, a plan takes about a second and 340 MB. A repair only builds the links of the antennas that it could tune (src/survey.stet). A file with a mistake is read again, whole and plainly, to find it (src/proofreading.stet), so refusing a nation takes about a second. Freeing can take time in proportion to the square of one antenna's neighbors, which only shows with tens of thousands of them.
 
 ## What's proved, and what's tested
-**Checked on every run, by a check that's proved** (src/plan.stet): assigned channels respect every separation, each is one that its antenna is allowed, and each locked antenna is on its lock. The check is proved to accept exactly the plans that do all three. If the search ever made another, the program would crash and write nothing. The check covers the network as it was read and the channels before they're printed. Reading, which includes looking up names and packing the separations, and printing are only tested.
+The rules' numbers are those of NOTES.md. The claims state them in src/rules.stet, and the file's text in src/plan_text.stet. Every proof is about the network and the old plan as they were read, and about runs that don't crash.
 
-**Only tested,** on small random networks against plain versions of the rules, and on a million antennas by test/nation.py:
-- The search's plans pass that check.
-- A blocked antenna has no free channel, and is listed with exactly the neighbors that block it.
-- The sites to revisit are exactly those with a blocked or changed antenna.
-- A repair only retunes antennas whose channels are now ruled out, their neighbors and the neighbors of new ones. It takes none off the air unless the network rules its channel out.
-- A plan and a repair choose exactly the channels of a plain, one-thread version of the method (src/plain_planner.tests). That's tested on networks of up to about 300 antennas.
-- The fast readers refuse exactly the files in which the plain ones find a mistake. That's tested on small damaged files.
-- The plan is the same at any thread count. Only the script tests this, at 1, 2, 4 and 13 threads.
+**Checked on every run, by a check that's proved** to accept exactly the plans that do all of this. It reads the separations, and not the search's graph.
+- Assigned channels respect every separation, each is one that its antenna is allowed, and each locked antenna is on its lock (rules 1 to 3).
+- An antenna has no channel only if every one of its channels is blocked (rule 4).
+- A repair retunes no locked antenna, and leaves none retuned whose old channel is free. It only retunes one whose channel the network now rules out, a neighbor of such an antenna, or a neighbor of an added one. Only the first kind can lose its channel (rules 3, 6 and 7). A channel is *ruled out* if it's no longer allowed, or is too close to a neighbor's lock or to a neighbor's old channel that's still allowed.
+
+**Proved:**
+- If the search's plan fails that check, the fallback's passes it, unless the locks clash with each other or with the old plan.
+- The plan's text has one line for each antenna, in order. It gives the channel that was checked, or else exactly the neighbors that block the antenna, with their channels.
+- The `revisit` lines name exactly the antennas that have no channel, or after a repair, a different one than before. Each is under its site, with its old channel and its new one.
+- Packing a batch of separations loses none, and changes no pair or gap. Putting ids in place of their names keeps every gap, uses the ids that the index gives, and refuses an antenna that's apart from itself.
+- Merging an antenna's ranges of channels adds none and drops none.
+
+**Enforced by the compiler:** planning and making the text use no port, so they can't ask for the number of threads, the time or a random number, and their threads can't edit the same data.
+
+**Only tested:**
+- **Reading.** That covers turning lines into antennas, batches of separations and old channels, the index of names, and that an antenna is printed under its own name and site. The check can't see a slip there. The readers are compared with a plain one on tidy, untidy and damaged files (src/plain_reader.tests), and refuse exactly the files in which proofreading finds a mistake. An old plan that has a locked antenna off its lock is one of those.
+- **Writing** the text's pieces in order, saving them all or nothing, the order of the `revisit` lines, and the summary's counts.
+- **The search.** Its plans pass the check, so the fallback isn't needed, and it doesn't crash. It chooses exactly the channels of a plain, one-thread version of the method, on networks of up to about 300 antennas (src/plain_planner.tests). How few antennas it leaves out, and which side of a clash keeps its channel, rest on that.
+- **The plan is the same at any thread count** (rule 5). test/nation.py tries a million antennas on 1 to 13 threads. test/threads.py tries four networks of 21,000 antennas, which have hubs, wide bands, large gaps and long names, and repairs each after clashes, new locks and removals. Both scripts also check the plans against the rules, with code of their own.
