@@ -168,6 +168,61 @@ test "a new lock can take an antenna off the air, but a new unlocked antenna can
     == ["south: b has no channel"]
 }
 
+// A new separation makes a and b clash, and b keeps channel 1. It can't leave that until c has
+// moved for hill-2, and then it leaves for hill-1.
+const clash = """
+  antenna a north 1
+  antenna b south 1-2
+  antenna c west 2-3
+  antenna far far 30 locked 30  # This gives its neighbors a higher priority.
+  antenna hill-1 hill 1
+  antenna hill-2 hill 2
+  apart a b 1
+  apart b c 1
+  apart b far 9
+  apart hill-1 b 1
+  apart hill-2 c 1
+
+  """
+
+const around_clash = "channel b 1\nchannel c 2\nchannel far 30\nend"
+
+test "a working antenna doesn't lose its channel to an added one, once its clash has gone" {
+  file = repaired(clash + "apart hill-1 a 1", "channel a 1\n" + around_clash)
+  expect file.lines()[0] == "channel a 1"
+}
+
+test "a working antenna doesn't lose its channel to another that needs a new one" {
+  file = """
+    antenna a north 1
+    antenna b south 1,3
+    antenna c west 1
+    antenna far far 30 locked 30
+    antenna d east 3-4
+    antenna e east 3
+    apart a b 1
+    apart a c 1
+    apart b c 1
+    apart b d 1
+    apart d e 1
+    apart b far 9
+    apart c far 9
+    """
+  old_plan = "channel a 1\nchannel b 1\nchannel c 9\nchannel d 3\nchannel e 9\nend"
+  expect repaired(file, old_plan).lines()[0] == "channel a 1"
+}
+
+test "an added antenna doesn't get the only channel that a working one could move to" {
+  file = repaired(clash + "apart hill-1 a 1", "channel a 9\n" + around_clash)
+  expect file.lines()[0] == "channel a 1"
+}
+
+test "a working antenna gets a freed channel before one that was already blocked" {
+  idle = "antenna idle east 1\napart idle a 1\napart idle b 1\napart idle far 9"
+  file = repaired(clash + idle, "channel a 9\nblocked idle\n" + around_clash)
+  expect file.lines()[0] == "channel a 1"
+}
+
 // No plan has this many antennas, so the check refuses it.
 fn spoiled(network: Network) -> Tuning { Tuning.all_waiting(network.roster.size() + 1, 0) }
 
