@@ -27,12 +27,17 @@ pub fn plan(roster: Roster, separations: [Batch], pasts: read Tuning?) -> Plan? 
 
   // Antennas that were on the air come before added ones, and those before the already blocked.
   serve(roster, audit, earlier.on_air(), edit tuned)
+  spec seniors = tuned
   serve(roster, audit, earlier.waiting(), edit tuned)
   serve(roster, audit, tuned.untuned(), edit tuned)
 
   prove rules.is_safe(roster, separations, tuned) by { sound_is_safe(roster, separations, tuned) }
   prove rules.is_local(roster, separations, earlier, tuned) by {
     only_the_ruled_out_move(roster, separations, earlier, kept, tuned)
+  }
+
+  prove rules.are_losses_forced(roster, separations, earlier, tuned) by {
+    nobody_gives_way(roster, separations, earlier, kept, seniors, tuned)
   }
 
   Plan.checked(roster, separations, pasts, tuned)
@@ -104,6 +109,9 @@ fn serve(roster: Roster, audit: Audit, antennas: [Id], edit tuned: Tuning) {
   proved require links_everyone(audit, roster.size()) and is_sound(roster, audit.separations, tuned)
   claim is_sound(roster, audit.separations, tuned) and adds_to(old tuned, tuned)
   claim every id in antennas { is_served(roster, audit.separations, tuned, id) }
+  claim every id: Id {
+    antennas.has(id) or tuned.meaning(id) == (old tuned).meaning(id)
+  }
 
   for antenna in antennas {
     if tuned.channel(antenna) is not none { continue }

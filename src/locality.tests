@@ -39,7 +39,22 @@ test "only a new lock or a new limit may take an antenna off the air" {
   expect passes(file, "channel a 1\nend", [1, none])
   expect not passes(file, "channel a 1\nend", [none, 1])
   expect passes(file + " locked 1", "channel a 1\nend", [none, 1])
-  expect passes(file, "channel a 2\nend", [none, 1])
+  expect passes(file, "channel a 2\nchannel new 1\nend", [none, 1])
+}
+
+test "an antenna that's added or was blocked may not keep a working one off the air" {
+  file = "antenna a s 1\napart a new 1\nantenna new s 1"
+  old_plan = each("channel a 2\nend", "channel a 2\nblocked new\nend")
+  expect passes(file, old_plan, [1, none]) and not passes(file, old_plan, [none, 1])
+  expect passes(file + " locked 1", old_plan, [none, 1])
+}
+
+test "the loser of a clash may only be off the air while the winner is in its way" {
+  file = "antenna a s 1\nantenna b s 1-3\nantenna c s 1\napart a b 2\napart a c 1"
+  old_plan = "channel a 1\nchannel b 1\nchannel c 9\nend"
+  expect passes(file, old_plan, [none, 1, 1])
+  expect passes(file + "\napart b c 1", old_plan, [none, 2, 1])
+  expect not passes(file + "\napart b c 1", old_plan, [none, 3, 1])
 }
 
 test "where old channels clash, either side may move, and so may a neighbor of either" {

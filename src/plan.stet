@@ -2,7 +2,9 @@
 import parallel
 import ./audit { Audit }
 import ./blocking
+import ./channels { Channel }
 import ./locality
+import ./losses
 import ./roster { Id, Roster }
 import ./rules { blocks, is_complete, is_suited }
 import ./separations { Batch, Separation }
@@ -40,8 +42,9 @@ pub fn Plan.checked(
   retuned = if pasts is some(earlier) { locality.retuned(earlier, tuned) } else { List<Id>() }
   audit = Audit.new(separations, tuned, retuned)
   if not audit.is_respected or not all_blocked(roster, audit, tuned) { return none }
-  if pasts is some(earlier) and not locality.is_local(roster, audit, earlier, tuned, retuned) {
-    return none
+  if pasts is some(earlier) {
+    if not locality.is_local(roster, audit, earlier, tuned, retuned) { return none }
+    if not losses.are_forced(roster, audit, earlier, tuned, retuned) { return none }
   }
 
   Plan { roster, audit, pasts, tuned }
@@ -157,4 +160,23 @@ pub proof fn a_new_tower_silences_nobody(plan: Plan, pasts: Tuning, antenna: Id)
   prove every id: Id {
     not rules.is_ruled_out(plan.roster, plan.audit.separations, pasts, id)
   }
+}
+
+// However the network has changed, nobody is told to switch an antenna off when all that blocks it
+// is new, unlocked antennas.
+pub proof fn new_antennas_alone_silence_nobody(
+  plan: Plan,
+  pasts: Tuning,
+  antenna: Id,
+  channel: Channel,
+) {
+  require plan.pasts == pasts and pasts.meaning(antenna) is not none
+  require rules.is_allowed(plan.roster, antenna, channel)
+  require every neighbor: Id {
+    if blocks(plan.roster, plan.audit.separations, plan.tuned, neighbor, antenna) {
+      rules.is_added(pasts, neighbor) and rules.lock_of(plan.roster, neighbor) is none
+    }
+  }
+
+  claim plan.tuned.meaning(antenna) is not none
 }

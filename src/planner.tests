@@ -223,6 +223,57 @@ test "a working antenna gets a freed channel before one that was already blocked
   expect file.lines()[0] == "channel a 1"
 }
 
+// Hardly any random network has a clash whose winner moves later. So this starts from the shape of
+// `clash`, and changes its links, gaps, channels and old plan at random. It returns that plan too.
+fn tangle(edit rng: random.Rng) -> (Sample, List<u32?>) {
+  bands: List<List<u32>> = [[1], [1, 3], [3, 5], [30], [1], [1], [3]]
+  usual_pairs = [(0, 1), (1, 2), (0, 4), (1, 4), (0, 5), (1, 5), (2, 6)]
+  var made = Sample {}
+  for id, band in bands {
+    allowed = if rng.chance(0.2) { (band + [u32(rng.below(7))]).sorted() } else { copy band }
+    made.masts.push(samples.Mast { name: "a{id}", site: "s{id}", allowed, lock: none })
+    for other in 0..id {
+      if rng.chance(if usual_pairs.has((other, id)) { 0.9 } else { 0.1 }) {
+        made.pairs.push(Pair { first: other, second: id, gap: [1, 1, 1, 2, 3][rng.below(5)] })
+      }
+    }
+
+    // Antenna 3 is too far up the band to block anybody, so this only stirs the priorities.
+    if id != 3 {
+      made.pairs.push(Pair { first: id, second: 3, gap: rng.below(20) })
+    }
+  }
+
+  usual_channels: [u32?] = [1, 1, 3, 30, none, 9, 9]
+  earlier = usual_channels[..4 + rng.below(4)].map(channel => {
+    if rng.chance(0.15) { some(u32(9)) } else { channel }
+  })
+
+  (made, earlier)
+}
+
+test "however a clash plays out, nobody is off the air for another's sake" (seed: u32) {
+  var rng = random.new(seed)
+  for _ in 0..10 {
+    (sample, earlier) = tangle(edit rng)
+    var old_plan = ""
+    for id, past in earlier {
+      old_plan.add(if past is some(was) { "channel a{id} {was}\n" } else { "blocked a{id}\n" })
+    }
+
+    tuned = samples.channels_in(repaired(sample.file(), old_plan + "end"))
+    expect sample.is_sound(tuned) and tuned == plain_planner.repair(sample, earlier)
+
+    was_on = List.filled_by(tuned.size, id => id < earlier.size and earlier[id] is not none)
+    for id, mast in sample.masts {
+      if not was_on[id] or tuned[id] is not none { continue }
+      for channel in mast.allowed {
+        expect sample.in_the_way(tuned, id, channel).any(other => was_on[other])
+      }
+    }
+  }
+}
+
 // No plan has this many antennas, so the check refuses it.
 fn spoiled(network: Network) -> Tuning { Tuning.all_waiting(network.roster.size() + 1, 0) }
 

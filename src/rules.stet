@@ -190,6 +190,60 @@ pub spec fn has_reason(
       and is_next_to_cause(roster, separations, pasts, antenna))
 }
 
+// Rule 7: a working antenna that ends up with no channel hasn't given way to anybody.
+pub spec fn are_losses_forced(
+  roster: Roster,
+  separations: [Batch],
+  pasts: Tuning,
+  tuned: Tuning,
+) -> Bool {
+  every antenna: Id {
+    if pasts.meaning(antenna) is not none and tuned.meaning(antenna) is none {
+      is_still_ruled_out(roster, separations, pasts, tuned, antenna)
+        and is_crowded_out(roster, separations, pasts, tuned, antenna)
+    }
+  }
+}
+
+// The antenna's old channel isn't allowed, or a neighbor that ruled it out is still in its way.
+pub spec fn is_still_ruled_out(
+  roster: Roster,
+  separations: [Batch],
+  pasts: Tuning,
+  tuned: Tuning,
+  antenna: Id,
+) -> Bool {
+  opaque
+  was = pasts.meaning(antenna) else return false
+  not is_allowed(roster, antenna, was) or any neighbor: Id {
+    forbids(separations, antenna, was, neighbor, standing(roster, pasts, neighbor))
+      and forbids(separations, antenna, was, neighbor, tuned.meaning(neighbor))
+  }
+}
+
+// An antenna that's locked, or was on the air, comes before one that's added or was blocked.
+pub spec fn is_senior(roster: Roster, pasts: Tuning, antenna: Id) -> Bool {
+  lock_of(roster, antenna) is not none or pasts.meaning(antenna) is not none
+}
+
+// The antenna would have no room even if only the senior ones were on the air.
+pub spec fn is_crowded_out(
+  roster: Roster,
+  separations: [Batch],
+  pasts: Tuning,
+  tuned: Tuning,
+  antenna: Id,
+) -> Bool {
+  every channel: Channel {
+    if is_allowed(roster, antenna, channel) {
+      any neighbor: Id {
+        is_senior(roster, pasts, neighbor)
+          and forbids(separations, antenna, channel, neighbor, tuned.meaning(neighbor))
+      }
+    }
+  }
+}
+
 // All the rules that are about the channels. A first plan has no pasts.
 pub spec fn are_kept(
   roster: Roster,
@@ -199,7 +253,10 @@ pub spec fn are_kept(
 ) -> Bool {
   is_safe(roster, separations, tuned)
     and is_complete(roster, separations, tuned)
-    and if pasts is some(earlier) { is_local(roster, separations, earlier, tuned) }
+    and if pasts is some(earlier) {
+      is_local(roster, separations, earlier, tuned)
+        and are_losses_forced(roster, separations, earlier, tuned)
+    }
 }
 
 // A lock is too close to another, or isn't the channel that the old plan has its antenna on.

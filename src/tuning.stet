@@ -154,6 +154,8 @@ pub simd fn Tuning.untuned(self) -> List<Id> {
 }
 
 pub simd fn Tuning.on_air(self) -> List<Id> {
+  claim every id: Id { result.has(id) == (@meaning(id) is not none) }
+
   sieve.all_where(@size(), id => @codes[id] >= base_code)
 }
 

@@ -92,3 +92,25 @@ proof fn only_the_ruled_out_move(
   require is_sound(roster, separations, kept)
   claim rules.is_local(roster, separations, pasts, tuned)
 }
+
+// `seniors` has the channels once the working antennas have been served, and nobody else has.
+proof fn nobody_gives_way(
+  roster: Roster,
+  separations: [Batch],
+  pasts: Tuning,
+  kept: Tuning,
+  seniors: Tuning,
+  tuned: Tuning,
+) {
+  require has_kept(roster, separations, pasts, kept, roster.size())
+  require adds_to(kept, seniors) and adds_to(seniors, tuned)
+  require every id: Id {
+    seniors.meaning(id) is none or rules.is_senior(roster, pasts, id)
+  }
+
+  require every id: Id {
+    pasts.meaning(id) is none or is_served(roster, separations, seniors, id)
+  }
+
+  claim rules.are_losses_forced(roster, separations, pasts, tuned)
+}
