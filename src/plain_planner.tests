@@ -40,6 +40,7 @@ pub fn repair(sample: Sample, earlier: [u32?]) -> List<u32?> {
   desk.settle(order.filter(id => pasts[id] is :on(_)))
   desk.settle(order.filter(id => pasts[id] is :added))
   desk.restore(order)
+  while desk.revive(order) { desk.restore(order) }
   desk.color(order)
   desk.tuned
 }
@@ -95,6 +96,39 @@ fn Desk.restore(edit self, order: [Int]) {
 
     if @tuned == before { return }
   }
+}
+
+fn Desk.revive(edit self, order: [Int]) -> Bool {
+  before = copy @tuned
+  var queue = order.filter(id => @tuned[id] is none)
+  while not queue.is_empty() {
+    id = queue.remove(0)
+    channel = @owed(id) else continue
+    for (other, _) in @blockers(id, channel) {
+      @tuned[other] = none
+      queue.push(other)
+    }
+
+    @tuned[id] = channel
+  }
+
+  @tuned != before
+}
+
+fn Desk.owed(self, id: Int) -> u32? {
+  :on(was) = @pasts[id] else return none
+  if @free(id).first() is some(channel) { return channel }
+  has_rival = @blockers(id, was).any(((other, gap)) => {
+    standing = @sample.masts[other].lock else @old_channel(other)
+    standing is some(theirs) and not is_apart(theirs, was, gap)
+  })
+
+  if @old_channel(id) == was and not has_rival { return was }
+  @sample.masts[id].allowed.first_where(channel => {
+    @blockers(id, channel).all(((other, _)) => {
+      @pasts[other] is not :on(_) and @sample.masts[other].lock is none
+    })
+  })
 }
 
 fn Desk.color(edit self, order: [Int]) {

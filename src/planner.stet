@@ -2,11 +2,12 @@
 // of threads, the time or a random number.
 import parallel
 import ./board { Board }
-import ./channels { Channel }
+import ./channels { Channel, Span, is_within }
 import ./coloring
 import ./fallback
 import ./freeing
 import ./lines { Mistake }
+import ./locality
 import ./network { Network }
 import ./old_plan { OldPlan }
 import ./plan { Plan }
@@ -45,8 +46,9 @@ pub fn repair(network: Network, old_plan: OldPlan) -> Report uses nothing {
   settle(edit board, untuned.filter(antenna => pasts.dial(antenna) is :on(_)), pasts)
   settle(edit board, untuned.filter(antenna => pasts.dial(antenna) is :waiting), pasts)
 
-  // A later move can make an earlier one needless.
+  // A later move can make an earlier one needless, or end what kept a working antenna off the air.
   restore(edit board, pasts)
+  while revive(edit board, pasts) { restore(edit board, pasts) }
 
   // Antennas that were already blocked may be anywhere in the country, so nobody moves for them.
   // Coloring only takes channels away, so those that have none free needn't take part.
@@ -121,6 +123,58 @@ fn restore(edit board: Board, pasts: Tuning) {
 
     if away.size == before { return }
   }
+}
+
+// Gives working antennas that are off the air the channels that they're owed, and untunes whoever
+// is in the way. Returns false if none is owed one.
+//
+// This can't go on forever. It never takes an antenna off its old channel, and only untunes a
+// working one to put another back on its own.
+fn revive(edit board: Board, pasts: Tuning) -> Bool {
+  var queue = board.tuned.untuned().filter(antenna => pasts.dial(antenna) is :on(_))
+  queue.sort_by_int(antenna => -Int(board.priority(antenna)))
+
+  var next = 0, has_revived = false
+  while queue.get(next) is some(antenna) {
+    next += 1
+    channel = owed_channel(board, antenna, pasts) else continue
+    for link in board.graph.links(antenna).sorted() {
+      if not is_within(channel, board.tuned.channel(link.neighbor), link.gap) { continue }
+      board.tune(link.neighbor, none)
+      if pasts.dial(link.neighbor) is :on(_) { queue.push(link.neighbor) }
+    }
+
+    board.tune(antenna, channel)
+    has_revived = true
+  }
+
+  has_revived
+}
+
+// Returns a free channel, or else the old one if nobody that ruled it out is still in its way, or
+// else one that no locked or working antenna blocks.
+fn owed_channel(board: Board, antenna: Id, pasts: Tuning) -> Channel? {
+  if board.lowest_free_channel(antenna) is some(free) { return free }
+
+  (roster, links) = (board.roster, board.graph.links(antenna))
+  if old_channel(board, antenna, pasts) is some(was) {
+    is_still_ruled_out = links.any(link => {
+      is_within(was, locality.standing(roster, pasts, link.neighbor), link.gap)
+        and is_within(was, board.tuned.channel(link.neighbor), link.gap)
+    })
+
+    if not is_still_ruled_out { return was }
+  }
+
+  var blocked = List<Span>()
+  links.each(link => {
+    channel = board.tuned.channel(link.neighbor) else return
+    if pasts.dial(link.neighbor) is :on(_) or roster.permit(link.neighbor).lock is not none {
+      blocked.push(channels.too_close_to(channel, link.gap))
+    }
+  })
+
+  channels.lowest_without(roster.permit(antenna).allowed, edit blocked)
 }
 
 // Returns an unlocked antenna's old channel, if that's still allowed.
