@@ -39,8 +39,9 @@ pub fn repair(sample: Sample, earlier: [u32?]) -> List<u32?> {
   desk.restore(order)
   desk.settle(order.filter(id => pasts[id] is :on(_)))
   desk.settle(order.filter(id => pasts[id] is :added))
-  desk.restore(order)
-  while desk.revive(order) { desk.restore(order) }
+  desk.give_back(order)
+  desk.settle(order.filter(id => pasts[id] is :on(_)))
+  desk.give_back(order)
   desk.color(order)
   desk.tuned
 }
@@ -95,6 +96,13 @@ fn Desk.restore(edit self, order: [Int]) {
     }
 
     if @tuned == before { return }
+  }
+}
+
+fn Desk.give_back(edit self, order: [Int]) {
+  loop {
+    @restore(order)
+    if not @revive(order) { return }
   }
 }
 

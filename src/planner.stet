@@ -42,13 +42,14 @@ pub fn repair(network: Network, old_plan: OldPlan) -> Report uses nothing {
   var board = keep_old_channels(network, pasts)
 
   // Antennas that were on the air come before added ones.
-  untuned = board.tuned.untuned()
-  settle(edit board, untuned.filter(antenna => pasts.dial(antenna) is :on(_)), pasts)
-  settle(edit board, untuned.filter(antenna => pasts.dial(antenna) is :waiting), pasts)
+  added = board.tuned.untuned().filter(antenna => pasts.dial(antenna) is :waiting)
+  settle(edit board, silenced(board, pasts), pasts)
+  settle(edit board, added, pasts)
+  give_back(edit board, pasts)
 
-  // A later move can make an earlier one needless, or end what kept a working antenna off the air.
-  restore(edit board, pasts)
-  while revive(edit board, pasts) { restore(edit board, pasts) }
+  // Working antennas get a second turn, since those steps may have untuned one or made room for it.
+  settle(edit board, silenced(board, pasts), pasts)
+  give_back(edit board, pasts)
 
   // Antennas that were already blocked may be anywhere in the country, so nobody moves for them.
   // Coloring only takes channels away, so those that have none free needn't take part.
@@ -105,6 +106,17 @@ fn starting_dials(roster: Roster, pasts: Tuning) -> Tuning {
   })
 }
 
+// Returns the working antennas that have no channel.
+fn silenced(board: Board, pasts: Tuning) -> List<Id> {
+  board.tuned.untuned().filter(antenna => pasts.dial(antenna) is :on(_))
+}
+
+// A later move can make an earlier one needless, or end what kept a working antenna off the air.
+fn give_back(edit board: Board, pasts: Tuning) {
+  restore(edit board, pasts)
+  while revive(edit board, pasts) { restore(edit board, pasts) }
+}
+
 // Puts antennas back on their old channels, in order of priority, until no more of those are free.
 fn restore(edit board: Board, pasts: Tuning) {
   var away = List<(Id, Channel)>()
@@ -131,7 +143,7 @@ fn restore(edit board: Board, pasts: Tuning) {
 // This can't go on forever. It never takes an antenna off its old channel, and only untunes a
 // working one to put another back on its own.
 fn revive(edit board: Board, pasts: Tuning) -> Bool {
-  var queue = board.tuned.untuned().filter(antenna => pasts.dial(antenna) is :on(_))
+  var queue = silenced(board, pasts)
   queue.sort_by_int(antenna => -Int(board.priority(antenna)))
 
   var next = 0, has_revived = false

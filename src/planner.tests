@@ -223,6 +223,11 @@ test "a working antenna gets a freed channel before one that was already blocked
   expect file.lines()[0] == "channel a 1"
 }
 
+test "a working antenna has room made for it, if a later move lets its blocker leave" {
+  file = clash.replace("apart hill-1 b 1", "")
+  expect repaired(file, "channel a 1\n" + around_clash).starts_with("channel a 1\nchannel b 2\n")
+}
+
 // Hardly any random network has a clash whose winner moves later. So this starts from the shape of
 // `clash`, and changes its links, gaps, channels and old plan at random. It returns that plan too.
 fn tangle(edit rng: random.Rng) -> (Sample, List<u32?>) {
