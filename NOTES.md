@@ -5,6 +5,8 @@
 - **What if the old plan has a locked antenna on another channel than its lock?** Either file could be the stale one, and following the lock would retune a locked antenna. So `repair` refuses, and names it.
 - **What if a new lock or separation rules out a working antenna's channel, and it has no other?** The separation wins. The antenna loses its channel, and its site is listed to revisit.
 - **Which sites are "to revisit"?** Taken to be those with an antenna that has no channel, and, after a repair, those with an antenna to tune.
+- **Should a network that's empty or cut short be refused?** It has no `end` line, so it's taken as it is. A repair then ignores the lost separations and drops the lost antennas, so an empty network with `--out` on the old plan leaves an empty plan, and exits with 0. The alternatives are to require an `end` line, or a flag before a repair drops antennas.
+- **Should freeing give up after some amount of work?** It doesn't, so the made-up networks under "Speed" in README.md take far longer than their size suggests. A limit would leave more of their antennas without a channel.
 
 ## Rules that must always hold
 1. Any two antennas that have channels are at least as far apart as I said they must be.
@@ -19,11 +21,13 @@
 - If a pair is stated more than once, its widest gap applies. A gap of 0 forbids nothing.
 - Antennas at one site are only kept apart if the network says so.
 - A network is refused if it repeats an antenna, names an unknown one, keeps one apart from itself, locks one to a channel that it isn't allowed, or has a name that isn't printable UTF-8. Only one mistake is reported at a time.
+- Only a line feed ends a line or a comment. A carriage return counts as a space.
 - A neighbor blocks an antenna if it rules out at least one of that antenna's allowed channels.
 - A plan lists antennas, and each one's blockers, in the network's order. That order also breaks ties in priority, so `plan` on an edited network may change channels anywhere. Only `repair` keeps them.
 - `repair` takes the old plan to be what's on the air, and lists changes from that. So repairing its own output lists no retunes.
 - An old plan without its `end` line is refused, since it may have been cut short. Its `revisit` lines and blockers are ignored, and antennas that are no longer in the network are dropped and counted in the summary.
 - If a changed network makes two old channels clash, a locked antenna keeps its own, or else the one with the higher priority does. The other is served before any added antenna.
+- If a later move makes room for a working antenna that found none, it comes before an unlocked antenna that's added or was blocked, and for its old channel, before any. An added antenna that gives way only takes a channel that's free.
 - To free a channel, a repair prefers the one that retunes the fewest working antennas. No antenna is left retuned if its old channel ends up free.
 - An antenna that the old plan lists as blocked takes a channel that has come free, but nobody is retuned for it. Delete its line to have it treated as added.
 - `--out` may name the old plan, but not the network.
