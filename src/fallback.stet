@@ -31,7 +31,7 @@ pub fn plan(roster: Roster, separations: [Batch], pasts: read Tuning?) -> Plan? 
   serve(roster, audit, earlier.waiting(), edit tuned)
   serve(roster, audit, tuned.untuned(), edit tuned)
 
-  prove rules.is_safe(roster, separations, tuned) by { sound_is_safe(roster, separations, tuned) }
+  prove rules.is_safe(roster, separations, tuned)
   prove rules.is_local(roster, separations, earlier, tuned) by {
     only_the_ruled_out_move(roster, separations, earlier, kept, tuned)
   }

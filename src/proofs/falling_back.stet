@@ -76,11 +76,6 @@ proof fn stated_both_ways(separations: [Batch]) {
   }
 }
 
-proof fn sound_is_safe(roster: Roster, separations: [Batch], tuned: Tuning) {
-  require is_sound(roster, separations, tuned)
-  claim rules.is_safe(roster, separations, tuned)
-}
-
 proof fn only_the_ruled_out_move(
   roster: Roster,
   separations: [Batch],
