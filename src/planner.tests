@@ -315,3 +315,14 @@ test "the fallback refuses locks that clash, even if the search has missed them"
   network = Network.parse("antenna a s 1 locked 1\nantenna b s 1 locked 1\napart a b 1")
   expect finish(network, Tuning.filled_by(2, 1, _ => :on(1)), none) fails Mistake { .. }
 }
+
+fn summary_of(file: Str, plan_file: Str) -> Text {
+  network = Network.parse(file)
+  report = repair(network, OldPlan.parse(plan_file, network))
+  report.summary(report.ending().site_count)
+}
+
+test "a removed antenna that the old plan lists twice counts once" {
+  old_plan = "channel a 1\nchannel g 1\nchannel g 2\nblocked h by a=1\nend\n"
+  expect summary_of("antenna a s 1", old_plan).contains(" 2 removed")
+}
