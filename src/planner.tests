@@ -1,5 +1,6 @@
 import random
 import ./plain_planner
+import ./plain_reader
 import ./report { Method }
 import ./samples { Pair, Sample }
 
@@ -325,4 +326,19 @@ fn summary_of(file: Str, plan_file: Str) -> Text {
 test "a removed antenna that the old plan lists twice counts once" {
   old_plan = "channel a 1\nchannel g 1\nchannel g 2\nblocked h by a=1\nend\n"
   expect summary_of("antenna a s 1", old_plan).contains(" 2 removed")
+}
+
+test "a repair's summary counts each antenna once, as the two plans list them" (seed: u32) {
+  sample = samples.sample(seed).renamed(seed)
+  old_plan = sample.stale_plan(seed)
+  before = Map.of_pairs(plain_reader.entries(old_plan))
+  after = Map.of_pairs(plain_reader.entries(repaired(sample.file(), old_plan)))
+
+  added = after.count((name, _) => not before.has(name))
+  removed = before.count((name, _) => not after.has(name))
+  changed = after.filter((name, now) => before.get(name) is some(some(was)) and now != was)
+  lost = changed.count((_, now) => now is none)
+  expect summary_of(sample.file(), old_plan).contains(
+    "({added} added, {removed} removed, {changed.size - lost} retuned, {lost} off the air)"
+  )
 }

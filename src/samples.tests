@@ -113,6 +113,35 @@ pub fn untidy(lines: [Text], edit rng: random.Rng) -> Text {
   if rng.chance(0.5) { file.trim_suffix("\n") } else { file }
 }
 
+// An old plan, in no order, for most of these antennas and some that have gone. Those may be listed
+// several times, and a few names are only blockers or on `revisit` lines.
+pub fn Sample.stale_plan(self, seed: u32) -> Text {
+  var rng = random.stream(seed, 6), lines = List<Text>()
+  for mast in @masts {
+    channel = mast.lock else mast.allowed[rng.below(mast.allowed.size)]
+    if rng.chance(0.2) { continue }
+    lines.push(
+      if rng.chance(0.8) {
+        "channel {mast.name} {channel}"
+      } else {
+        "blocked {mast.name} by ghost=1"
+      }
+    )
+  }
+
+  for _ in 0..rng.below(8) {
+    name = ["g", "é", "gone".repeat(20)][rng.below(3)] + "{rng.below(2)}"
+    lines.push(match rng.below(4) {
+      0 => "blocked {name} by"
+      1 => "revisit s: {name} gets 1"
+      else => "channel {name} {rng.below(3)}"
+    })
+  }
+
+  rng.shuffle(edit lines)
+  untidy(lines + ["end"], edit rng)
+}
+
 // Changes, adds or removes one byte.
 pub fn damaged(file: Str, seed: u32) -> List<u8> {
   var rng = random.stream(seed, 5), bytes = copy file.bytes
