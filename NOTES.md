@@ -25,7 +25,8 @@
 - A neighbor blocks an antenna if it rules out at least one of that antenna's allowed channels.
 - A plan lists antennas, and each one's blockers, in the network's order. That order also breaks ties in priority, so `plan` on an edited network may change channels anywhere. Only `repair` keeps them.
 - `repair` takes the old plan to be what's on the air, and lists changes from that. So repairing its own output lists no retunes.
-- An old plan without its `end` line is refused, since it may have been cut short. Its `revisit` lines and blockers are ignored, and antennas that are no longer in the network are dropped and counted in the summary.
+- An old plan without its `end` line is refused, since it may have been cut short. Its `revisit` lines and blockers are ignored.
+- An antenna is *removed* if the old plan has a `channel` or `blocked` line for it, and the network doesn't declare it. Each name counts once, and a renamed antenna's old name counts. A repair drops removed antennas, and counts them in its summary.
 - If a changed network makes two old channels clash, a locked antenna keeps its own, or else the one with the higher priority does. The other is served before any added antenna.
 - If a later move makes room for a working antenna that found none, it comes before an unlocked antenna that's added or was blocked, and for its old channel, before any. An added antenna that gives way only takes a channel that's free.
 - To free a channel, a repair prefers the one that retunes the fewest working antennas. No antenna is left retuned if its old channel ends up free.

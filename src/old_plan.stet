@@ -11,8 +11,9 @@ import ./statements
 import ./tuning { Dial, Tuning }
 
 // In `pasts`, an antenna that was blocked is off, and one that the old plan doesn't mention, and so
-// has been added since, is waiting. `removed` counts those that are no longer in the network.
-pub data OldPlan { pasts: Tuning, removed: Int }
+// has been added since, is waiting. `removed` names those that are no longer in the network, in the
+// old plan's order.
+pub data OldPlan { pasts: Tuning, removed: Set<List<u8>> = Set() }
 
 // Fails with the file's mistake.
 pub fn OldPlan.parse(file: [u8], network: Network) -> OldPlan {
@@ -29,9 +30,7 @@ pub fn OldPlan.read(source: Source, network: Network) -> OldPlan fails Refused {
   progress = cores.fold(
     source.parts(),
     :in_order,
-    Progress {
-      plan: OldPlan { pasts: Tuning.all_waiting(network.roster.size(), base), removed: 0 },
-    },
+    Progress { plan: OldPlan { pasts: Tuning.all_waiting(network.roster.size(), base) } },
     part => read_part(source, part, network, base),
     (edit progress, take entries) => progress.add(entries),
   )
@@ -49,12 +48,12 @@ data Entries {
   runs: List<Run> = [],
   dials: Tuning,
   next: Size = 0,
-  removed: Int = 0,
+  removed: List<List<u8>> = [],
   has_ended: Bool = false,
 }
 
-fn Progress.add(edit self, entries: Entries) {
-  has_entries = not entries.runs.is_empty() or entries.removed > 0 or entries.has_ended
+fn Progress.add(edit self, take entries: Entries) {
+  has_entries = not entries.runs.is_empty() or not entries.removed.is_empty() or entries.has_ended
   if @has_ended and has_entries { fail Refused {} }
 
   for number, run in entries.runs {
@@ -62,7 +61,7 @@ fn Progress.add(edit self, entries: Entries) {
     if not @plan.pasts.fill_waiting(run.first, entries.dials, run.start, size) { fail Refused {} }
   }
 
-  @plan.removed += entries.removed
+  for name in take entries.removed { @plan.removed.put(name) }
   @has_ended = @has_ended or entries.has_ended
 }
 
@@ -140,7 +139,7 @@ fn Entries.add_any(edit self, line: [u8], network: Network) {
     :antenna(name, channel) => if network.find(name) is some(id) {
       @add(id, Dial.of(channel), network)
     } else {
-      @removed += 1
+      @removed.push(name)
     }
     :end => @has_ended = true
   }

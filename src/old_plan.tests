@@ -7,6 +7,8 @@ fn dials_of(plan: OldPlan) -> List<Dial> {
   List.filled_by(plan.pasts.size(), id => plan.pasts.dial(Id(id)))
 }
 
+fn removed_in(plan: OldPlan) -> List<Text> { plan.removed.map(name => name.utf8_lossy()) }
+
 fn parsed(file: [u8]) -> OldPlan {
   OldPlan.parse(file, Network.parse("antenna a s 1-9 locked 2\nantenna b s 1-9\nantenna c s 1-9"))
 }
@@ -14,8 +16,9 @@ fn parsed(file: [u8]) -> OldPlan {
 const whole = "blocked c by a=2\nchannel gone 4\nchannel a 2\nrevisit s: c has no channel\nend"
 
 test "antennas are matched by name, in any order" {
-  expect dials_of(parsed(whole)) == [:on(2), :waiting, :off] and parsed(whole).removed == 1
-  expect parsed("blocked gone by a=2\nend").removed == 1
+  expect dials_of(parsed(whole)) == [:on(2), :waiting, :off]
+    and removed_in(parsed(whole)) == ["gone"]
+  expect removed_in(parsed("blocked gone by a=2\nend")) == ["gone"]
 }
 
 test "a plan that's cut short anywhere is refused" {
@@ -51,7 +54,7 @@ test "a plan is the same however it's laid out and cut" (seed: u32, size: u8, is
   if is_shuffled { rng.shuffle(edit entries) }
   file = samples.untidy(entries + ["end", "revisit s: later"], edit rng)
   plan = OldPlan.read(Source.of(file, 1 + Int(size), 1 + Int(size) / 2), network)
-  expect dials_of(plan) == expected and plan.removed == 1
+  expect dials_of(plan) == expected and removed_in(plan) == ["gone"]
 
   for attempt in 0..20 {
     damaged = samples.damaged(file, seed +% u32(attempt))
@@ -66,6 +69,22 @@ test "a plan is the same however it's laid out and cut" (seed: u32, size: u8, is
       Dial.of(channel.map(number => Channel(number)))
     })
   }
+}
+
+test "each removed antenna is named once, in order, however the plan is cut" (seed: u32, size: u8) {
+  sample = samples.sample(seed).renamed(seed)
+  file = sample.stale_plan(seed)
+  var expected = List<Text>()
+  for (name, _) in plain_reader.entries(file) {
+    if sample.masts.all(mast => mast.name != name) { expected.push_unique(name) }
+  }
+
+  plan = OldPlan.read(Source.of(file, 1 + Int(size)), Network.parse(sample.file()))
+  expect removed_in(plan) == expected
+}
+
+test "removed names that aren't UTF-8 are told apart by their bytes" {
+  expect parsed(concat(["blocked ", [0xfe], "\nblocked ", [0xff], "\nend"])).removed.size == 2
 }
 
 test "a repeat, or a line after the end, is refused in whichever part it is" {

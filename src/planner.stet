@@ -206,7 +206,7 @@ fn finish(network: Network, take tuned: Tuning, old_plan: read OldPlan?) -> Repo
   }
 
   pasts: read Tuning? = if old_plan is some(earlier) { earlier.pasts } else { none }
-  removed = old_plan?.removed else 0
+  removed = old_plan?.removed.size else 0
   if Plan.checked(network.roster, network.separations, pasts, tuned) is some(plan) {
     return Report.new(plan, removed, :search)
   }
