@@ -134,3 +134,43 @@ test "a repair blames the network for the network's mistakes" with scenarios {
       == refusal(1, "net: a and b are both locked, but aren't 1 apart")
   })
 }
+
+const live_plan = """
+  channel hill-1 1
+  channel town-1 4
+  blocked farm-1 by hill-1=1
+  revisit farm: farm-1 has no channel
+  end
+
+  """
+
+test "a network without antennas is refused, whatever may be dropped" with scenarios {
+  with_tool(() => {
+    write_file("net", each("", "# exported on Monday\n\n", "# CRs alone\rantenna a s 1\r"))
+    write_file("live", live_plan)
+    command = each("plan net", "repair net live", "repair net live --drop 100")
+    expect run_command(command + each("", " -o live", " -o new"))
+      == refusal(1, "net: the network has no antennas")
+    expect read_file("live") == live_plan and read_file("new") is none
+  })
+}
+
+test "a network that's cut short is refused, unless --drop covers what it lost" with scenarios {
+  with_tool(() => {
+    write_file("net", "antenna hill-1 hill 1-3\n")
+    write_file("live", live_plan)
+    command = "repair net live" + each("", " --drop 0", " --drop 1")
+    expect run_command(command + each("", " -o live", " -o new")) == refusal(
+      1,
+      "net: the network lacks 2 antennas of the old plan, starting with town-1. "
+        + "If that's on purpose, use --drop 2",
+    )
+    expect read_file("live") == live_plan and read_file("new") is none
+
+    expect run_command("repair net live --drop 2") == CommandResult {
+      stdout: "channel hill-1 1\nend\n",
+      stderr: "towers: 1 antenna (0 added, 2 removed, 0 retuned, 0 off the air), "
+        + "0 without a channel, 0 sites to revisit\n",
+    }
+  })
+}
