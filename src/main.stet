@@ -1,5 +1,5 @@
 // towers plan NETWORK [-o FILE] [-j N]
-// towers repair NETWORK PLAN [-o FILE] [-j N]
+// towers repair NETWORK PLAN [--drop N] [-o FILE] [-j N]
 import cli
 import cores
 import io
@@ -20,13 +20,33 @@ data Options {
 }
 
 type Command =
-  | plan(network: cli.File)                    // assign channels to a whole network
-  | repair(network: cli.File, plan: cli.File)  // update a plan for a network that has changed
+  // assign channels to a whole network
+  | plan(network: cli.File)
+  // update a plan for a network that has changed
+  | repair(network: cli.File, plan: cli.File, Repair)
+
+data Repair {
+  drop: DropLimit = DropLimit { count: 0 },  // let at most this many antennas leave the plan
+}
 
 type ThreadCount = Int where it >= 1, "must be at least 1"
 
 Options is cli.Cli {
   out as "-o --out FILE", threads as "-j --threads N", command as "COMMAND"
+}
+
+Repair is cli.Cli { drop as "--drop N" }
+
+// Any whole number will do. One that's too large for a Size allows as much as the largest does.
+data DropLimit { count: Size }
+
+DropLimit is Shown {
+  fn text(self) -> Text { "{@count}" }
+}
+
+DropLimit is FromText {
+  misfit = "must be a whole number, 0 or more"
+  fn read(text: Str) -> DropLimit? { DropLimit { count: try text.bytes.parse_size_clamped() } }
 }
 
 table Trouble | exit_code: u8 {
@@ -37,7 +57,24 @@ table Trouble | exit_code: u8 {
 
 data Failure { trouble: Trouble, message: Text }
 
+// A plan is never empty, and a repair never drops more antennas than the command line allows.
+claim before output.write(report, _) {
+  report.plan.roster.size() > 0 and any cli.read<Options>(_, _, _, _, _) returned options {
+    match options.command {
+      :plan(_) => true
+      :repair(_, _, allowed) => any read_old_plan(_, _) returned old_plan {
+        report.plan.pasts == old_plan.pasts and old_plan.removed.size <= allowed.drop.count
+      }
+    }
+  }
+}
+
+claim never uses files except [files.read, output.write]
+
 fn main() -> u8 {
+  // A refused command writes no plan, so it leaves a saved one as it was.
+  claim if result is 1 | 2 { output.write never called }
+
   options = cli.read<Options>("towers") catch e { return cli.report(e) }
   if options.threads is some(count) { cores.at_most(count) }
   cores.use_huge_pages()
@@ -51,7 +88,7 @@ fn main() -> u8 {
 fn run(options: Options) -> Text {
   match options.command {
     :plan(network) => plan(network, options.out)
-    :repair(network, old_plan) => repair(network, old_plan, options.out)
+    :repair(network, old_plan, _) => repair(network, old_plan, options.out)
   }
 }
 

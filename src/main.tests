@@ -1,5 +1,8 @@
 // These tests run the real main on a simulated machine.
+import random
 import server/scenarios { CommandResult, check_all_or_nothing, read_file, run_command, write_file }
+import ./plain_reader
+import ./samples
 
 const first_network = """
   # far is a neighbor of hill-2, but doesn't block it.
@@ -171,6 +174,37 @@ test "a network that's cut short is refused, unless --drop covers what it lost" 
       stdout: "channel hill-1 1\nend\n",
       stderr: "towers: 1 antenna (0 added, 2 removed, 0 retuned, 0 off the air), "
         + "0 without a channel, 0 sites to revisit\n",
+    }
+  })
+}
+
+fn names_in(plan_file: Str) -> Set<Text> {
+  Set.of(plain_reader.entries(plan_file).map(((name, _)) => name))
+}
+
+test "wherever a network is cut, a repair drops no more than allowed, or changes nothing" (
+  seed: u32,
+) with scenarios {
+  sample = samples.sample(seed)
+  (whole, old_plan) = (sample.file().lines(), sample.stale_plan(seed))
+  var rng = random.new(seed)
+  with_tool(() => {
+    for _ in 0..6 {
+      kept = whole.first_items(rng.below(sample.masts.size + 3)).join("\n")
+      declared = Set.of(plain_reader.antennas(kept).map(antenna => antenna.name))
+      removed = names_in(old_plan).difference(declared)
+      limit = [0, max(removed.size - 1, 0), removed.size, removed.size + 1][rng.below(4)]
+      write_file("net", kept)
+      write_file("live", old_plan)
+
+      outcome =
+        run_command("repair net live -o live" + if limit > 0 { " --drop {limit}" } else { "" })
+      saved = read_file("live") else panic("the plan is gone")
+      if declared.is_empty() or removed.size > limit {
+        expect (outcome.exit_code, outcome.stdout) == (1, "") and saved == old_plan
+      } else {
+        expect outcome.exit_code == 0 and names_in(saved) == declared
+      }
     }
   })
 }
