@@ -5,7 +5,6 @@
 - **What if the old plan has a locked antenna on another channel than its lock?** Either file could be the stale one, and following the lock would retune a locked antenna. So `repair` refuses, and names it.
 - **What if a new lock or separation rules out a working antenna's channel, and it has no other?** The separation wins. The antenna loses its channel, and its site is listed to revisit.
 - **Which sites are "to revisit"?** Taken to be those with an antenna that has no channel, and, after a repair, those with an antenna to tune.
-- **Should a network that's empty or cut short be refused?** It has no `end` line, so it's taken as it is. A repair then ignores the lost separations and drops the lost antennas, so an empty network with `--out` on the old plan leaves an empty plan, and exits with 0. The alternatives are to require an `end` line, or a flag before a repair drops antennas.
 - **Should freeing give up after some amount of work?** It doesn't, so the made-up networks under "Speed" in README.md take far longer than their size suggests. A limit would leave more of their antennas without a channel.
 
 ## Rules that must always hold
@@ -16,6 +15,8 @@
 5. I get the same plan, byte for byte, at any thread count.
 6. Adding a tower only retunes antennas next to it, or next to one whose channel it rules out, and every retune is listed.
 7. A working antenna never loses its channel just to make room for another.
+8. A repair never drops more antennas from my plan than I allowed.
+9. A refused command leaves my saved plan exactly as it was.
 
 ## Other rules
 - If a pair is stated more than once, its widest gap applies. A gap of 0 forbids nothing.
@@ -26,7 +27,10 @@
 - A plan lists antennas, and each one's blockers, in the network's order. That order also breaks ties in priority, so `plan` on an edited network may change channels anywhere. Only `repair` keeps them.
 - `repair` takes the old plan to be what's on the air, and lists changes from that. So repairing its own output lists no retunes.
 - An old plan without its `end` line is refused, since it may have been cut short. Its `revisit` lines and blockers are ignored.
-- An antenna is *removed* if the old plan has a `channel` or `blocked` line for it, and the network doesn't declare it. Each name counts once, and a renamed antenna's old name counts. A repair drops removed antennas, and counts them in its summary.
+- An antenna is *removed* if the old plan has a `channel` or `blocked` line for it, and the network doesn't declare it. Each name counts once, and a renamed antenna's old name counts. A name that's only a blocker, or only on a `revisit` line, doesn't.
+- Any other mistake in either file, including locks that clash, is reported ahead of a network without antennas, and that ahead of too many removed ones.
+- `--drop N` goes after the word `repair`. N is written in digits alone, and may be of any size. Anything else, or `--drop` with `plan`, is a wrong command line.
+- An old plan of just `end` is accepted, and every antenna is then added.
 - If a changed network makes two old channels clash, a locked antenna keeps its own, or else the one with the higher priority does. The other is served before any added antenna.
 - If a later move makes room for a working antenna that found none, it comes before an unlocked antenna that's added or was blocked, and for its old channel, before any. An added antenna that gives way only takes a channel that's free.
 - To free a channel, a repair prefers the one that retunes the fewest working antennas. No antenna is left retuned if its old channel ends up free.

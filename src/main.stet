@@ -88,7 +88,7 @@ fn main() -> u8 {
 fn run(options: Options) -> Text {
   match options.command {
     :plan(network) => plan(network, options.out)
-    :repair(network, old_plan, _) => repair(network, old_plan, options.out)
+    :repair(network, old_plan, allowed) => repair(network, old_plan, allowed.drop, options.out)
   }
 }
 
@@ -96,15 +96,35 @@ fn plan(network_file: cli.File, out: cli.File?) -> Text {
   var network = read_network(network_file, out)
   network.drop_index()
   report = planner.plan_all(network) catch mistake { fail bad_input(network_file, mistake) }
+  check_has_antennas(network) catch mistake { fail bad_input(network_file, mistake) }
   publish(report, out)
 }
 
-fn repair(network_file: cli.File, plan_file: cli.File, out: cli.File?) -> Text {
+fn repair(network_file: cli.File, plan_file: cli.File, limit: DropLimit, out: cli.File?) -> Text {
   var network = read_network(network_file, out)
   old_plan = read_old_plan(plan_file, network)
   network.drop_index()
   report = planner.repair(network, old_plan) catch mistake { fail bad_input(network_file, mistake) }
+
+  // These come after planning, so that locks that clash are reported first.
+  check_has_antennas(network) catch mistake { fail bad_input(network_file, mistake) }
+  check_drops(old_plan, limit) catch mistake { fail bad_input(network_file, mistake) }
   publish(report, out)
+}
+
+fn check_has_antennas(network: Network) {
+  if network.roster.size() == 0 { fail Mistake { message: "the network has no antennas" } }
+}
+
+// A network has no `end` line, so the antennas that it lacks are the only sign that it's cut short.
+fn check_drops(old_plan: OldPlan, limit: DropLimit) {
+  count = old_plan.removed.size
+  if count <= limit.count { return }
+  first = old_plan.removed.key_at(0).utf8_lossy()
+  fail Mistake {
+    message: "the network lacks {count.with_noun("antenna")} of the old plan, starting with {first}. "
+      + "If that's on purpose, use --drop {count}",
+  }
 }
 
 // Returns the summary.

@@ -52,13 +52,6 @@ test "files from an editor that adds a byte order mark and CRs are read the same
   })
 }
 
-test "an empty network has an empty plan" with scenarios {
-  with_tool(() => {
-    write_file("net", "")
-    expect run_command("plan net").stdout == "end\n"
-  })
-}
-
 test "a bad network is refused, and the plan that was there is kept" with scenarios {
   with_tool(() => {
     write_file("out", first_plan)

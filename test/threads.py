@@ -12,6 +12,7 @@ from dataclasses import dataclass, replace
 
 THREAD_COUNTS = (1, 2, 3, 8, 13)
 TOWER_COUNT = 7000  # Each has three antennas.
+REMOVED_COUNT = 100
 TOP = 2**32 - 1
 
 
@@ -95,7 +96,7 @@ class Network:
     def change(self, old):
         """Does everything that can rule out a working antenna's channel, and adds some towers."""
         rng = self.rng
-        gone = set(rng.sample(list(self.antennas), 100))
+        gone = set(rng.sample(list(self.antennas), REMOVED_COUNT))
         self.antennas = {name: each for name, each in self.antennas.items() if name not in gone}
         self.pairs = [pair for pair in self.pairs if gone.isdisjoint(pair[:2])]
 
@@ -242,6 +243,6 @@ for style in STYLES:
     os.rename("out", "plan")
     network.change(old)
     network.save("net")
-    second = run_everywhere("repair", "net", "plan")
+    second = run_everywhere("repair", "net", "plan", "--drop", str(REMOVED_COUNT))
     check(network, second, old)
     check_locality(network, channels_in(second), old)
