@@ -201,3 +201,86 @@ test "wherever a network is cut, a repair drops no more than allowed, or changes
     }
   })
 }
+
+test "only an antenna's own line in the old plan counts toward --drop, and once" with scenarios {
+  with_tool(() => {
+    write_file("net", "antenna a s 1\n")
+    write_file("live", "channel a 1\nchannel g 1\nchannel g 2\nblocked h by a=1\nend\n")
+    within_limit = run_command("repair net live --drop 2")
+    expect (within_limit.exit_code, within_limit.stdout) == (0, "channel a 1\nend\n")
+    expect within_limit.stderr.contains(" 2 removed")
+
+    write_file("net", "antenna a s 1\nantenna b t 2\n")
+    write_file(
+      "live",
+      "channel a 1\nblocked b by ghost=2\nrevisit t: b has no channel\nrevisit u: ghost gets 2\nend\n",
+    )
+    mentioned = run_command("repair net live")
+    expect (mentioned.exit_code, mentioned.stdout)
+      == (0, "channel a 1\nchannel b 2\nrevisit t: b gets 2\nend\n")
+  })
+}
+
+test "a renamed antenna's old name is removed, though the plan is no shorter" with scenarios {
+  with_tool(() => {
+    write_file("live", first_plan)
+    write_file("net", first_network.replace("mill-1", "mill-A"))
+    expect run_command("repair net live").stderr
+      .contains("lacks 1 antenna of the old plan, starting with mill-1.")
+  })
+}
+
+test "an old plan of just its end line has every antenna added" with scenarios {
+  with_tool(() => {
+    write_file("live", "end\n")
+    expect run_command("repair net live").stderr
+      .starts_with("towers: 4 antennas (4 added, 0 removed")
+  })
+}
+
+test "any other mistake is reported ahead of missing antennas" with scenarios {
+  with_tool(() => {
+    write_file("live", live_plan)
+    write_file("net", "antenna a s 1 locked 1\nantenna b s 1 locked 1\napart a b 1\n")
+    expect run_command("repair net live")
+      == refusal(1, "net: a and b are both locked, but aren't 1 apart")
+    write_file("net", "antenna farm-1 farm 1\nantenna town-1 town 1-4 locked 2")
+    expect run_command("repair net live")
+      == refusal(1, "live:2: town-1 is on channel 4 here, but is locked to 2")
+    write_file("net", "apart a b 1")
+    expect run_command("repair net live") == refusal(1, "net:1: there's no antenna named a")
+
+    write_file("net", each("", "antenna hill-1 hill 1-3"))
+    write_file("live", live_plan.trim_suffix("end\n"))
+    expect run_command("repair net live")
+      == refusal(1, "live: the plan has no 'end' line, so it may be cut short")
+    expect run_command("repair net x") == refusal(2, "x: no such file or folder")
+  })
+}
+
+test "--drop takes any whole number and nothing else, and only in a repair" with scenarios {
+  with_tool(() => {
+    write_file("net", "antenna hill-1 hill 1-3\n")
+    write_file("live", live_plan)
+    for wrong in ["--drop -1", "--drop 2.5", "--drop all", "--drop ''", "--drop"] {
+      expect run_command("repair net live -o live {wrong}").exit_code == 2
+    }
+
+    for count in 0..2 {
+      outcome = run_command("plan net --drop {count}")
+      expect (outcome.exit_code, outcome.stdout) == (2, "")
+    }
+
+    expect read_file("live") == live_plan
+    expect run_command("repair net live --drop {"9".repeat(40)}").exit_code == 0
+  })
+}
+
+test "a removed antenna's name can't control the terminal" with scenarios {
+  with_tool(() => {
+    write_file("live", concat(["channel \u{1b}[2J", [0xff], " 1\nend"]))
+    outcome = run_command("repair net live")
+    expect outcome.exit_code == 1 and outcome.stderr.contains("[2J")
+    expect not outcome.stderr.contains("\u{1b}")
+  })
+}

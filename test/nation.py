@@ -3,6 +3,7 @@
 
 The checks are written from the spec, and share nothing with the program.
 """
+import itertools
 import os
 import random
 import subprocess
@@ -151,3 +152,19 @@ refusal = subprocess.run([os.environ["PROGRAM"], "plan", "net"], capture_output=
 line = len(network.names) + len(network.gaps) + 1
 assert (refusal.returncode, refusal.stdout) == (1, "")
 assert refusal.stderr == f"towers: net:{line}: there's no antenna named nobody\n"
+
+# A network that's cut at the end of a line can't wipe the plan, unless --drop allows just that.
+kept = 655_000
+lost = COUNT - kept
+with open("net") as file, open("cut", "w") as cut:
+    cut.writelines(itertools.islice(file, kept))
+for option in ([], ["--drop", str(lost - 1)]):
+    command = [os.environ["PROGRAM"], "repair", "cut", "plan", "--out", "plan", *option]
+    refusal = subprocess.run(command, capture_output=True, text=True)
+    assert (refusal.returncode, refusal.stdout) == (1, "")
+    assert f"lacks {lost:,} antennas of the old plan, starting with {network.names[kept]}." in refusal.stderr
+    with open("plan") as file:
+        assert file.read() == plan
+shortened = run("repair", "cut", "plan", "--drop", str(lost), threads=4)
+listed = [line.split()[1] for line in shortened.splitlines() if line.startswith(("channel", "blocked"))]
+assert listed == network.names[:kept]
