@@ -1,11 +1,7 @@
 # Notes
 
 ## Open questions about the spec
-- **What if two locked antennas are too close to each other?** No plan can keep both promises, so the network is refused, with both names.
-- **What if the old plan has a locked antenna on another channel than its lock?** Either file could be the stale one, and following the lock would retune a locked antenna. So `repair` refuses, and names it.
-- **What if a new lock or separation rules out a working antenna's channel, and it has no other?** The separation wins. The antenna loses its channel, and its site is listed to revisit.
-- **Which sites are "to revisit"?** Taken to be those with an antenna that has no channel, and, after a repair, those with an antenna to tune.
-- **Should freeing give up after some amount of work?** It doesn't, so the made-up networks under "Speed" in README.md take far longer than their size suggests. A limit would leave more of their antennas without a channel.
+None.
 
 ## Rules that must always hold
 1. Any two antennas that have channels are at least as far apart as I said they must be.
@@ -22,6 +18,9 @@
 - If a pair is stated more than once, its widest gap applies. A gap of 0 forbids nothing.
 - Antennas at one site are only kept apart if the network says so.
 - A network is refused if it repeats an antenna, names an unknown one, keeps one apart from itself, locks one to a channel that it isn't allowed, or has a name that isn't printable UTF-8. Only one mistake is reported at a time.
+- A network is refused if two locked antennas are too close to each other, with both names. So is an old plan that has a locked antenna on another channel than its lock.
+- A separation or a lock wins over a working antenna's only channel. The antenna loses it, and its site is listed to revisit.
+- The sites to revisit are those with an antenna that has no channel, and, after a repair, those with an antenna to tune.
 - Only a line feed ends a line or a comment. A carriage return counts as a space.
 - A neighbor blocks an antenna if it rules out at least one of that antenna's allowed channels.
 - A plan lists antennas, and each one's blockers, in the network's order. That order also breaks ties in priority, so `plan` on an edited network may change channels anywhere. Only `repair` keeps them.
@@ -34,6 +33,7 @@
 - If a changed network makes two old channels clash, a locked antenna keeps its own, or else the one with the higher priority does. The other is served before any added antenna.
 - If a later move makes room for a working antenna that found none, it comes before an unlocked antenna that's added or was blocked, and for its old channel, before any. An added antenna that gives way only takes a channel that's free.
 - To free a channel, a repair prefers the one that retunes the fewest working antennas. No antenna is left retuned if its old channel ends up free.
+- Freeing doesn't give up after some amount of work. It moves only direct neighbors, even where one more move would fit an antenna in.
 - An antenna that the old plan lists as blocked takes a channel that has come free, but nobody is retuned for it. Delete its line to have it treated as added.
 - `--out` may name the old plan, but not the network.
-- If a bug makes the usual search break one of the rules above, a simpler method makes a plan that keeps them. The summary says so, and the exit code is still 0. That method retunes nobody to make room, and settles a clash by the network's order and not by priority.
+- If a bug makes the usual search break one of the rules above, a simpler method makes a plan that keeps them. The summary warns of that, and the exit code is still 0. That method retunes nobody to make room, and settles a clash by the network's order and not by priority.

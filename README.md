@@ -47,7 +47,7 @@ Any valid file gives the plan that the plain method would, but these are the qui
 
 The check's work grows with the blocked antennas: with nearly half of a nation blocked, a plan takes about a second and 340 MB. A repair only builds the links of the antennas that it could tune (src/survey.stet). A file with a mistake is read again, whole and plainly, to find it (src/proofreading.stet), so refusing a nation takes about a second.
 
-Freeing is slow on these made-up networks (NOTES.md has the question):
+Freeing is slow on these made-up networks, since it never gives up:
 - A hub whose neighbors are on different channels, with gaps in the thousands. The time grows with the square of the neighbors: 1 s for 40,000, and 15 s for 160,000.
 - Antennas that all interfere with each other, and all need room made or all have to move. It grows with their cube: 0.2 s for 250, and 10 s for 1,000.
 - A blocked antenna and its blocker whose lists of channels have many ranges. It grows with their square: 10 s for 80,000.
