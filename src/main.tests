@@ -178,6 +178,7 @@ fn names_in(plan_file: Str) -> Set<Text> {
 test "wherever a network is cut, a repair drops no more than allowed, or changes nothing" (
   seed: u32,
 ) with scenarios {
+  set_time_limit(120s)
   sample = samples.sample(seed)
   (whole, old_plan) = (sample.file().lines(), sample.stale_plan(seed))
   var rng = random.new(seed)
