@@ -211,7 +211,7 @@ spec fn is_plainly_apart(separation: Separation, marks: [u8]) -> Bool {
     and (Int(one) - Int(other)).abs() >= separation.gap
 }
 
-inline fn is_broken(separation: Separation, tuned: Tuning) -> Bool {
+pub inline fn is_broken(separation: Separation, tuned: Tuning) -> Bool {
   claim result == not is_respected(separation, tuned)
 
   if max(separation.first, separation.second) >= tuned.size() { return true }

@@ -104,7 +104,7 @@ fn has_mistuned(roster: Roster, tuned: Tuning, stretch: Size) -> Bool {
   false
 }
 
-inline fn is_mistuned(roster: Roster, tuned: Tuning, id: Size) -> Bool {
+pub inline fn is_mistuned(roster: Roster, tuned: Tuning, id: Size) -> Bool {
   claim result == not is_suited(roster, tuned, id)
 
   permit = roster.permit(id)

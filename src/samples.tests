@@ -185,6 +185,20 @@ pub fn Sample.lowest_free(self, tuned: [u32?], antenna: Int) -> u32? {
   @masts[antenna].allowed.first_where(channel => @fits(tuned, antenna, channel))
 }
 
+// Channels as someone might choose them by hand: safe, but with a few antennas left out for
+// nothing.
+pub fn Sample.any_safe_channels(self, edit rng: random.Rng) -> List<u32?> {
+  var tuned = @locks(), order = List.filled_by(@masts.size, id => id)
+  rng.shuffle(edit order)
+  for id in order {
+    if tuned[id] is not none or rng.chance(0.05) { continue }
+    free = @masts[id].allowed.filter(channel => @fits(tuned, id, channel))
+    if not free.is_empty() { tuned[id] = free[rng.below(free.size)] }
+  }
+
+  tuned
+}
+
 // Returns each antenna's channel in a plan file.
 pub fn channels_in(plan: Str) -> List<u32?> {
   var tuned = List<u32?>()
