@@ -1,4 +1,5 @@
 // A rollout, worked out slowly from the ticket's words. Nothing here calls the real one's code.
+import ./samples { Change }
 
 // Returns true if the antenna is in a ring whose other antennas all pass the test.
 pub fn is_in_ring(waits: [List<Int>], antenna: Int, may_pass: fn(Int) -> Bool) -> Bool {
@@ -23,4 +24,34 @@ pub fn paused(waits: [List<Int>]) -> List<Bool> {
   }
 
   found
+}
+
+pub fn waits_in(change: Change) -> List<List<Int>> {
+  List.filled_by(change.after.size, id => {
+    channel = change.after[id] else return []
+    if change.before[id] == channel { return [] }
+    change.sample.in_the_way(change.before, id, channel)
+  })
+}
+
+// Returns the stages of each antenna's pause and its job.
+pub fn stages(change: Change) -> List<(Int?, Int?)> {
+  waits = waits_in(change)
+  (ids, is_paused) = (List.filled_by(waits.size, id => id), paused(waits))
+  var jobs = List<Int?>.filled(waits.size, none)
+  for stage in 1..=waits.size + 1 {
+    for id in ids {
+      if jobs[id] is not none or change.before[id] == change.after[id] { continue }
+      is_ready = waits[id].all(other => {
+        if is_paused[other] { stage >= 2 } else { jobs[other] is some(done) and done < stage }
+      })
+
+      if is_ready { jobs[id] = stage }
+    }
+  }
+
+  ids.map(id => {
+    first_waiter = ids.filter(other => waits[other].has(id)).filter_map(other => jobs[other]).min()
+    (if is_paused[id] { first_waiter.map(stage => stage - 1) } else { none }, jobs[id])
+  })
 }

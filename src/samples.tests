@@ -199,6 +199,47 @@ pub fn Sample.any_safe_channels(self, edit rng: random.Rng) -> List<u32?> {
   tuned
 }
 
+// What a rollout is given: a network, and its antennas' channels in the two plans.
+pub data Change { sample: Sample, before: List<u32?>, after: List<u32?> }
+
+// The old channels may clash, and may not be allowed. They're never off their locks.
+pub fn any_change(seed: u32) -> Change {
+  var rng = random.stream(seed, 7), made = Sample {}
+  for _ in 0..1 + rng.below(60) { made.add_antenna(edit rng) }
+
+  // With more channels to choose from, more antennas are on the air, and more jobs form rings.
+  if rng.chance(0.7) {
+    for edit mast in made.masts { mast.allowed = List.filled_by(9, channel => u32(channel)) }
+  }
+
+  network = made.scaled(any_scale(seed)).renamed(seed)
+  after = network.any_safe_channels(edit rng)
+  var before = network.any_safe_channels(edit rng)
+  roughness = [0.0, 0.2, 1.0][rng.below(3)]
+  for id, mast in network.masts {
+    if not rng.chance(roughness) { continue }
+    before[id] = if mast.lock is none { after[rng.below(after.size)] } else { none }
+  }
+
+  Change { sample: network, before, after }
+}
+
+// Leaves out some of the antennas that have no channel.
+pub fn Change.old_plan_file(self) -> Text {
+  var file = ""
+  for id, mast in @sample.masts {
+    if @before[id] is some(channel) {
+      file.add("channel {mast.name} {channel}\n")
+    } else if id % 2 == 0 {
+      file.add("blocked {mast.name} by\n")
+    }
+  }
+
+  file + "end\n"
+}
+
+pub fn Change.new_plan_file(self) -> Text { @sample.plan_file(@after, @before) }
+
 // Returns each antenna's channel in a plan file.
 pub fn channels_in(plan: Str) -> List<u32?> {
   var tuned = List<u32?>()
