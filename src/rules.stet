@@ -2,6 +2,7 @@
 import ./channels { Channel }
 import ./roster { Id, Roster }
 import ./separations { Batch, Separation }
+import ./staging { Timing }
 import ./tuning { Tuning, waiting_code }
 
 // Rules 1 to 3.
@@ -268,4 +269,64 @@ pub spec fn locks_conflict(roster: Roster, separations: [Batch], pasts: read Tun
           forbids(separations, antenna, lock, neighbor, lock_of(roster, neighbor))
         })
   }
+}
+
+// Rules 10 and 11, for a rollout from `before` to `after`.
+pub spec fn is_safe_order(
+  separations: [Batch],
+  before: Tuning,
+  after: Tuning,
+  timings: [Timing],
+) -> Bool {
+  are_well_timed(before, after, timings)
+    and every batch in separations { has_safe_order(batch, before, after, timings) }
+}
+
+pub spec fn are_well_timed(before: Tuning, after: Tuning, timings: [Timing]) -> Bool {
+  timings.size == after.size()
+    and every id, timing in timings { is_well_timed(timing, before.meaning(id), after.meaning(id)) }
+}
+
+// An antenna has a job exactly if its channel changes. Only one that moves may pause, and earlier.
+spec fn is_well_timed(timing: Timing, was: Int?, now: Int?) -> Bool {
+  (if timing.job is some(job) { job >= 1 and was != now } else { was == now })
+    and if timing.pause is some(pause) {
+      was is not none and now is not none and timing.job is some(job) and 1 <= pause < job
+    }
+}
+
+pub spec fn has_safe_order(batch: Batch, before: Tuning, after: Tuning, timings: [Timing]) -> Bool {
+  every row in 0..batch.size {
+    Separation { first, second, gap } = batch.get(row)
+    is_tuned_clear_of(before, after, timings, first, second, gap)
+      and is_tuned_clear_of(before, after, timings, second, first, gap)
+  }
+}
+
+// The antenna's job is safe whether or not the neighbor has taken its own step in that stage.
+pub spec fn is_tuned_clear_of(
+  before: Tuning,
+  after: Tuning,
+  timings: [Timing],
+  antenna: Id,
+  neighbor: Id,
+  gap: Int,
+) -> Bool {
+  if timings.get(antenna)?.job is some(stage) and after.meaning(antenna) is some(channel) {
+    not is_too_close(channel, on_air(before, after, timings, neighbor, stage - 1), gap)
+      and not is_too_close(channel, on_air(before, after, timings, neighbor, stage), gap)
+  }
+}
+
+// What an antenna is on, once it has taken its steps up to and including this stage's.
+pub spec fn on_air(
+  before: Tuning,
+  after: Tuning,
+  timings: [Timing],
+  antenna: Id,
+  stage: Int,
+) -> Int? {
+  timing = timings.get(antenna) else return before.meaning(antenna)
+  if timing.job is some(job) and job <= stage { return after.meaning(antenna) }
+  if timing.pause is some(pause) and pause <= stage { none } else { before.meaning(antenna) }
 }
