@@ -55,3 +55,35 @@ pub fn stages(change: Change) -> List<(Int?, Int?)> {
     (if is_paused[id] { first_waiter.map(stage => stage - 1) } else { none }, jobs[id])
   })
 }
+
+// Returns the work order and its summary.
+pub fn work_order(change: Change) -> (Text, Text) {
+  timings = stages(change)
+  last_stage = timings.filter_map(((_, job)) => job).max() else 0
+  var file = "", visit_count = 0
+  for stage in 1..=last_stage {
+    var visits = Map<Text, List<Text>>()
+    for id, mast in change.sample.masts {
+      (pause, job) = timings[id]
+      if pause != stage and job != stage { continue }
+      action = match (change.before[id], change.after[id]) {
+        (_, _) if pause == stage => "pauses"
+        (_, some(now)) if pause is not none => "resumes on {now}"
+        (some(was), some(now)) => "moves from {was} to {now}"
+        (none, some(now)) => "gets {now}"
+        (some(was), none) => "loses {was}"
+        (none, none) => panic("it has no job")
+      }
+
+      visits.get_or_insert(mast.site, []).push("{mast.name} {action}")
+    }
+
+    file.add("stage {stage}\n")
+    for site, work in visits { file.add("visit {site}: {work.join(", ")}\n") }
+    visit_count += visits.size
+  }
+
+  pause_count = timings.count(((pause, _)) => pause is not none)
+  counts = [last_stage.with_noun("stage"), visit_count.with_noun("visit"), "{pause_count} paused"]
+  (file + "end\n", counts.join(", "))
+}

@@ -97,7 +97,7 @@ fn add_job(edit pen: Pen, plan: Plan, antenna: Id) {
   pen.add(change(was, now))
 }
 
-fn change(was: Channel?, now: Channel?) -> Text {
+pub fn change(was: Channel?, now: Channel?) -> Text {
   match (was, now) {
     (none, none) => " has no channel"
     (none, some(after)) => " gets {after}"
