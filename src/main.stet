@@ -1,20 +1,28 @@
 // towers plan NETWORK [-o FILE] [-j N]
 // towers repair NETWORK PLAN [--drop N] [-o FILE] [-j N]
+// towers rollout NETWORK OLD NEW [--drop N] [--pause N] [-o FILE] [-j N]
 import cli
 import cores
 import io
 import system
+import ./board { Board }
 import ./lines { Mistake }
 import ./network { Network }
+import ./new_plan
 import ./old_plan { OldPlan }
 import ./output
 import ./planner
 import ./report { Report }
+import ./rollout { Rollout }
+import ./roster { Id }
+import ./rules
 import ./source
+import ./staging
+import ./work_order { WorkOrder }
 
 // Assigns radio channels to antennas, keeping each interfering pair far enough apart.
 data Options {
-  out: cli.File?,         // write the plan to this file, and not to standard output
+  out: cli.File?,         // write the plan or work order to this file, and not to standard output
   threads: ThreadCount?,  // use at most this many threads (the plan is the same for any number)
   command: Command,
 }
@@ -24,9 +32,16 @@ type Command =
   | plan(network: cli.File)
   // update a plan for a network that has changed
   | repair(network: cli.File, plan: cli.File, Repair)
+  // list the work that takes crews safely from the plan that's on the air to a new one
+  | rollout(network: cli.File, old: cli.File, new: cli.File, Consent)
 
 data Repair {
-  drop: DropLimit = DropLimit { count: 0 },  // let at most this many antennas leave the plan
+  drop: Limit = Limit { count: 0 },  // let at most this many antennas leave the plan
+}
+
+data Consent {
+  drop: Limit = Limit { count: 0 },   // let at most this many antennas be retired
+  pause: Limit = Limit { count: 0 },  // let at most this many antennas go off the air for a while
 }
 
 type ThreadCount = Int where it >= 1, "must be at least 1"
@@ -36,17 +51,18 @@ Options is cli.Cli {
 }
 
 Repair is cli.Cli { drop as "--drop N" }
+Consent is cli.Cli { drop as "--drop N", pause as "--pause N" }
 
 // Any whole number will do. One that's too large for a Size allows as much as the largest does.
-data DropLimit { count: Size }
+data Limit { count: Size }
 
-DropLimit is Shown {
+Limit is Shown {
   fn text(self) -> Text { "{@count}" }
 }
 
-DropLimit is FromText {
+Limit is FromText {
   misfit = "must be a whole number, 0 or more"
-  fn read(text: Str) -> DropLimit? { DropLimit { count: try text.bytes.parse_size_clamped() } }
+  fn read(text: Str) -> Limit? { Limit { count: try text.bytes.parse_size_clamped() } }
 }
 
 table Trouble | exit_code: u8 {
@@ -65,15 +81,39 @@ claim before output.write(report, _) {
       :repair(_, _, allowed) => any read_old_plan(_, _) returned old_plan {
         report.plan.pasts == old_plan.pasts and old_plan.removed.size <= allowed.drop.count
       }
+      :rollout(_, _, _, _) => false
     }
   }
 }
 
-claim never uses files except [files.read, output.write]
+// A work order is between the plans that were read, the new one is safe, and no more antennas are
+// retired or paused than the command line allows.
+claim before output.write_order(order, _) {
+  any cli.read<Options>(_, _, _, _, _) returned options {
+    options.command is :rollout(_, old_file, new_file, allowed)
+      and order.removed.size <= allowed.drop.count
+      and order.rollout.pause_count() <= allowed.pause.count
+      and (any read_old_plan(file, network) returned old_plan {
+        file == old_file
+          and order.roster == network.roster
+          and order.rollout.separations == network.separations
+          and order.rollout.before == old_plan.pasts
+          and order.removed == old_plan.removed
+      })
+      and (any read_old_plan(file, _) returned listed {
+        file == new_file and order.rollout.after == listed.pasts
+      })
+      and rules.is_safe(order.roster, order.rollout.separations, order.rollout.after)
+  }
+}
+
+claim never uses files except [files.read, output.write, output.write_order]
 
 fn main() -> u8 {
-  // A refused command writes no plan, so it leaves a saved one as it was.
-  claim if result is 1 | 2 { output.write never called }
+  // A refused command writes no plan or work order, so it leaves a saved one as it was.
+  claim if result is 1 | 2 {
+    output.write never called and output.write_order never called
+  }
 
   options = cli.read<Options>("towers") catch e { return cli.report(e) }
   if options.threads is some(count) { cores.at_most(count) }
@@ -89,6 +129,7 @@ fn run(options: Options) -> Text {
   match options.command {
     :plan(network) => plan(network, options.out)
     :repair(network, old_plan, allowed) => repair(network, old_plan, allowed.drop, options.out)
+    :rollout(network, from, to, allowed) => roll_out(network, from, to, allowed, options.out)
   }
 }
 
@@ -100,7 +141,7 @@ fn plan(network_file: cli.File, out: cli.File?) -> Text {
   publish(report, out)
 }
 
-fn repair(network_file: cli.File, plan_file: cli.File, limit: DropLimit, out: cli.File?) -> Text {
+fn repair(network_file: cli.File, plan_file: cli.File, limit: Limit, out: cli.File?) -> Text {
   var network = read_network(network_file, out)
   old_plan = read_old_plan(plan_file, network)
   network.drop_index()
@@ -112,12 +153,40 @@ fn repair(network_file: cli.File, plan_file: cli.File, limit: DropLimit, out: cl
   publish(report, out)
 }
 
+fn roll_out(
+  network_file: cli.File,
+  old_file: cli.File,
+  new_file: cli.File,
+  allowed: Consent,
+  out: cli.File?,
+) -> Text {
+  check_not_overwritten(old_file, out, "the old plan")
+  check_not_overwritten(new_file, out, "the new plan")
+  network = read_network(network_file, out)
+  old_plan = read_old_plan(old_file, network)
+
+  // Making a board links the neighbors, and refuses locks that clash as a repair does.
+  board = Board.new(network) catch mistake { fail bad_input(network_file, mistake) }
+  check_has_antennas(network) catch mistake { fail bad_input(network_file, mistake) }
+  listed = read_old_plan(new_file, network)
+  new_plan.check(listed, network) catch mistake { fail bad_input(new_file, mistake) }
+  check_drops(old_plan, allowed.drop) catch mistake { fail bad_input(network_file, mistake) }
+
+  (before, after) = (old_plan.pasts, listed.pasts)
+  timings = staging.timings(board.graph, before, after)
+  rollout = Rollout.checked(network.separations, before, after, timings)
+    else panic("a bug made the stages unsafe")
+  order = WorkOrder { roster: network.roster, removed: old_plan.removed, rollout }
+  check_pauses(order, allowed.pause) catch mistake { fail bad_input(new_file, mistake) }
+  output.write_order(order, out?.path()) catch e { fail unwritten("the work order", e) }
+}
+
 fn check_has_antennas(network: Network) {
   if network.roster.size() == 0 { fail Mistake { message: "the network has no antennas" } }
 }
 
 // A network has no `end` line, so the antennas that it lacks are the only sign that it's cut short.
-fn check_drops(old_plan: OldPlan, limit: DropLimit) {
+fn check_drops(old_plan: OldPlan, limit: Limit) {
   count = old_plan.removed.size
   if count <= limit.count { return }
   first = old_plan.removed.key_at(0).utf8_lossy()
@@ -127,23 +196,33 @@ fn check_drops(old_plan: OldPlan, limit: DropLimit) {
   }
 }
 
+fn check_pauses(order: WorkOrder, limit: Limit) {
+  count = order.rollout.pause_count()
+  if count <= limit.count { return }
+  first = order.rollout.timings.find_where(timing => timing.pause is not none)
+    else panic("a pause was counted")
+  fail Mistake {
+    message: "the rollout has to pause {count.with_noun("antenna")}, "
+      + "starting with {order.roster.name_text(Id(first))}. To allow that, use --pause {count}",
+  }
+}
+
 // Returns the summary.
 fn publish(report: Report, out: cli.File?) -> Text {
-  site_count = output.write(report, out?.path()) catch e {
-    fail Failure { trouble: :lost_output, message: "the plan wasn't written: {e.unquoted()}" }
-  }
-
+  site_count = output.write(report, out?.path()) catch e { fail unwritten("the plan", e) }
   report.summary(site_count)
 }
 
-fn read_network(file: cli.File, out: cli.File?) -> Network {
-  if out is some(target) {
-    is_same = io.is_same_file(file.path(), target.path()) catch e { fail unreadable(e) }
-    if is_same {
-      fail Failure { trouble: :cant_start, message: "--out would overwrite the network" }
-    }
+fn check_not_overwritten(input: cli.File, out: cli.File?, what: Str) {
+  target = out else return
+  is_same = io.is_same_file(input.path(), target.path()) catch e { fail unreadable(e) }
+  if is_same {
+    fail Failure { trouble: :cant_start, message: "--out would overwrite {what}" }
   }
+}
 
+fn read_network(file: cli.File, out: cli.File?) -> Network {
+  check_not_overwritten(file, out, "the network")
   if source.read_in_place(file.path(), Network.read) is some(network) { return network }
   text = io.read(file.path()) catch e { fail unreadable(e) }
   Network.parse(text) catch mistake { fail bad_input(file, mistake) }
@@ -160,6 +239,10 @@ fn read_old_plan(file: cli.File, network: Network) -> OldPlan {
 
 fn unreadable(error: io.Error) -> Failure {
   Failure { trouble: :cant_start, message: "{error.unquoted()}" }
+}
+
+fn unwritten(what: Str, error: io.Error) -> Failure {
+  Failure { trouble: :lost_output, message: "{what} wasn't written: {error.unquoted()}" }
 }
 
 fn bad_input(file: cli.File, mistake: Mistake) -> Failure {

@@ -1,9 +1,11 @@
-// Saves or prints a report. Its pieces are made as they're needed, so it's never all in memory.
+// Saves or prints a report or a work order. A report's pieces are made as they're needed, so it's
+// never all in memory.
 import cores
 import file_changes
 import io
 import parallel
 import ./report { Report }
+import ./work_order { WorkOrder }
 
 // Returns how many sites there are to revisit.
 pub fn write(report: Report, out: Path?) -> Int {
@@ -49,4 +51,11 @@ fn stream(report: Report, numbers: [Size], ending: [u8], out: Path?) {
 
     add(ending)
   })
+}
+
+// Returns the summary.
+pub fn write_order(order: WorkOrder, out: Path?) -> Text {
+  written = order.written()
+  io.save_or_print(out, add => add(written.text))
+  take written.summary
 }
