@@ -71,3 +71,5 @@ fn Ranking.spread(edit self, take low: Id, take high: Id, take steps: Int) {
     @places[at].rank = @rank(low) + step * spacing
   }
 }
+
+pub inline fn Ranking.prefetch(self, antenna: Id) { @places.prefetch(antenna) }
