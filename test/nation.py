@@ -1,5 +1,5 @@
 #!/usr/bin/env python3
-"""Plans a million antennas at several thread counts, adds a tower, and checks both plans.
+"""Plans a million antennas at several thread counts, adds a tower, and checks both plans and a rollout.
 
 The checks are written from the spec, and share nothing with the program.
 """
@@ -63,7 +63,8 @@ def run(*arguments, threads):
     seconds = time.monotonic() - start
     print(f"{arguments[0]} on {threads} threads: {seconds:.2f} s")
     assert seconds < 30, "a million antennas should take seconds"
-    assert done.stderr.endswith(b" to revisit\n"), "the search's own plan should pass the check"
+    ending = b" paused\n" if arguments[0] == "rollout" else b" to revisit\n"
+    assert done.stderr.endswith(ending), "the search's own plan should pass the check"
     return done.stdout.decode()
 
 
@@ -108,6 +109,25 @@ def check(network, plan):
     return tuned, sorted(line.split()[1].rstrip(":") for line in lines[len(names) : -1])
 
 
+def check_order(network, order, before, after):
+    """Checks that the steps lead to `after`, and that none is tuned while a neighbor is in its way."""
+    numbers = {name: n for n, name in enumerate(network.names)}
+    live, stage, left, tuned = list(before), 0, [None] * len(before), [0] * len(before)
+    for line in order.splitlines():
+        stage += line.startswith("stage ")
+        for step in line.partition(": ")[2].split(", ") if line.startswith("visit ") else []:
+            name, verb, *rest = step.split()
+            n = numbers[name]
+            left[n] = left[n] or stage
+            live[n], tuned[n] = (None, 0) if verb in ("pauses", "loses") else (int(rest[-1]), stage)
+    assert live == after
+
+    for a, b, gap in network.pairs():
+        for one, other in ((a, b), (b, a)):
+            if tuned[one] and before[other] is not None and abs(after[one] - before[other]) < gap:
+                assert left[other] < tuned[one], (network.names[one], network.names[other])
+
+
 def sites(antennas):
     return sorted({f"t{n // 3}" for n in antennas})
 
@@ -144,6 +164,17 @@ assert len(free) < len(added), "the tower should have too few free channels"
 assert retuned and all(n in neighbors and after[n] is not None for n in retuned)
 assert any(after[n] is not None for n in added)
 assert revisit == sites([*blocked, *retuned, *added])
+
+# The repaired plan is rolled out from channels that are drawn at random, and so often clash.
+rng = random.Random(2)
+live = [network.locks.get(n, rng.choice(before)) for n in range(COUNT)] + [None] * 3
+with open("live", "w") as file, open("repaired", "w") as target:
+    file.writelines(f"channel {name} {c}\n" for name, c in zip(network.names, live) if c is not None)
+    file.write("end\n")
+    target.write(repaired)
+assert sum(was != now for was, now in zip(live, after)) > COUNT // 2
+order = run("rollout", "net", "live", "repaired", "--pause", str(COUNT), threads=4)
+check_order(network, order, live, after)
 
 # A large file is read in parts, but a mistake still has its line's number in the whole.
 with open("net", "a") as file:

@@ -37,6 +37,13 @@ diff expected out
 cat net | expect_exit 0 "$PROGRAM" plan /dev/stdin
 diff expected out
 
+# So may a rollout's new plan, and a link doesn't let its work order overwrite an input.
+printf 'channel a 1\nend\n' > live
+cat expected | expect_exit 0 "$PROGRAM" rollout net live /dev/stdin
+expect_text out 'visit south: b gets 3'
+expect_exit 2 "$PROGRAM" rollout net live linked --out link
+diff expected linked
+
 expect_exit 1 "$PROGRAM" plan expected
 expect_text err "expected:1: expected 'antenna' or 'apart'"
 
