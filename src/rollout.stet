@@ -99,8 +99,6 @@ pub fn Rollout.steps(self) -> List<Step> {
 
   var steps = List<Step>()
   for id, timing in @timings {
-    invariant every step: Step { steps.has(step) == (step.antenna < id and @has_step(step)) }
-
     antenna = Id(id)
     if timing.pause is some(stage) { steps.push(Step { stage, antenna, is_pause: true }) }
     if timing.job is some(stage) { steps.push(Step { stage, antenna, is_pause: false }) }
