@@ -1,5 +1,5 @@
 # towers
-Assigns radio channels to a nation's cell sites, and repairs the plan locally when a tower is added.
+Assigns radio channels to a nation's cell sites, repairs the plan locally when a tower is added, and gives crews a safe order for the work.
 
     stet build -o tmp/towers
     tmp/towers plan examples/valley.net -o tmp/valley.plan
@@ -20,7 +20,7 @@ The last command prints this plan. One working antenna moves, to make room for t
     revisit pier: pier-1 gets 1
     end
 
-`-o FILE` saves the plan, all or nothing, and `-j N` uses at most N threads. A summary goes to standard error. The exit code is 0 if a plan was written, even with blocked antennas, 1 for a mistake in an input file or a repair that would drop too many antennas, 2 for a wrong command line or an unreadable file, and 3 if the plan couldn't be written. A closed pipe ends it quietly with 141.
+`-o FILE` saves the plan or work order, all or nothing, and `-j N` uses at most N threads. A summary goes to standard error. The exit code is 0 if it was written, even with blocked antennas, 1 for a mistake in an input file or for too many antennas dropped or paused, 2 for a wrong command line or an unreadable file, and 3 if the output couldn't be written. A closed pipe ends it quietly with 141.
 
 ## The network file
     antenna NAME SITE CHANNELS [locked CHANNEL]
@@ -28,13 +28,43 @@ The last command prints this plan. One working antenna moves, to make room for t
 
 CHANNELS is a list such as `1-8,12`. `apart` says that two antennas' channels must differ by at least GAP. Channels and gaps go from 0 to 4,294,967,295. Lines may be in any order, a name is one word, and `#` starts a comment.
 
+## Rolling a plan out
+Don't work down the `revisit` list, since an antenna may land too close to a neighbor that hasn't moved yet. `rollout NETWORK OLD NEW` gives a safe order from the plan that's on the air to a new one:
+
+    tmp/towers repair tmp/grown.net tmp/valley.plan -o tmp/grown.plan
+    tmp/towers rollout tmp/grown.net tmp/valley.plan tmp/grown.plan
+
+It prints this work order. Crews finish each stage before starting the next, and may do a stage's steps in any order.
+
+    stage 1
+    visit town: town-1 moves from 1 to 8
+    stage 2
+    visit pier: pier-1 gets 1
+    end
+
+A job *waits for* each neighbor whose old channel is too close to its new one, and goes in the earliest stage that allows. Antennas that the network no longer has get `retire` lines before stage 1, and need `--drop N` as in a repair.
+
+NEW may be edited by hand. It has to list each of the network's antennas once, and no other, and keep every separation, allowed channel and lock. It may leave any unlocked antenna blocked. OLD may have clashes. `-o` may name none of the three files.
+
+**Pauses.** Jobs can wait for each other in a ring, as when two neighbors swap channels. Unless another pause has already broken the ring, its last antenna in the network's order goes off the air, in the stage before the first job that waits for it:
+
+    stage 1
+    visit town: town-1 pauses
+    stage 2
+    visit hill: hill-1 moves from 1 to 2
+    stage 3
+    visit town: town-1 resumes on 1
+    end
+
+That cuts service, so `--pause N` has to allow it. Without that option, N is 0. If more than N are needed, the rollout is refused, and says how many and which is first. Each pause is the only one in some ring, so none can be left out, though a different choice of antennas might need fewer.
+
 ## Retiring a tower
 Delete its antennas and their separations from the network, and say with `--drop N` how many antennas may leave the plan. The hill has two:
 
     grep -v hill- examples/valley.net > tmp/retired.net
     tmp/towers repair tmp/retired.net tmp/valley.plan --drop 2 -o tmp/valley.plan
 
-Without `--drop`, N is 0. If the network lacks more than N of the old plan's antennas, the repair is refused, and says how many and which is first. Renaming an antenna drops its old name. `plan` and `repair` both refuse a network without any antenna, whatever the options. A refused command prints no plan, and leaves the `-o` file as it was.
+Without `--drop`, N is 0. If the network lacks more than N of the old plan's antennas, the repair is refused, and says how many and which is first. Renaming an antenna drops its old name. Every command refuses a network without any antenna, whatever the options. A refused command prints no plan, and leaves the `-o` file as it was.
 
 **That doesn't catch every damaged network.** A network has no `end` line, so one that lost only separations, or only antennas that the old plan never had, can't be told from one that was edited on purpose. It's taken as it is. `plan` has no old plan to compare with, so it can't notice lost antennas either.
 
@@ -43,6 +73,7 @@ Without `--drop`, N is 0. If the network lacks more than N of the old plan's ant
 2. **Freeing.** Later rounds move the neighbors that block a left-out antenna to other free channels (src/freeing.stet). They don't move those neighbors' neighbors, so an antenna can stay blocked where a wider reshuffle would have fitted it in.
 3. **Repair** keeps the old plan's channels, and runs those two steps on just the antennas that are new, or whose channels the network now rules out (src/planner.stet). It ends by undoing the moves that are no longer needed, and by putting back on the air any working antenna that has given way to another.
 4. **The check** holds the result to the rules before anything is written (src/plan.stet). If a bug ever made it fail, a plain method would make the plan instead, and the summary would say so (src/fallback.stet). That one moves nobody to make room, so it leaves more antennas out.
+5. **A rollout** takes the antennas in order, and pauses each that closes a ring (src/rings.stet). It then gives each job and pause its stage (src/staging.stet), and checks the stages before anything is written (src/rollout.stet). It has no fallback, so a bug that failed that check would stop it with exit code 101.
 
 ## Speed
 On four cores, a million antennas with nearly eight million separations (250 MB) take about 0.35 s and 160 MB to plan, and 0.17 s and 110 MB to repair. On one core they take 1 s and 0.4 s. To time that load:
@@ -62,8 +93,10 @@ Freeing is slow on these made-up networks, since it never gives up:
 - Antennas that all interfere with each other, and all need room made or all have to move. It grows with their cube: 0.2 s for 250, and 10 s for 1,000.
 - A blocked antenna and its blocker whose lists of channels have many ranges. It grows with their square: 10 s for 80,000.
 
+A rollout of that nation takes 0.5 s and 230 MB when 400,000 antennas change channel. When all of a million do, one ring or chain of them takes under 2 s, and a country-wide tangle of rings about 3 s. The search for rings is on one thread, and its worst case is the square of the network's size. The slowest made-up networks that were tried have only long rings: 7 s for a million antennas with neighbors drawn at random, and 11 s for a grid whose edges wrap around.
+
 ## What's proved, and what's tested
-The rules' numbers are those of NOTES.md. The claims state them in src/rules.stet and src/main.stet, and the file's text in src/plan_text.stet. Every proof is about the network and the old plan as they were read, and about runs that don't crash.
+The rules' numbers are those of NOTES.md. The claims state them in src/rules.stet and src/main.stet, and the file's text in src/plan_text.stet. Every proof is about the network and the plans as they were read, and about runs that don't crash.
 
 **Checked on every run, by a check that's proved** to accept exactly the plans that do all of this. It reads the separations, and not the search's graph.
 - Assigned channels respect every separation, each is one that its antenna is allowed, and each locked antenna is on its lock (rules 1 to 3).
@@ -71,12 +104,19 @@ The rules' numbers are those of NOTES.md. The claims state them in src/rules.ste
 - A repair retunes no locked antenna, and leaves none retuned whose old channel is free. It only retunes one whose channel the network now rules out, a neighbor of such an antenna, or a neighbor of an added one. Only the first kind can lose its channel (rules 3, 6 and 7). A channel is *ruled out* if it's no longer allowed, or is too close to a neighbor's lock or to a neighbor's old channel that's still allowed.
 - An antenna only goes off the air if its old channel is no longer allowed, or a neighbor that ruled it out is still too close to it. Each of its channels is then blocked by an antenna that's locked or was on the air, and not just by added or formerly blocked ones (rule 7).
 
+**Checked on every rollout, by checks that are proved** to accept exactly what does all of this. They read the separations, and not the graph of waits.
+- NEW lacks no antenna and has no other, and keeps every separation, allowed channel and lock.
+- In whatever order a stage's steps are done, no antenna is tuned too close to a neighbor that's on the air (rule 10). If two neighbors are ever too close, no crew has touched either yet.
+- Exactly the antennas whose channels differ have jobs, and a pause comes before its antenna's job. So after the last stage, each of the network's antennas is as NEW has it (rule 11).
+
 **Proved:**
 - If the search's plan fails that check, the fallback's passes it, unless the locks clash with each other or with the old plan.
 - The plan's text has one line for each antenna, in order. It gives the channel that was checked, or else exactly the neighbors that block the antenna, with their channels.
 - The `revisit` lines name exactly the antennas that have no channel, or after a repair, a different one than before. Each is under its site, with its old channel and its new one.
 - No plan is written for a network without antennas, and no repair is written if more antennas were found to be removed than `--drop` allows (rule 8). Finding them is only tested.
-- A command that ends with 1 or 2 hasn't started to write a plan, and nothing else edits a file (rule 9).
+- No work order is written with more pauses than `--pause` allows (rule 12), or if more antennas were found to be removed than `--drop` allows (rule 8). That each pause is needed is only tested.
+- The steps that a work order is made from are exactly the jobs and pauses that were checked, in order of their stages. Turning them into text is only tested.
+- A command that ends with 1 or 2 hasn't started to write a plan or a work order, and nothing else edits a file (rule 9).
 - Packing a batch of separations loses none, and changes no pair or gap. Putting ids in place of their names keeps every gap, uses the ids that the index gives, and refuses an antenna that's apart from itself.
 - Merging an antenna's ranges of channels adds none and drops none.
 
@@ -87,4 +127,5 @@ The rules' numbers are those of NOTES.md. The claims state them in src/rules.ste
 - **Refusing.** A repair within its `--drop` limit isn't refused, other mistakes are reported first, and the messages are right. src/main.tests cuts small networks at random lines, and test/nation.py cuts a nation.
 - **Writing** the text's pieces in order, saving them all or nothing, the order of the `revisit` lines, and the summary's counts.
 - **The search.** Its plans pass the check, so the fallback isn't needed, and it doesn't crash. It chooses exactly the channels of a plain, one-thread version of the method, on networks of up to about 300 antennas (src/plain_planner.tests). How few antennas it leaves out or retunes, and which side of a clash keeps its channel, rest on that. The check would let two neighbors of an added antenna swap channels for nothing.
+- **A rollout's choices and text.** That covers which antennas are paused and that none is needless (rule 12), that each job is as early and each pause as late as it can be, that the stages pass the check, and the `retire` and `visit` lines, summary and refusals. Work orders for up to 60 antennas, and pauses for up to 200, are compared with a plain version of the rules (src/plain_rollout.tests), and the orders are carried out with each stage shuffled. test/rollout.py and test/nation.py check the stages of a million antennas with code of their own, and the first compares 1 thread with 13.
 - **The plan is the same at any thread count** (rule 5). test/nation.py tries a million antennas on 1 to 13 threads. test/threads.py tries four networks of 21,000 antennas, which have hubs, wide bands, large gaps and long names, and repairs each after clashes, new locks and removals. Both scripts also check the plans against the rules, with code of their own.
