@@ -1,7 +1,7 @@
 # Notes
 
 ## Open questions about the spec
-None.
+- The ticket for `--skip` says that the other sites' jobs go ahead. But one that waits for a skipped antenna would be tuned too close to it, against rule 10. So it's left for later too, along with every job that waits for it in turn, and is listed under its own site. Is that what you want, or should such a skip be refused?
 
 ## Rules that must always hold
 1. Any two antennas that have channels are at least as far apart as I said they must be.
@@ -14,8 +14,9 @@ None.
 8. A repair or a rollout never drops more antennas from my plan than I allowed.
 9. A refused command leaves my saved plan or work order exactly as it was.
 10. In whatever order crews do a stage's steps, no antenna is ever tuned too close to a neighbor that's on the air at that moment.
-11. After a rollout's last stage, exactly NEW is on the air.
+11. After a rollout's last stage, NEW is on the air, except that the antennas on `later` lines are as OLD has them.
 12. No more antennas are paused than I allowed, and none needlessly.
+13. No `visit` line names a site that I skipped.
 
 Rules 4, 6 and 7 are about the plans that `plan` and `repair` make. A rollout's NEW may be edited by hand, and may retune or block any unlocked antenna.
 
@@ -33,7 +34,7 @@ Rules 4, 6 and 7 are about the plans that `plan` and `repair` make. A rollout's 
 - An old plan without its `end` line is refused, since it may have been cut short. Its `revisit` lines and blockers are ignored.
 - An antenna is *removed* if the old plan has a `channel` or `blocked` line for it, and the network doesn't declare it. Each name counts once, and a renamed antenna's old name counts. A name that's only a blocker, or only on a `revisit` line, doesn't.
 - Any other mistake in either file, including locks that clash, is reported ahead of a network without antennas, and that ahead of too many removed ones.
-- `--drop N` goes after the word `repair` or `rollout`, and `--pause N` after `rollout`. N is written in digits alone, and may be of any size. Anything else, or either option with another command, is a wrong command line.
+- `--drop N` goes after the word `repair` or `rollout`, and `--pause N` and `--skip SITE` after `rollout`. N is written in digits alone, and may be of any size. Anything else, or one of these options with another command, is a wrong command line.
 - An old plan of just `end` is accepted, and every antenna is then added.
 - If a changed network makes two old channels clash, a locked antenna keeps its own, or else the one with the higher priority does. The other is served before any added antenna.
 - If a later move makes room for a working antenna that found none, it comes before an unlocked antenna that's added or was blocked, and for its old channel, before any. An added antenna that gives way only takes a channel that's free.
@@ -42,7 +43,9 @@ Rules 4, 6 and 7 are about the plans that `plan` and `repair` make. A rollout's 
 - An antenna that the old plan lists as blocked takes a channel that has come free, but nobody is retuned for it. Delete its line to have it treated as added.
 - A repair's `--out` may name the old plan, but no `--out` may name the network. A rollout's may name none of its three files, and that's checked before any is read.
 - If a bug makes the usual search break one of the rules above, a simpler method makes a plan that keeps them. The summary warns of that, and the exit code is still 0. That method retunes nobody to make room, and settles a clash by the network's order and not by priority.
-- A rollout reports what a repair would say of NETWORK and OLD first, apart from `--drop`. Then come NEW's mistakes, then `--drop`, and then `--pause`.
+- A rollout reports what a repair would say of NETWORK and OLD first, apart from `--drop`. Then come NEW's mistakes, then a skipped site that has no antenna, then `--drop`, and then `--pause`.
 - NEW is read as an old plan is, so it needs its `end` line. It's refused for an antenna that the network lacks, then for one that it leaves out, then for a lock or a channel that isn't allowed, and then for the first separation in the network's file that it breaks.
-- A clash in OLD stays on the air until one of the two antennas has its turn. It isn't served any sooner.
+- A clash in OLD stays on the air until one of the two antennas has its turn. It isn't served any sooner, and it outlasts the rollout if neither has a job that goes ahead.
+- A job is only left for later if its site is skipped, or if it waits for a job that's left for later. A ring with one such job is left whole, and needs no pause.
+- A job goes ahead even if it only makes room for one that's left for later, and even if it's a `loses C`.
 - A removed antenna gets its `retire` line even if OLD has it blocked. If its name isn't printable UTF-8, it's written with escapes such as `\x1b`, so that it can't control a terminal.
