@@ -330,3 +330,8 @@ pub spec fn on_air(
   if timing.job is some(job) and job <= stage { return after.meaning(antenna) }
   if timing.pause is some(pause) and pause <= stage { none } else { before.meaning(antenna) }
 }
+
+// The antenna is at one of the sites that `--skip` names.
+pub spec fn is_skipped(roster: Roster, sites: [Text], antenna: Id) -> Bool {
+  antenna < roster.size() and any site in sites { site.bytes == roster.spelled_site(antenna) }
+}
