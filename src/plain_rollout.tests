@@ -34,6 +34,21 @@ pub fn waits_in(change: Change) -> List<List<Int>> {
   })
 }
 
+// Returns the change that's made by the jobs that go ahead. The others are those of the skipped
+// sites, and any that would end up too close to a neighbor.
+pub fn going_ahead(change: Change, skipped: [Text]) -> Change {
+  var after = copy change.after
+  for _ in change.sample.masts {
+    for id, mast in change.sample.masts {
+      if after[id] == change.before[id] { continue }
+      is_held = after[id] is some(channel) and not change.sample.fits(after, id, channel)
+      if is_held or skipped.has(mast.site) { after[id] = change.before[id] }
+    }
+  }
+
+  Change { ..change, after }
+}
+
 // Returns the stages of each antenna's pause and its job.
 pub fn stages(change: Change) -> List<(Int?, Int?)> {
   waits = waits_in(change)

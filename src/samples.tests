@@ -300,3 +300,9 @@ pub fn Sample.plan_file(self, tuned: [u32?], earlier: [u32?]) -> Text {
   for site, work in jobs { file.add("revisit {site}: {work.join(", ")}\n") }
   file + "end\n"
 }
+
+// One or two of the network's sites, or the same one twice.
+pub fn Change.any_sites(self, seed: u32) -> List<Text> {
+  var rng = random.stream(seed, 8)
+  List.filled_by(1 + rng.below(2), _ => copy @sample.masts[rng.below(@sample.masts.size)].site)
+}

@@ -1,8 +1,11 @@
 // Leaves out of a rollout the sites that crews can't reach.
 import parallel
+import ./graph { Graph }
 import ./lines { Mistake }
 import ./roster { Id, Roster }
 import ./rules
+import ./staging
+import ./tuning { Dial, Tuning }
 
 // Returns the antennas at these sites. Fails with the first site that has none.
 pub fn antennas_at(roster: Roster, sites: [Text]) -> List<Id> {
@@ -21,4 +24,24 @@ pub fn antennas_at(roster: Roster, sites: [Text]) -> List<Id> {
   }
 
   found
+}
+
+// Returns as much of the new plan as crews can put on the air. A skipped antenna stays as it was.
+// So does each that waits for one that stays, since its job would put the two too close.
+pub fn within_reach(neighbors: Graph, before: Tuning, wanted: Tuning, skipped: [Id]) -> Tuning {
+  claim result.size() == wanted.size()
+  claim every id in skipped { result.meaning(id) == before.meaning(id) }
+  claim every id: Id {
+    result.meaning(id) == wanted.meaning(id)
+      or (not skipped.is_empty() and result.meaning(id) == before.meaning(id))
+  }
+
+  if skipped.is_empty() { return wanted }
+  waiters = staging.find_waits(neighbors, before, wanted).reversed()
+  var reached = copy wanted
+  for id in waiters.reachable(skipped.map(id => Int(id))) {
+    reached.set(id, Dial.of(before.channel(id)))
+  }
+
+  reached
 }

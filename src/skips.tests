@@ -1,4 +1,7 @@
 import ./network { Network }
+import ./old_plan { OldPlan }
+import ./plain_rollout
+import ./samples { Change }
 
 const scattered = """
   antenna a-1 hill 1
@@ -23,4 +26,39 @@ test found_at {
   ["hill", "mill", "Hill", "ridge"] => "the network has no site named mill"
   ["hil"]                           => "the network has no site named hil"
   ["a-1"]                           => "the network has no site named a-1"
+}
+
+fn reached_in(change: Change, sites: [Text]) -> List<u32?> {
+  network = Network.parse(change.sample.file())
+  reached = within_reach(
+    Graph.new(network.roster.size(), network.separations),
+    OldPlan.parse(change.old_plan_file(), network).pasts,
+    OldPlan.parse(change.new_plan_file(), network).pasts,
+    antennas_at(network.roster, sites),
+  )
+
+  List.filled_by(reached.size(), id => reached.channel(id))
+}
+
+test "the jobs that go ahead are those that the plain method finds" (seed: u32) {
+  change = samples.any_change(seed)
+  sites = change.any_sites(seed)
+  expect reached_in(change, sites) == plain_rollout.going_ahead(change, sites).after
+  expect reached_in(change, []) == change.after
+}
+
+test "the drawn skips often hold up a job that waits for no skipped antenna itself" {
+  var indirect = 0
+  for seed in 0..100 {
+    change = samples.any_change(u32(seed))
+    sites = change.any_sites(u32(seed))
+    reached = plain_rollout.going_ahead(change, sites).after
+    is_skipped = change.sample.masts.map(mast => sites.has(mast.site))
+    for id, others in plain_rollout.waits_in(change) {
+      is_near = is_skipped[id] or others.any(other => is_skipped[other])
+      indirect += Int(reached[id] != change.after[id] and not is_near)
+    }
+  }
+
+  expect indirect >= 50
 }

@@ -12,7 +12,7 @@ pub type Stage = u32
 // When an antenna is paused, and when its job is done.
 pub data Timing { pause: Stage? = none, job: Stage? = none }
 
-// Returns each antenna's timing. No two neighbors may be too close in `after`.
+// Returns each antenna's timing. Two neighbors may only be too close in `after` if neither changes.
 pub fn timings(neighbors: Graph, before: Tuning, after: Tuning) -> List<Timing> uses nothing {
   waits = find_waits(neighbors, before, after)
   is_paused = rings.find_paused(waits)
@@ -42,7 +42,7 @@ pub fn timings(neighbors: Graph, before: Tuning, after: Tuning) -> List<Timing> 
 
 // An edge leads from each job to each neighbor whose old channel is too close to its new one. That
 // neighbor has a job too, since it isn't too close afterward.
-fn find_waits(neighbors: Graph, before: Tuning, after: Tuning) -> digraph.Graph {
+pub fn find_waits(neighbors: Graph, before: Tuning, after: Tuning) -> digraph.Graph {
   digraph.Graph.parallel_filled_by(after.size(), (edit waited_for, id) => {
     channel = after.channel(id) else return
     if before.channel(id) == channel { return }
