@@ -176,7 +176,14 @@ fn roll_out(
   timings = staging.timings(board.graph, before, after)
   rollout = Rollout.checked(network.separations, before, after, timings)
     else panic("a bug made the stages unsafe")
-  order = WorkOrder { roster: network.roster, removed: old_plan.removed, rollout }
+  order = WorkOrder {
+    roster: network.roster,
+    removed: old_plan.removed,
+    rollout,
+    wanted: after,
+    has_skips: false,
+  }
+
   check_pauses(order, allowed.pause) catch mistake { fail bad_input(new_file, mistake) }
   output.write_order(order, out?.path()) catch e { fail unwritten("the work order", e) }
 }

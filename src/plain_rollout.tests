@@ -72,7 +72,8 @@ pub fn stages(change: Change) -> List<(Int?, Int?)> {
 }
 
 // Returns the work order and its summary.
-pub fn work_order(change: Change) -> (Text, Text) {
+pub fn work_order(whole: Change, skipped: [Text]) -> (Text, Text) {
+  change = going_ahead(whole, skipped)
   timings = stages(change)
   last_stage = timings.filter_map(((_, job)) => job).max() else 0
   var file = "", visit_count = 0
@@ -84,10 +85,7 @@ pub fn work_order(change: Change) -> (Text, Text) {
       action = match (change.before[id], change.after[id]) {
         (_, _) if pause == stage => "pauses"
         (_, some(now)) if pause is not none => "resumes on {now}"
-        (some(was), some(now)) => "moves from {was} to {now}"
-        (none, some(now)) => "gets {now}"
-        (some(was), none) => "loses {was}"
-        (none, none) => panic("it has no job")
+        (was, now) => job_words(was, now)
       }
 
       visits.get_or_insert(mast.site, []).push("{mast.name} {action}")
@@ -98,7 +96,27 @@ pub fn work_order(change: Change) -> (Text, Text) {
     visit_count += visits.size
   }
 
+  var later = Map<Text, List<Text>>(), later_count = 0
+  for id, mast in change.sample.masts {
+    (was, now) = (whole.before[id], whole.after[id])
+    if was == now or timings[id].1 is not none { continue }
+    later.get_or_insert(mast.site, []).push("{mast.name} {job_words(was, now)}")
+    later_count += 1
+  }
+
+  for site, work in later { file.add("later {site}: {work.join(", ")}\n") }
+
   pause_count = timings.count(((pause, _)) => pause is not none)
   counts = [last_stage.with_noun("stage"), visit_count.with_noun("visit"), "{pause_count} paused"]
-  (file + "end\n", counts.join(", "))
+  ending = if skipped.is_empty() { "" } else { ", {later_count} left for later" }
+  (file + "end\n", counts.join(", ") + ending)
+}
+
+fn job_words(before: u32?, after: u32?) -> Text {
+  match (before, after) {
+    (some(was), some(now)) => "moves from {was} to {now}"
+    (none, some(now)) => "gets {now}"
+    (some(was), none) => "loses {was}"
+    (none, none) => panic("it has no job")
+  }
 }

@@ -1,11 +1,20 @@
-// Writes a work order: the antennas to retire, each stage's visits, and then `end`.
+// Writes a work order: the antennas to retire, each stage's visits, the jobs that are left for
+// later, and then `end`.
 import codec
 import parallel
 import ./revisits
 import ./rollout { Rollout, Step }
-import ./roster { Roster }
+import ./roster { Id, Roster }
+import ./tuning { Tuning }
 
-pub data WorkOrder { roster: read Roster, removed: read Set<List<u8>>, rollout: Rollout }
+// `wanted` is the new plan. The rollout may stop short of it if sites are skipped.
+pub data WorkOrder {
+  roster: read Roster,
+  removed: read Set<List<u8>>,
+  rollout: Rollout,
+  wanted: read Tuning,
+  has_skips: Bool,
+}
 
 // `summary` is one line, for whoever ran the command.
 pub data Written { text: List<u8>, summary: Text }
@@ -17,12 +26,25 @@ pub fn WorkOrder.written(self) -> Written uses nothing {
   steps = @rollout.steps()
   stages = parallel.map(steps.chunks_by(step => step.stage), stage => @stage_lines(stage))
   for stage in stages { text.extend(stage.text) }
+
+  later = @left_for_later()
+  _ = @add_site_lines(edit text, "later ", later, id => id, id => @undone_job(id))
   text.extend("end\n")
 
   visit_count = stages.sum(stage => stage.visit_count)
   summary = "{stages.size.with_noun("stage")}, {visit_count.with_noun("visit")}, "
     + "{@rollout.pause_count().with_commas()} paused"
+    + if @has_skips { ", {later.size.with_commas()} left for later" } else { "" }
   Written { text, summary }
+}
+
+// They're in the network's order.
+fn WorkOrder.left_for_later(self) -> List<Id> {
+  claim every id: Id {
+    result.has(id) == (@rollout.after.meaning(id) != @wanted.meaning(id))
+  }
+
+  @rollout.after.changed_from(@wanted)
 }
 
 // A removed antenna's name comes from the old plan alone, where any bytes are accepted.
@@ -37,21 +59,35 @@ fn printable(name: [u8]) -> Text {
 data StageLines { text: List<u8>, visit_count: Int }
 
 fn WorkOrder.stage_lines(self, steps: [Step]) -> StageLines {
-  visits = steps.group_by(step => @roster.site_bytes(step.antenna))
   var text = "stage {steps[0].stage}\n".into_bytes()
-  for site, work in visits {
-    text.extend("visit ")
+  visit_count =
+    @add_site_lines(edit text, "visit ", steps, step => step.antenna, step => @action(step))
+  StageLines { text, visit_count }
+}
+
+// Adds a line for each site that has any of this work, and returns how many that is.
+fn WorkOrder.add_site_lines<T: Copy>(
+  self,
+  edit text: List<u8>,
+  opening: Str,
+  work: [T],
+  antenna_of: fn(T) -> Id,
+  action_of: fn(T) -> Text,
+) -> Int {
+  sites = work.group_by(item => @roster.site_bytes(antenna_of(item)))
+  for site, items in sites {
+    text.extend(opening)
     text.extend(site)
-    for at, step in work {
+    for at, item in items {
       text.extend(if at == 0 { ": " } else { ", " })
-      text.extend(@roster.name_text(step.antenna))
-      text.extend(@action(step))
+      text.extend(@roster.name_text(antenna_of(item)))
+      text.extend(action_of(item))
     }
 
     text.push('\n')
   }
 
-  StageLines { text, visit_count: visits.size }
+  sites.size
 }
 
 fn WorkOrder.action(self, step: Step) -> Text {
@@ -62,4 +98,8 @@ fn WorkOrder.action(self, step: Step) -> Text {
   }
 
   revisits.change(@rollout.before.channel(step.antenna), now)
+}
+
+fn WorkOrder.undone_job(self, antenna: Id) -> Text {
+  revisits.change(@rollout.before.channel(antenna), @wanted.channel(antenna))
 }

@@ -3,33 +3,38 @@ import ./graph { Graph }
 import ./network { Network }
 import ./old_plan { OldPlan }
 import ./plain_rollout
-import ./samples
+import ./samples { Change }
+import ./skips
 import ./staging
 
-fn order_for(network_file: Str, old_file: [u8], new_file: Str) -> (Text, Text) {
+fn order_for(network_file: Str, old_file: [u8], new_file: Str, sites: [Text] = []) -> (Text, Text) {
   network = Network.parse(network_file)
-  old_plan = OldPlan.parse(old_file, network)
-  after = OldPlan.parse(new_file, network).pasts
+  OldPlan { pasts: before, removed } = OldPlan.parse(old_file, network)
+  wanted = OldPlan.parse(new_file, network).pasts
   neighbors = Graph.new(network.roster.size(), network.separations)
-  timings = staging.timings(neighbors, old_plan.pasts, after)
-  rollout = Rollout.checked(network.separations, old_plan.pasts, after, timings)
+  after = skips.within_reach(neighbors, before, wanted, skips.antennas_at(network.roster, sites))
+  timings = staging.timings(neighbors, before, after)
+  rollout = Rollout.checked(network.separations, before, after, timings)
     else panic("the stages failed the check")
-  written = WorkOrder { roster: network.roster, removed: old_plan.removed, rollout }.written()
+  has_skips = not sites.is_empty()
+  written = WorkOrder { roster: network.roster, removed, rollout, wanted, has_skips }.written()
   (written.text.utf8_lossy(), copy written.summary)
+}
+
+fn order_of(change: Change, sites: [Text]) -> (Text, Text) {
+  order_for(change.sample.file(), change.old_plan_file(), change.new_plan_file(), sites)
 }
 
 test "a work order is the one that the plain method gives" (seed: u32) {
   change = samples.any_change(seed)
-  expect order_for(change.sample.file(), change.old_plan_file(), change.new_plan_file())
-    == plain_rollout.work_order(change)
+  expect order_of(change, []) == plain_rollout.work_order(change, [])
+  sites = change.any_sites(seed)
+  expect order_of(change, sites) == plain_rollout.work_order(change, sites)
 }
 
-// This goes by the text alone, and knows nothing of waits or rings.
-test "crews that take each stage's steps in any order cause no clash, and reach the new plan" (
-  seed: u32,
-) {
-  change = samples.any_change(seed)
-  (text, _) = order_for(change.sample.file(), change.old_plan_file(), change.new_plan_file())
+// Returns what's on the air afterward. This goes by the text alone, and knows nothing of waits or
+// rings.
+fn carry_out(text: Str, change: Change, seed: u32) -> List<u32?> {
   var rng = random.new(seed), live = copy change.before, steps = List<Text>()
   for line in text.lines() {
     if line.starts_with("visit ") and line.cut_text(": ") is (_, some(work)) {
@@ -51,7 +56,31 @@ test "crews that take each stage's steps in any order cause no clash, and reach 
     steps.clear()
   }
 
-  expect live == change.after
+  live
+}
+
+test "crews that take each stage's steps in any order cause no clash, and reach the new plan" (
+  seed: u32,
+) {
+  change = samples.any_change(seed)
+  expect carry_out(order_of(change, []).0, change, seed) == change.after
+}
+
+test "crews that skip sites cause no clash, and a second rollout does the rest" (seed: u32) {
+  change = samples.any_change(seed)
+  sites = change.any_sites(seed)
+  (text, _) = order_of(change, sites)
+  expect not sites.any(site => text.contains("\nvisit {site}:"))
+
+  live = carry_out(text, change, seed)
+  later = text.lines().filter(line => line.starts_with("later "))
+  for id, mast in change.sample.masts {
+    is_later = later.any(line => line.contains(" {mast.name} "))
+    expect live[id] == if is_later { change.before[id] } else { change.after[id] }
+  }
+
+  rest = Change { ..change, before: live }
+  expect carry_out(order_of(rest, []).0, rest, seed) == change.after
 }
 
 test "with nothing to do, a work order is just its end line" {
