@@ -1,6 +1,6 @@
 // towers plan NETWORK [-o FILE] [-j N]
 // towers repair NETWORK PLAN [--drop N] [-o FILE] [-j N]
-// towers rollout NETWORK OLD NEW [--drop N] [--pause N] [-o FILE] [-j N]
+// towers rollout NETWORK OLD NEW [--drop N] [--pause N] [--skip SITE]... [-o FILE] [-j N]
 import cli
 import cores
 import io
@@ -16,6 +16,7 @@ import ./report { Report }
 import ./rollout { Rollout }
 import ./roster { Id }
 import ./rules
+import ./skips
 import ./source
 import ./staging
 import ./work_order { WorkOrder }
@@ -40,8 +41,9 @@ data Repair {
 }
 
 data Consent {
-  drop: Limit = Limit { count: 0 },   // let at most this many antennas be retired
+  drop: Limit = Limit { count: 0 },  // let at most this many antennas be retired
   pause: Limit = Limit { count: 0 },  // let at most this many antennas go off the air for a while
+  skip: List<Text>,  // leave this site's jobs, and those that wait for them, for later
 }
 
 type ThreadCount = Int where it >= 1, "must be at least 1"
@@ -51,7 +53,10 @@ Options is cli.Cli {
 }
 
 Repair is cli.Cli { drop as "--drop N" }
-Consent is cli.Cli { drop as "--drop N", pause as "--pause N" }
+
+Consent is cli.Cli {
+  drop as "--drop N", pause as "--pause N", skip as "--skip SITE"
+}
 
 // Any whole number will do. One that's too large for a Size allows as much as the largest does.
 data Limit { count: Size }
@@ -87,7 +92,8 @@ claim before output.write(report, _) {
 }
 
 // A work order is between the plans that were read, the new one is safe, and no more antennas are
-// retired or paused than the command line allows.
+// retired or paused than the command line allows. No step is at a skipped site, and the stages only
+// stop short of the new plan if one is skipped.
 claim before output.write_order(order, _) {
   any cli.read<Options>(_, _, _, _, _) returned options {
     options.command is :rollout(_, old_file, new_file, allowed)
@@ -101,9 +107,14 @@ claim before output.write_order(order, _) {
           and order.removed == old_plan.removed
       })
       and (any read_old_plan(file, _) returned listed {
-        file == new_file and order.rollout.after == listed.pasts
+        file == new_file and order.wanted == listed.pasts
       })
-      and rules.is_safe(order.roster, order.rollout.separations, order.rollout.after)
+      and rules.is_safe(order.roster, order.rollout.separations, order.wanted)
+      and rules.keeps_away(order.roster, allowed.skip, order.rollout.timings)
+      and order.has_skips == not allowed.skip.is_empty()
+      and rules.is_on_the_way(
+        order.rollout.before, order.rollout.after, order.wanted, order.has_skips,
+      )
   }
 }
 
@@ -170,18 +181,24 @@ fn roll_out(
   check_has_antennas(network) catch mistake { fail bad_input(network_file, mistake) }
   listed = read_old_plan(new_file, network)
   new_plan.check(listed, network) catch mistake { fail bad_input(new_file, mistake) }
+  skipped = skips.antennas_at(network.roster, allowed.skip) catch mistake {
+    fail bad_input(network_file, mistake)
+  }
+
   check_drops(old_plan, allowed.drop) catch mistake { fail bad_input(network_file, mistake) }
 
-  (before, after) = (old_plan.pasts, listed.pasts)
+  (before, wanted) = (old_plan.pasts, listed.pasts)
+  after = skips.within_reach(board.graph, before, wanted, skipped)
   timings = staging.timings(board.graph, before, after)
   rollout = Rollout.checked(network.separations, before, after, timings)
     else panic("a bug made the stages unsafe")
+  has_skips = not allowed.skip.is_empty()
   order = WorkOrder {
     roster: network.roster,
     removed: old_plan.removed,
     rollout,
-    wanted: after,
-    has_skips: false,
+    wanted,
+    has_skips,
   }
 
   check_pauses(order, allowed.pause) catch mistake { fail bad_input(new_file, mistake) }

@@ -7,6 +7,7 @@ import ./separations { Batch, Separation }
 import ./staging { Stage, Timing }
 import ./tuning { Tuning }
 
+// `after` is the new plan, or as much of it as can be reached if sites are skipped.
 pub type Rollout {
   pub readonly separations: [Batch],
   pub readonly before: read Tuning,
@@ -128,7 +129,7 @@ pub proof fn crews_never_cause_a_clash(rollout: Rollout, link: Separation, own: 
   }
 }
 
-// The work starts from the old plan, and once no step is left, exactly the new one is on the air.
+// The work starts from the old plan, and once no step is left, exactly `after` is on the air.
 pub proof fn no_work_is_left_over(rollout: Rollout, antenna: Id, last_stage: Int) {
   require antenna < rollout.after.size()
   require every step: Step {

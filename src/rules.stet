@@ -271,7 +271,7 @@ pub spec fn locks_conflict(roster: Roster, separations: [Batch], pasts: read Tun
   }
 }
 
-// Rules 10 and 11, for a rollout from `before` to `after`.
+// Rules 10 and 11, for stages that lead from `before` to `after`.
 pub spec fn is_safe_order(
   separations: [Batch],
   before: Tuning,
@@ -334,4 +334,19 @@ pub spec fn on_air(
 // The antenna is at one of the sites that `--skip` names.
 pub spec fn is_skipped(roster: Roster, sites: [Text], antenna: Id) -> Bool {
   antenna < roster.size() and any site in sites { site.bytes == roster.spelled_site(antenna) }
+}
+
+// Rule 13: no antenna at a skipped site has a pause or a job.
+pub spec fn keeps_away(roster: Roster, sites: [Text], timings: [Timing]) -> Bool {
+  every antenna: Id {
+    if is_skipped(roster, sites, antenna) { timings.get(antenna) == Timing {} }
+  }
+}
+
+// Rule 11: each antenna ends up as the new plan has it, or with `--skip`, as the old one does.
+pub spec fn is_on_the_way(before: Tuning, after: Tuning, wanted: Tuning, has_skips: Bool) -> Bool {
+  every antenna: Id {
+    after.meaning(antenna) == wanted.meaning(antenna)
+      or (has_skips and after.meaning(antenna) == before.meaning(antenna))
+  }
 }

@@ -31,10 +31,7 @@ pub fn antennas_at(roster: Roster, sites: [Text]) -> List<Id> {
 pub fn within_reach(neighbors: Graph, before: Tuning, wanted: Tuning, skipped: [Id]) -> Tuning {
   claim result.size() == wanted.size()
   claim every id in skipped { result.meaning(id) == before.meaning(id) }
-  claim every id: Id {
-    result.meaning(id) == wanted.meaning(id)
-      or (not skipped.is_empty() and result.meaning(id) == before.meaning(id))
-  }
+  claim rules.is_on_the_way(before, result, wanted, not skipped.is_empty())
 
   if skipped.is_empty() { return wanted }
   waiters = staging.find_waits(neighbors, before, wanted).reversed()
