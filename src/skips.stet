@@ -36,6 +36,8 @@ pub fn within_reach(neighbors: Graph, before: Tuning, wanted: Tuning, skipped: [
   if skipped.is_empty() { return wanted }
   waiters = staging.find_waits(neighbors, before, wanted).reversed()
   var reached = copy wanted
+
+  // allow(slow-guard): it passes over the skipped antennas just once.
   for id in waiters.reachable(skipped.map(id => Int(id))) {
     reached.set(id, Dial.of(before.channel(id)))
   }

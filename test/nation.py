@@ -64,6 +64,8 @@ def run(*arguments, threads):
     print(f"{arguments[0]} on {threads} threads: {seconds:.2f} s")
     assert seconds < 30, "a million antennas should take seconds"
     ending = b" paused\n" if arguments[0] == "rollout" else b" to revisit\n"
+    if "--skip" in arguments:
+        ending = b" left for later\n"
     assert done.stderr.endswith(ending), "the search's own plan should pass the check"
     return done.stdout.decode()
 
@@ -128,6 +130,23 @@ def check_order(network, order, before, after):
                 assert left[other] < tuned[one], (network.names[one], network.names[other])
 
 
+def held_up(network, before, after, skipped):
+    """Returns the antennas whose jobs are at these sites, or wait for one that's held up."""
+    waiters = {}
+    for a, b, gap in network.pairs():
+        for one, other in ((a, b), (b, a)):
+            is_tuned = after[one] not in (None, before[one])
+            if is_tuned and before[other] is not None and abs(after[one] - before[other]) < gap:
+                waiters.setdefault(other, []).append(one)
+    found = [n for site in skipped for n in range(3 * site, 3 * site + 3) if before[n] != after[n]]
+    held = set(found)
+    for n in found:
+        fresh = set(waiters.get(n, [])) - held
+        held |= fresh
+        found.extend(fresh)
+    return held
+
+
 def sites(antennas):
     return sorted({f"t{n // 3}" for n in antennas})
 
@@ -175,6 +194,17 @@ with open("live", "w") as file, open("repaired", "w") as target:
 assert sum(was != now for was, now in zip(live, after)) > COUNT // 2
 order = run("rollout", "net", "live", "repaired", "--pause", str(COUNT), threads=4)
 check_order(network, order, live, after)
+
+# Crews can't reach some of the sites, which holds up jobs at others.
+skipped = rng.sample(range(COUNT // 3), 2000)
+options = [word for site in skipped for word in ("--skip", f"t{site}")]
+order = run("rollout", "net", "live", "repaired", "--pause", str(COUNT), *options, threads=4)
+held = held_up(network, live, after, skipped)
+assert len(held) > 3 * len(skipped)
+later = [line.partition(": ")[2] for line in order.splitlines() if line.startswith("later ")]
+named = [job.split()[0] for jobs in later for job in jobs.split(", ")]
+assert named == [network.names[n] for n in sorted(held)]
+check_order(network, order, live, [live[n] if n in held else now for n, now in enumerate(after)])
 
 # A large file is read in parts, but a mistake still has its line's number in the whole.
 with open("net", "a") as file:

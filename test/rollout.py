@@ -75,6 +75,14 @@ done = run("--pause", "1")
 assert done.stderr == "towers: 1,000,000 stages, 1,000,000 visits, 1 paused\n"
 assert paused_in(done, ring) == [order[-1]]
 
+# One skipped site holds up that whole ring, which then needs no pause.
+done = run("--skip", "s7")
+assert done.stderr == "towers: 0 stages, 0 visits, 0 paused, 999,999 left for later\n"
+later = {}
+for n in order:
+    later.setdefault(n // 3, []).append(f"{n} moves from {n % 3} to {(n + 1) % 3}")
+assert done.stdout == "".join(f"later s{site}: {', '.join(jobs)}\n" for site, jobs in later.items()) + "end\n"
+
 # Half of the antennas form a chain, and each of the rest closes a ring with a long stretch of it.
 half = 499_998
 fan = [(n, n + 1) for n in range(half - 1)]
