@@ -20,7 +20,7 @@ The last command prints this plan. One working antenna moves, to make room for t
     revisit pier: pier-1 gets 1
     end
 
-`-o FILE` saves the plan or work order, all or nothing, and `-j N` uses at most N threads. A summary goes to standard error. The exit code is 0 if it was written, even with blocked antennas, 1 for a mistake in an input file or for too many antennas dropped or paused, 2 for a wrong command line or an unreadable file, and 3 if the output couldn't be written. A closed pipe ends it quietly with 141.
+`-o FILE` saves the plan or work order, all or nothing, and `-j N` uses at most N threads. A summary goes to standard error. The exit code is 0 if it was written, even with blocked antennas, 1 for a mistake in an input file, an unknown site to skip or too many antennas dropped or paused, 2 for a wrong command line or an unreadable file, and 3 if the output couldn't be written. A closed pipe ends it quietly with 141.
 
 ## The network file
     antenna NAME SITE CHANNELS [locked CHANNEL]
@@ -58,6 +58,33 @@ NEW may be edited by hand. It has to list each of the network's antennas once, a
 
 That cuts service, so `--pause N` has to allow it. Without that option, N is 0. If more than N are needed, the rollout is refused, and says how many and which is first. Each pause is the only one in some ring, so none can be left out, though a different choice of antennas might need fewer.
 
+## Skipping a site
+If crews can't reach a site, leave it out with `--skip SITE`, once for each site:
+
+    tmp/towers rollout tmp/grown.net tmp/valley.plan tmp/grown.plan --skip pier -o tmp/first.order
+
+It gets no visit, and its antennas stay as OLD has them. The summary counts the jobs that are left undone, and they're listed after the last stage:
+
+    stage 1
+    visit town: town-1 moves from 1 to 8
+    later pier: pier-1 gets 1
+    end
+
+**A skip can hold up other sites.** A job that waits for one that's left for later is left too, since it would put the two antennas too close. So `--skip town` would leave both of those jobs. Only the jobs that go ahead are given stages and pauses. A clash in OLD stays on the air if neither antenna's job goes ahead.
+
+A SITE where the network has no antenna is refused. `retire` lines stay, even for an antenna that stood at a skipped site, since the network no longer says where it was.
+
+**Once the site is open,** roll out the rest from what's then on the air. That's NEW, but with OLD's lines for the antennas on `later` lines. Don't start from OLD again, which would repeat the jobs and pauses that are done.
+
+    awk -f examples/on_air.awk tmp/first.order tmp/valley.plan tmp/grown.plan > tmp/live.plan
+    tmp/towers rollout tmp/grown.net tmp/live.plan tmp/grown.plan
+
+That prints what's left:
+
+    stage 1
+    visit pier: pier-1 gets 1
+    end
+
 ## Retiring a tower
 Delete its antennas and their separations from the network, and say with `--drop N` how many antennas may leave the plan. The hill has two:
 
@@ -73,7 +100,7 @@ Without `--drop`, N is 0. If the network lacks more than N of the old plan's ant
 2. **Freeing.** Later rounds move the neighbors that block a left-out antenna to other free channels (src/freeing.stet). They don't move those neighbors' neighbors, so an antenna can stay blocked where a wider reshuffle would have fitted it in.
 3. **Repair** keeps the old plan's channels, and runs those two steps on just the antennas that are new, or whose channels the network now rules out (src/planner.stet). It ends by undoing the moves that are no longer needed, and by putting back on the air any working antenna that has given way to another.
 4. **The check** holds the result to the rules before anything is written (src/plan.stet). If a bug ever made it fail, a plain method would make the plan instead, and the summary would say so (src/fallback.stet). That one moves nobody to make room, so it leaves more antennas out.
-5. **A rollout** takes the antennas in order, and pauses each that closes a ring (src/rings.stet). It then gives each job and pause its stage (src/staging.stet), and checks the stages before anything is written (src/rollout.stet). It has no fallback, so a bug that failed that check would stop it with exit code 101.
+5. **A rollout** first sets aside the jobs that a skip holds up (src/skips.stet). It takes the antennas in order, and pauses each that closes a ring (src/rings.stet). It then gives each job and pause its stage (src/staging.stet), and checks the stages before anything is written (src/rollout.stet). It has no fallback, so a bug that failed that check would stop it with exit code 101.
 
 ## Speed
 On four cores, a million antennas with nearly eight million separations (250 MB) take about 0.35 s and 160 MB to plan, and 0.17 s and 110 MB to repair. On one core they take 1 s and 0.4 s. To time that load:
@@ -107,7 +134,7 @@ The rules' numbers are those of NOTES.md. The claims state them in src/rules.ste
 **Checked on every rollout, by checks that are proved** to accept exactly what does all of this. They read the separations, and not the graph of waits.
 - NEW lacks no antenna and has no other, and keeps every separation, allowed channel and lock.
 - In whatever order a stage's steps are done, no antenna is tuned too close to a neighbor that's on the air (rule 10). If two neighbors are ever too close, no crew has touched either yet.
-- Exactly the antennas whose channels differ have jobs, and a pause comes before its antenna's job. So after the last stage, each of the network's antennas is as NEW has it (rule 11).
+- Exactly the antennas whose channels differ have jobs in the stages, apart from those left for later, and a pause comes before its antenna's job.
 
 **Proved:**
 - If the search's plan fails that check, the fallback's passes it, unless the locks clash with each other or with the old plan.
@@ -115,6 +142,8 @@ The rules' numbers are those of NOTES.md. The claims state them in src/rules.ste
 - The `revisit` lines name exactly the antennas that have no channel, or after a repair, a different one than before. Each is under its site, with its old channel and its new one.
 - No plan is written for a network without antennas, and no repair is written if more antennas were found to be removed than `--drop` allows (rule 8). Finding them is only tested.
 - No work order is written with more pauses than `--pause` allows (rule 12), or if more antennas were found to be removed than `--drop` allows (rule 8). That each pause is needed is only tested.
+- After the last stage, each of the network's antennas is as NEW has it, except for exactly those that the `later` lines are made from, which are as OLD has them. Without `--skip` there are none (rule 11).
+- No antenna at a skipped site has a job or a pause in any stage (rule 13). That the other sites' jobs go ahead wherever they can is only tested.
 - The steps that a work order is made from are exactly the jobs and pauses that were checked, in order of their stages. Turning them into text is only tested.
 - A command that ends with 1 or 2 hasn't started to write a plan or a work order, and nothing else edits a file (rule 9).
 - Packing a batch of separations loses none, and changes no pair or gap. Putting ids in place of their names keeps every gap, uses the ids that the index gives, and refuses an antenna that's apart from itself.
@@ -127,5 +156,5 @@ The rules' numbers are those of NOTES.md. The claims state them in src/rules.ste
 - **Refusing.** A repair within its `--drop` limit isn't refused, other mistakes are reported first, and the messages are right. src/main.tests cuts small networks at random lines, and test/nation.py cuts a nation.
 - **Writing** the text's pieces in order, saving them all or nothing, the order of the `revisit` lines, and the summary's counts.
 - **The search.** Its plans pass the check, so the fallback isn't needed, and it doesn't crash. It chooses exactly the channels of a plain, one-thread version of the method, on networks of up to about 300 antennas (src/plain_planner.tests). How few antennas it leaves out or retunes, and which side of a clash keeps its channel, rest on that. The check would let two neighbors of an added antenna swap channels for nothing.
-- **A rollout's choices and text.** That covers which antennas are paused and that none is needless (rule 12), that each job is as early and each pause as late as it can be, that the stages pass the check, and the `retire` and `visit` lines, summary and refusals. Work orders for up to 60 antennas, and pauses for up to 200, are compared with a plain version of the rules (src/plain_rollout.tests), and the orders are carried out with each stage shuffled. test/rollout.py and test/nation.py check the stages of a million antennas with code of their own, and the first compares 1 thread with 13.
+- **A rollout's choices and text.** That covers which antennas are paused and that none is needless (rule 12), that each job is as early and each pause as late as it can be, that a skip holds up no more jobs than it has to, that the stages pass the check, and the `retire`, `visit` and `later` lines, summary and refusals. Work orders for up to 60 antennas, and pauses for up to 200, are compared with a plain version of the rules (src/plain_rollout.tests), and the orders are carried out with each stage shuffled. After a skip, so is a second rollout of the rest. test/rollout.py and test/nation.py check the stages of a million antennas with code of their own, with and without skips, and the first compares 1 thread with 13.
 - **The plan is the same at any thread count** (rule 5). test/nation.py tries a million antennas on 1 to 13 threads. test/threads.py tries four networks of 21,000 antennas, which have hubs, wide bands, large gaps and long names, and repairs each after clashes, new locks and removals. Both scripts also check the plans against the rules, with code of their own.

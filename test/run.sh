@@ -44,6 +44,22 @@ expect_text out 'visit south: b gets 3'
 expect_exit 2 "$PROGRAM" rollout net live linked --out link
 diff expected linked
 
+# The README's way to roll out the rest after a skip. c waits for b, and d's job goes ahead.
+printf 'antenna %s 1-9\n' 'a hill' 'b hill' 'moves hill' 'c town' 'd town' > sites
+echo 'apart b c 1' >> sites
+printf '\357\273\277channel a 1\r\n channel b 2 # note\nchannel c 3\nchannel d 4\nblocked gone\nend\n' > old
+printf 'blocked a\r\nchannel b 5\nchannel moves 6\nchannel c 2\nchannel d 7\nend\n' > new
+expect_exit 0 "$PROGRAM" rollout sites old new --skip hill --drop 1 --out first
+awk -f "$(dirname "$0")/../examples/on_air.awk" first old new > live
+expect_exit 0 "$PROGRAM" rollout sites live new
+diff - out << 'END'
+stage 1
+visit hill: a loses 1, b moves from 2 to 5, moves gets 6
+stage 2
+visit town: c moves from 3 to 2
+end
+END
+
 expect_exit 1 "$PROGRAM" plan expected
 expect_text err "expected:1: expected 'antenna' or 'apart'"
 
