@@ -123,36 +123,37 @@ Freeing is slow on these made-up networks, since it never gives up:
 A rollout of that nation takes 0.5 s and 230 MB when 400,000 antennas change channel. When all of a million do, one ring or chain of them takes under 2 s, and a country-wide tangle of rings about 3 s. The search for rings is on one thread, and its worst case is the square of the network's size. The slowest made-up networks that were tried have only long rings: 7 s for a million antennas with neighbors drawn at random, and 11 s for a grid whose edges wrap around.
 
 ## What's proved, and what's tested
-The rules' numbers are those of NOTES.md. The claims state them in src/rules.stet and src/main.stet, and the file's text in src/plan_text.stet. Every proof is about the network and the plans as they were read, and about runs that don't crash.
+The rules' numbers are those of NOTES.md. The claims state them in src/rules.stet and src/main.stet, and the file's text in src/plan_text.stet. Every proof is about the command line, the network and the plans as they were read, and about runs that don't crash. The proofs take the old plan to be what's on the air, and say nothing of examples/on_air.awk, which makes that plan after a skip.
 
-**Checked on every run, by a check that's proved** to accept exactly the plans that do all of this. It reads the separations, and not the search's graph.
+**Checked on every `plan` and `repair`, by a check that's proved** to accept exactly the plans that do all of this:
 - Assigned channels respect every separation, each is one that its antenna is allowed, and each locked antenna is on its lock (rules 1 to 3).
 - An antenna has no channel only if every one of its channels is blocked (rule 4).
 - A repair retunes no locked antenna, and leaves none retuned whose old channel is free. It only retunes one whose channel the network now rules out, a neighbor of such an antenna, or a neighbor of an added one. Only the first kind can lose its channel (rules 3, 6 and 7). A channel is *ruled out* if it's no longer allowed, or is too close to a neighbor's lock or to a neighbor's old channel that's still allowed.
 - An antenna only goes off the air if its old channel is no longer allowed, or a neighbor that ruled it out is still too close to it. Each of its channels is then blocked by an antenna that's locked or was on the air, and not just by added or formerly blocked ones (rule 7).
 
-**Checked on every rollout, by checks that are proved** to accept exactly what does all of this. They read the separations, and not the graph of waits.
-- NEW lacks no antenna and has no other, and keeps every separation, allowed channel and lock.
-- In whatever order a stage's steps are done, no antenna is tuned too close to a neighbor that's on the air (rule 10). If two neighbors are ever too close, no crew has touched either yet.
+**Checked on every rollout, by checks that are proved** to accept exactly what does all of this:
+- NEW lists each of the network's antennas and no other, and keeps every separation, allowed channel and lock.
+- In whatever order a stage's steps are done, no antenna is tuned too close to a neighbor that's on the air (rule 10). If two neighbors are ever too close, they were so in OLD, and no crew has touched either.
 - Exactly the antennas whose channels differ have jobs in the stages, apart from those left for later, and a pause comes before its antenna's job.
 
+**Rules 10, 11 and 13 don't cover retired antennas,** since the network no longer has them. They're taken to be off before stage 1. If one is still on the air, as at a skipped site, a neighbor may be tuned too close to it.
+
 **Proved:**
-- If the search's plan fails that check, the fallback's passes it, unless the locks clash with each other or with the old plan.
+- If the usual search's plan fails its check, the fallback's plan passes it, unless the locks clash with each other or with the old plan.
 - The plan's text has one line for each antenna, in order. It gives the channel that was checked, or else exactly the neighbors that block the antenna, with their channels.
 - The `revisit` lines name exactly the antennas that have no channel, or after a repair, a different one than before. Each is under its site, with its old channel and its new one.
 - No plan is written for a network without antennas, and no repair is written if more antennas were found to be removed than `--drop` allows (rule 8). Finding them is only tested.
-- No work order is written with more pauses than `--pause` allows (rule 12), or if more antennas were found to be removed than `--drop` allows (rule 8). That each pause is needed is only tested.
-- After the last stage, each of the network's antennas is as NEW has it, except for exactly those that the `later` lines are made from, which are as OLD has them. Without `--skip` there are none (rule 11).
+- No work order is written with more pauses than `--pause` allows (rule 12), or if more antennas were found to be removed than `--drop` allows (rule 8). That each pause is needed is only tested. `--pause` doesn't limit the antennas that lose their channels because NEW has them blocked.
+- After the last stage, each antenna is as NEW has it, except for those left for later, which are as OLD has them. Without `--skip`, none is left (rule 11).
 - No antenna at a skipped site has a job or a pause in any stage (rule 13). That the other sites' jobs go ahead wherever they can is only tested.
-- The steps that a work order is made from are exactly the jobs and pauses that were checked, in order of their stages. Turning them into text is only tested.
+- A work order is made from exactly the jobs and pauses that were checked, in order of their stages, and the jobs left for later. Turning them into `visit` and `later` lines is only tested.
 - A command that ends with 1 or 2 hasn't started to write a plan or a work order, and nothing else edits a file (rule 9).
-- Packing a batch of separations loses none, and changes no pair or gap. Putting ids in place of their names keeps every gap, uses the ids that the index gives, and refuses an antenna that's apart from itself.
-- Merging an antenna's ranges of channels adds none and drops none.
+- Three small steps of reading a network are right. Packing separations to save memory loses and changes none. Looking up their antennas keeps every gap, and refuses an antenna that's apart from itself. Merging ranges such as `1-5,3-8` adds no channel and drops none. The rest of reading is only tested.
 
-**Enforced by the compiler:** planning and making the text use no port, so they can't ask for the number of threads, the time or a random number, and their threads can't edit the same data.
+**Enforced by the compiler:** planning and making the text can't ask for the number of threads, the time or a random number, and their threads can't edit the same data.
 
 **Only tested:**
-- **Reading.** That covers turning lines into antennas, batches of separations, old channels and removed antennas' names, the index of names, and that an antenna is printed under its own name and site. The check can't see a slip there. The readers are compared with a plain one on tidy, untidy and damaged files (src/plain_reader.tests), and refuse exactly the files in which proofreading finds a mistake. An old plan that has a locked antenna off its lock is one of those.
+- **Reading.** That covers turning lines into antennas, separations, old channels and removed antennas, finding an antenna by its name, and printing it under its own name and site. The checks can't see a slip there. The readers are compared with a plain one on tidy, untidy and damaged files (src/plain_reader.tests), and refuse exactly the files in which proofreading finds a mistake. An old plan that has a locked antenna off its lock is one of those.
 - **Refusing.** A repair within its `--drop` limit isn't refused, other mistakes are reported first, and the messages are right. src/main.tests cuts small networks at random lines, and test/nation.py cuts a nation.
 - **Writing** the text's pieces in order, saving them all or nothing, the order of the `revisit` lines, and the summary's counts.
 - **The search.** Its plans pass the check, so the fallback isn't needed, and it doesn't crash. It chooses exactly the channels of a plain, one-thread version of the method, on networks of up to about 300 antennas (src/plain_planner.tests). How few antennas it leaves out or retunes, and which side of a clash keeps its channel, rest on that. The check would let two neighbors of an added antenna swap channels for nothing.
