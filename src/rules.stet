@@ -1,5 +1,6 @@
 // The rules of NOTES.md, in the words that the claims use. Nothing here runs.
 import ./channels { Channel }
+import ./order_lines { Listing, Task }
 import ./roster { Id, Roster }
 import ./separations { Batch, Separation }
 import ./staging { Timing }
@@ -349,4 +350,37 @@ pub spec fn is_on_the_way(before: Tuning, after: Tuning, wanted: Tuning, has_ski
     after.meaning(antenna) == wanted.meaning(antenna)
       or (has_skips and after.meaning(antenna) == before.meaning(antenna))
   }
+}
+
+// Rule 14: the work order starts from the old plan, its visits leave `tuned` on the air, and just the
+// jobs that are left for later stand between that and the new plan.
+pub spec fn is_on_air(before: Tuning, wanted: Tuning, order: Listing, tuned: Tuning) -> Bool {
+  leads_to(before, order.visits, tuned) and leads_to(tuned, order.later, wanted)
+}
+
+spec fn leads_to(start: Tuning, tasks: [Task], end: Tuning) -> Bool {
+  can_be_done(start, tasks)
+    and every antenna: Id { end.meaning(antenna) == after_tasks(start, tasks, antenna) }
+}
+
+// Each task finds its antenna as its line says.
+pub spec fn can_be_done(start: Tuning, tasks: [Task]) -> Bool {
+  every at, task in tasks {
+    found = after_tasks(start, tasks[..at], task.antenna)
+    if task.is_pause { found is not none } else { found == widened(task.was) }
+  }
+}
+
+// An antenna is as its last task leaves it.
+pub spec fn after_tasks(start: Tuning, tasks: [Task], antenna: Id) -> Int? {
+  last = tasks.last() else return start.meaning(antenna)
+  if last.antenna == antenna {
+    widened(last.now)
+  } else {
+    after_tasks(start, tasks[..tasks.size - 1], antenna)
+  }
+}
+
+spec fn widened(channel: Channel?) -> Int? {
+  if channel is some(number) { Int(number) } else { none }
 }

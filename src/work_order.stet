@@ -48,7 +48,7 @@ fn WorkOrder.left_for_later(self) -> List<Id> {
 }
 
 // A removed antenna's name comes from the old plan alone, where any bytes are accepted.
-fn printable(name: [u8]) -> Text {
+pub fn printable(name: [u8]) -> Text {
   if name.utf8() is some(text) and not text.char_list().any(char => char.is_unsafe_to_print()) {
     return text
   }
