@@ -1,7 +1,7 @@
 # Notes
 
 ## Open questions about the spec
-- The ticket for `--skip` says that the other sites' jobs go ahead. But one that waits for a skipped antenna would be tuned too close to it, against rule 10. So it's left for later too, along with every job that waits for it in turn, and is listed under its own site. Is that what you want, or should such a skip be refused?
+- Rule 14 takes every `retire` line to be done. But the network no longer says where a retired antenna stood, so it may be at a skipped site and still on the air, and nothing then keeps its neighbors clear of it. Should a rollout that both retires and skips be refused?
 
 ## Rules that must always hold
 1. Any two antennas that have channels are at least as far apart as I said they must be.
@@ -17,6 +17,7 @@
 11. After a rollout's last stage, NEW is on the air, except that the antennas on `later` lines are as OLD has them.
 12. No more antennas are paused than I allowed, and none needlessly.
 13. No `visit` line names a site that I skipped.
+14. Rolling out the rest starts from exactly what's on the air, or is refused.
 
 Rules 4, 6 and 7 are about the plans that `plan` and `repair` make. A rollout's NEW may be edited by hand, and may retune or block any unlocked antenna.
 
@@ -41,11 +42,14 @@ Rules 4, 6 and 7 are about the plans that `plan` and `repair` make. A rollout's 
 - To free a channel, a repair prefers the one that retunes the fewest working antennas. No antenna is left retuned if its old channel ends up free.
 - Freeing doesn't give up after some amount of work. It moves only direct neighbors, even where one more move would fit an antenna in.
 - An antenna that the old plan lists as blocked takes a channel that has come free, but nobody is retuned for it. Delete its line to have it treated as added.
-- A repair's `--out` may name the old plan, but no `--out` may name the network. A rollout's may name none of its three files, and that's checked before any is read.
+- The `--out` of `repair` or `on-air` may name the old plan, but no other input. No `--out` may name the network. A rollout's may name none of its three files. That's all checked before any is read.
 - If a bug makes the usual search break one of the rules above, a simpler method makes a plan that keeps them. The summary warns of that, and the exit code is still 0. That method retunes nobody to make room, and settles a clash by the network's order and not by priority.
 - A rollout reports what a repair would say of NETWORK and OLD first, apart from `--drop`. Then come NEW's mistakes, then a skipped site that has no antenna, then `--drop`, and then `--pause`.
 - NEW is read as an old plan is, so it needs its `end` line. It's refused for an antenna that the network lacks, then for one that it leaves out, then for a lock or a channel that isn't allowed, and then for the first separation in the network's file that it breaks.
 - A clash in OLD stays on the air until one of the two antennas has its turn. It isn't served any sooner, and it outlasts the rollout if neither has a job that goes ahead.
 - A job is only left for later if its site is skipped, or if it waits for a job that's left for later. A ring with one such job is left whole, and needs no pause.
 - A job goes ahead even if it only makes room for one that's left for later, and even if it's a `loses C`.
+- Any input may start with a byte order mark, and have comments and carriage returns.
+- `on-air` does a work order's `visit` lines to OLD, from top to bottom. Each job must find its antenna as its line says, the `later` lines must be all that's left to reach NEW, and the `retire` lines must be exactly OLD's removed antennas. It doesn't check sites, stages or separations.
+- The plan that `on-air` gives has no blockers and no `revisit` lines. It leaves out an added antenna whose job is left for later, so a repair still treats that one as added.
 - A removed antenna gets its `retire` line even if OLD has it blocked. If its name isn't printable UTF-8, it's written with escapes such as `\x1b`, so that it can't control a terminal.

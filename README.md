@@ -74,9 +74,9 @@ It gets no visit, and its antennas stay as OLD has them. The summary counts the 
 
 A SITE where the network has no antenna is refused. `retire` lines stay, even for an antenna that stood at a skipped site, since the network no longer says where it was.
 
-**Once the site is open,** roll out the rest from what's then on the air. That's NEW, but with OLD's lines for the antennas on `later` lines. Don't start from OLD again, which would repeat the jobs and pauses that are done.
+**Once the site is open,** roll out the rest from what's then on the air. Don't start from OLD again, which would repeat the jobs and pauses that are done. `on-air NETWORK OLD NEW ORDER` takes the rollout's three files and its work order, and gives the plan that's on the air once crews have done all but the `later` lines:
 
-    awk -f examples/on_air.awk tmp/first.order tmp/valley.plan tmp/grown.plan > tmp/live.plan
+    tmp/towers on-air tmp/grown.net tmp/valley.plan tmp/grown.plan tmp/first.order -o tmp/live.plan
     tmp/towers rollout tmp/grown.net tmp/live.plan tmp/grown.plan
 
 That prints what's left:
@@ -84,6 +84,19 @@ That prints what's left:
     stage 1
     visit pier: pier-1 gets 1
     end
+
+`on-air` refuses a plan or a work order that lacks its `end` line, and names it. It also refuses a work order that doesn't lead from that OLD to that NEW.
+
+**To open skipped sites in turn,** skip those that are still closed, and run `on-air` again each time that crews finish. Its `-o` may name OLD, which is only replaced once the new text is whole. Never save over OLD with `>`, since the shell empties the file before it's read. Here the town and the pier are both closed, and the town opens first:
+
+    cp tmp/valley.plan tmp/live.plan
+    tmp/towers rollout tmp/grown.net tmp/live.plan tmp/grown.plan --skip town --skip pier -o tmp/first.order
+    # Crews do first.order.
+    tmp/towers on-air tmp/grown.net tmp/live.plan tmp/grown.plan tmp/first.order -o tmp/live.plan
+    tmp/towers rollout tmp/grown.net tmp/live.plan tmp/grown.plan --skip pier -o tmp/second.order
+    # Crews do second.order.
+    tmp/towers on-air tmp/grown.net tmp/live.plan tmp/grown.plan tmp/second.order -o tmp/live.plan
+    tmp/towers rollout tmp/grown.net tmp/live.plan tmp/grown.plan
 
 ## Retiring a tower
 Delete its antennas and their separations from the network, and say with `--drop N` how many antennas may leave the plan. The hill has two:
@@ -123,7 +136,7 @@ Freeing is slow on these made-up networks, since it never gives up:
 A rollout of that nation takes 0.5 s and 230 MB when 400,000 antennas change channel. When all of a million do, one ring or chain of them takes under 2 s, and a country-wide tangle of rings about 3 s. The search for rings is on one thread, and its worst case is the square of the network's size. The slowest made-up networks that were tried have only long rings: 7 s for a million antennas with neighbors drawn at random, and 11 s for a grid whose edges wrap around.
 
 ## What's proved, and what's tested
-The rules' numbers are those of NOTES.md. The claims state them in src/rules.stet and src/main.stet, and the file's text in src/plan_text.stet. Every proof is about the command line, the network and the plans as they were read, and about runs that don't crash. The proofs take the old plan to be what's on the air, and say nothing of examples/on_air.awk, which makes that plan after a skip.
+The rules' numbers are those of NOTES.md. The claims state them in src/rules.stet and src/main.stet, and the file's text in src/plan_text.stet. Every proof is about the command line, the network and the plans as they were read, and about runs that don't crash. The proofs take the old plan to be what's on the air.
 
 **Checked on every `plan` and `repair`, by a check that's proved** to accept exactly the plans that do all of this:
 - Assigned channels respect every separation, each is one that its antenna is allowed, and each locked antenna is on its lock (rules 1 to 3).

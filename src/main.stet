@@ -1,6 +1,7 @@
 // towers plan NETWORK [-o FILE] [-j N]
 // towers repair NETWORK PLAN [--drop N] [-o FILE] [-j N]
 // towers rollout NETWORK OLD NEW [--drop N] [--pause N] [--skip SITE]... [-o FILE] [-j N]
+// towers on-air NETWORK OLD NEW ORDER [-o FILE] [-j N]
 import cli
 import cores
 import io
@@ -10,6 +11,8 @@ import ./lines { Mistake }
 import ./network { Network }
 import ./new_plan
 import ./old_plan { OldPlan }
+import ./on_air { OnAir }
+import ./order_lines { Listing }
 import ./output
 import ./planner
 import ./report { Report }
@@ -35,6 +38,8 @@ type Command =
   | repair(network: cli.File, plan: cli.File, Repair)
   // list the work that takes crews safely from the plan that's on the air to a new one
   | rollout(network: cli.File, old: cli.File, new: cli.File, Consent)
+  // give the plan that's on the air once crews have done a rollout's work order
+  | on_air(network: cli.File, old: cli.File, new: cli.File, order: cli.File)
 
 data Repair {
   drop: Limit = Limit { count: 0 },  // let at most this many antennas leave the plan
@@ -86,7 +91,7 @@ claim before output.write(report, _) {
       :repair(_, _, allowed) => any read_old_plan(_, _) returned old_plan {
         report.plan.pasts == old_plan.pasts and old_plan.removed.size <= allowed.drop.count
       }
-      :rollout(_, _, _, _) => false
+      :rollout(_, _, _, _) | :on_air(_, _, _, _) => false
     }
   }
 }
@@ -118,12 +123,31 @@ claim before output.write_order(order, _) {
   }
 }
 
-claim never uses files except [files.read, output.write, output.write_order]
+// The plan on the air is what the work order that was read makes of the plans that were read.
+claim before output.write_on_air(live, _) {
+  any cli.read<Options>(_, _, _, _, _) returned options {
+    options.command is :on_air(_, old_file, new_file, order_file)
+      and (any read_old_plan(file, _) returned listed {
+        file == new_file and live.wanted == listed.pasts
+      })
+      and any read_old_plan(file, network) returned old_plan {
+        file == old_file
+          and live.roster == network.roster
+          and any read_order(other, _) returned order {
+            other == order_file and rules.is_on_air(old_plan.pasts, live.wanted, order, live.tuned)
+          }
+      }
+  }
+}
+
+claim never uses files except [files.read, output.write, output.write_order, output.write_on_air]
 
 fn main() -> u8 {
   // A refused command writes no plan or work order, so it leaves a saved one as it was.
   claim if result is 1 | 2 {
-    output.write never called and output.write_order never called
+    output.write never called
+      and output.write_order never called
+      and output.write_on_air never called
   }
 
   options = cli.read<Options>("towers") catch e { return cli.report(e) }
@@ -141,6 +165,7 @@ fn run(options: Options) -> Text {
     :plan(network) => plan(network, options.out)
     :repair(network, old_plan, allowed) => repair(network, old_plan, allowed.drop, options.out)
     :rollout(network, from, to, allowed) => roll_out(network, from, to, allowed, options.out)
+    :on_air(network, from, to, order) => tell_on_air(network, from, to, order, options.out)
   }
 }
 
@@ -205,6 +230,29 @@ fn roll_out(
   output.write_order(order, out?.path()) catch e { fail unwritten("the work order", e) }
 }
 
+// `out` may be the old plan, which this one takes the place of.
+fn tell_on_air(
+  network_file: cli.File,
+  old_file: cli.File,
+  new_file: cli.File,
+  order_file: cli.File,
+  out: cli.File?,
+) -> Text {
+  check_not_overwritten(new_file, out, "the new plan")
+  check_not_overwritten(order_file, out, "the work order")
+  network = read_network(network_file, out)
+  old_plan = read_old_plan(old_file, network)
+  check_has_antennas(network) catch mistake { fail bad_input(network_file, mistake) }
+  listed = read_old_plan(new_file, network)
+  order = read_order(order_file, network)
+  live = OnAir.new(network.roster, old_plan, listed.pasts, order) catch mistake {
+    fail bad_input(order_file, mistake)
+  }
+
+  output.write_on_air(live, out?.path()) catch e { fail unwritten("the plan", e) }
+  live.summary()
+}
+
 fn check_has_antennas(network: Network) {
   if network.roster.size() == 0 { fail Mistake { message: "the network has no antennas" } }
 }
@@ -259,6 +307,11 @@ fn read_old_plan(file: cli.File, network: Network) -> OldPlan {
 
   text = io.read(file.path()) catch e { fail unreadable(e) }
   OldPlan.parse(text, network) catch mistake { fail bad_input(file, mistake) }
+}
+
+fn read_order(file: cli.File, network: Network) -> Listing {
+  text = io.read(file.path()) catch e { fail unreadable(e) }
+  order_lines.parse(text, network) catch mistake { fail bad_input(file, mistake) }
 }
 
 fn unreadable(error: io.Error) -> Failure {

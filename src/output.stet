@@ -1,9 +1,10 @@
-// Saves or prints a report or a work order. A report's pieces are made as they're needed, so it's
-// never all in memory.
+// Saves or prints a report, a work order or the plan that's on the air. A report's pieces are made
+// as they're needed, so it's never all in memory.
 import cores
 import file_changes
 import io
 import parallel
+import ./on_air { OnAir }
 import ./report { Report }
 import ./work_order { WorkOrder }
 
@@ -59,3 +60,5 @@ pub fn write_order(order: WorkOrder, out: Path?) -> Text {
   io.save_or_print(out, add => add(written.text))
   take written.summary
 }
+
+pub fn write_on_air(live: OnAir, out: Path?) { io.save_or_print(out, add => add(live.text())) }

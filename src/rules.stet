@@ -352,8 +352,8 @@ pub spec fn is_on_the_way(before: Tuning, after: Tuning, wanted: Tuning, has_ski
   }
 }
 
-// Rule 14: the work order starts from the old plan, its visits leave `tuned` on the air, and just the
-// jobs that are left for later stand between that and the new plan.
+// Rule 14: the work order starts from the old plan, its visits leave `tuned` on the air, and just
+// the jobs that are left for later stand between that and the new plan.
 pub spec fn is_on_air(before: Tuning, wanted: Tuning, order: Listing, tuned: Tuning) -> Bool {
   leads_to(before, order.visits, tuned) and leads_to(tuned, order.later, wanted)
 }

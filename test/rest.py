@@ -20,8 +20,7 @@ def on_air(files, names=USUAL_NAMES):
     """Saves OLD, NEW and the work order under these names, and asks what's on the air."""
     for name, contents in zip(names, files):
         Path(name).write_bytes(contents)
-    old, new, order = names
-    return subprocess.run(["awk", "-f", EXAMPLES / "on_air.awk", order, old, new], capture_output=True)
+    return subprocess.run([os.environ["PROGRAM"], "on-air", "net", *names], capture_output=True)
 
 
 def plan_from(done):

@@ -50,7 +50,7 @@ echo 'apart b c 1' >> sites
 printf '\357\273\277channel a 1\r\n channel b 2 # note\nchannel c 3\nchannel d 4\nblocked gone\nend\n' > old
 printf 'blocked a\r\nchannel b 5\nchannel moves 6\nchannel c 2\nchannel d 7\nend\n' > new
 expect_exit 0 "$PROGRAM" rollout sites old new --skip hill --drop 1 --out first
-awk -f "$(dirname "$0")/../examples/on_air.awk" first old new > live
+expect_exit 0 "$PROGRAM" on-air sites old new first --out live
 expect_exit 0 "$PROGRAM" rollout sites live new
 diff - out << 'END'
 stage 1
