@@ -149,6 +149,37 @@ test "an added antenna is moved in preference to one that's on the air" {
     == ["hill: new-1 gets 9, new-2 gets 2"]
 }
 
+const on_both_sides = "antenna a hill 1,5\nantenna b town 5,9\napart x a 4\napart x b 4\n"
+
+test "a channel is freed by moving one neighbor below it and another above it" {
+  file = on_both_sides + "antenna x pier " + each("4-6", "5")
+  expect revisits(repaired(file, "channel a 5\nchannel b 5\nchannel x 12\nend"))
+    == ["hill: a moves from 5 to 1", "town: b moves from 5 to 9", "pier: x moves from 12 to 5"]
+}
+
+test "two neighbors that move opposite ways are preferred to three" {
+  var file = on_both_sides + "antenna x pier 4-6,14\n", old_plan = "channel a 5\nchannel b 5\n"
+  for name in ["c", "d", "e"] {
+    file.add("antenna {name} farm 14-15\napart x {name} 1\n")
+    old_plan.add("channel {name} 14\n")
+  }
+
+  expect revisits(repaired(file, old_plan + "end"))
+    == ["hill: a moves from 5 to 1", "town: b moves from 5 to 9", "pier: x gets 5"]
+}
+
+test "the one channel that can be freed is found among billions" {
+  file = """
+    antenna a hill 0,2000000000
+    antenna b town 2000000000,4000000000
+    antenna x pier 1-3999999999
+    apart x a 2000000000
+    apart x b 2000000000
+    """
+  expect samples.channels_in(repaired(file, "channel a 2000000000\nchannel b 2000000000\nend"))
+    == [0, 4_000_000_000, 2_000_000_000]
+}
+
 test "nobody is retuned for an antenna that was already blocked, until its line is deleted" {
   file = "antenna a north 1-2\nantenna b south 1\napart a b 1"
   expect revisits(repaired(file, "channel a 1\nblocked b\nend")) == ["south: b has no channel"]
