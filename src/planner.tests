@@ -2,6 +2,7 @@ import random
 import ./plain_planner
 import ./plain_reader
 import ./report { Method }
+import ./room
 import ./samples { Pair, Sample }
 
 // The fallback would keep the rules too, but mustn't hide a bug in the search from these tests.
@@ -178,6 +179,37 @@ test "the one channel that can be freed is found among billions" {
     """
   expect samples.channels_in(repaired(file, "channel a 2000000000\nchannel b 2000000000\nend"))
     == [0, 4_000_000_000, 2_000_000_000]
+}
+
+test "an antenna that can be fitted in is, with no more retunes than its best channel needs" (
+  seed: u32,
+  was_working: Bool,
+) {
+  var rng = random.new(seed)
+  for _ in 0..20 {
+    squeeze = room.any_squeeze(edit rng, 1)
+    (sample, earlier, antenna) = (squeeze.sample, squeeze.earlier, squeeze.earlier.size)
+    ways = room.ways_in(sample, earlier + [none], antenna)
+    fewest = ways.map(blockers => blockers.size).min() else continue
+    own_line = if was_working { "channel x{antenna} 99\n" } else { "" }
+    tuned = samples.channels_in(repaired(sample.file(), own_line + squeeze.old_plan_file()))
+    expect tuned[antenna] is not none
+    expect List.filled_by(antenna, id => id).count(id => tuned[id] != earlier[id]) <= fewest
+  }
+}
+
+test "no plan or repair leaves out an antenna that its neighbors could make room for" (seed: u32) {
+  var rng = random.new(seed)
+  for _ in 0..10 {
+    squeeze = room.any_squeeze(edit rng, 1 + rng.below(5))
+    file = squeeze.sample.file()
+    for plan_file in [planned(file), repaired(file, squeeze.old_plan_file())] {
+      tuned = samples.channels_in(plan_file)
+      for id, channel in tuned {
+        if channel is none { expect room.ways_in(squeeze.sample, tuned, id).is_empty() }
+      }
+    }
+  }
 }
 
 test "nobody is retuned for an antenna that was already blocked, until its line is deleted" {
