@@ -38,6 +38,18 @@ pub fn too_close_to(channel: Channel, gap: Gap) -> Span {
   }
 }
 
+// Returns the channels that an antenna rules out for a neighbor wherever it is in this range.
+pub fn too_close_to_all(range: Span, gap: Gap) -> Span? {
+  require gap > 0
+  claim every other: Channel {
+    (result is some(span) and span.low <= other <= span.high)
+      == ((Int(other) - Int(range.low)).abs() < gap and (Int(other) - Int(range.high)).abs() < gap)
+  }
+
+  (low, high) = (too_close_to(range.high, gap).low, too_close_to(range.low, gap).high)
+  if low <= high { Span { low, high } } else { none }
+}
+
 pub fn to_set(take spans: List<Span>) -> List<Span> {
   claim is_set(result)
   claim every channel: Channel { includes(result, channel) == includes(old spans, channel) }

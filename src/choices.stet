@@ -67,6 +67,18 @@ simd fn find_bits(board: Board, antennas: [Id], edit bits: [u64]) {
 
 pub inline fn Choices.can_move(self, antenna: Id) -> Bool { @movable.has(antenna) }
 
+// Returns the lowest and the highest channel that an antenna that can move could be on.
+pub fn Choices.range(self, antenna: Id, base: Channel) -> Span {
+  number = @near.of(antenna)
+  bits = @bits[number]
+  if bits == window.outside {
+    set = @sets[number]
+    return Span { low: set[0].low, high: set[set.size - 1].high }
+  }
+
+  Span { low: base + Channel(bits.trailing_zeros()), high: base + Channel(bits.bit_width() - 1) }
+}
+
 // Returns the lowest channel that the antenna could move to, and that isn't in any of these spans.
 pub fn Choices.lowest(self, antenna: Id, base: Channel, edit blocked: [Span]) -> Channel? {
   number = @near.of(antenna)

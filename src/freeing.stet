@@ -99,7 +99,7 @@ inline fn open_channels(board: Board, choices: Choices, antenna: Id) -> List<Spa
 }
 
 // Returns the way to tune this antenna that takes the fewest antennas off their old plan's
-// channels, then the fewest moves, and then the lowest channel.
+// channels. Then it prefers the end of a run, then the fewest moves, and then the lowest channel.
 inline fn propose(board: Board, choices: Choices, pasts: Tuning, antenna: Id) -> Proposal? {
   open = open_channels(board, choices, antenna)
   if open.is_empty() { return none }
@@ -117,8 +117,8 @@ inline fn propose(board: Board, choices: Choices, pasts: Tuning, antenna: Id) ->
   // The sweep goes up the channels, and `active` has the blockers of the current one.
   blockers.sort_by(blocker => blocker.span.low)
   priority = board.priority(antenna)
-  var best: Proposal? = none, best_cost = (0, 0), active = List<Blocker>(), next = 0
-  for channel in candidates(open, blockers) {
+  var best: Proposal? = none, best_cost = (0, false, 0), active = List<Blocker>(), next = 0
+  for (channel, is_inside_run) in candidates(board, choices, open, blockers) {
     while next < blockers.size and blockers[next].span.low <= channel {
       active.push(blockers[next])
       next += 1
@@ -126,7 +126,7 @@ inline fn propose(board: Board, choices: Choices, pasts: Tuning, antenna: Id) ->
 
     active.retain(blocker => blocker.span.high >= channel)
     retunes = active.count(blocker => pasts.channel(blocker.antenna) == blocker.channel)
-    cost = (retunes, active.size)
+    cost = (retunes, is_inside_run, active.size)
     if best is not none and best_cost <= cost { continue }
     active.sort_by(blocker => blocker.antenna)
     moves = move_away(board, choices, active, channel) else continue
@@ -137,20 +137,36 @@ inline fn propose(board: Board, choices: Choices, pasts: Tuning, antenna: Id) ->
   best
 }
 
-// Returns both ends of each run of open channels that have the same blockers, in rising order. A
-// blocker has to move below the channel or above it, so an end leaves it the most room.
-fn candidates(open: [Span], blockers: [Blocker]) -> List<Channel> {
-  var found = List<Channel>()
-  for span in open { found.extend([span.low, span.high]) }
+// Returns the channels to try in rising order, and whether each is inside a *run* of open channels
+// that have the same blockers. They're all *clearable*: each blocker has a free channel that's
+// clear of them.
+//
+// A run's ends leave the most room for blockers that go the same way. But some may have to go below
+// and others above, so the first of each span of clearable channels is tried too. Then every run
+// that has a clearable channel has a candidate, which does as well unless its blockers interfere.
+fn candidates(
+  board: Board,
+  choices: Choices,
+  open: [Span],
+  blockers: [Blocker],
+) -> List<(Channel, Bool)> {
+  var stuck = blockers.filter_map(blocker => {
+    channels.too_close_to_all(choices.range(blocker.antenna, board.tuned.base), blocker.gap)
+  })
+
+  clearable = channels.without(open, edit stuck)
+  var found = clearable.map(span => (span.low, true))
+  for span in open { found.extend([(span.low, false), (span.high, false)]) }
   for blocker in blockers {
     (low, high) = (Int(blocker.span.low), Int(blocker.span.high))
     for edge in [low - 1, low, high, high + 1] {
-      if Channel.of(edge) is some(channel) and channels.has(open, channel) { found.push(channel) }
+      if Channel.of(edge) is some(channel) { found.push((channel, false)) }
     }
   }
 
+  found.retain(((channel, _)) => channels.has(clearable, channel))
   found.sort()
-  found.dedup()
+  found.dedup_by(((channel, _)) => channel)
   found
 }
 

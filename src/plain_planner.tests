@@ -163,22 +163,28 @@ fn Desk.propose(self, id: Int) -> Proposal? {
     @blockers(id, channel).all(((other, _)) => @can_move(other))
   })
 
-  var best: Proposal? = none, best_cost = (0, 0)
+  var best: Proposal? = none, best_cost = (0, false, 0)
   for channel in open {
-    // Only the ends of a run of channels with the same blockers are tried.
+    // Inside a run of channels with the same blockers, one is only tried if they could each leave
+    // it, and not the one below.
     blockers = @blockers(id, channel)
     is_inside_run = [Int(channel) - 1, Int(channel) + 1].all(next => {
       u32.of(next) is some(beside) and open.has(beside) and @blockers(id, beside) == blockers
     })
 
     retunes = blockers.count(((other, _)) => @pasts[other] is :on(was) and @tuned[other] == was)
-    cost = (retunes, blockers.size)
-    if is_inside_run or (best is not none and best_cost <= cost) { continue }
+    cost = (retunes, is_inside_run, blockers.size)
+    if is_inside_run and @can_each_leave(blockers, channel - 1) { continue }
+    if best is not none and best_cost <= cost { continue }
     moves = @move_away(blockers, channel) else continue
     (best, best_cost) = (Proposal { channel, moves }, cost)
   }
 
   best
+}
+
+fn Desk.can_each_leave(self, blockers: [(Int, Int)], channel: u32) -> Bool {
+  blockers.all(((antenna, gap)) => @free(antenna).any(to => is_apart(to, channel, gap)))
 }
 
 fn Desk.move_away(self, blockers: [(Int, Int)], channel: u32) -> List<Move>? {

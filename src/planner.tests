@@ -212,6 +212,17 @@ test "no plan or repair leaves out an antenna that its neighbors could make room
   }
 }
 
+test "room is made exactly as the plain planner would" (seed: u32) {
+  var rng = random.new(seed)
+  for _ in 0..10 {
+    squeeze = room.any_squeeze(edit rng, 1 + rng.below(5))
+    file = squeeze.sample.file()
+    expect samples.channels_in(planned(file)) == plain_planner.plan(squeeze.sample)
+    expect samples.channels_in(repaired(file, squeeze.old_plan_file()))
+      == plain_planner.repair(squeeze.sample, squeeze.earlier)
+  }
+}
+
 test "nobody is retuned for an antenna that was already blocked, until its line is deleted" {
   file = "antenna a north 1-2\nantenna b south 1\napart a b 1"
   expect revisits(repaired(file, "channel a 1\nblocked b\nend")) == ["south: b has no channel"]

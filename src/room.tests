@@ -1,18 +1,22 @@
-// Making room for an antenna, judged by trying every channel. Nothing here calls the planner's code.
+// Making room for an antenna, judged by trying every channel. Nothing here calls the planner's
+// code.
 import random
 import ./samples { Mast, Pair, Sample }
 
 // `earlier` has the channels of the working antennas, which come first. The rest are added.
 pub data Squeeze { sample: Sample, earlier: List<u32?> }
 
-// Added antennas want the middle of a band. Their neighbors are there, with few channels to go to, on
-// either side of it.
+// Added antennas want the middle of a band. Their neighbors are there, with few channels to go to,
+// on either side of it.
 pub fn any_squeeze(edit rng: random.Rng, added_count: Int) -> Squeeze {
   var made = Sample {}, earlier = List<u32?>()
   base = [0, 0, 1000, Int(u32.max_value()) - 20][rng.below(4)]
   for id in 0..2 + rng.below(5) {
     was = base + 7 + rng.below(3)
-    others = List.filled_by(1 + rng.below(5) / 4, _ => base + 8 + [-1, 1][rng.below(2)] * (3 + rng.below(4)))
+    others = List.filled_by(
+      1 + rng.below(5) / 4,
+      _ => base + 8 + [-1, 1][rng.below(2)] * (3 + rng.below(4)),
+    )
     allowed = ([was] + others).sorted().map(channel => u32(channel))
     lock = if rng.chance(0.05) { some(u32(was)) } else { none }
     made.masts.push(Mast { name: "a{id}", site: "s", allowed, lock })
@@ -33,7 +37,9 @@ pub fn any_squeeze(edit rng: random.Rng, added_count: Int) -> Squeeze {
     allowed = List.filled_by(3 + rng.below(3), step => u32(low + step))
     made.masts.push(Mast { name: "x{id}", site: "t", allowed, lock: none })
     for other in 0..id {
-      if rng.chance(0.6) { made.pairs.push(Pair { first: other, second: id, gap: [1, 2, 4, 4, 5, 5][rng.below(6)] }) }
+      if rng.chance(0.6) {
+        made.pairs.push(Pair { first: other, second: id, gap: [1, 2, 4, 4, 5, 5][rng.below(6)] })
+      }
     }
   }
 
