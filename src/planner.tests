@@ -303,6 +303,27 @@ test "a working antenna has room made for it, if a later move lets its blocker l
   expect repaired(file, "channel a 1\n" + around_clash).starts_with("channel a 1\nchannel b 2\n")
 }
 
+// c can't leave 0 for x while b is on 2, where its clash with d has put it. Then d moves for y, and
+// b goes back.
+test "an added antenna has room made for it, if a move that was in the way is undone" {
+  file = """
+    antenna a s 4
+    antenna b s 0,1,2,4
+    antenna c s 0,2,4
+    antenna d s 1,2,4
+    antenna x t 0
+    antenna y t 1,3
+    apart a c 1
+    apart b c 1
+    apart b d 1
+    apart c x 2
+    apart d y 3
+    """
+  tuned =
+    samples.channels_in(repaired(file, "channel a 2\nchannel b 1\nchannel c 0\nchannel d 1\nend"))
+  expect tuned == [4, 1, 2, 4, 0, 1]
+}
+
 // Hardly any random network has a clash whose winner moves later. So this starts from the shape of
 // `clash`, and changes its links, gaps, channels and old plan at random. It returns that plan too.
 fn tangle(edit rng: random.Rng) -> (Sample, List<u32?>) {
