@@ -198,10 +198,14 @@ test "an antenna that can be fitted in is, with no more retunes than its best ch
   }
 }
 
-test "no plan or repair leaves out an antenna that its neighbors could make room for" (seed: u32) {
+fn some_squeezes(seed: u32) -> List<room.Squeeze> {
   var rng = random.new(seed)
-  for _ in 0..10 {
-    squeeze = room.any_squeeze(edit rng, 1 + rng.below(5))
+  List.filled_by(10, _ => room.any_squeeze(edit rng, 1 + rng.below(5)))
+    + List.filled_by(50, _ => room.any_upheaval(edit rng))
+}
+
+test "no plan or repair leaves out an antenna that its neighbors could make room for" (seed: u32) {
+  for squeeze in some_squeezes(seed) {
     file = squeeze.sample.file()
     for plan_file in [planned(file), repaired(file, squeeze.old_plan_file())] {
       tuned = samples.channels_in(plan_file)
@@ -213,9 +217,7 @@ test "no plan or repair leaves out an antenna that its neighbors could make room
 }
 
 test "room is made exactly as the plain planner would" (seed: u32) {
-  var rng = random.new(seed)
-  for _ in 0..10 {
-    squeeze = room.any_squeeze(edit rng, 1 + rng.below(5))
+  for squeeze in some_squeezes(seed) {
     file = squeeze.sample.file()
     expect samples.channels_in(planned(file)) == plain_planner.plan(squeeze.sample)
     expect samples.channels_in(repaired(file, squeeze.old_plan_file()))

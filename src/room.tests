@@ -46,6 +46,23 @@ pub fn any_squeeze(edit rng: random.Rng, added_count: Int) -> Squeeze {
   Squeeze { sample: made, earlier }
 }
 
+// Working antennas that often clash, so that a repair makes many moves and undoes some of them.
+pub fn any_upheaval(edit rng: random.Rng) -> Squeeze {
+  var made = Sample {}, earlier = List<u32?>()
+  working_count = 4 + rng.below(5)
+  for id in 0..working_count + 3 + rng.below(4) {
+    size = if id < working_count { 3 + rng.below(3) } else { 1 + rng.below(2) }
+    allowed = List.filled_by(size, _ => u32(rng.below(9))).sorted()
+    if id < working_count { earlier.push(allowed[rng.below(2)]) }
+    made.masts.push(Mast { name: "a{id}", site: "s", allowed, lock: none })
+    for other in 0..min(id, working_count) {
+      if rng.chance(0.35) { made.pairs.push(Pair { first: other, second: id, gap: 1 + rng.below(3) }) }
+    }
+  }
+
+  Squeeze { sample: made, earlier }
+}
+
 pub fn Squeeze.old_plan_file(self) -> Text {
   var file = ""
   for id, past in @earlier {
