@@ -38,7 +38,7 @@ Rules 4, 6 and 7 are about the plans that `plan` and `repair` make. A rollout's 
 - `--drop N` goes after the word `repair` or `rollout`, and `--pause N` and `--skip SITE` after `rollout`. N is written in digits alone, and may be of any size. Anything else, or one of these options with another command, is a wrong command line.
 - An old plan of just `end` is accepted, and every antenna is then added.
 - If a changed network makes two old channels clash, a locked antenna keeps its own, or else the one with the higher priority does. The other is served before any added antenna.
-- If a later move makes room for a working antenna that found none, it comes before an unlocked antenna that's added or was blocked, and for its old channel, before any. An added antenna that gives way only takes a channel that's free.
+- If a later move makes room for a working antenna that found none, it comes before an unlocked antenna that's added or was blocked, and for its old channel, before any. Working and added antennas that are left out get more turns, for as long as that leaves fewer out.
 - To free a channel, a repair prefers the one that retunes the fewest working antennas. No antenna is left retuned if its old channel ends up free.
 - Freeing doesn't give up after some amount of work. It moves only direct neighbors, even where one more move would fit an antenna in.
 - An antenna that the old plan lists as blocked takes a channel that has come free, but nobody is retuned for it. Delete its line to have it treated as added.

@@ -37,11 +37,16 @@ pub fn repair(sample: Sample, earlier: [u32?]) -> List<u32?> {
   clashing = order.filter(id => desk.old_channel(id) is some(was) and not desk.fits(id, was))
   for id in clashing { desk.tuned[id] = none }
   desk.restore(order)
-  desk.settle(order.filter(id => pasts[id] is :on(_)))
-  desk.settle(order.filter(id => pasts[id] is :added))
-  desk.give_back(order)
-  desk.settle(order.filter(id => pasts[id] is :on(_)))
-  desk.give_back(order)
+  (working, added) =
+    (order.filter(id => pasts[id] is :on(_)), order.filter(id => pasts[id] is :added))
+  loop {
+    before = (desk.on_air(working), desk.on_air(added))
+    desk.settle(working)
+    desk.settle(added)
+    desk.give_back(order)
+    if (desk.on_air(working), desk.on_air(added)) <= before { break }
+  }
+
   desk.color(order)
   desk.tuned
 }
@@ -66,6 +71,8 @@ fn Desk.priority(self, id: Int) -> (u32, u32) {
   mixed = (mixed ^ (mixed >> 16)) *% 0x85eb_ca6b
   (crowding.bits(), mixed ^ (mixed >> 13))
 }
+
+fn Desk.on_air(self, ids: [Int]) -> Int { ids.count(id => @tuned[id] is not none) }
 
 fn is_apart(one: u32, other: u32, gap: Int) -> Bool { (Int(one) - Int(other)).abs() >= gap }
 

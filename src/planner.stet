@@ -41,15 +41,16 @@ pub fn repair(network: Network, old_plan: OldPlan) -> Report uses nothing {
   pasts = old_plan.pasts
   var board = keep_old_channels(network, pasts)
 
-  // Antennas that were on the air come before added ones.
-  added = board.tuned.untuned().filter(antenna => pasts.dial(antenna) is :waiting)
-  settle(edit board, silenced(board, pasts), pasts)
-  settle(edit board, added, pasts)
-  give_back(edit board, pasts)
-
-  // Working antennas get a second turn, since those steps may have untuned one or made room for it.
-  settle(edit board, silenced(board, pasts), pasts)
-  give_back(edit board, pasts)
+  // Antennas that were on the air come before added ones. Each step may untune an antenna or make
+  // room for it, so they take turns for as long as that leaves fewer out.
+  var left_out = (silenced(board, pasts).size, unserved(board, pasts).size)
+  loop {
+    settle(edit board, silenced(board, pasts), pasts)
+    settle(edit board, unserved(board, pasts), pasts)
+    give_back(edit board, pasts)
+    before = replace(edit left_out, (silenced(board, pasts).size, unserved(board, pasts).size))
+    if left_out >= before { break }
+  }
 
   // Antennas that were already blocked may be anywhere in the country, so nobody moves for them.
   // Coloring only takes channels away, so those that have none free needn't take part.
@@ -109,6 +110,11 @@ fn starting_dials(roster: Roster, pasts: Tuning) -> Tuning {
 // Returns the working antennas that have no channel.
 fn silenced(board: Board, pasts: Tuning) -> List<Id> {
   board.tuned.untuned().filter(antenna => pasts.dial(antenna) is :on(_))
+}
+
+// Returns the added antennas that have no channel.
+fn unserved(board: Board, pasts: Tuning) -> List<Id> {
+  board.tuned.untuned().filter(antenna => pasts.dial(antenna) is :waiting)
 }
 
 // A later move can make an earlier one needless, or end what kept a working antenna off the air.

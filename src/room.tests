@@ -56,7 +56,9 @@ pub fn any_upheaval(edit rng: random.Rng) -> Squeeze {
     if id < working_count { earlier.push(allowed[rng.below(2)]) }
     made.masts.push(Mast { name: "a{id}", site: "s", allowed, lock: none })
     for other in 0..min(id, working_count) {
-      if rng.chance(0.35) { made.pairs.push(Pair { first: other, second: id, gap: 1 + rng.below(3) }) }
+      if rng.chance(0.35) {
+        made.pairs.push(Pair { first: other, second: id, gap: 1 + rng.below(3) })
+      }
     }
   }
 
