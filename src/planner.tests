@@ -169,6 +169,20 @@ test "two neighbors that move opposite ways are preferred to three" {
     == ["hill: a moves from 5 to 1", "town: b moves from 5 to 9", "pier: x gets 5"]
 }
 
+test "an added antenna retunes nobody if a move for another has just freed a channel" {
+  file = """
+    antenna a hill 5,9
+    antenna b town 3,9
+    antenna x pier 5
+    antenna y pier 3,5
+    apart x a 4
+    apart y a 1
+    apart y b 1
+    """
+  expect revisits(repaired(file, "channel a 5\nchannel b 3\nend"))
+    == ["hill: a moves from 5 to 9", "pier: x gets 5, y gets 5"]
+}
+
 test "the one channel that can be freed is found among billions" {
   file = """
     antenna a hill 0,2000000000
