@@ -212,6 +212,31 @@ test "an antenna that can be fitted in is, with no more retunes than its best ch
   }
 }
 
+test "the second of two added antennas retunes no more than it needs once the first is in" (
+  seed: u32,
+) {
+  var rng = random.new(seed)
+  for _ in 0..100 {
+    squeeze = room.any_pair_in_turn(edit rng)
+    (sample, second) = (squeeze.sample, squeeze.sample.masts.size - 1)
+    tuned = samples.channels_in(repaired(sample.file(), squeeze.old_plan_file()))
+
+    // The second is taken out again, and whoever moved only for its sake goes back.
+    var before = copy tuned, retunes = 0
+    before[second] = none
+    for id, past in squeeze.earlier {
+      if past is some(was) and tuned[id] != was and sample.fits(before, id, was) {
+        before[id] = was
+        retunes += 1
+      }
+    }
+
+    for blockers in room.ways_in(sample, before, second) {
+      expect retunes <= blockers.count(id => before[id] == squeeze.earlier[id])
+    }
+  }
+}
+
 fn some_squeezes(seed: u32) -> List<room.Squeeze> {
   var rng = random.new(seed)
   List.filled_by(10, _ => room.any_squeeze(edit rng, 1 + rng.below(5)))

@@ -46,6 +46,27 @@ pub fn any_squeeze(edit rng: random.Rng, added_count: Int) -> Squeeze {
   Squeeze { sample: made, earlier }
 }
 
+// Two added antennas, of which the first has the higher priority. Every separation is between an
+// added antenna and a working one.
+pub fn any_pair_in_turn(edit rng: random.Rng) -> Squeeze {
+  var made = Sample {}, earlier = List<u32?>()
+  first = 3 + rng.below(4)
+  for id in 0..first + 2 {
+    allowed = List.filled_by(3, _ => u32(rng.below(if id < first { 8 } else { 4 }))).sorted()
+    made.masts.push(Mast { name: "a{id}", site: "s", allowed, lock: none })
+    if id >= first { continue }
+    earlier.push(allowed[0])
+    for added in [first, first + 1] {
+      if rng.chance(0.7) { made.pairs.push(Pair { first: id, second: added, gap: 1 + rng.below(2) }) }
+    }
+  }
+
+  // This neighbor is too far up the band to block the first, and only makes it more crowded.
+  (made.masts[0].allowed, earlier[0]) = ([500], 500)
+  made.pairs.push(Pair { first: 0, second: first, gap: 400 })
+  Squeeze { sample: made, earlier }
+}
+
 // Working antennas that often clash, so that a repair makes many moves and undoes some of them.
 pub fn any_upheaval(edit rng: random.Rng) -> Squeeze {
   var made = Sample {}, earlier = List<u32?>()
