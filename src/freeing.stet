@@ -15,8 +15,9 @@ import ./window
 
 data Move { antenna: Id, was: Channel, to: Channel }
 
-// The moves are in order of id.
-data Proposal { antenna: Id, priority: u64, channel: Channel, moves: List<Move> }
+// The moves are in order of id. `retunes` counts those that take an antenna off its old plan's
+// channel.
+data Proposal { antenna: Id, priority: u64, channel: Channel, moves: List<Move>, retunes: Int }
 
 // A neighbor that could move, and the channels that it rules out if it stays.
 data Blocker { antenna: Id, channel: Channel, gap: Gap, span: Span }
@@ -32,10 +33,12 @@ pub fn make_room(edit board: Board, antennas: [Id], pasts: Tuning) {
   everyone = copy waiting
   var choices = Choices.new(board, board.with_neighbors(everyone))
   while not waiting.is_empty() {
-    proposals = propose_all(board, choices, pasts, waiting)
+    var proposals = propose_all(board, choices, pasts, waiting)
     var changed = List<Id>()
-    for proposal in proposals {
-      if not apply(edit board, proposal) { continue }
+    for edit proposal in proposals {
+      if not fits(edit board, proposal) { continue }
+      if not changed.is_empty() { reconsider(edit proposal, board, edit choices, pasts) }
+      apply(edit board, proposal)
       changed.push(proposal.antenna)
       for move in proposal.moves { changed.push(move.antenna) }
     }
@@ -130,7 +133,7 @@ inline fn propose(board: Board, choices: Choices, pasts: Tuning, antenna: Id) ->
     if best is not none and best_cost <= cost { continue }
     active.sort_by(blocker => blocker.antenna)
     moves = move_away(board, choices, active, channel) else continue
-    best = Proposal { antenna, priority, channel, moves }
+    best = Proposal { antenna, priority, channel, moves, retunes }
     best_cost = cost
   }
 
@@ -202,18 +205,39 @@ fn ruled_out_by(moves: [Move], links: Links) -> List<Span> {
   blocked
 }
 
-// Returns false, and changes nothing, if an earlier proposal of this round has got in the way.
-fn apply(edit board: Board, proposal: Proposal) -> Bool {
-  antenna = proposal.antenna
+// Returns false if an earlier proposal of this round has got in the way. The board ends as it was.
+fn fits(edit board: Board, proposal: Proposal) -> Bool {
   if proposal.moves.any(move => board.tuned.channel(move.antenna) != move.was) { return false }
-  for move in proposal.moves { board.tune(move.antenna, move.to) }
-  board.tune(antenna, proposal.channel)
-  fits = board.is_free(antenna, proposal.channel)
+  apply(edit board, proposal)
+  is_clear = board.is_free(proposal.antenna, proposal.channel)
     and proposal.moves.all(move => board.is_free(move.antenna, move.to))
-  if not fits {
-    for move in proposal.moves { board.tune(move.antenna, move.was) }
-    board.tune(antenna, none)
-  }
+  for move in proposal.moves { board.tune(move.antenna, move.was) }
+  board.tune(proposal.antenna, none)
+  is_clear
+}
 
-  fits
+// An earlier proposal of this round may have opened a channel that retunes fewer working antennas.
+fn reconsider(edit proposal: Proposal, board: Board, edit choices: Choices, pasts: Tuning) {
+  if proposal.retunes == 0 { return }
+
+  // A hub's choices are slow to update, so this leaves out any neighbor that can't be in the way of
+  // such a channel.
+  var blockers = List<Id>()
+  allowed = board.roster.permit(proposal.antenna).allowed
+  board.graph.links(proposal.antenna).each(link => {
+    channel = board.tuned.channel(link.neighbor) else return
+    if proposal.retunes == 1 and pasts.channel(link.neighbor) == channel { return }
+    if channels.overlaps(allowed, channels.too_close_to(channel, link.gap)) {
+      blockers.push(link.neighbor)
+    }
+  })
+
+  choices.update(board, blockers)
+  fresh = propose(board, choices, pasts, proposal.antenna) else return
+  if fresh.retunes < proposal.retunes { proposal = fresh }
+}
+
+fn apply(edit board: Board, proposal: Proposal) {
+  for move in proposal.moves { board.tune(move.antenna, move.to) }
+  board.tune(proposal.antenna, proposal.channel)
 }

@@ -13,7 +13,7 @@ type Desk {
 }
 
 data Move { antenna: Int, was: u32, to: u32 }
-data Proposal { channel: u32, moves: List<Move> }
+data Proposal { channel: u32, moves: List<Move>, retunes: Int }
 
 pub fn plan(sample: Sample) -> List<u32?> { repair(sample, []) }
 
@@ -159,7 +159,14 @@ fn Desk.settle(edit self, order: [Int]) {
       order.filter_map(id => if @tuned[id] is none { (id, try @propose(id)) } else { none })
 
     if proposals.is_empty() { return }
-    for (id, proposal) in proposals { @apply(id, proposal) }
+    for (id, proposal) in proposals {
+      before = copy self
+      if not @apply(id, proposal) { continue }
+      if before.propose(id) is some(fresh) and fresh.retunes < proposal.retunes {
+        @tuned = before.tuned
+        _ = @apply(id, fresh)
+      }
+    }
   }
 }
 
@@ -184,7 +191,7 @@ fn Desk.propose(self, id: Int) -> Proposal? {
     if is_inside_run and @can_each_leave(blockers, channel - 1) { continue }
     if best is not none and best_cost <= cost { continue }
     moves = @move_away(blockers, channel) else continue
-    (best, best_cost) = (Proposal { channel, moves }, cost)
+    (best, best_cost) = (Proposal { channel, moves, retunes }, cost)
   }
 
   best
@@ -209,11 +216,12 @@ fn Desk.move_away(self, blockers: [(Int, Int)], channel: u32) -> List<Move>? {
   moves
 }
 
-fn Desk.apply(edit self, id: Int, proposal: Proposal) {
-  if proposal.moves.any(move => @tuned[move.antenna] != move.was) { return }
+fn Desk.apply(edit self, id: Int, proposal: Proposal) -> Bool {
+  if proposal.moves.any(move => @tuned[move.antenna] != move.was) { return false }
   before = copy @tuned
   for move in proposal.moves { @tuned[move.antenna] = move.to }
   @tuned[id] = proposal.channel
   fits = @fits(id, proposal.channel) and proposal.moves.all(move => @fits(move.antenna, move.to))
   if not fits { @tuned = before }
+  fits
 }

@@ -43,13 +43,12 @@ pub fn repair(network: Network, old_plan: OldPlan) -> Report uses nothing {
 
   // Antennas that were on the air come before added ones. Each step may untune an antenna or make
   // room for it, so they take turns for as long as that leaves fewer out.
-  var left_out = (silenced(board, pasts).size, unserved(board, pasts).size)
   loop {
+    before = left_out(board, pasts)
     settle(edit board, silenced(board, pasts), pasts)
     settle(edit board, unserved(board, pasts), pasts)
-    give_back(edit board, pasts)
-    before = replace(edit left_out, (silenced(board, pasts).size, unserved(board, pasts).size))
-    if left_out >= before { break }
+    if left_out(board, pasts) < before { give_back(edit board, pasts) }
+    if left_out(board, pasts) >= before { break }
   }
 
   // Antennas that were already blocked may be anywhere in the country, so nobody moves for them.
@@ -115,6 +114,11 @@ fn silenced(board: Board, pasts: Tuning) -> List<Id> {
 // Returns the added antennas that have no channel.
 fn unserved(board: Board, pasts: Tuning) -> List<Id> {
   board.tuned.untuned().filter(antenna => pasts.dial(antenna) is :waiting)
+}
+
+// One working antenna counts for more than any number of added ones.
+fn left_out(board: Board, pasts: Tuning) -> (Int, Int) {
+  (silenced(board, pasts).size, unserved(board, pasts).size)
 }
 
 // A later move can make an earlier one needless, or end what kept a working antenna off the air.

@@ -57,7 +57,9 @@ pub fn any_pair_in_turn(edit rng: random.Rng) -> Squeeze {
     if id >= first { continue }
     earlier.push(allowed[0])
     for added in [first, first + 1] {
-      if rng.chance(0.7) { made.pairs.push(Pair { first: id, second: added, gap: 1 + rng.below(2) }) }
+      if rng.chance(0.7) {
+        made.pairs.push(Pair { first: id, second: added, gap: 1 + rng.below(2) })
+      }
     }
   }
 
