@@ -129,20 +129,17 @@ fn give_back(edit board: Board, pasts: Tuning) {
 
 // Puts antennas back on their old channels, in order of priority, until no more of those are free.
 fn restore(edit board: Board, pasts: Tuning) {
-  var away = List<(Id, Channel)>()
-  for id in board.tuned.changed_from(pasts) {
-    if old_channel(board, id, pasts) is some(channel) { away.push((id, channel)) }
-  }
-
-  away.sort_by_int(((antenna, _)) => -Int(board.priority(antenna)))
+  var away = board.tuned.changed_from(pasts).filter(id => old_channel(board, id, pasts) is not none)
+  away.sort_by_int(antenna => -Int(board.priority(antenna)))
   loop {
     before = away.size
-    away.retain(((antenna, channel)) => {
-      is_free = board.is_free(antenna, channel)
-      if is_free { board.tune(antenna, channel) }
-      not is_free
-    })
+    for at, antenna in away {
+      board.prefetch_ahead(away, at)
+      channel = pasts.channel(antenna) else panic("it has an old channel")
+      if board.is_free(antenna, channel) { board.tune(antenna, channel) }
+    }
 
+    away.retain(antenna => board.tuned.channel(antenna) != pasts.channel(antenna))
     if away.size == before { return }
   }
 }
@@ -158,6 +155,7 @@ fn revive(edit board: Board, pasts: Tuning) -> Bool {
 
   var next = 0, has_revived = false
   while queue.get(next) is some(antenna) {
+    board.prefetch_ahead(queue, next)
     next += 1
     channel = owed_channel(board, antenna, pasts) else continue
     for link in board.graph.links(antenna).sorted() {
