@@ -18,8 +18,9 @@
 12. No more antennas are paused than I allowed, and none needlessly.
 13. No `visit` line names a site that I skipped.
 14. Rolling out the rest starts from exactly what's on the air, or is refused.
+15. Making room never misses a channel if the neighbors in its way have no separations among themselves, and each can move to a free channel that's clear of it.
 
-Rules 4, 6 and 7 are about the plans that `plan` and `repair` make. A rollout's NEW may be edited by hand, and may retune or block any unlocked antenna.
+Rules 4, 6, 7 and 15 are about the plans that `plan` and `repair` make. A rollout's NEW may be edited by hand, and may retune or block any unlocked antenna.
 
 ## Other rules
 - If a pair is stated more than once, its widest gap applies. A gap of 0 forbids nothing.
@@ -39,7 +40,7 @@ Rules 4, 6 and 7 are about the plans that `plan` and `repair` make. A rollout's 
 - An old plan of just `end` is accepted, and every antenna is then added.
 - If a changed network makes two old channels clash, a locked antenna keeps its own, or else the one with the higher priority does. The other is served before any added antenna.
 - If a later move makes room for a working antenna that found none, it comes before an unlocked antenna that's added or was blocked, and for its old channel, before any. Working and added antennas that are left out get more turns, for as long as that leaves fewer out.
-- To free a channel, a repair prefers the one that retunes the fewest working antennas. No antenna is left retuned if its old channel ends up free.
+- A repair retunes no more working antennas for an antenna than the best channel of rule 15 needs, with the others as they are when its turn comes. Antennas are served one at a time, so a tower's total may not be the least. No antenna is left retuned if its old channel ends up free.
 - Freeing doesn't give up after some amount of work. It moves only direct neighbors, even where one more move would fit an antenna in.
 - An antenna that the old plan lists as blocked takes a channel that has come free, but nobody is retuned for it. Delete its line to have it treated as added.
 - The `--out` of `repair` or `on-air` may name the old plan, but no other input. No `--out` may name the network. A rollout's may name none of its three files. That's all checked before any is read.

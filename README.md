@@ -110,8 +110,8 @@ Without `--drop`, N is 0. If the network lacks more than N of the old plan's ant
 
 ## How it works
 1. **Coloring.** The most crowded antennas have the highest priority. In each Jones-Plassmann round, threads give every antenna whose higher-priority neighbors are decided its lowest free channel (src/coloring.stet).
-2. **Freeing.** Later rounds move the neighbors that block a left-out antenna to other free channels (src/freeing.stet). They don't move those neighbors' neighbors, so an antenna can stay blocked where a wider reshuffle would have fitted it in.
-3. **Repair** keeps the old plan's channels, and runs those two steps on just the antennas that are new, or whose channels the network now rules out (src/planner.stet). It ends by undoing the moves that are no longer needed, and by putting back on the air any working antenna that has given way to another.
+2. **Freeing.** Later rounds move the neighbors that block a left-out antenna to other free channels (src/freeing.stet). A channel is always found if the neighbors in its way have no separations among themselves, and each can move to a free channel that's clear of it. A repair retunes no more working antennas for it than the best such channel needs at that point. **Where those neighbors do interfere with each other, a channel may be missed,** and so may one that retunes fewer. Nor are the neighbors' neighbors moved, so an antenna can stay blocked where a wider reshuffle would have fitted it in.
+3. **Repair** keeps the old plan's channels, and runs those two steps on just the antennas that are new, or whose channels the network now rules out (src/planner.stet). It then undoes the moves that are no longer needed, and puts back on the air any working antenna that has given way to another. It repeats all that for as long as it leaves fewer antennas out.
 4. **The check** holds the result to the rules before anything is written (src/plan.stet). If a bug ever made it fail, a plain method would make the plan instead, and the summary would say so (src/fallback.stet). That one moves nobody to make room, so it leaves more antennas out.
 5. **A rollout** first sets aside the jobs that a skip holds up (src/skips.stet). It takes the antennas in order, and pauses each that closes a ring (src/rings.stet). It then gives each job and pause its stage (src/staging.stet), and checks the stages before anything is written (src/rollout.stet). It has no fallback, so a bug that failed that check would stop it with exit code 101.
 
@@ -132,6 +132,7 @@ Freeing is slow on these made-up networks, since it never gives up:
 - A hub whose neighbors are on different channels, with gaps in the thousands. The time grows with the square of the neighbors: 1 s for 40,000, and 15 s for 160,000.
 - Antennas that all interfere with each other, and all need room made or all have to move. It grows with their cube: 0.2 s for 250, and 10 s for 1,000.
 - A blocked antenna and its blocker whose lists of channels have many ranges. It grows with their square: 10 s for 80,000.
+- A repair in which one hub is in the way of many antennas that each need two or more retunes. It grows with those antennas times the hub's neighbors: a neighbor of a whole nation doubles the time that it takes to widen every gap.
 
 A rollout of that nation takes 0.5 s and 230 MB when 400,000 antennas change channel. When all of a million do, one ring or chain of them takes under 2 s, and a country-wide tangle of rings about 3 s. The search for rings is on one thread, and its worst case is the square of the network's size. The slowest made-up networks that were tried have only long rings: 7 s for a million antennas with neighbors drawn at random, and 11 s for a grid whose edges wrap around.
 
