@@ -851,3 +851,18 @@ test "on-air's --out may name no input but the old plan, which is saved all or n
     check_all_or_nothing(command + "old")
   })
 }
+
+test "an antenna isn't switched off for a job that's left for later" with scenarios {
+  network = "antenna town-1 town 1\nantenna pier-1 pier 1 locked 1\napart town-1 pier-1 1\n"
+  with_rollout(
+    network,
+    "channel town-1 1\nend\n",
+    "blocked town-1 by\nchannel pier-1 1\nend\n",
+    () => {
+      expect run_command("rollout net old new --skip pier") == CommandResult {
+        stdout: "later town: town-1 loses 1\nlater pier: pier-1 gets 1\nend\n",
+        stderr: "towers: 0 stages, 0 visits, 0 paused, 2 left for later\n",
+      }
+    },
+  )
+}

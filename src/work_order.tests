@@ -103,3 +103,91 @@ test "a removed antenna is retired once, and its name can't control the terminal
       "0 stages, 0 visits, 0 paused",
     )
 }
+
+test "a loss is left for later if the job that waits for it is held up at an open site" {
+  network = """
+    antenna town-1 town 1
+    antenna town-2 town 7-8
+    antenna mill-1 mill 1
+    antenna hill-1 hill 1-3
+    apart town-1 mill-1 1
+    apart mill-1 hill-1 1
+    """
+  old_file = "channel town-1 1\nchannel town-2 7\nchannel hill-1 1\nend"
+  new_file = "blocked town-1 by\nchannel town-2 8\nchannel mill-1 1\nchannel hill-1 2\nend"
+  expect order_for(network, old_file, new_file, ["hill"]).0 == """
+    stage 1
+    visit town: town-2 moves from 7 to 8
+    later town: town-1 loses 1
+    later mill: mill-1 gets 1
+    later hill: hill-1 moves from 1 to 2
+    end
+
+    """
+}
+
+test "a loss goes ahead if any job that waits for it does" {
+  network = """
+    antenna town-1 town 1
+    antenna pier-1 pier 1
+    antenna mill-1 mill 1
+    apart town-1 pier-1 1
+    apart town-1 mill-1 1
+    """
+  new_file = "blocked town-1 by\nchannel pier-1 1\nchannel mill-1 1\nend"
+  expect order_for(network, "channel town-1 1\nend", new_file, ["pier"]).0 == """
+    stage 1
+    visit town: town-1 loses 1
+    stage 2
+    visit mill: mill-1 gets 1
+    later pier: pier-1 gets 1
+    end
+
+    """
+}
+
+test "a loss isn't held up by a skip that has nothing to do with it" {
+  network = """
+    antenna town-1 town 1
+    antenna pier-1 pier 1 locked 1
+    antenna hill-1 hill 1-3
+    apart town-1 pier-1 1
+    """
+  old_file = "channel town-1 1\nchannel hill-1 1\nend"
+  new_file = "blocked town-1 by\nchannel pier-1 1\nchannel hill-1 2\nend"
+  expect order_for(network, old_file, new_file, ["hill"]).0 == """
+    stage 1
+    visit town: town-1 loses 1
+    stage 2
+    visit pier: pier-1 gets 1
+    later hill: hill-1 moves from 1 to 2
+    end
+
+    """
+}
+
+test "a loss goes ahead if its channel isn't allowed or clashes, or if nothing waits for it" {
+  network = """
+    antenna town-1 town 2
+    antenna mill-1 mill 1
+    antenna mill-2 mill 1
+    antenna farm-1 farm 7
+    antenna pier-1 pier 1
+    apart town-1 pier-1 2
+    apart mill-1 pier-1 1
+    apart mill-1 mill-2 1
+    apart farm-1 pier-1 1
+    """
+  old_file = "channel town-1 1\nchannel mill-1 1\nchannel mill-2 1\nchannel farm-1 7\nend"
+  new_file = "blocked town-1 by\nblocked mill-1 by\nchannel mill-2 1\nblocked farm-1 by\n"
+    + "channel pier-1 1\nend"
+  expect order_for(network, old_file, new_file, ["pier"]).0 == """
+    stage 1
+    visit town: town-1 loses 1
+    visit mill: mill-1 loses 1
+    visit farm: farm-1 loses 7
+    later pier: pier-1 gets 1
+    end
+
+    """
+}
