@@ -83,6 +83,23 @@ test "crews that skip sites cause no clash, and a second rollout does the rest" 
   expect carry_out(order_of(rest, []).0, rest, seed) == change.after
 }
 
+test "a skip switches off no sound antenna whose channel only the jobs left for later want" (
+  seed: u32,
+) {
+  change = samples.any_change(seed)
+  Change { sample, before, after } = change
+  for site in Set.of(sample.masts.map(mast => copy mast.site)) {
+    live = carry_out(order_of(change, [site]).0, change, seed)
+    for id, mast in sample.masts {
+      (some(was), none) = (before[id], live[id]) else continue
+      is_sound = mast.allowed.has(was) and sample.fits(before, id, was)
+
+      // If the new plan needs the channel, somebody is already using it.
+      if is_sound and not sample.fits(after, id, was) { expect not sample.fits(live, id, was) }
+    }
+  }
+}
+
 test "with nothing to do, a work order is just its end line" {
   plan = each("channel a 1\nend", "blocked a\nend")
   expect order_for("antenna a s 1", plan, plan) == ("end\n", "0 stages, 0 visits, 0 paused")
