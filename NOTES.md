@@ -19,6 +19,7 @@
 13. No `visit` line names a site that I skipped.
 14. Rolling out the rest starts from exactly what's on the air, or is refused.
 15. Making room never misses a channel if the neighbors in its way have no separations among themselves, and each can move to a free channel that's clear of it.
+16. A skip never switches off an antenna just to make room for jobs that are left for later, unless its channel clashes or is no longer allowed.
 
 Rules 4, 6, 7 and 15 are about the plans that `plan` and `repair` make. A rollout's NEW may be edited by hand, and may retune or block any unlocked antenna.
 
@@ -48,8 +49,8 @@ Rules 4, 6, 7 and 15 are about the plans that `plan` and `repair` make. A rollou
 - A rollout reports what a repair would say of NETWORK and OLD first, apart from `--drop`. Then come NEW's mistakes, then a skipped site that has no antenna, then `--drop`, and then `--pause`.
 - NEW is read as an old plan is, so it needs its `end` line. It's refused for an antenna that the network lacks, then for one that it leaves out, then for a lock or a channel that isn't allowed, and then for the first separation in the network's file that it breaks.
 - A clash in OLD stays on the air until one of the two antennas has its turn. It isn't served any sooner, and it outlasts the rollout if neither has a job that goes ahead.
-- A job is only left for later if its site is skipped, or if it waits for a job that's left for later. A ring with one such job is left whole, and needs no pause.
-- A job goes ahead even if it only makes room for one that's left for later, and even if it's a `loses C`.
+- A job is only left for later if its site is skipped, if it waits for a job that's left for later, or by rule 16. The skip is never refused for that. A ring with one such job is left whole, and needs no pause.
+- A move goes ahead even if it only makes room for a job that's left for later, and so does a `loses C` that such a move waits for.
 - Any input may start with a byte order mark, and have comments and carriage returns.
 - `on-air` does a work order's `visit` lines to OLD, from top to bottom. Each job must find its antenna as its line says, the `later` lines must be all that's left to reach NEW, and the `retire` lines must be exactly OLD's removed antennas. It doesn't check sites, stages or separations.
 - The plan that `on-air` gives has no blockers and no `revisit` lines. It leaves out an added antenna whose job is left for later, so a repair still treats that one as added.

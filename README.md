@@ -72,6 +72,8 @@ It gets no visit, and its antennas stay as OLD has them. The summary counts the 
 
 **A skip can hold up other sites.** A job that waits for one that's left for later is left too, since it would put the two antennas too close. So `--skip town` would leave both of those jobs. Only the jobs that go ahead are given stages and pauses. A clash in OLD stays on the air if neither antenna's job goes ahead.
 
+**A skip doesn't cut service for nothing.** A `loses C` job at an open site is left for later too, if at least one job waits for it and all that do are left for later. But it goes ahead if C is no longer allowed, or if a neighbor is too close to C in OLD.
+
 A SITE where the network has no antenna is refused. `retire` lines stay, even for an antenna that stood at a skipped site, since the network no longer says where it was.
 
 **Once the site is open,** roll out the rest from what's then on the air. Don't start from OLD again, which would repeat the jobs and pauses that are done. `on-air NETWORK OLD NEW ORDER` takes the rollout's three files and its work order, and gives the plan that's on the air once crews have done all but the `later` lines:

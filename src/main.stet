@@ -213,7 +213,7 @@ fn roll_out(
   check_drops(old_plan, allowed.drop) catch mistake { fail bad_input(network_file, mistake) }
 
   (before, wanted) = (old_plan.pasts, listed.pasts)
-  after = skips.within_reach(board.graph, before, wanted, skipped)
+  after = skips.within_reach(network.roster, board.graph, before, wanted, skipped)
   timings = staging.timings(board.graph, before, after)
   rollout = Rollout.checked(network.separations, before, after, timings)
     else panic("a bug made the stages unsafe")

@@ -35,7 +35,7 @@ pub fn waits_in(change: Change) -> List<List<Int>> {
 }
 
 // Returns the change that's made by the jobs that go ahead. The others are those of the skipped
-// sites, and any that would end up too close to a neighbor.
+// sites, any that would end up too close to a neighbor, and the losses that only those wait for.
 pub fn going_ahead(change: Change, skipped: [Text]) -> Change {
   var after = copy change.after
   for _ in change.sample.masts {
@@ -43,6 +43,16 @@ pub fn going_ahead(change: Change, skipped: [Text]) -> Change {
       if after[id] == change.before[id] { continue }
       is_held = after[id] is some(channel) and not change.sample.fits(after, id, channel)
       if is_held or skipped.has(mast.site) { after[id] = change.before[id] }
+    }
+  }
+
+  waits = waits_in(change)
+  for id, mast in change.sample.masts {
+    (some(was), none) = (change.before[id], change.after[id]) else continue
+    waiters = List.filled_by(waits.size, other => other).filter(other => waits[other].has(id))
+    is_needless = waiters.size > 0 and waiters.all(other => after[other] == change.before[other])
+    if is_needless and mast.allowed.has(was) and change.sample.fits(change.before, id, was) {
+      after[id] = was
     }
   }
 

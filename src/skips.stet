@@ -1,5 +1,6 @@
 // Leaves out of a rollout the sites that crews can't reach.
 import parallel
+import ./channels { is_within }
 import ./graph { Graph }
 import ./lines { Mistake }
 import ./roster { Id, Roster }
@@ -27,8 +28,15 @@ pub fn antennas_at(roster: Roster, sites: [Text]) -> List<Id> {
 }
 
 // Returns as much of the new plan as crews can put on the air. A skipped antenna stays as it was.
-// So does each that waits for one that stays, since its job would put the two too close.
-pub fn within_reach(neighbors: Graph, before: Tuning, wanted: Tuning, skipped: [Id]) -> Tuning {
+// So does each that waits for one that stays, since its job would put the two too close. And so
+// does one that would only go off the air to make room for those, if it's fit to stay.
+pub fn within_reach(
+  roster: Roster,
+  neighbors: Graph,
+  before: Tuning,
+  wanted: Tuning,
+  skipped: [Id],
+) -> Tuning {
   claim result.size() == wanted.size()
   claim every id in skipped { result.meaning(id) == before.meaning(id) }
   claim rules.is_on_the_way(before, result, wanted, not skipped.is_empty())
@@ -42,5 +50,22 @@ pub fn within_reach(neighbors: Graph, before: Tuning, wanted: Tuning, skipped: [
     reached.set(id, Dial.of(before.channel(id)))
   }
 
+  // Keeping these on the air holds up nothing more, since all that waits for them is left already.
+  spared = wanted.untuned().filter(id => {
+    jobs = waiters.successors(id)
+    not jobs.is_empty()
+      and jobs.all(other => reached.channel(other) != wanted.channel(other))
+      and is_fit_to_stay(roster, neighbors, before, id)
+  })
+
+  for id in spared { reached.set(id, Dial.of(before.channel(id))) }
   reached
+}
+
+// Returns true if the antenna's old channel is still allowed, and has no clash in the old plan.
+fn is_fit_to_stay(roster: Roster, neighbors: Graph, before: Tuning, antenna: Id) -> Bool {
+  was = before.channel(antenna) else return false
+  channels.has(roster.permit(antenna).allowed, was)
+    and not neighbors.links(antenna)
+      .any(link => is_within(was, before.channel(link.neighbor), link.gap))
 }

@@ -31,6 +31,7 @@ test found_at {
 fn reached_in(change: Change, sites: [Text]) -> List<u32?> {
   network = Network.parse(change.sample.file())
   reached = within_reach(
+    network.roster,
     Graph.new(network.roster.size(), network.separations),
     OldPlan.parse(change.old_plan_file(), network).pasts,
     OldPlan.parse(change.new_plan_file(), network).pasts,

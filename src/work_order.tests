@@ -12,7 +12,13 @@ fn order_for(network_file: Str, old_file: [u8], new_file: Str, sites: [Text] = [
   OldPlan { pasts: before, removed } = OldPlan.parse(old_file, network)
   wanted = OldPlan.parse(new_file, network).pasts
   neighbors = Graph.new(network.roster.size(), network.separations)
-  after = skips.within_reach(neighbors, before, wanted, skips.antennas_at(network.roster, sites))
+  after = skips.within_reach(
+    network.roster,
+    neighbors,
+    before,
+    wanted,
+    skips.antennas_at(network.roster, sites),
+  )
   timings = staging.timings(neighbors, before, after)
   rollout = Rollout.checked(network.separations, before, after, timings)
     else panic("the stages failed the check")

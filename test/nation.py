@@ -131,20 +131,25 @@ def check_order(network, order, before, after):
 
 
 def held_up(network, before, after, skipped):
-    """Returns the antennas whose jobs are at these sites, or wait for one that's held up."""
-    waiters = {}
+    """Returns the antennas whose jobs are at these sites, wait for one that's held up, or are losses for those alone."""
+    waiters, clashing = {}, set()
     for a, b, gap in network.pairs():
         for one, other in ((a, b), (b, a)):
             is_tuned = after[one] not in (None, before[one])
             if is_tuned and before[other] is not None and abs(after[one] - before[other]) < gap:
                 waiters.setdefault(other, []).append(one)
+        if before[a] is not None and before[b] is not None and abs(before[a] - before[b]) < gap:
+            clashing.update((a, b))
     found = [n for site in skipped for n in range(3 * site, 3 * site + 3) if before[n] != after[n]]
     held = set(found)
     for n in found:
         fresh = set(waiters.get(n, [])) - held
         held |= fresh
         found.extend(fresh)
-    return held
+    losses = [n for n, jobs in waiters.items() if after[n] is None and held.issuperset(jobs)]
+    spared = {n for n in losses if before[n] in BANDS[network.bands[n]] and n not in clashing}
+    assert spared - held, "some losses should be left for later"
+    return held | spared
 
 
 def sites(antennas):
