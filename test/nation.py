@@ -64,7 +64,7 @@ def run(*arguments, threads):
     print(f"{arguments[0]} on {threads} threads: {seconds:.2f} s")
     assert seconds < 30, "a million antennas should take seconds"
     ending = b" paused\n" if arguments[0] == "rollout" else b" to revisit\n"
-    if "--skip" in arguments:
+    if "--skip" in arguments or arguments[0] == "on-air":
         ending = b" left for later\n"
     assert done.stderr.endswith(ending), "the search's own plan should pass the check"
     return done.stdout.decode()
@@ -209,7 +209,15 @@ assert len(held) > 3 * len(skipped)
 later = [line.partition(": ")[2] for line in order.splitlines() if line.startswith("later ")]
 named = [job.split()[0] for jobs in later for job in jobs.split(", ")]
 assert named == [network.names[n] for n in sorted(held)]
-check_order(network, order, live, [live[n] if n in held else now for n, now in enumerate(after)])
+reached = [live[n] if n in held else now for n, now in enumerate(after)]
+check_order(network, order, live, reached)
+
+# The rest is rolled out from just that.
+with open("order", "w") as file:
+    file.write(order)
+on_air = run("on-air", "net", "live", "repaired", "order", threads=4)
+tuned = [line for line in on_air.splitlines() if line.startswith("channel ")]
+assert tuned == [f"channel {name} {c}" for name, c in zip(network.names, reached) if c is not None]
 
 # A large file is read in parts, but a mistake still has its line's number in the whole.
 with open("net", "a") as file:
