@@ -116,6 +116,7 @@ Without `--drop`, N is 0. If the network lacks more than N of the old plan's ant
 3. **Repair** keeps the old plan's channels, and runs those two steps on just the antennas that are new, or whose channels the network now rules out (src/planner.stet). It then undoes the moves that are no longer needed, and puts back on the air any working antenna that has given way to another. It repeats all that for as long as it leaves fewer antennas out.
 4. **The check** holds the result to the rules before anything is written (src/plan.stet). If a bug ever made it fail, a plain method would make the plan instead, and the summary would say so (src/fallback.stet). That one moves nobody to make room, so it leaves more antennas out.
 5. **A rollout** first sets aside the jobs that a skip holds up (src/skips.stet). It takes the antennas in order, and pauses each that closes a ring (src/rings.stet). It then gives each job and pause its stage (src/staging.stet), and checks the stages before anything is written (src/rollout.stet). It has no fallback, so a bug that failed that check would stop it with exit code 101.
+6. **`on-air`** reads a work order back (src/order_lines.stet), and does its visits to OLD (src/on_air.stet).
 
 ## Speed
 On four cores, a million antennas with nearly eight million separations (250 MB) take about 0.35 s and 160 MB to plan, and 0.17 s and 110 MB to repair. On one core they take 1 s and 0.4 s. To time that load:
@@ -136,7 +137,7 @@ Freeing is slow on these made-up networks, since it never gives up:
 - A blocked antenna and its blocker whose lists of channels have many ranges. It grows with their square: 10 s for 80,000.
 - A repair in which one hub is in the way of many antennas that each need two or more retunes. It grows with those antennas times the hub's neighbors: a neighbor of a whole nation doubles the time that it takes to widen every gap.
 
-A rollout of that nation takes 0.5 s and 230 MB when 400,000 antennas change channel. When all of a million do, one ring or chain of them takes under 2 s, and a country-wide tangle of rings about 3 s. The search for rings is on one thread, and its worst case is the square of the network's size. The slowest made-up networks that were tried have only long rings: 7 s for a million antennas with neighbors drawn at random, and 11 s for a grid whose edges wrap around.
+A rollout of that nation takes 0.5 s and 230 MB when 400,000 antennas change channel, and `on-air` about as long. When all of a million do, one ring or chain of them takes under 2 s, and a country-wide tangle of rings about 3 s. The search for rings is on one thread, and its worst case is the square of the network's size. The slowest made-up networks that were tried have only long rings: 7 s for a million antennas with neighbors drawn at random, and 11 s for a grid whose edges wrap around.
 
 ## What's proved, and what's tested
 The rules' numbers are those of NOTES.md. The claims state them in src/rules.stet and src/main.stet, and the file's text in src/plan_text.stet. Every proof is about the command line, the network and the plans as they were read, and about runs that don't crash. The proofs take the old plan to be what's on the air.
@@ -152,7 +153,7 @@ The rules' numbers are those of NOTES.md. The claims state them in src/rules.ste
 - In whatever order a stage's steps are done, no antenna is tuned too close to a neighbor that's on the air (rule 10). If two neighbors are ever too close, they were so in OLD, and no crew has touched either.
 - Exactly the antennas whose channels differ have jobs in the stages, apart from those left for later, and a pause comes before its antenna's job.
 
-**Rules 10, 11 and 13 don't cover retired antennas,** since the network no longer has them. They're taken to be off before stage 1. If one is still on the air, as at a skipped site, a neighbor may be tuned too close to it.
+**Rules 10, 11, 13 and 14 don't cover retired antennas,** since the network no longer has them. They're taken to be off before stage 1. If one is still on the air, as at a skipped site, a neighbor may be tuned too close to it.
 
 **Proved:**
 - If the usual search's plan fails its check, the fallback's plan passes it, unless the locks clash with each other or with the old plan.
@@ -163,6 +164,7 @@ The rules' numbers are those of NOTES.md. The claims state them in src/rules.ste
 - After the last stage, each antenna is as NEW has it, except for those left for later, which are as OLD has them. Without `--skip`, none is left (rule 11).
 - No antenna at a skipped site has a job or a pause in any stage (rule 13). That the other sites' jobs go ahead wherever they can is only tested.
 - A work order is made from exactly the jobs and pauses that were checked, in order of their stages, and the jobs left for later. Turning them into `visit` and `later` lines is only tested.
+- `on-air` writes a plan only if the work order's jobs start from OLD, and its `later` jobs are all that's left to reach NEW. Each antenna is then as its last visit left it, or as OLD has it if it had none (rule 14). Reading the work order, checking its `retire` lines, accepting a good one and turning the channels into text are only tested.
 - A command that ends with 1 or 2 hasn't started to write a plan or a work order, and nothing else edits a file (rule 9).
 - Three small steps of reading a network are right. Packing separations to save memory loses and changes none. Looking up their antennas keeps every gap, and refuses an antenna that's apart from itself. Merging ranges such as `1-5,3-8` adds no channel and drops none. The rest of reading is only tested.
 
@@ -173,5 +175,7 @@ The rules' numbers are those of NOTES.md. The claims state them in src/rules.ste
 - **Refusing.** A repair within its `--drop` limit isn't refused, other mistakes are reported first, and the messages are right. src/main.tests cuts small networks at random lines, and test/nation.py cuts a nation.
 - **Writing** the text's pieces in order, saving them all or nothing, the order of the `revisit` lines, and the summary's counts.
 - **The search.** Its plans pass the check, so the fallback isn't needed, and it doesn't crash. It chooses exactly the channels of a plain, one-thread version of the method, on networks of up to about 300 antennas (src/plain_planner.tests). How few antennas it leaves out or retunes, and which side of a clash keeps its channel, rest on that. The check would let two neighbors of an added antenna swap channels for nothing.
-- **A rollout's choices and text.** That covers which antennas are paused and that none is needless (rule 12), that each job is as early and each pause as late as it can be, that a skip holds up no more jobs than it has to, that the stages pass the check, and the `retire`, `visit` and `later` lines, summary and refusals. Work orders for up to 60 antennas, and pauses for up to 200, are compared with a plain version of the rules (src/plain_rollout.tests), and the orders are carried out with each stage shuffled. After a skip, so is a second rollout of the rest. test/rollout.py and test/nation.py check the stages of a million antennas with code of their own, with and without skips, and the first compares 1 thread with 13.
+- **Making room** misses no channel of rule 15, and retunes no more than the best one needs. Small plans and repairs are held to a search of every channel (src/room.tests).
+- **A rollout's choices and text.** That covers which antennas are paused and that none is needless (rule 12), that each job is as early and each pause as late as it can be, which jobs a skip leaves for later and that it cuts no service for them (rule 16), that the stages pass the check, and the `retire`, `visit` and `later` lines, summary and refusals. Work orders for up to 60 antennas, and pauses for up to 200, are compared with a plain version of the rules (src/plain_rollout.tests), and the orders are carried out with each stage shuffled. After a skip, so is a second rollout of the rest. test/rollout.py and test/nation.py check the stages of a million antennas with code of their own, with and without skips, and the first compares 1 thread with 13.
+- **Rolling out the rest.** test/rest.py opens skipped sites in turn, and follows the crews with code of its own. It gives `on-air` files that are cut short, mixed up, oddly named or have a byte order mark.
 - **The plan is the same at any thread count** (rule 5). test/nation.py tries a million antennas on 1 to 13 threads. test/threads.py tries four networks of 21,000 antennas, which have hubs, wide bands, large gaps and long names, and repairs each after clashes, new locks and removals. Both scripts also check the plans against the rules, with code of their own.
