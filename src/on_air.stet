@@ -63,8 +63,7 @@ pub fn OnAir.text(self) -> Text {
     match @tuned.dial(Id(id)) {
       :on(channel) => text.add("channel {name} {channel}\n")
       :off => text.add("blocked {name}\n")
-      // An added antenna has no line until it has had its turn, so a repair still makes room for
-      // it.
+      // An added antenna that is left for later has no line, so a repair still makes room for it.
       :waiting => if @wanted.dial(Id(id)) is :off { text.add("blocked {name}\n") }
     }
   }
