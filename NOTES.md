@@ -1,8 +1,5 @@
 # Notes
 
-## Open questions about the spec
-- Rule 14 takes every `retire` line to be done. But the network no longer says where a retired antenna stood, so it may be at a skipped site and still on the air, and nothing then keeps its neighbors clear of it. Should a rollout that both retires and skips be refused?
-
 ## Rules that must always hold
 1. Any two antennas that have channels are at least as far apart as I said they must be.
 2. An antenna only gets a channel that I allowed it.
@@ -21,7 +18,7 @@
 15. Making room never misses a channel if the neighbors in its way have no separations among themselves, and each can move to a free channel that's clear of it.
 16. A skip never switches off an antenna just to make room for jobs that are left for later, unless its channel clashes or is no longer allowed.
 
-Rules 4, 6, 7 and 15 are about the plans that `plan` and `repair` make. A rollout's NEW may be edited by hand, and may retune or block any unlocked antenna.
+Rules 4, 6, 7 and 15 are about the plans that `plan` and `repair` make. A rollout's NEW may be edited by hand, and may retune or block any unlocked antenna. Rules 10, 11, 13 and 14 take every `retire` line to be done before stage 1.
 
 ## Other rules
 - If a pair is stated more than once, its widest gap applies. A gap of 0 forbids nothing.

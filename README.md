@@ -74,7 +74,7 @@ It gets no visit, and its antennas stay as OLD has them. The summary counts the 
 
 **A skip doesn't cut service for nothing.** A `loses C` job at an open site is left for later too, if at least one job waits for it and all that do are left for later. But it goes ahead if C is no longer allowed, or if a neighbor is too close to C in OLD.
 
-A SITE where the network has no antenna is refused. `retire` lines stay, even for an antenna that stood at a skipped site, since the network no longer says where it was.
+A SITE where the network has no antenna is refused. Crews do every `retire` line before stage 1, even with `--skip`. An antenna that they can't reach should stay in the network, with its separations, and be blocked in NEW.
 
 **Once the site is open,** roll out the rest from what's then on the air. Don't start from OLD again, which would repeat the jobs and pauses that are done. `on-air NETWORK OLD NEW ORDER` takes the rollout's three files and its work order, and gives the plan that's on the air once crews have done all but the `later` lines:
 
