@@ -50,3 +50,35 @@ test "whatever fails, the saved plan is the old one or the new one" with scenari
     check_all_or_nothing("plan net -o out")
   })
 }
+
+test "lines may come in any order, with a pair repeated, and channels reach the highest"
+    with scenarios {
+  with_tool(() => {
+    write_file(
+      "net",
+      """
+        apart b a 1  # A separation may come first.
+        apart a b 3
+        antenna a hill 0-4294967295 locked 4294967295
+        antenna b town 4294967292-4294967295
+        antenna c farm 4294967293
+        antenna d mill 7
+        apart c a 3
+        apart c d 9
+        apart c b 0
+        """,
+    )
+    expect run_command("plan net") == CommandResult {
+      stdout: """
+        channel a 4294967295
+        channel b 4294967292
+        blocked c by a=4294967295
+        channel d 7
+        revisit farm: c has no channel
+        end
+
+        """,
+      stderr: "towers: 4 antennas, 1 without a channel, 1 site to revisit\n",
+    }
+  })
+}

@@ -208,3 +208,28 @@ test "a removed antenna's name can't control the terminal" with scenarios {
     expect not outcome.stderr.contains("\u{1b}")
   })
 }
+
+test "a lock is changed by unlocking the antenna, rolling the move out and locking it again"
+    with scenarios {
+  rest = "\nantenna b town 1-3\napart a b 2\n"
+  with_tool(() => {
+    write_file("old", "channel a 1\nchannel b 3\nend\n")
+    write_file("locked", "antenna a hill 1-3 locked 3" + rest)
+    expect run_command("repair locked old")
+      == refusal(1, "old:1: a is on channel 1 here, but is locked to 3")
+
+    write_file("unlocked", "antenna a hill 3" + rest)
+    expect run_command("repair unlocked old -o new").exit_code == 0
+    expect run_command("rollout unlocked old new --pause 1").stdout == """
+      stage 1
+      visit town: b pauses
+      stage 2
+      visit hill: a moves from 1 to 3
+      stage 3
+      visit town: b resumes on 1
+      end
+
+      """
+    expect run_command("repair locked new").stdout == "channel a 3\nchannel b 1\nend\n"
+  })
+}

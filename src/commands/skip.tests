@@ -173,3 +173,15 @@ test "an antenna isn't switched off for a job that's left for later" with scenar
     },
   )
 }
+
+test "an antenna that can't be reached to retire it keeps its channel, if NEW has it blocked"
+    with scenarios {
+  network = "antenna town-1 town 1-8\nantenna hill-2 hill 1-8\napart town-1 hill-2 2\n"
+  old_file = "channel town-1 1\nchannel hill-2 5\nend\n"
+  with_rollout(network, old_file, "channel town-1 5\nblocked hill-2\nend\n", () => {
+    expect run_command("rollout net old new --skip hill") == CommandResult {
+      stdout: "later town: town-1 moves from 1 to 5\nlater hill: hill-2 loses 5\nend\n",
+      stderr: "towers: 0 stages, 0 visits, 0 paused, 2 left for later\n",
+    }
+  })
+}
