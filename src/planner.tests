@@ -398,12 +398,7 @@ test "however a clash plays out, nobody is off the air for another's sake" (seed
   var rng = random.new(seed)
   for _ in 0..10 {
     (sample, earlier) = tangle(edit rng)
-    var old_plan = ""
-    for id, past in earlier {
-      old_plan.add(if past is some(was) { "channel a{id} {was}\n" } else { "blocked a{id}\n" })
-    }
-
-    tuned = samples.channels_in(repaired(sample.file(), old_plan + "end"))
+    tuned = samples.channels_in(repaired(sample.file(), sample.old_plan_file(earlier)))
     expect sample.is_sound(tuned) and tuned == plain_planner.repair(sample, earlier)
 
     was_on = List.filled_by(tuned.size, id => id < earlier.size and earlier[id] is not none)

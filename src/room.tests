@@ -88,14 +88,7 @@ pub fn any_upheaval(edit rng: random.Rng) -> Squeeze {
   Squeeze { sample: made, earlier }
 }
 
-pub fn Squeeze.old_plan_file(self) -> Text {
-  var file = ""
-  for id, past in @earlier {
-    if past is some(was) { file.add("channel {@sample.masts[id].name} {was}\n") }
-  }
-
-  file + "end\n"
-}
+pub fn Squeeze.old_plan_file(self) -> Text { @sample.old_plan_file(@earlier) }
 
 // Returns the neighbors in the way of each channel that has to be found for this untuned antenna.
 // They have no separations among themselves, and each has a free channel that's clear of it.

@@ -224,18 +224,23 @@ pub fn any_change(seed: u32) -> Change {
   Change { sample: network, before, after }
 }
 
-// Leaves out some of the antennas that have no channel.
-pub fn Change.old_plan_file(self) -> Text {
+// `earlier` has the first antennas' channels. The rest have no line, and nor do those in
+// `unlisted`.
+pub fn Sample.old_plan_file(self, earlier: [u32?], unlisted: [Int] = []) -> Text {
   var file = ""
-  for id, mast in @sample.masts {
-    if @before[id] is some(channel) {
-      file.add("channel {mast.name} {channel}\n")
-    } else if id % 2 == 0 {
-      file.add("blocked {mast.name} by\n")
-    }
+  for id, past in earlier {
+    if unlisted.has(id) { continue }
+    name = @masts[id].name
+    file.add(if past is some(was) { "channel {name} {was}\n" } else { "blocked {name} by\n" })
   }
 
   file + "end\n"
+}
+
+// Leaves out some of the antennas that have no channel.
+pub fn Change.old_plan_file(self) -> Text {
+  ids = List.filled_by(@before.size, id => id)
+  @sample.old_plan_file(@before, unlisted: ids.filter(id => @before[id] is none and id % 2 == 1))
 }
 
 pub fn Change.new_plan_file(self) -> Text { @sample.plan_file(@after, @before) }
