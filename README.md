@@ -175,7 +175,7 @@ The rules' numbers are those of NOTES.md. The claims state them in src/rules.ste
 - **Refusing.** A repair within its `--drop` limit isn't refused, other mistakes are reported first, and the messages are right. src/main.tests cuts small networks at random lines, and test/nation.py cuts a nation.
 - **Writing** the text's pieces in order, saving them all or nothing, the order of the `revisit` lines, and the summary's counts.
 - **The search.** Its plans pass the check, so the fallback isn't needed, and it doesn't crash. It chooses exactly the channels of a plain, one-thread version of the method, on networks of up to about 300 antennas (src/plain_planner.tests). How few antennas it leaves out or retunes, and which side of a clash keeps its channel, rest on that. The check would let two neighbors of an added antenna swap channels for nothing.
-- **Making room** misses no channel of rule 15, and retunes no more than the best one needs. Small plans and repairs are held to a search of every channel (src/room.tests).
+- **Making room** misses no channel of rule 15, and retunes no more than the best one needs. Small plans and repairs are held to a search of every channel (src/freeing.tests).
 - **A rollout's choices and text.** That covers which antennas are paused and that none is needless (rule 12), that each job is as early and each pause as late as it can be, which jobs a skip leaves for later and that it cuts no service for them (rule 16), that the stages pass the check, and the `retire`, `visit` and `later` lines, summary and refusals. Work orders for up to 60 antennas, and pauses for up to 200, are compared with a plain version of the rules (src/plain_rollout.tests), and the orders are carried out with each stage shuffled. After a skip, so is a second rollout of the rest. test/rollout.py and test/nation.py check the stages of a million antennas with code of their own, with and without skips, and the first compares 1 thread with 13.
 - **Rolling out the rest.** test/rest.py opens skipped sites in turn, and follows the crews with code of its own. It gives `on-air` files that are cut short, mixed up, oddly named or have a byte order mark.
 - **The plan is the same at any thread count** (rule 5). test/nation.py tries a million antennas on 1 to 13 threads. test/threads.py tries four networks of 21,000 antennas, which have hubs, wide bands, large gaps and long names, and repairs each after clashes, new locks and removals. Both scripts also check the plans against the rules, with code of their own.
