@@ -1,12 +1,12 @@
 import ./network { Network }
-import ./old_plan { OldPlan }
+import ./plan_file { PlanFile }
 import ./plan { Plan }
 import ./tuning { Dial }
 
 // Returns true if the check accepts these channels as a repair of the old plan.
 fn passes(file: Str, old_plan: Str, channels: [Channel?]) -> Bool {
   network = Network.parse(file)
-  pasts = OldPlan.parse(old_plan, network).pasts
+  pasts = PlanFile.parse(old_plan, network).dials
   tuned = Tuning.filled_by(channels.size, pasts.base, id => Dial.of(channels[id]))
   Plan.checked(network.roster, network.separations, pasts, tuned) is not none
 }

@@ -10,7 +10,7 @@ import ./board { Board }
 import ./lines { Mistake }
 import ./network { Network }
 import ./new_plan
-import ./old_plan { OldPlan }
+import ./plan_file { PlanFile }
 import ./on_air { OnAir }
 import ./order_lines { Listing }
 import ./output
@@ -88,8 +88,8 @@ claim before output.write(report, _) {
   report.plan.roster.size() > 0 and any cli.read<Options>(_, _, _, _, _) returned options {
     match options.command {
       :plan(_) => true
-      :repair(_, _, allowed) => any read_old_plan(_, _) returned old_plan {
-        report.plan.pasts == old_plan.pasts and old_plan.removed.size <= allowed.drop.count
+      :repair(_, _, allowed) => any read_plan(_, _) returned old_plan {
+        report.plan.pasts == old_plan.dials and old_plan.unknown.size <= allowed.drop.count
       }
       :rollout(_, _, _, _) | :on_air(_, _, _, _) => false
     }
@@ -104,16 +104,14 @@ claim before output.write_order(order, _) {
     options.command is :rollout(_, old_file, new_file, allowed)
       and order.removed.size <= allowed.drop.count
       and order.rollout.pause_count() <= allowed.pause.count
-      and (any read_old_plan(file, network) returned old_plan {
+      and (any read_plan(file, network) returned old_plan {
         file == old_file
           and order.roster == network.roster
           and order.rollout.separations == network.separations
-          and order.rollout.before == old_plan.pasts
-          and order.removed == old_plan.removed
+          and order.rollout.before == old_plan.dials
+          and order.removed == old_plan.unknown
       })
-      and (any read_old_plan(file, _) returned listed {
-        file == new_file and order.wanted == listed.pasts
-      })
+      and (any read_plan(file, _) returned new { file == new_file and order.wanted == new.dials })
       and rules.is_safe(order.roster, order.rollout.separations, order.wanted)
       and rules.keeps_away(order.roster, allowed.skip, order.rollout.timings)
       and order.has_skips == not allowed.skip.is_empty()
@@ -127,14 +125,12 @@ claim before output.write_order(order, _) {
 claim before output.write_on_air(live, _) {
   any cli.read<Options>(_, _, _, _, _) returned options {
     options.command is :on_air(_, old_file, new_file, order_file)
-      and (any read_old_plan(file, _) returned listed {
-        file == new_file and live.wanted == listed.pasts
-      })
-      and any read_old_plan(file, network) returned old_plan {
+      and (any read_plan(file, _) returned new { file == new_file and live.wanted == new.dials })
+      and any read_plan(file, network) returned old_plan {
         file == old_file
           and live.roster == network.roster
           and any read_order(other, _) returned order {
-            other == order_file and rules.is_on_air(old_plan.pasts, live.wanted, order, live.tuned)
+            other == order_file and rules.is_on_air(old_plan.dials, live.wanted, order, live.tuned)
           }
       }
   }
@@ -177,9 +173,9 @@ fn plan(network_file: cli.File, out: cli.File?) -> Text {
   publish(report, out)
 }
 
-fn repair(network_file: cli.File, plan_file: cli.File, limit: Limit, out: cli.File?) -> Text {
+fn repair(network_file: cli.File, old_file: cli.File, limit: Limit, out: cli.File?) -> Text {
   var network = read_network(network_file, out)
-  old_plan = read_old_plan(plan_file, network)
+  old_plan = read_plan(old_file, network)
   network.drop_index()
   report = planner.repair(network, old_plan) catch mistake { fail bad_input(network_file, mistake) }
 
@@ -199,20 +195,20 @@ fn roll_out(
   check_not_overwritten(old_file, out, "the old plan")
   check_not_overwritten(new_file, out, "the new plan")
   network = read_network(network_file, out)
-  old_plan = read_old_plan(old_file, network)
+  old_plan = read_plan(old_file, network)
 
   // Making a board links the neighbors, and refuses locks that clash as a repair does.
   board = Board.new(network) catch mistake { fail bad_input(network_file, mistake) }
   check_has_antennas(network) catch mistake { fail bad_input(network_file, mistake) }
-  listed = read_old_plan(new_file, network)
-  new_plan.check(listed, network) catch mistake { fail bad_input(new_file, mistake) }
+  new = read_plan(new_file, network)
+  new_plan.check(new, network) catch mistake { fail bad_input(new_file, mistake) }
   skipped = skips.antennas_at(network.roster, allowed.skip) catch mistake {
     fail bad_input(network_file, mistake)
   }
 
   check_drops(old_plan, allowed.drop) catch mistake { fail bad_input(network_file, mistake) }
 
-  (before, wanted) = (old_plan.pasts, listed.pasts)
+  (before, wanted) = (old_plan.dials, new.dials)
   after = skips.within_reach(network.roster, board.graph, before, wanted, skipped)
   timings = staging.timings(board.graph, before, after)
   rollout = Rollout.checked(network.separations, before, after, timings)
@@ -220,7 +216,7 @@ fn roll_out(
   has_skips = not allowed.skip.is_empty()
   order = WorkOrder {
     roster: network.roster,
-    removed: old_plan.removed,
+    removed: old_plan.unknown,
     rollout,
     wanted,
     has_skips,
@@ -241,11 +237,11 @@ fn tell_on_air(
   check_not_overwritten(new_file, out, "the new plan")
   check_not_overwritten(order_file, out, "the work order")
   network = read_network(network_file, out)
-  old_plan = read_old_plan(old_file, network)
+  old_plan = read_plan(old_file, network)
   check_has_antennas(network) catch mistake { fail bad_input(network_file, mistake) }
-  listed = read_old_plan(new_file, network)
+  new = read_plan(new_file, network)
   order = read_order(order_file, network)
-  live = OnAir.new(network.roster, old_plan, listed.pasts, order) catch mistake {
+  live = OnAir.new(network.roster, old_plan, new.dials, order) catch mistake {
     fail bad_input(order_file, mistake)
   }
 
@@ -258,10 +254,10 @@ fn check_has_antennas(network: Network) {
 }
 
 // A network has no `end` line, so the antennas that it lacks are the only sign that it's cut short.
-fn check_drops(old_plan: OldPlan, limit: Limit) {
-  count = old_plan.removed.size
+fn check_drops(old_plan: PlanFile, limit: Limit) {
+  count = old_plan.unknown.size
   if count <= limit.count { return }
-  first = old_plan.removed.key_at(0).utf8_lossy()
+  first = old_plan.unknown.key_at(0).utf8_lossy()
   fail Mistake {
     message: "the network lacks {count.with_noun("antenna")} of the old plan, starting with {first}. "
       + "If that's on purpose, use --drop {count}",
@@ -300,13 +296,13 @@ fn read_network(file: cli.File, out: cli.File?) -> Network {
   Network.parse(text) catch mistake { fail bad_input(file, mistake) }
 }
 
-fn read_old_plan(file: cli.File, network: Network) -> OldPlan {
-  if source.read_in_place(file.path(), each => OldPlan.read(each, network)) is some(old_plan) {
-    return old_plan
+fn read_plan(file: cli.File, network: Network) -> PlanFile {
+  if source.read_in_place(file.path(), each => PlanFile.read(each, network)) is some(found) {
+    return found
   }
 
   text = io.read(file.path()) catch e { fail unreadable(e) }
-  OldPlan.parse(text, network) catch mistake { fail bad_input(file, mistake) }
+  PlanFile.parse(text, network) catch mistake { fail bad_input(file, mistake) }
 }
 
 fn read_order(file: cli.File, network: Network) -> Listing {

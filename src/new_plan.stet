@@ -3,24 +3,24 @@ import parallel
 import ./audit { is_broken }
 import ./lines { Mistake }
 import ./network { Network }
-import ./old_plan { OldPlan }
+import ./plan_file { PlanFile }
 import ./plan { is_mistuned }
 import ./roster { Id, Roster }
 import ./rules
 import ./separations { Batch, Separation }
 import ./tuning { Tuning }
 
-// Fails with the plan's mistake. It's read as an old plan is, and `listed` is what that found.
-pub fn check(listed: OldPlan, network: Network) {
-  require listed.pasts.size() == network.roster.size()
+// Fails with the plan's mistake.
+pub fn check(new: PlanFile, network: Network) {
+  require new.dials.size() == network.roster.size()
   claim succeeds
-    == (listed.removed.is_empty()
-      and not listed.pasts.codes.has(tuning.waiting_code)
-      and rules.is_safe(network.roster, network.separations, listed.pasts))
+    == (new.unknown.is_empty()
+      and not new.dials.codes.has(tuning.waiting_code)
+      and rules.is_safe(network.roster, network.separations, new.dials))
 
-  (roster, tuned) = (network.roster, listed.pasts)
-  if not listed.removed.is_empty() {
-    name = listed.removed.key_at(0).utf8_lossy()
+  (roster, tuned) = (network.roster, new.dials)
+  if not new.unknown.is_empty() {
+    name = new.unknown.key_at(0).utf8_lossy()
     fail Mistake { message: "the network has no antenna named {name}" }
   }
 

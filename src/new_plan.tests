@@ -12,7 +12,7 @@ const three_antennas = """
 
 fn verdict(plan_file: Str, network_file: Str = three_antennas) -> Text {
   network = Network.parse(network_file)
-  check(OldPlan.parse(plan_file, network), network) catch mistake { return mistake.message }
+  check(PlanFile.parse(plan_file, network), network) catch mistake { return mistake.message }
   "accepted"
 }
 

@@ -1,6 +1,6 @@
 // Works out the plan that's on the air once crews have done a work order.
 import ./lines { Mistake }
-import ./old_plan { OldPlan }
+import ./plan_file { PlanFile }
 import ./order_lines { Listing, Task }
 import ./roster { Id, Roster }
 import ./rules
@@ -11,18 +11,18 @@ import ./work_order { printable }
 pub data OnAir { roster: read Roster, tuned: Tuning, wanted: read Tuning }
 
 // Fails unless the work order is for these two plans, since otherwise one of the three is wrong.
-pub fn OnAir.new(roster: Roster, old_plan: OldPlan, wanted: Tuning, order: Listing) -> OnAir {
+pub fn OnAir.new(roster: Roster, old_plan: PlanFile, wanted: Tuning, order: Listing) -> OnAir {
   claim if succeeds {
-    result.roster == roster and rules.is_on_air(old_plan.pasts, wanted, order, result.tuned)
+    result.roster == roster and rules.is_on_air(old_plan.dials, wanted, order, result.tuned)
   }
 
-  if order.retired.sorted() != old_plan.removed.map(name => printable(name).into_bytes()).sorted() {
+  if order.retired.sorted() != old_plan.unknown.map(name => printable(name).into_bytes()).sorted() {
     fail Mistake {
       message: "it doesn't retire exactly the old plan's antennas that the network lacks",
     }
   }
 
-  tuned = carry_out(roster, old_plan.pasts, order.visits)
+  tuned = carry_out(roster, old_plan.dials, order.visits)
   if carry_out(roster, tuned, order.later).changed_from(wanted).first() is some(antenna) {
     fail Mistake {
       message: "it doesn't lead from the old plan to the new one for {roster.name_text(antenna)}",

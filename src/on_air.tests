@@ -4,7 +4,7 @@ import ./plain_rollout
 import ./samples
 
 fn plan_after(network: Network, old_file: Str, new_file: Str, order_file: Str) -> Text {
-  (old_plan, wanted) = (OldPlan.parse(old_file, network), OldPlan.parse(new_file, network).pasts)
+  (old_plan, wanted) = (PlanFile.parse(old_file, network), PlanFile.parse(new_file, network).dials)
   OnAir.new(network.roster, old_plan, wanted, order_lines.parse(order_file, network)).text()
 }
 
@@ -14,7 +14,7 @@ test "what's on the air is what the jobs that went ahead have made" (seed: u32, 
   network = Network.parse(change.sample.file())
   (order, _) = plain_rollout.work_order(change, sites)
   plan = plan_after(network, change.old_plan_file(), change.new_plan_file(), order)
-  expect channels_of(OldPlan.parse(plan, network).pasts)
+  expect channels_of(PlanFile.parse(plan, network).dials)
     == plain_rollout.going_ahead(change, sites).after
 }
 

@@ -9,7 +9,7 @@ import ./freeing
 import ./lines { Mistake }
 import ./locality
 import ./network { Network }
-import ./old_plan { OldPlan }
+import ./plan_file { PlanFile }
 import ./plan { Plan }
 import ./report { Report }
 import ./roster { Id, Roster }
@@ -33,12 +33,12 @@ pub fn plan_all(network: Network) -> Report uses nothing {
 }
 
 // Keeps as much of the old plan as the network allows, and fits the added antennas into it.
-pub fn repair(network: Network, old_plan: OldPlan) -> Report uses nothing {
+pub fn repair(network: Network, old_plan: PlanFile) -> Report uses nothing {
   claim if succeeds {
-    is_for(result.plan, network) and result.plan.pasts == old_plan.pasts
+    is_for(result.plan, network) and result.plan.pasts == old_plan.dials
   }
 
-  pasts = old_plan.pasts
+  pasts = old_plan.dials
   var board = keep_old_channels(network, pasts)
 
   // Antennas that were on the air come before added ones. Each step may untune an antenna or make
@@ -204,17 +204,17 @@ fn old_channel(board: Board, id: Id, pasts: Tuning) -> Channel? {
   if permit.lock is none and channels.has(permit.allowed, channel) { channel } else { none }
 }
 
-fn finish(network: Network, take tuned: Tuning, old_plan: read OldPlan?) -> Report {
+fn finish(network: Network, take tuned: Tuning, old_plan: read PlanFile?) -> Report {
   claim if succeeds {
-    is_for(result.plan, network) and result.plan.pasts == old_plan?.pasts
+    is_for(result.plan, network) and result.plan.pasts == old_plan?.dials
   }
 
   claim if fails {
-    rules.locks_conflict(network.roster, network.separations, old_plan?.pasts)
+    rules.locks_conflict(network.roster, network.separations, old_plan?.dials)
   }
 
-  pasts: read Tuning? = if old_plan is some(earlier) { earlier.pasts } else { none }
-  removed = old_plan?.removed.size else 0
+  pasts: read Tuning? = if old_plan is some(earlier) { earlier.dials } else { none }
+  removed = old_plan?.unknown.size else 0
   if Plan.checked(network.roster, network.separations, pasts, tuned) is some(plan) {
     return Report.new(plan, removed, :search)
   }

@@ -279,7 +279,7 @@ test "if the search's plan fails the check, the fallback's keeps every rule" (
   expect before.is_sound(earlier) and first == before.plan_file(earlier, earlier)
 
   changed = Network.parse(after.file())
-  old_plan = OldPlan.parse(first, changed)
+  old_plan = PlanFile.parse(first, changed)
   file = text_of(finish(changed, spoiled(changed), old_plan), :fallback)
   tuned = samples.channels_in(file)
   earlier.grow_to(after.masts.size, none)
@@ -288,7 +288,7 @@ test "if the search's plan fails the check, the fallback's keeps every rule" (
 
 test "the fallback serves a working antenna before an added one, and owns up in the summary" {
   network = Network.parse("antenna new s 1\nantenna old s 1\napart new old 1")
-  old_plan = OldPlan.parse("channel old 2\nend", network)
+  old_plan = PlanFile.parse("channel old 2\nend", network)
   report = finish(network, Tuning.filled_by(2, 1, _ => :on(1)), old_plan)
   expect samples.channels_in(text_of(report, :fallback)) == [none, 1]
   expect report.summary(1).ends_with(
@@ -303,7 +303,7 @@ test "the fallback refuses locks that clash, even if the search has missed them"
 
 fn summary_of(file: Str, plan_file: Str) -> Text {
   network = Network.parse(file)
-  report = repair(network, OldPlan.parse(plan_file, network))
+  report = repair(network, PlanFile.parse(plan_file, network))
   report.summary(report.ending().site_count)
 }
 

@@ -1,6 +1,6 @@
 // Plans and repairs from text to text, for tests.
 import ./network { Network }
-import ./old_plan { OldPlan }
+import ./plan_file { PlanFile }
 import ./planner
 import ./report { Method, Report }
 
@@ -15,7 +15,7 @@ pub fn planned(file: Str) -> Text { text_of(planner.plan_all(Network.parse(file)
 
 pub fn repaired(file: Str, plan_file: Str) -> Text {
   network = Network.parse(file)
-  text_of(planner.repair(network, OldPlan.parse(plan_file, network)))
+  text_of(planner.repair(network, PlanFile.parse(plan_file, network)))
 }
 
 pub fn revisits(plan_file: Str) -> List<Text> {

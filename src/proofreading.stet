@@ -62,7 +62,7 @@ fn check_names(apart: Apart, line: Reader, known: Set<[u8]>) {
   if apart.first == apart.second { fail line.mistake("an antenna can't be apart from itself") }
 }
 
-type Listed = antenna(Id) | removed | end
+type Listed = antenna(Id) | unknown | end
 
 pub fn check_plan(file: [u8], network: Network) {
   var is_listed = List.filled(network.roster.size(), false), has_ended = false
@@ -95,7 +95,7 @@ fn read_listed(take reader: Reader, network: Network) -> List<Listed> {
     }
 
     id = network.find(name) else {
-      found.push(:removed)
+      found.push(:unknown)
       continue
     }
 

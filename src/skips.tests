@@ -1,5 +1,5 @@
 import ./network { Network }
-import ./old_plan { OldPlan }
+import ./plan_file { PlanFile }
 import ./plain_rollout
 import ./samples { Change }
 
@@ -33,8 +33,8 @@ fn reached_in(change: Change, sites: [Text]) -> List<u32?> {
   reached = within_reach(
     network.roster,
     Graph.new(network.roster.size(), network.separations),
-    OldPlan.parse(change.old_plan_file(), network).pasts,
-    OldPlan.parse(change.new_plan_file(), network).pasts,
+    PlanFile.parse(change.old_plan_file(), network).dials,
+    PlanFile.parse(change.new_plan_file(), network).dials,
     antennas_at(network.roster, sites),
   )
 

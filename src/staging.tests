@@ -1,5 +1,5 @@
 import ./network { Network }
-import ./old_plan { OldPlan }
+import ./plan_file { PlanFile }
 import ./plain_rollout
 import ./samples
 
@@ -8,8 +8,8 @@ test "each job and each pause is in the stage that the rules give it" (seed: u32
   network = Network.parse(change.sample.file())
   found = timings(
     Graph.new(network.roster.size(), network.separations),
-    OldPlan.parse(change.old_plan_file(), network).pasts,
-    OldPlan.parse(change.new_plan_file(), network).pasts,
+    PlanFile.parse(change.old_plan_file(), network).dials,
+    PlanFile.parse(change.new_plan_file(), network).dials,
   )
 
   expect found.map(

@@ -62,7 +62,7 @@ pub fn read_apart(edit reader: Reader) -> Apart {
 // An antenna that has no channel is blocked.
 pub type Entry = antenna(name: [u8], channel: Channel?) | end
 
-// Reads a plan's line. Returns none for a site to revisit, since a repair has no use for those.
+// Reads a plan's line. Returns none for a site to revisit, since no command has a use for those.
 pub fn read_entry(keyword: [u8], edit reader: Reader) -> Entry? {
   if keyword == "channel" {
     name = reader.word("an antenna's name")

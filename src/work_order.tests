@@ -1,7 +1,7 @@
 import random
 import ./graph { Graph }
 import ./network { Network }
-import ./old_plan { OldPlan }
+import ./plan_file { PlanFile }
 import ./plain_rollout
 import ./samples { Change }
 import ./skips
@@ -9,8 +9,8 @@ import ./staging
 
 fn order_for(network_file: Str, old_file: [u8], new_file: Str, sites: [Text] = []) -> (Text, Text) {
   network = Network.parse(network_file)
-  OldPlan { pasts: before, removed } = OldPlan.parse(old_file, network)
-  wanted = OldPlan.parse(new_file, network).pasts
+  PlanFile { dials: before, unknown: removed } = PlanFile.parse(old_file, network)
+  wanted = PlanFile.parse(new_file, network).dials
   neighbors = Graph.new(network.roster.size(), network.separations)
   after = skips.within_reach(
     network.roster,

@@ -1,4 +1,4 @@
-// Reads a plan file back, to repair it.
+// Reads a plan file back, whether it's the plan on the air or a rollout's new one.
 import cores
 import ./channels { Channel }
 import ./lines { Reader, Refused }
@@ -10,27 +10,27 @@ import ./source { Part, Piece, Source, padding }
 import ./statements
 import ./tuning { Dial, Tuning }
 
-// In `pasts`, an antenna that was blocked is off, and one that the old plan doesn't mention, and so
-// has been added since, is waiting. `removed` names those that are no longer in the network, in the
-// old plan's order.
-pub data OldPlan { pasts: Tuning, removed: Set<List<u8>> = Set() }
+// In `dials`, a blocked antenna is off, and one that the file doesn't list is waiting. `unknown`
+// names the file's antennas that the network lacks, in the file's order. So in an old plan, those
+// are the added antennas and the removed ones.
+pub data PlanFile { dials: Tuning, unknown: Set<List<u8>> = Set() }
 
 // Fails with the file's mistake.
-pub fn OldPlan.parse(file: [u8], network: Network) -> OldPlan {
-  OldPlan.read(Source.of(file), network) catch _ {
+pub fn PlanFile.parse(file: [u8], network: Network) -> PlanFile {
+  PlanFile.read(Source.of(file), network) catch _ {
     proofreading.check_plan(file, network)
     panic("a plan was refused, but has no mistake")
   }
 }
 
-data Progress { plan: OldPlan, has_ended: Bool = false }
+data Progress { plan: PlanFile, has_ended: Bool = false }
 
-pub fn OldPlan.read(source: Source, network: Network) -> OldPlan fails Refused {
+pub fn PlanFile.read(source: Source, network: Network) -> PlanFile fails Refused {
   base = network.roster.lowest_channel()
   progress = cores.fold(
     source.parts(),
     :in_order,
-    Progress { plan: OldPlan { pasts: Tuning.all_waiting(network.roster.size(), base) } },
+    Progress { plan: PlanFile { dials: Tuning.all_waiting(network.roster.size(), base) } },
     part => read_part(source, part, network, base),
     (edit progress, take entries) => progress.add(entries),
   )
@@ -48,20 +48,20 @@ data Entries {
   runs: List<Run> = [],
   dials: Tuning,
   next: Size = 0,
-  removed: List<List<u8>> = [],
+  unknown: List<List<u8>> = [],
   has_ended: Bool = false,
 }
 
 fn Progress.add(edit self, take entries: Entries) {
-  has_entries = not entries.runs.is_empty() or not entries.removed.is_empty() or entries.has_ended
+  has_entries = not entries.runs.is_empty() or not entries.unknown.is_empty() or entries.has_ended
   if @has_ended and has_entries { fail Refused {} }
 
   for number, run in entries.runs {
     size = (entries.runs.get(number + 1)?.start else entries.dials.size()) - run.start
-    if not @plan.pasts.fill_waiting(run.first, entries.dials, run.start, size) { fail Refused {} }
+    if not @plan.dials.fill_waiting(run.first, entries.dials, run.start, size) { fail Refused {} }
   }
 
-  for name in take entries.removed { @plan.removed.put(name) }
+  for name in take entries.unknown { @plan.unknown.put(name) }
   @has_ended = @has_ended or entries.has_ended
 }
 
@@ -139,7 +139,7 @@ fn Entries.add_any(edit self, line: [u8], network: Network) {
     :antenna(name, channel) => if network.find(name) is some(id) {
       @add(id, Dial.of(channel), network)
     } else {
-      @removed.push(name)
+      @unknown.push(name)
     }
     :end => @has_ended = true
   }

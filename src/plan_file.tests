@@ -3,22 +3,22 @@ import ./lines { Mistake }
 import ./plain_reader
 import ./samples
 
-fn dials_of(plan: OldPlan) -> List<Dial> {
-  List.filled_by(plan.pasts.size(), id => plan.pasts.dial(Id(id)))
+fn dials_of(plan: PlanFile) -> List<Dial> {
+  List.filled_by(plan.dials.size(), id => plan.dials.dial(Id(id)))
 }
 
-fn removed_in(plan: OldPlan) -> List<Text> { plan.removed.map(name => name.utf8_lossy()) }
+fn unknown_in(plan: PlanFile) -> List<Text> { plan.unknown.map(name => name.utf8_lossy()) }
 
-fn parsed(file: [u8]) -> OldPlan {
-  OldPlan.parse(file, Network.parse("antenna a s 1-9 locked 2\nantenna b s 1-9\nantenna c s 1-9"))
+fn parsed(file: [u8]) -> PlanFile {
+  PlanFile.parse(file, Network.parse("antenna a s 1-9 locked 2\nantenna b s 1-9\nantenna c s 1-9"))
 }
 
 const whole = "blocked c by a=2\nchannel gone 4\nchannel a 2\nrevisit s: c has no channel\nend"
 
 test "antennas are matched by name, in any order" {
   expect dials_of(parsed(whole)) == [:on(2), :waiting, :off]
-    and removed_in(parsed(whole)) == ["gone"]
-  expect removed_in(parsed("blocked gone by a=2\nend")) == ["gone"]
+    and unknown_in(parsed(whole)) == ["gone"]
+  expect unknown_in(parsed("blocked gone by a=2\nend")) == ["gone"]
 }
 
 test "a plan that's cut short anywhere is refused" {
@@ -53,16 +53,17 @@ test "a plan is the same however it's laid out and cut" (seed: u32, size: u8, is
 
   if is_shuffled { rng.shuffle(edit entries) }
   file = samples.untidy(entries + ["end", "revisit s: later"], edit rng)
-  plan = OldPlan.read(Source.of(file, 1 + Int(size), 1 + Int(size) / 2), network)
-  expect dials_of(plan) == expected and removed_in(plan) == ["gone"]
+  plan = PlanFile.read(Source.of(file, 1 + Int(size), 1 + Int(size) / 2), network)
+  expect dials_of(plan) == expected and unknown_in(plan) == ["gone"]
 
   for attempt in 0..20 {
     damaged = samples.damaged(file, seed +% u32(attempt))
-    expect samples.passes(() => { _ = OldPlan.read(Source.of(damaged, 1 + Int(size)), network) })
-      == samples.passes(() => proofreading.check_plan(damaged, network))
+    expect samples.passes(() => {
+      _ = PlanFile.read(Source.of(damaged, 1 + Int(size)), network)
+    }) == samples.passes(() => proofreading.check_plan(damaged, network))
 
     // If it's still a plan, it's read as it's now written.
-    reread = OldPlan.read(Source.of(damaged, 1 + Int(size)), network) catch _ { continue }
+    reread = PlanFile.read(Source.of(damaged, 1 + Int(size)), network) catch _ { continue }
     listed = Map.of_pairs(plain_reader.entries(damaged))
     expect dials_of(reread) == sample.masts.map(mast => {
       channel = listed.get(mast.name) else return Dial.waiting
@@ -71,7 +72,7 @@ test "a plan is the same however it's laid out and cut" (seed: u32, size: u8, is
   }
 }
 
-test "each removed antenna is named once, in order, however the plan is cut" (seed: u32, size: u8) {
+test "each unknown antenna is named once, in order, however the plan is cut" (seed: u32, size: u8) {
   sample = samples.sample(seed).renamed(seed)
   file = sample.stale_plan(seed)
   var expected = List<Text>()
@@ -79,12 +80,12 @@ test "each removed antenna is named once, in order, however the plan is cut" (se
     if sample.masts.all(mast => mast.name != name) { expected.push_unique(name) }
   }
 
-  plan = OldPlan.read(Source.of(file, 1 + Int(size)), Network.parse(sample.file()))
-  expect removed_in(plan) == expected
+  plan = PlanFile.read(Source.of(file, 1 + Int(size)), Network.parse(sample.file()))
+  expect unknown_in(plan) == expected
 }
 
-test "removed names that aren't UTF-8 are told apart by their bytes" {
-  expect parsed(concat(["blocked ", [0xfe], "\nblocked ", [0xff], "\nend"])).removed.size == 2
+test "unknown names that aren't UTF-8 are told apart by their bytes" {
+  expect parsed(concat(["blocked ", [0xfe], "\nblocked ", [0xff], "\nend"])).unknown.size == 2
 }
 
 test "a repeat, or a line after the end, is refused in whichever part it is" {
@@ -95,7 +96,7 @@ test "a repeat, or a line after the end, is refused in whichever part it is" {
     "end\nchannel gone 1",
     "end\nend",
   )
-  expect OldPlan.read(Source.of(file, each(1..40)), network) fails Refused {}
+  expect PlanFile.read(Source.of(file, each(1..40)), network) fails Refused {}
 }
 
 test "a short number is read as far as its digits go" (number: u32, next: u8) {
