@@ -19,7 +19,7 @@ test "it finds a broken separation, and every link of a watched antenna" (
     Separation { first: ids[draft[0]], second: ids[draft[1]], gap: gaps[draft[2]] }
   })
 
-  var tuned = Tuning.all_waiting(2 * block_size + 1, 10)
+  var tuned = Tuning.all_undecided(2 * block_size + 1, 10)
   for at, id in ids { tuned.set(id, dials[picks[at]]) }
 
   // With a batch for each separation, there are several stretches.
@@ -41,5 +41,5 @@ test "it finds a broken separation, and every link of a watched antenna" (
 
 test "a separation of an antenna that doesn't exist isn't respected" {
   packed = batches.packed([Separation { first: each(Id(0), 2), second: 2, gap: 0 }])
-  expect not Audit.new(packed, Tuning.all_waiting(2, 0), []).is_respected
+  expect not Audit.new(packed, Tuning.all_undecided(2, 0), []).is_respected
 }

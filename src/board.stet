@@ -17,11 +17,11 @@ pub type Board {
   permit_bits: List<u64>,
 }
 
-// Starts with just the locked antennas tuned, and the rest waiting.
+// Starts with just the locked antennas tuned, and the rest undecided.
 pub fn Board.new(network: Network) -> Board {
   roster = network.roster
   tuned = Tuning.filled_by(roster.size(), roster.lowest_channel(), id => {
-    if roster.permit(id).lock is some(lock) { :on(lock) } else { :waiting }
+    if roster.permit(id).lock is some(lock) { :on(lock) } else { :undecided }
   })
 
   board = Board.of(roster, Graph.new(roster.size(), network.separations), tuned)
@@ -78,14 +78,14 @@ pub fn Board.tune(edit self, antenna: Id, channel: Channel?) {
   @tuned.set(antenna, Dial.of(channel))
 }
 
-// The changes are to waiting antennas, which are never locked.
+// The changes are to undecided antennas, which are never locked.
 pub fn Board.tune_by_region(edit self, region_size: Size, changes: [List<Change>]) {
   @tuned.set_by_region(region_size, changes)
 }
 
-// Has these untuned antennas wait for the next coloring.
+// Leaves these untuned antennas for the next coloring to decide.
 pub fn Board.line_up(edit self, antennas: [Id]) {
-  for antenna in antennas { @tuned.set(antenna, :waiting) }
+  for antenna in antennas { @tuned.set(antenna, :undecided) }
 }
 
 // How many antennas ahead their links are sent for.

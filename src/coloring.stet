@@ -8,7 +8,7 @@ import parallel
 import ./board { Board }
 import ./graph { neighbor_of }
 import ./roster { Id }
-import ./tuning { Change, Dial, waiting_code }
+import ./tuning { Change, Dial, undecided_code }
 import ./window
 
 const most_regions = 16
@@ -23,7 +23,7 @@ type Region { start: Size, waits: List<u32>, ready: List<Id> }
 // `unsorted` is scratch space.
 data Notes { followers: List<List<Id>>, unsorted: List<Id> = [] }
 
-// Gives each waiting antenna its lowest free channel, if it has one when its turn comes. Returns
+// Gives each undecided antenna its lowest free channel, if it has one when its turn comes. Returns
 // the number of rounds.
 pub fn color(edit board: Board, threshold: Size = usual_threshold) -> ignorable Int {
   size = board.roster.size()
@@ -58,10 +58,10 @@ fn start_regions(board: Board, region_size: Size) -> List<Region> {
   size = board.roster.size()
   starts = List.filled_by(size.ceil_div(region_size), number => number * region_size)
 
-  // An antenna that isn't waiting has the lowest priority, and so nobody waits for it. Where few
-  // are waiting, as in a repair, it isn't worth finding the memory to list everyone's.
-  if board.tuned.waiting_count() < size / 256 {
-    priorities = Map.of(board.tuned.waiting(), id => (id, board.priority(id)))
+  // An antenna that's decided has the lowest priority, and so nobody waits for it. Where few are
+  // undecided, as in a repair, it isn't worth finding the memory to list everyone's.
+  if board.tuned.undecided_count() < size / 256 {
+    priorities = Map.of(board.tuned.undecided(), id => (id, board.priority(id)))
     return starts.map(
       start => Region.new(board, start, region_size, id => priorities.get(id) else 0, _ => {})
     )
@@ -82,7 +82,7 @@ fn start_regions(board: Board, region_size: Size) -> List<Region> {
 }
 
 simd fn rank(board: Board, start: Size, edit priorities: [u64]) {
-  board.tuned.each_waiting(start, start + priorities.size, id => {
+  board.tuned.each_undecided(start, start + priorities.size, id => {
     priorities[id - start] = board.priority(id)
   })
 }
@@ -96,8 +96,8 @@ simd fn Region.new(
 ) -> Region {
   end = min(start + size, board.roster.size())
   var waits = List<u32>(), ready = List<Id>()
-  if board.tuned.codes[start..end].has(waiting_code) { waits = List.filled(end - start, 0) }
-  board.tuned.each_waiting(start, end, id => {
+  if board.tuned.codes[start..end].has(undecided_code) { waits = List.filled(end - start, 0) }
+  board.tuned.each_undecided(start, end, id => {
     (own, links, upcoming) = (priority_of(id), board.graph.links(id), board.graph.upcoming(id))
     var leaders = links.wide.count(link => priority_of(link.neighbor) > own)
     for at, link in links.narrow {
@@ -112,7 +112,7 @@ simd fn Region.new(
   Region { start, waits, ready }
 }
 
-// When an antenna is ready, the neighbors that are still waiting are those that wait for it.
+// When an antenna is ready, the neighbors that are still undecided are those that wait for it.
 simd fn decide(
   board: Board,
   ready: [Id],
@@ -134,12 +134,12 @@ simd fn decide(
       code = codes[neighbor_of(link)]
       ruled_out |= window.ruled_out_by(link, code)
       unsorted[count] = neighbor_of(link)
-      count += Int(code == waiting_code)
+      count += Int(code == undecided_code)
     }
 
     for link in links.wide {
       unsorted[count] = link.neighbor
-      count += Int(codes[link.neighbor] == waiting_code)
+      count += Int(codes[link.neighbor] == undecided_code)
     }
 
     free = window.without(board.allowed_bits(antenna, links), ruled_out)
@@ -182,7 +182,7 @@ fn run_small_round(edit board: Board, edit regions: [Region], region_bits: Int) 
 
   for antenna in ready {
     board.tune(antenna, board.lowest_free_channel(antenna))
-    board.graph.links(antenna).each(link => if board.tuned.codes[link.neighbor] == waiting_code {
+    board.graph.links(antenna).each(link => if board.tuned.codes[link.neighbor] == undecided_code {
       regions[link.neighbor >> region_bits].release([link.neighbor])
     })
   }

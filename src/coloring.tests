@@ -28,7 +28,7 @@ test "a long row of like antennas takes only a few rounds" {
   expect board.tuned.untuned().is_empty()
 }
 
-test "a few waiting antennas among many are served in order of priority too" {
+test "a few undecided antennas among many are served in order of priority too" {
   var file = "antenna easy s 1-2\nantenna picky s 1\napart easy picky 1\n"
   for id in 0..1000 { file.add("antenna a{id} s 1 locked 1\n") }
   network = Network.parse(file)

@@ -18,7 +18,7 @@ pub fn plan(roster: Roster, separations: [Batch], pasts: read Tuning?) -> Plan? 
     found.roster == roster and found.audit.separations == separations and found.pasts == pasts
   }
 
-  blank = Tuning.all_waiting(roster.size(), pasts?.base else roster.lowest_channel())
+  blank = Tuning.all_undecided(roster.size(), pasts?.base else roster.lowest_channel())
   earlier = if pasts is some(given) { given } else { blank }
   audit = link_everyone(separations, blank)
   var tuned = try on_locks(roster, audit, earlier, blank)
@@ -28,7 +28,7 @@ pub fn plan(roster: Roster, separations: [Batch], pasts: read Tuning?) -> Plan? 
   // Antennas that were on the air come before added ones, and those before the already blocked.
   serve(roster, audit, earlier.on_air(), edit tuned)
   spec seniors = tuned
-  serve(roster, audit, earlier.waiting(), edit tuned)
+  serve(roster, audit, earlier.undecided(), edit tuned)
   serve(roster, audit, tuned.untuned(), edit tuned)
 
   prove rules.is_safe(roster, separations, tuned)

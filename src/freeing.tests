@@ -16,7 +16,7 @@ fn after_making_room(file: Str, start: [Channel?]) -> List<Channel?> {
   }
 
   antennas = board.tuned.untuned()
-  make_room(edit board, antennas, Tuning.all_waiting(board.tuned.size(), 0))
+  make_room(edit board, antennas, Tuning.all_undecided(board.tuned.size(), 0))
   channels_of(board.tuned)
 }
 
@@ -76,7 +76,7 @@ test "nobody loses a channel, and nobody is left out whom the neighbors could ma
   antennas = board.tuned.untuned()
   coloring.color(edit board)
   before = copy channels_of(board.tuned)
-  make_room(edit board, antennas, Tuning.all_waiting(board.tuned.size(), 0))
+  make_room(edit board, antennas, Tuning.all_undecided(board.tuned.size(), 0))
   after = channels_of(board.tuned)
   for id, tuned in after {
     if tuned is some(channel) {

@@ -5,7 +5,7 @@ import ./channels { Channel }
 import ./roster { Id, Roster }
 import ./rules { is_retuned, is_stated }
 import ./separations { Separation }
-import ./tuning { Tuning, waiting_code }
+import ./tuning { Tuning, undecided_code }
 
 pub fn retuned(pasts: Tuning, tuned: Tuning) -> List<Id> {
   claim every id: Id { result.has(id) == is_retuned(pasts, tuned, id) }
@@ -34,7 +34,7 @@ pub fn is_local(
     }
 
     if not cant_go_back(roster, audit, pasts, tuned, id) { return false }
-    if not has_moved_for(audit, tuned, id, other => pasts.codes.get(other) == waiting_code) {
+    if not has_moved_for(audit, tuned, id, other => pasts.codes.get(other) == undecided_code) {
       others.push(id)
     }
   }
@@ -61,7 +61,7 @@ fn all_have_reasons(
     }
 
     is_excused = ruled_out.has(id) or has_moved_for(audit, tuned, id, other => {
-      ruled_out.has(other) or pasts.codes.get(other) == waiting_code
+      ruled_out.has(other) or pasts.codes.get(other) == undecided_code
     })
 
     if not is_excused { return false }

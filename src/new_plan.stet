@@ -15,7 +15,7 @@ pub fn check(new: PlanFile, network: Network) {
   require new.dials.size() == network.roster.size()
   claim succeeds
     == (new.unknown.is_empty()
-      and not new.dials.codes.has(tuning.waiting_code)
+      and not new.dials.codes.has(tuning.undecided_code)
       and rules.is_safe(network.roster, network.separations, new.dials))
 
   (roster, tuned) = (network.roster, new.dials)
@@ -24,7 +24,7 @@ pub fn check(new: PlanFile, network: Network) {
     fail Mistake { message: "the network has no antenna named {name}" }
   }
 
-  if tuned.codes.find(tuning.waiting_code) is some(id) {
+  if tuned.codes.find(tuning.undecided_code) is some(id) {
     fail Mistake { message: "antenna {roster.name_text(Id(id))} isn't listed" }
   }
 

@@ -64,7 +64,7 @@ pub fn OnAir.text(self) -> Text {
       :on(channel) => text.add("channel {name} {channel}\n")
       :off => text.add("blocked {name}\n")
       // An added antenna that is left for later has no line, so a repair still makes room for it.
-      :waiting => if @wanted.dial(Id(id)) is :off { text.add("blocked {name}\n") }
+      :undecided => if @wanted.dial(Id(id)) is :off { text.add("blocked {name}\n") }
     }
   }
 

@@ -10,7 +10,7 @@ import ./source { Part, Piece, Source, padding }
 import ./statements
 import ./tuning { Dial, Tuning }
 
-// In `dials`, a blocked antenna is off, and one that the file doesn't list is waiting. `unknown`
+// In `dials`, a blocked antenna is off, and one that the file doesn't list is undecided. `unknown`
 // names the file's antennas that the network lacks, in the file's order. So in an old plan, those
 // are the added antennas and the removed ones.
 pub data PlanFile { dials: Tuning, unknown: Set<List<u8>> = Set() }
@@ -30,7 +30,7 @@ pub fn PlanFile.read(source: Source, network: Network) -> PlanFile fails Refused
   progress = cores.fold(
     source.parts(),
     :in_order,
-    Progress { plan: PlanFile { dials: Tuning.all_waiting(network.roster.size(), base) } },
+    Progress { plan: PlanFile { dials: Tuning.all_undecided(network.roster.size(), base) } },
     part => read_part(source, part, network, base),
     (edit progress, take entries) => progress.add(entries),
   )
@@ -58,7 +58,7 @@ fn Progress.add(edit self, take entries: Entries) {
 
   for number, run in entries.runs {
     size = (entries.runs.get(number + 1)?.start else entries.dials.size()) - run.start
-    if not @plan.dials.fill_waiting(run.first, entries.dials, run.start, size) { fail Refused {} }
+    if not @plan.dials.fill_undecided(run.first, entries.dials, run.start, size) { fail Refused {} }
   }
 
   for name in take entries.unknown { @plan.unknown.put(name) }
@@ -66,7 +66,7 @@ fn Progress.add(edit self, take entries: Entries) {
 }
 
 fn read_part(source: Source, part: Part, network: Network, base: Channel) -> Entries {
-  var entries = Entries { dials: Tuning.all_waiting(0, base) }
+  var entries = Entries { dials: Tuning.all_undecided(0, base) }
   source.each_piece(part, piece => entries.read_piece(piece, network) catch _ { fail Refused {} })
   entries
 }

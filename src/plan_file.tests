@@ -16,7 +16,7 @@ fn parsed(file: [u8]) -> PlanFile {
 const whole = "blocked c by a=2\nchannel gone 4\nchannel a 2\nrevisit s: c has no channel\nend"
 
 test "antennas are matched by name, in any order" {
-  expect dials_of(parsed(whole)) == [:on(2), :waiting, :off]
+  expect dials_of(parsed(whole)) == [:on(2), :undecided, :off]
     and unknown_in(parsed(whole)) == ["gone"]
   expect unknown_in(parsed("blocked gone by a=2\nend")) == ["gone"]
 }
@@ -45,7 +45,7 @@ test "a plan is the same however it's laid out and cut" (seed: u32, size: u8, is
   var rng = random.new(seed), entries: List<Text> = ["channel gone 1"]
   expected = sample.masts.map(mast => {
     channel = mast.lock else mast.allowed[rng.below(mast.allowed.size)]
-    dial = [Dial.waiting, :off, :on(channel), :on(channel), :on(channel)][rng.below(5)]
+    dial = [Dial.undecided, :off, :on(channel), :on(channel), :on(channel)][rng.below(5)]
     if dial is :off { entries.push("blocked {mast.name} by") }
     if dial is :on(_) { entries.push("channel {mast.name} {channel}") }
     dial
@@ -66,7 +66,7 @@ test "a plan is the same however it's laid out and cut" (seed: u32, size: u8, is
     reread = PlanFile.read(Source.of(damaged, 1 + Int(size)), network) catch _ { continue }
     listed = Map.of_pairs(plain_reader.entries(damaged))
     expect dials_of(reread) == sample.masts.map(mast => {
-      channel = listed.get(mast.name) else return Dial.waiting
+      channel = listed.get(mast.name) else return Dial.undecided
       Dial.of(channel.map(number => Channel(number)))
     })
   }

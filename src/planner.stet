@@ -27,7 +27,7 @@ pub fn plan_all(network: Network) -> Report uses nothing {
 
   var board = Board.new(network)
   coloring.color(edit board)
-  no_pasts = Tuning.all_waiting(network.roster.size(), board.tuned.base)
+  no_pasts = Tuning.all_undecided(network.roster.size(), board.tuned.base)
   freeing.make_room(edit board, board.tuned.untuned(), no_pasts)
   finish(network, board.into_tuning(), none)
 }
@@ -76,7 +76,7 @@ fn keep_old_channels(network: Network, pasts: Tuning) -> Board {
 
   var board = Board.of(roster, graph, tuned)
   board.check_locks(clashing)
-  for antenna in board.tuned.waiting() + clashing {
+  for antenna in board.tuned.undecided() + clashing {
     if roster.permit(antenna).lock is none { board.tune(antenna, none) }
   }
 
@@ -84,7 +84,7 @@ fn keep_old_channels(network: Network, pasts: Tuning) -> Board {
   board
 }
 
-// An antenna waits if it was added, or if its old channel is no longer allowed.
+// An antenna is undecided if it was added, or if its old channel is no longer allowed.
 fn starting_dials(roster: Roster, pasts: Tuning) -> Tuning {
   // Nearly every antenna just keeps its channel, which a permit's bits are quick to show.
   keepable = roster.permits.map(permit => if permit.lock is none {
@@ -102,7 +102,11 @@ fn starting_dials(roster: Roster, pasts: Tuning) -> Tuning {
 
     (permit, past) = (roster.permit(id), pasts.dial(id))
     if permit.lock is some(lock) { return :on(lock) }
-    if past is :on(channel) and not channels.has(permit.allowed, channel) { :waiting } else { past }
+    if past is :on(channel) and not channels.has(permit.allowed, channel) {
+      :undecided
+    } else {
+      past
+    }
   })
 }
 
@@ -113,7 +117,7 @@ fn silenced(board: Board, pasts: Tuning) -> List<Id> {
 
 // Returns the added antennas that have no channel.
 fn unserved(board: Board, pasts: Tuning) -> List<Id> {
-  board.tuned.untuned().filter(antenna => pasts.dial(antenna) is :waiting)
+  board.tuned.untuned().filter(antenna => pasts.dial(antenna) is :undecided)
 }
 
 // One working antenna counts for more than any number of added ones.

@@ -265,7 +265,7 @@ test "however a clash plays out, nobody is off the air for another's sake" (seed
 }
 
 // No plan has this many antennas, so the check refuses it.
-fn spoiled(network: Network) -> Tuning { Tuning.all_waiting(network.roster.size() + 1, 0) }
+fn spoiled(network: Network) -> Tuning { Tuning.all_undecided(network.roster.size() + 1, 0) }
 
 test "if the search's plan fails the check, the fallback's keeps every rule" (
   seed: u32,

@@ -94,7 +94,7 @@ pub fn Report.summary(self, site_count: Int) -> Text {
 }
 
 fn Report.changes_since(self, pasts: Tuning) -> Text {
-  added = pasts.waiting().size
+  added = pasts.undecided().size
   were_on = locality.retuned(pasts, @plan.tuned)
   lost = were_on.count(id => @plan.tuned.channel(id) is none)
   retuned = were_on.size - lost

@@ -4,7 +4,7 @@ import ./order_lines { Listing, Task }
 import ./roster { Id, Roster }
 import ./separations { Batch, Separation }
 import ./staging { Timing }
-import ./tuning { Tuning, waiting_code }
+import ./tuning { Tuning, undecided_code }
 
 // Rules 1 to 3.
 pub spec fn is_safe(roster: Roster, separations: [Batch], tuned: Tuning) -> Bool {
@@ -133,7 +133,7 @@ pub spec fn is_ruled_out(roster: Roster, separations: [Batch], pasts: Tuning, an
 
 // The old plan doesn't mention the antenna.
 pub spec fn is_added(pasts: Tuning, antenna: Id) -> Bool {
-  pasts.codes.get(antenna) == waiting_code
+  pasts.codes.get(antenna) == undecided_code
 }
 
 pub spec fn is_next_to_cause(

@@ -10,25 +10,28 @@ import ./separations { Batch, Field, Rows, batch_size }
 import ./tuning { Tuning, base_code, far_code, off_code }
 
 // `clashing` has the antennas that are too close to another, in order. The graph has the links of
-// those, of the waiting antennas, of the neighbors of both, and of the antennas that are off.
+// those, of the undecided antennas, of the neighbors of both, and of the antennas that are off.
 pub data Survey { graph: Graph, clashing: List<Id> }
 
 pub fn Survey.new(separations: [Batch], tuned: Tuning) -> Survey {
   // There's seldom a clash, so this first hopes for none.
-  waiting = tuned.waiting()
-  first_try = around(waiting, separations, tuned)
+  undecided = tuned.undecided()
+  first_try = around(undecided, separations, tuned)
   if first_try.clashing.is_empty() { return first_try }
-  around((waiting + first_try.clashing).sorted(), separations, tuned)
+  around((undecided + first_try.clashing).sorted(), separations, tuned)
 }
 
+// *Marks* are a copy of a tuning's codes, with this in place of each that's near a cause. It's
+// below every channel's code, as `off_code` is, so one comparison finds all whose links are wanted.
+const near_mark: u8 = base_code - 1
+
 fn around(causes: [Id], separations: [Batch], tuned: Tuning) -> Survey {
-  // The antennas whose links are wanted are those with no channel here.
-  var marked = copy tuned
-  for antenna in with_neighbors(causes, separations, tuned.size()) { marked.set(antenna, :waiting) }
+  var marks = copy tuned.codes
+  for antenna in with_neighbors(causes, separations, tuned.size()) { marks[antenna] = near_mark }
 
   var sent = List<Mail>(), clashing = IdSet.new(tuned.size())
   stretches = stretches_of(separations)
-  for (mail, clashes) in take parallel.map(stretches, stretch => scan(stretch, tuned, marked)) {
+  for (mail, clashes) in take parallel.map(stretches, stretch => scan(stretch, tuned, marks)) {
     sent.push(mail)
     for antenna in clashes { clashing.add(antenna) }
   }
@@ -71,16 +74,15 @@ fn may_have(column: Field, antennas: [Id]) -> Bool {
     and next <= column.high
 }
 
-// Posts the links of the marked antennas, and returns the antennas that clash.
-simd fn scan(batches: [Batch], tuned: Tuning, marked: Tuning) -> (Mail, List<Id>) {
+// Posts the links of the antennas that are near or off, and returns the antennas that clash.
+simd fn scan(batches: [Batch], tuned: Tuning, marks: [u8]) -> (Mail, List<Id>) {
   var sorter = Sorter.new(tuned.size()), clashing = List<Id>(), rows = Rows {}
   var ones = [u8(0); batch_size], others = [u8(0); batch_size], gaps = [u8(0); batch_size]
-  codes = marked.codes[..]
   for number, batch in batches {
     if batches.get(number + 1) is some(next) { next.prefetch() }
     batch.unpack(edit rows)
     for row in 0..rows.size {
-      (ones[row], others[row]) = (codes[rows.firsts[row]], codes[rows.seconds[row]])
+      (ones[row], others[row]) = (marks[rows.firsts[row]], marks[rows.seconds[row]])
     }
 
     // No two codes are as far apart as the widest gap that a byte holds.
@@ -107,7 +109,7 @@ simd fn scan(batches: [Batch], tuned: Tuning, marked: Tuning) -> (Mail, List<Id>
   (sorter.finish(), clashing)
 }
 
-// Returns false only if neither antenna is marked, and they're far enough apart.
+// Returns false only if neither antenna is near or off, and they're far enough apart.
 inline fn is_doubtful(one: u8, other: u8, gap: u8) -> Bool {
   (low, high) = (min(one, other), max(one, other))
   (low < base_code) | (high == far_code) | (high - low < gap)

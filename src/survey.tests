@@ -9,7 +9,7 @@ test "it finds every clash, and the links of all who may be retuned" (seed: u32)
   network = Network.parse(sample.file())
   var rng = random.new(seed)
   dials = sample.masts.map(mast => match rng.below(12) {
-    0 => Dial.waiting
+    0 => Dial.undecided
     1 => Dial.off
     else => Dial.on(mast.allowed[rng.below(mast.allowed.size)])
   })
@@ -21,7 +21,7 @@ test "it finds every clash, and the links of all who may be retuned" (seed: u32)
   expect survey.clashing
     == everyone.filter(id => dials[id] is :on(own) and not sample.fits(channels_of(tuned), id, own))
 
-  causes = tuned.waiting() + survey.clashing
+  causes = tuned.undecided() + survey.clashing
   for id in everyone {
     links = whole.links(id).sorted()
     if dials[id] is :off or causes.has(id) or links.any(link => causes.has(link.neighbor)) {

@@ -4,8 +4,9 @@ import ./channels { Channel }
 import ./roster { Id }
 import ./sieve
 
-// An antenna that's `waiting` has no channel, and is about to be served.
-pub type Dial = off | waiting | on(Channel)
+// An antenna without a channel is `off` if a plan or the planner has left it so. It's `undecided`
+// if nothing has been said of it: a plan doesn't list it, or the planner hasn't come to it yet.
+pub type Dial = off | undecided | on(Channel)
 
 pub fn Dial.of(channel: Channel?) -> Dial {
   if channel is some(found) { :on(found) } else { :off }
@@ -13,7 +14,7 @@ pub fn Dial.of(channel: Channel?) -> Dial {
 
 // The codes from `base_code` up count channels from the base. Any other channel is in a list.
 pub const off_code: u8 = 0
-pub const waiting_code: u8 = 1
+pub const undecided_code: u8 = 1
 pub const base_code: u8 = 2
 pub const far_code: u8 = 255
 
@@ -39,16 +40,16 @@ pub inline fn Tuning.filled_by(size: Size, base: Channel, dial_of: pure fn(Id) -
   Tuning { base, codes, far }
 }
 
-pub fn Tuning.all_waiting(size: Size, base: Channel) -> Tuning {
+pub fn Tuning.all_undecided(size: Size, base: Channel) -> Tuning {
   claim result.size() == size and every id: Int { result.meaning(id) is none }
 
-  Tuning { base, codes: List.filled(size, waiting_code), far: [] }
+  Tuning { base, codes: List.filled(size, undecided_code), far: [] }
 }
 
 inline fn code_of(dial: Dial, base: Channel) -> u8 {
   match dial {
     :off => off_code
-    :waiting => waiting_code
+    :undecided => undecided_code
     :on(channel) => {
       code = Int(channel) - Int(base) + base_code
       if base_code <= code < far_code { u8(code) } else { far_code }
@@ -77,7 +78,7 @@ pub inline fn Tuning.channel(self, id: Size) -> Channel? {
 }
 
 pub inline fn Tuning.dial(self, id: Id) -> Dial {
-  if @codes[id] == waiting_code { :waiting } else { Dial.of(@channel(id)) }
+  if @codes[id] == undecided_code { :undecided } else { Dial.of(@channel(id)) }
 }
 
 pub inline fn Tuning.set(edit self, id: Id, dial: Dial) {
@@ -99,12 +100,12 @@ pub inline fn Tuning.push(edit self, dial: Dial) {
   if code == far_code { @set(Id(@codes.size - 1), dial) }
 }
 
-// Copies some of another tuning's dials. Returns false if any that they'd replace isn't waiting.
-pub fn Tuning.fill_waiting(edit self, first: Id, other: Tuning, from: Size, size: Size) -> Bool {
+// Copies some of another tuning's dials. Returns false if any that they'd replace is decided.
+pub fn Tuning.fill_undecided(edit self, first: Id, other: Tuning, from: Size, size: Size) -> Bool {
   require other.base == @base
 
   edit codes = @codes[first..first + size]
-  if codes.count(code => code == waiting_code) < size { return false }
+  if codes.count(code => code == undecided_code) < size { return false }
   codes.copy_from(other.codes[from..from + size])
   if not other.far.is_empty() {
     for step in 0..size { @set(Id(first + step), other.dial(Id(from + step))) }
@@ -136,15 +137,15 @@ pub fn Tuning.set_by_region(edit self, region_size: Size, changes: [List<Change>
   }
 }
 
-pub inline fn Tuning.each_waiting(self, start: Size, end: Size, visit: fn(Id)) {
-  sieve.each_where(start, end, id => @codes[id] == waiting_code, visit)
+pub inline fn Tuning.each_undecided(self, start: Size, end: Size, visit: fn(Id)) {
+  sieve.each_where(start, end, id => @codes[id] == undecided_code, visit)
 }
 
-pub simd fn Tuning.waiting_count(self) -> Int { @codes.count(code => code == waiting_code) }
+pub simd fn Tuning.undecided_count(self) -> Int { @codes.count(code => code == undecided_code) }
 
 // These return antennas in order of id.
-pub simd fn Tuning.waiting(self) -> List<Id> {
-  sieve.all_where(@size(), id => @codes[id] == waiting_code)
+pub simd fn Tuning.undecided(self) -> List<Id> {
+  sieve.all_where(@size(), id => @codes[id] == undecided_code)
 }
 
 pub simd fn Tuning.untuned(self) -> List<Id> {

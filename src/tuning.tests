@@ -1,6 +1,16 @@
 // Channels on both sides of each end of the codes.
 const base: Channel = 1000
-const dials: [Dial] = [:off, :waiting, :on(0), :on(999), :on(1000), :on(1252), :on(1253), :on(9999)]
+
+const dials: [Dial] = [
+  :off,
+  :undecided,
+  :on(0),
+  :on(999),
+  :on(1000),
+  :on(1252),
+  :on(1253),
+  :on(9999),
+]
 
 type Pick = Int where 0 <= it < 8
 
@@ -18,7 +28,7 @@ test "it agrees with a plain list" (picks: List<Pick>, edits: List<(u8, Pick)>) 
   }
 
   expect List.filled_by(model.size, id => tuning.dial(Id(id))) == model
-  expect tuning.waiting() == ids_of(model.size, id => model[id] is :waiting)
+  expect tuning.undecided() == ids_of(model.size, id => model[id] is :undecided)
   expect tuning.untuned() == ids_of(model.size, id => model[id] is not :on(_))
   expect tuning.changed_from(before) == ids_of(model.size, id => {
     model[id] != first[id] and (model[id] is :on(_) or first[id] is :on(_))
