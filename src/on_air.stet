@@ -5,7 +5,7 @@ import ./order_lines { Listing, Task }
 import ./roster { Id, Roster }
 import ./rules
 import ./tuning { Dial, Tuning }
-import ./work_order { printable }
+import ./wording
 
 // `wanted` is the new plan.
 pub data OnAir { roster: read Roster, tuned: Tuning, wanted: read Tuning }
@@ -16,7 +16,8 @@ pub fn OnAir.new(roster: Roster, old_plan: PlanFile, wanted: Tuning, order: List
     result.roster == roster and rules.is_on_air(old_plan.dials, wanted, order, result.tuned)
   }
 
-  if order.retired.sorted() != old_plan.unknown.map(name => printable(name).into_bytes()).sorted() {
+  removed = old_plan.unknown.map(name => wording.retired_name(name).into_bytes())
+  if order.retired.sorted() != removed.sorted() {
     fail Mistake {
       message: "it doesn't retire exactly the old plan's antennas that the network lacks",
     }

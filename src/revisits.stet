@@ -1,10 +1,10 @@
 // The sites that an engineer has to revisit, and the lines that end a plan file.
 import parallel
-import ./channels { Channel }
 import ./pen { Pen, Stamp }
 import ./plan { Plan }
 import ./plan_text { needs_visit }
 import ./roster { Id }
+import ./wording
 
 // Returns each site's antennas that have no channel, or not their old one.
 pub fn by_site(plan: Plan) -> Map<List<u8>, List<Id>> {
@@ -94,14 +94,5 @@ fn add_job(edit pen: Pen, plan: Plan, antenna: Id) {
   now = plan.tuned.channel(antenna)
   was = if plan.pasts is some(pasts) { pasts.channel(antenna) } else { now }
   pen.add_between(no_text, plan.roster.name(antenna), plan.roster.spellings, no_text)
-  pen.add(change(was, now))
-}
-
-pub fn change(was: Channel?, now: Channel?) -> Text {
-  match (was, now) {
-    (none, none) => " has no channel"
-    (none, some(after)) => " gets {after}"
-    (some(before), none) => " loses {before}"
-    (some(before), some(after)) => " moves from {before} to {after}"
-  }
+  pen.add(wording.job(was, now))
 }

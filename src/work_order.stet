@@ -1,11 +1,10 @@
 // Writes a work order: the antennas to retire, each stage's visits, the jobs that are left for
 // later, and then `end`.
-import codec
 import parallel
-import ./revisits
 import ./rollout { Rollout, Step }
 import ./roster { Id, Roster }
 import ./tuning { Tuning }
+import ./wording
 
 // `wanted` is the new plan. The rollout may stop short of it if sites are skipped.
 pub data WorkOrder {
@@ -21,7 +20,7 @@ pub data Written { text: List<u8>, summary: Text }
 
 pub fn WorkOrder.written(self) -> Written uses nothing {
   var text = List<u8>()
-  for name in @removed { text.extend("retire {printable(name)}\n") }
+  for name in @removed { text.extend("retire {wording.retired_name(name)}\n") }
 
   steps = @rollout.steps()
   stages = parallel.map(steps.chunks_by(step => step.stage), stage => @stage_lines(stage))
@@ -45,15 +44,6 @@ fn WorkOrder.left_for_later(self) -> List<Id> {
   }
 
   @rollout.after.changed_from(@wanted)
-}
-
-// A removed antenna's name comes from the old plan alone, where any bytes are accepted.
-pub fn printable(name: [u8]) -> Text {
-  if name.utf8() is some(text) and not text.char_list().any(char => char.is_unsafe_to_print()) {
-    return text
-  }
-
-  codec.escape_bytes(name)
 }
 
 data StageLines { text: List<u8>, visit_count: Int }
@@ -97,9 +87,9 @@ fn WorkOrder.action(self, step: Step) -> Text {
     return " resumes on {channel}"
   }
 
-  revisits.change(@rollout.before.channel(step.antenna), now)
+  wording.job(@rollout.before.channel(step.antenna), now)
 }
 
 fn WorkOrder.undone_job(self, antenna: Id) -> Text {
-  revisits.change(@rollout.before.channel(antenna), @wanted.channel(antenna))
+  wording.job(@rollout.before.channel(antenna), @wanted.channel(antenna))
 }
