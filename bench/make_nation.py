@@ -1,4 +1,4 @@
-"""Writes a nation of the kind that TICKET.md describes, to time the program on.
+"""Writes a nation of a million antennas, most of them in towns, to time the program on.
 
 usage: python3 make_nation.py FOLDER [SITES] [by-place] [forward] [antennas-first]
 

@@ -1,6 +1,6 @@
 // A plan that's being worked on: the network, and the channels that its antennas have so far.
 import parallel
-import ./channels { Channel, Span }
+import ./channels { Channel, Span, is_within }
 import ./graph { Graph, Links, gap_of, neighbor_of }
 import ./id_set { IdSet }
 import ./lines { Mistake }
@@ -45,8 +45,7 @@ pub fn Board.check_locks(self, antennas: [Id]) {
     lock = @roster.permit(antenna).lock else continue
     if @is_free(antenna, lock) { continue }
     for link in @graph.links(antenna).sorted() {
-      other = @roster.permit(link.neighbor).lock else continue
-      if (Int(other) - Int(lock)).abs() >= link.gap { continue }
+      if not is_within(lock, @roster.permit(link.neighbor).lock, link.gap) { continue }
       names = "{@roster.name_text(antenna)} and {@roster.name_text(link.neighbor)}"
       fail Mistake { message: "{names} are both locked, but aren't {link.gap} apart" }
     }
@@ -131,9 +130,7 @@ pub fn Board.with_neighbors(self, antennas: [Id]) -> List<Id> {
 
 // Returns true if no neighbor is too close to this channel.
 pub fn Board.is_free(self, antenna: Id, channel: Channel) -> Bool {
-  not @graph.links(antenna).any(link => {
-    @tuned.channel(link.neighbor) is some(other) and (Int(other) - Int(channel)).abs() < link.gap
-  })
+  not @graph.links(antenna).any(link => is_within(channel, @tuned.channel(link.neighbor), link.gap))
 }
 
 // Returns the antenna's allowed channels, or `window.outside` if bits won't do for it.

@@ -16,9 +16,14 @@ const word_end = ascii_set(" \t\r\n#")
 
 pub fn Reader.new(file: [u8]) -> Reader { Reader { file, at: 0 } }
 
+// Returns where the first line starts, in a file that begins with these bytes.
+pub fn text_start(head: [u8]) -> Size {
+  if head.starts_with(byte_order_mark) { byte_order_mark.size } else { 0 }
+}
+
 // Where the cuts fall depends on the file alone, and never on the number of threads.
 pub fn pieces(file: [u8], piece_size: Size = 1 << 20) -> List<Reader> {
-  var found = List<Reader>(), start = if file.starts_with(byte_order_mark) { 3 } else { 0 }
+  var found = List<Reader>(), start = text_start(file)
   while start < file.size {
     end = line_after(file, min(start + piece_size, file.size))
     found.push(Reader { file: file[..end], at: start })

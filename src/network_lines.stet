@@ -5,7 +5,7 @@ import ./draft { Draft, reference }
 import ./lines { Reader, Refused }
 import ./names { Name, Spellings }
 import ./roster { Section }
-import ./separations { Batch, Rows, Separation, batch_size }
+import ./separations { Packer, Separation, batch_size }
 import ./shape { Shape, Word, compact_width, width }
 import ./source { Part, Piece, Source, padding }
 import ./statements
@@ -24,10 +24,11 @@ pub fn read(source: Source, part: Part) -> (Section, Draft) {
   (antennas.finish(), drafter.finish())
 }
 
-// `rows` is the batch that's being filled, and `antenna_starts` has where the piece's antennas are.
+// `packer` has the draft's batches until it's done, and `antenna_starts` has where the piece's
+// antennas are.
 data Drafter {
   draft: Draft = Draft {},
-  rows: Rows = Rows {},
+  packer: Packer = Packer {},
   first: Side = Side {},
   second: Side = Side {},
   antenna_starts: List<Size> = [],
@@ -79,9 +80,9 @@ inline fn antenna_line_size(line: [u8]) -> Size? {
 fn Drafter.add_lines<n>(edit self, piece: Piece, from: Size, shape: Shape) -> Size {
   var at = from
   loop {
-    start = @rows.size
+    start = @packer.rows.size
     at = @note_lines<n>(piece, at, shape)
-    edit rows = @rows
+    edit rows = @packer.rows
     edit draft = @draft
     @first.add_to(
       edit draft.firsts,
@@ -98,13 +99,13 @@ fn Drafter.add_lines<n>(edit self, piece: Piece, from: Size, shape: Shape) -> Si
       shape.second,
     )
     if rows.size < batch_size { return at }
-    @flush()
+    @packer.flush()
   }
 }
 
 // Stops early if the batch is full.
 simd fn Drafter.note_lines<n>(edit self, piece: Piece, from: Size, shape: Shape) -> Size {
-  edit gaps = @rows.gaps[@rows.size..]
+  edit gaps = @packer.rows.gaps[@packer.rows.size..]
   var at = from, row = 0, first_runs = 0, second_runs = 0, last_stems = [u8(0); n]
   while row < gaps.size and at < piece.end {
     invariant 0 <= first_runs <= row and 0 <= second_runs <= row
@@ -131,7 +132,7 @@ simd fn Drafter.note_lines<n>(edit self, piece: Piece, from: Size, shape: Shape)
     at += shape.size
   }
 
-  @rows.size += row
+  @packer.rows.size += row
   at
 }
 
@@ -170,22 +171,15 @@ fn Drafter.add_any(edit self, line: [u8], at: Size) {
   (first, second) = (@draft.spellings.add(apart.first), @draft.spellings.add(apart.second))
   @draft.firsts.push(first)
   @draft.seconds.push(second)
-  @rows.push(Separation {
+  @packer.push(Separation {
     first: reference(u32(@draft.firsts.size - 1), first.last_byte()),
     second: reference(u32(@draft.seconds.size - 1), second.last_byte()),
     gap: apart.gap,
   })
-
-  if @rows.size == batch_size { @flush() }
-}
-
-fn Drafter.flush(edit self) {
-  if @rows.size > 0 { @draft.batches.push(Batch.pack(@rows)) }
-  @rows.size = 0
 }
 
 fn Drafter.finish(edit self) -> Draft {
-  @flush()
+  @draft.batches = @packer.finish()
   @draft.firsts.shrink_to_fit()
   @draft.seconds.shrink_to_fit()
   replace(edit @draft, Draft {})

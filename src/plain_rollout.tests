@@ -1,4 +1,4 @@
-// A rollout, worked out slowly from the ticket's words. Nothing here calls the real one's code.
+// A rollout, worked out slowly from its rules. Nothing here calls the real one's code.
 import ./samples { Change }
 
 // Returns true if the antenna is in a ring whose other antennas all pass the test.

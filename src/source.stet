@@ -31,7 +31,7 @@ pub fn Source.of(
   part_size: Size = usual_part_size,
   piece_size: Size = usual_piece_size,
 ) -> Source {
-  start = if bytes.starts_with(byte_order_mark) { byte_order_mark.size } else { 0 }
+  start = lines.text_start(bytes)
   Source { contents: :in_memory(bytes), start, size: bytes.size, part_size, piece_size }
 }
 
@@ -46,7 +46,7 @@ pub fn read_in_place<T: Owned>(path: Path, parse: fn(Source) -> T fails Refused)
     file = io.open(path)
     file.fail_if_changed(() => parse(Source {
       contents: :on_disk(file),
-      start: if file.read_exact(0, 3) is some(mark) and mark == byte_order_mark { 3 } else { 0 },
+      start: lines.text_start(file.read_exact(0, byte_order_mark.size) else []),
       size: file.size(),
       part_size: usual_part_size,
       piece_size: usual_piece_size,

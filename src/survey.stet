@@ -2,6 +2,7 @@
 // at those that it may retune, so it only builds their links.
 import masks
 import parallel
+import ./channels { is_within }
 import ./graph { Graph, stretches_of }
 import ./id_set { IdSet }
 import ./mail { Mail, Sorter }
@@ -100,8 +101,7 @@ simd fn scan(batches: [Batch], tuned: Tuning, marks: [u8]) -> (Mail, List<Id>) {
         if others[row] < base_code { sorter.post(second, first, gap) }
         if ones[row] == off_code or others[row] == off_code { continue }
         one = tuned.channel(first) else continue
-        other = tuned.channel(second) else continue
-        if (Int(one) - Int(other)).abs() < gap { clashing.extend([first, second]) }
+        if is_within(one, tuned.channel(second), gap) { clashing.extend([first, second]) }
       }
     }
   }
