@@ -87,6 +87,16 @@ pub fn Board.line_up(edit self, antennas: [Id]) {
   for antenna in antennas { @tuned.set(antenna, :undecided) }
 }
 
+// Returns the working antennas that have no channel.
+pub fn Board.silenced(self, pasts: Tuning) -> List<Id> {
+  @tuned.untuned().filter(antenna => pasts.dial(antenna) is :on(_))
+}
+
+// Returns the added antennas that have no channel.
+pub fn Board.unserved(self, pasts: Tuning) -> List<Id> {
+  @tuned.untuned().filter(antenna => pasts.dial(antenna) is :undecided)
+}
+
 // How many antennas ahead their links are sent for.
 const lookahead = 8
 
