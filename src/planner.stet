@@ -40,16 +40,7 @@ pub fn repair(network: Network, old_plan: PlanFile) -> Report uses nothing {
 
   pasts = old_plan.dials
   var board = keep_old_channels(network, pasts)
-
-  // Antennas that were on the air come before added ones. Each step may untune an antenna or make
-  // room for it, so they take turns for as long as that leaves fewer out.
-  loop {
-    before = left_out(board, pasts)
-    settle(edit board, board.silenced(pasts), pasts)
-    settle(edit board, board.unserved(pasts), pasts)
-    if left_out(board, pasts) < before { giving_back.give_back(edit board, pasts) }
-    if left_out(board, pasts) >= before { break }
-  }
+  serve_in_turns(edit board, pasts)
 
   // Antennas that were already blocked may be anywhere in the country, so nobody moves for them.
   // Coloring only takes channels away, so those that have none free needn't take part.
@@ -61,11 +52,45 @@ pub fn repair(network: Network, old_plan: PlanFile) -> Report uses nothing {
   finish(network, board.into_tuning(), old_plan)
 }
 
-fn settle(edit board: Board, antennas: [Id], pasts: Tuning) {
-  if antennas.is_empty() { return }
+// Antennas that were on the air come before added ones. Giving channels back may then untune an
+// antenna or make room for it, so the steps take turns for as long as that leaves fewer out.
+fn serve_in_turns(edit board: Board, pasts: Tuning) {
+  var left_out = LeftOut.on(board, pasts)
+  loop {
+    working_served = settle(edit board, left_out.working, pasts)
+    added_served = settle(edit board, left_out.added, pasts)
+
+    // Nobody moves unless somebody is served, so there's nothing new to give back.
+    if working_served + added_served == 0 { return }
+    giving_back.give_back(edit board, pasts)
+
+    // That may have taken away as much as was gained, and more turns could go round in circles.
+    still_out = LeftOut.on(board, pasts)
+    if not still_out.is_better_than(left_out) { return }
+    left_out = still_out
+  }
+}
+
+// The antennas that a repair has yet to find channels for.
+data LeftOut { working: List<Id>, added: List<Id> }
+
+fn LeftOut.on(board: Board, pasts: Tuning) -> LeftOut {
+  LeftOut { working: board.silenced(pasts), added: board.unserved(pasts) }
+}
+
+// One working antenna counts for more than any number of added ones.
+fn LeftOut.is_better_than(self, other: LeftOut) -> Bool {
+  (@working.size, @added.size) < (other.working.size, other.added.size)
+}
+
+// Looks for channels for these untuned antennas, and returns how many got one. No other antenna
+// gains or loses a channel, though it may move.
+fn settle(edit board: Board, antennas: [Id], pasts: Tuning) -> Int {
+  if antennas.is_empty() { return 0 }
   board.line_up(antennas)
   coloring.color(edit board)
   freeing.make_room(edit board, antennas, pasts)
+  antennas.count(antenna => board.tuned.channel(antenna) is not none)
 }
 
 // Where the network has changed so that two old channels clash, the higher priority keeps its own.
@@ -108,11 +133,6 @@ fn starting_dials(roster: Roster, pasts: Tuning) -> Tuning {
       past
     }
   })
-}
-
-// One working antenna counts for more than any number of added ones.
-fn left_out(board: Board, pasts: Tuning) -> (Int, Int) {
-  (board.silenced(pasts).size, board.unserved(pasts).size)
 }
 
 fn finish(network: Network, take tuned: Tuning, old_plan: read PlanFile?) -> Report {
