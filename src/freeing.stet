@@ -15,9 +15,21 @@ import ./window
 
 data Move { antenna: Id, was: Channel, to: Channel }
 
-// The moves are in order of id. `retunes` counts those that take an antenna off its old plan's
-// channel.
-data Proposal { antenna: Id, priority: u64, channel: Channel, moves: List<Move>, retunes: Int }
+// The moves are in order of id.
+data Proposal { antenna: Id, priority: u64, channel: Channel, moves: List<Move>, cost: Cost }
+
+// A *run* is a stretch of open channels that have the same blockers. Its ends leave the most room
+// for blockers that go the same way, so they're preferred to the channels inside it.
+data Candidate { channel: Channel, is_inside_run: Bool }
+
+// `retunes` counts the moves that take an antenna off its old plan's channel.
+data Cost { retunes: Int, is_inside_run: Bool, move_count: Int }
+
+inline fn Cost.is_below(self, other: Cost) -> Bool {
+  if @retunes != other.retunes { return @retunes < other.retunes }
+  if @is_inside_run != other.is_inside_run { return other.is_inside_run }
+  @move_count < other.move_count
+}
 
 // A neighbor that could move, and the channels that it rules out if it stays.
 data Blocker { antenna: Id, channel: Channel, gap: Gap, span: Span }
@@ -101,8 +113,7 @@ inline fn open_channels(board: Board, choices: Choices, antenna: Id) -> List<Spa
   channels.without(board.roster.permit(antenna).allowed, edit fixed)
 }
 
-// Returns the way to tune this antenna that takes the fewest antennas off their old plan's
-// channels. Then it prefers the end of a run, then the fewest moves, and then the lowest channel.
+// Returns the cheapest way to tune this antenna. A tie goes to the lowest channel.
 inline fn propose(board: Board, choices: Choices, pasts: Tuning, antenna: Id) -> Proposal? {
   open = open_channels(board, choices, antenna)
   if open.is_empty() { return none }
@@ -120,57 +131,77 @@ inline fn propose(board: Board, choices: Choices, pasts: Tuning, antenna: Id) ->
   // The sweep goes up the channels, and `active` has the blockers of the current one.
   blockers.sort_by(blocker => blocker.span.low)
   priority = board.priority(antenna)
-  var best: Proposal? = none, best_cost = (0, false, 0), active = List<Blocker>(), next = 0
-  for (channel, is_inside_run) in candidates(board, choices, open, blockers) {
+  var best: Proposal? = none, active = List<Blocker>(), next = 0
+  for candidate in candidates(board, choices, open, blockers) {
+    Candidate { channel, is_inside_run } = candidate
     while next < blockers.size and blockers[next].span.low <= channel {
       active.push(blockers[next])
       next += 1
     }
 
     active.retain(blocker => blocker.span.high >= channel)
-    retunes = active.count(blocker => pasts.channel(blocker.antenna) == blocker.channel)
-    cost = (retunes, is_inside_run, active.size)
-    if best is not none and best_cost <= cost { continue }
+    retunes = active.count(blocker => is_on_old_channel(blocker.antenna, blocker.channel, pasts))
+    cost = Cost { retunes, is_inside_run, move_count: active.size }
+    if best is some(found) and not cost.is_below(found.cost) { continue }
     active.sort_by(blocker => blocker.antenna)
     moves = move_away(board, choices, active, channel) else continue
-    best = Proposal { antenna, priority, channel, moves, retunes }
-    best_cost = cost
+    best = Proposal { antenna, priority, channel, moves, cost }
   }
 
   best
 }
 
-// Returns the channels to try in rising order, and whether each is inside a *run* of open channels
-// that have the same blockers. They're all *clearable*: each blocker has a free channel that's
-// clear of them.
+// Moving an antenna off this channel would be a retune.
+inline fn is_on_old_channel(antenna: Id, channel: Channel, pasts: Tuning) -> Bool {
+  pasts.channel(antenna) == channel
+}
+
+// Returns the channels to try, once each and in rising order. They're all *clearable*: each blocker
+// has a free channel that's clear of them.
 //
-// A run's ends leave the most room for blockers that go the same way. But some may have to go below
-// and others above, so the first of each span of clearable channels is tried too. Then every run
-// that has a clearable channel has a candidate, which does as well unless its blockers interfere.
+// Those at the ends of runs aren't enough, since some blockers may have to go below and others
+// above. So the first of each span of clearable channels is tried too. Then every run that has a
+// clearable channel has a candidate, which does as well unless its blockers interfere.
 fn candidates(
   board: Board,
   choices: Choices,
   open: [Span],
   blockers: [Blocker],
-) -> List<(Channel, Bool)> {
+) -> List<Candidate> {
   var stuck = blockers.filter_map(blocker => {
     channels.too_close_to_all(choices.range(blocker.antenna, board.tuned.base), blocker.gap)
   })
 
   clearable = channels.without(open, edit stuck)
-  var found = clearable.map(span => (span.low, true))
-  for span in open { found.extend([(span.low, false), (span.high, false)]) }
+  var found = List<Candidate>()
+  each_run_end(open, blockers, channel => if channels.has(clearable, channel) {
+    found.push(Candidate { channel, is_inside_run: false })
+  })
+
+  // A span may start at the end of a run. The sort is stable, so it's then kept as an end.
+  for span in clearable {
+    found.push(Candidate { channel: span.low, is_inside_run: true })
+  }
+
+  found.sort_by(candidate => candidate.channel)
+  found.dedup_by(candidate => candidate.channel)
+  found
+}
+
+// A run ends where the open channels do, or where a blocker's span does. This may repeat a channel,
+// or give one that isn't open.
+inline fn each_run_end(open: [Span], blockers: [Blocker], visit: fn(Channel)) {
+  for span in open {
+    visit(span.low)
+    visit(span.high)
+  }
+
   for blocker in blockers {
     (low, high) = (Int(blocker.span.low), Int(blocker.span.high))
     for edge in [low - 1, low, high, high + 1] {
-      if Channel.of(edge) is some(channel) { found.push((channel, false)) }
+      if Channel.of(edge) is some(channel) { visit(channel) }
     }
   }
-
-  found.retain(((channel, _)) => channels.has(clearable, channel))
-  found.sort()
-  found.dedup_by(((channel, _)) => channel)
-  found
 }
 
 // Finds each blocker in turn a channel that's clear of this one, and of the earlier moves.
@@ -218,23 +249,28 @@ fn fits(edit board: Board, proposal: Proposal) -> Bool {
 
 // An earlier proposal of this round may have opened a channel that retunes fewer working antennas.
 fn reconsider(edit proposal: Proposal, board: Board, edit choices: Choices, pasts: Tuning) {
-  if proposal.retunes == 0 { return }
+  if proposal.cost.retunes == 0 { return }
+  most_retunes = proposal.cost.retunes - 1
 
-  // A hub's choices are slow to update, so this leaves out any neighbor that can't be in the way of
-  // such a channel.
-  var blockers = List<Id>()
-  allowed = board.roster.permit(proposal.antenna).allowed
-  board.graph.links(proposal.antenna).each(link => {
+  // A hub's choices are slow to update, so this only updates those that such a channel could need.
+  choices.update(board, may_have_to_move(board, pasts, proposal.antenna, most_retunes))
+  fresh = propose(board, choices, pasts, proposal.antenna) else return
+  if fresh.cost.retunes <= most_retunes { proposal = fresh }
+}
+
+// Returns the neighbors that could be in the way of a channel that needs at most this many retunes.
+fn may_have_to_move(board: Board, pasts: Tuning, antenna: Id, most_retunes: Int) -> List<Id> {
+  var found = List<Id>()
+  allowed = board.roster.permit(antenna).allowed
+  board.graph.links(antenna).each(link => {
     channel = board.tuned.channel(link.neighbor) else return
-    if proposal.retunes == 1 and pasts.channel(link.neighbor) == channel { return }
-    if channels.overlaps(allowed, channels.too_close_to(channel, link.gap)) {
-      blockers.push(link.neighbor)
+    is_affordable = most_retunes > 0 or not is_on_old_channel(link.neighbor, channel, pasts)
+    if is_affordable and channels.overlaps(allowed, channels.too_close_to(channel, link.gap)) {
+      found.push(link.neighbor)
     }
   })
 
-  choices.update(board, blockers)
-  fresh = propose(board, choices, pasts, proposal.antenna) else return
-  if fresh.retunes < proposal.retunes { proposal = fresh }
+  found
 }
 
 fn apply(edit board: Board, proposal: Proposal) {
