@@ -3,7 +3,7 @@ import parallel
 import ./channels { Channel, Span, is_within }
 import ./graph { Graph, Links, gap_of, neighbor_of }
 import ./id_set { IdSet }
-import ./lines { Mistake }
+import ./locks
 import ./network { Network }
 import ./roster { Id, Roster }
 import ./tuning { Change, Dial, Tuning }
@@ -17,16 +17,13 @@ pub type Board {
   permit_bits: List<u64>,
 }
 
-// Starts with just the locked antennas tuned, and the rest undecided.
+// Starts with just the locked antennas tuned, and the rest undecided. Fails if two locks clash.
 pub fn Board.new(network: Network) -> Board {
   roster = network.roster
-  tuned = Tuning.filled_by(roster.size(), roster.lowest_channel(), id => {
-    if roster.permit(id).lock is some(lock) { :on(lock) } else { :undecided }
-  })
-
-  board = Board.of(roster, Graph.new(roster.size(), network.separations), tuned)
-  board.check_locks(board.tuned.on_air())
-  board
+  graph = Graph.new(roster.size(), network.separations)
+  tuned = locks.alone(roster)
+  locks.check_among(tuned.on_air(), roster, graph, tuned)
+  Board.of(roster, graph, tuned)
 }
 
 // The locked antennas have to be on their locks.
@@ -37,20 +34,6 @@ pub fn Board.of(roster: Roster, take graph: Graph, take tuned: Tuning) -> Board 
 
 // Frees the graph's memory for the check.
 pub fn Board.into_tuning(take self) -> Tuning { take @tuned }
-
-// Fails if one of these antennas is locked too close to another locked one. They're in order.
-pub fn Board.check_locks(self, antennas: [Id]) {
-  for at, antenna in antennas {
-    @prefetch_ahead(antennas, at)
-    lock = @roster.permit(antenna).lock else continue
-    if @is_free(antenna, lock) { continue }
-    for link in @graph.links(antenna).sorted() {
-      if not is_within(lock, @roster.permit(link.neighbor).lock, link.gap) { continue }
-      names = "{@roster.name_text(antenna)} and {@roster.name_text(link.neighbor)}"
-      fail Mistake { message: "{names} are both locked, but aren't {link.gap} apart" }
-    }
-  }
-}
 
 // No two antennas have the same priority, and the higher one is served first.
 //
@@ -97,15 +80,9 @@ pub fn Board.unserved(self, pasts: Tuning) -> List<Id> {
   @tuned.untuned().filter(antenna => pasts.dial(antenna) is :undecided)
 }
 
-// How many antennas ahead their links are sent for.
-const lookahead = 8
-
 // Starts loading what will soon be needed, for a loop that's at this place among the antennas.
 pub inline fn Board.prefetch_ahead(self, antennas: [Id], at: Size) {
-  if antennas.get(at + lookahead) is some(later) { @graph.prefetch_links(later) }
-  later = antennas.get(at + 2 * lookahead) else return
-  @graph.prefetch_start(later)
-  @roster.permit_numbers.prefetch(later)
+  @graph.prefetch_ahead(antennas, at, later => @roster.permit_numbers.prefetch(later))
 }
 
 // Returns the antennas and their neighbors, once each and in rising order.

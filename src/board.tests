@@ -1,4 +1,5 @@
 import ./dials { channels_of }
+import ./lines { Mistake }
 
 test "an antenna with fewer channels, or more neighbors, comes first" {
   network = Network.parse("""

@@ -98,12 +98,24 @@ pub inline fn Graph.upcoming(self, antenna: Id) -> [Narrow] {
   block.narrow[min(Int(start) + 64, block.narrow.size)..]
 }
 
+// How many antennas ahead their links are sent for.
+const lookahead = 8
+
+// Starts loading the links that will soon be needed, for a loop that's at this place among the
+// antennas. `prefetch_more` may do the same for whatever else the loop reads.
+pub inline fn Graph.prefetch_ahead(self, antennas: [Id], at: Size, prefetch_more: fn(Id)) {
+  if antennas.get(at + lookahead) is some(later) { @prefetch_links(later) }
+  later = antennas.get(at + 2 * lookahead) else return
+  @prefetch_start(later)
+  prefetch_more(later)
+}
+
 // An antenna's links take two trips to memory. This starts the first, to find where they are.
-pub inline fn Graph.prefetch_start(self, antenna: Id) {
+inline fn Graph.prefetch_start(self, antenna: Id) {
   @blocks[antenna / block_size].starts.prefetch(antenna % block_size)
 }
 
-pub inline fn Graph.prefetch_links(self, antenna: Id) {
+inline fn Graph.prefetch_links(self, antenna: Id) {
   block = @blocks[antenna / block_size]
   start = block.starts.get(antenna % block_size) else return
   for line in 0..3 { block.narrow.prefetch(Int(start) + 16 * line) }

@@ -6,8 +6,9 @@ import cli
 import cores
 import io
 import system
-import ./board { Board }
+import ./graph { Graph }
 import ./lines { Mistake }
+import ./locks
 import ./network { Network }
 import ./new_plan
 import ./plan_file { PlanFile }
@@ -196,9 +197,8 @@ fn roll_out(
   check_not_overwritten(new_file, out, "the new plan")
   network = read_network(network_file, out)
   old_plan = read_plan(old_file, network)
-
-  // Making a board links the neighbors, and refuses locks that clash as a repair does.
-  board = Board.new(network) catch mistake { fail bad_input(network_file, mistake) }
+  graph = Graph.new(network.roster.size(), network.separations)
+  locks.check(network.roster, graph) catch mistake { fail bad_input(network_file, mistake) }
   check_has_antennas(network) catch mistake { fail bad_input(network_file, mistake) }
   new = read_plan(new_file, network)
   new_plan.check(new, network) catch mistake { fail bad_input(new_file, mistake) }
@@ -209,8 +209,8 @@ fn roll_out(
   check_drops(old_plan, allowed.drop) catch mistake { fail bad_input(network_file, mistake) }
 
   (before, wanted) = (old_plan.dials, new.dials)
-  after = skips.within_reach(network.roster, board.graph, before, wanted, skipped)
-  timings = staging.timings(board.graph, before, after)
+  after = skips.within_reach(network.roster, graph, before, wanted, skipped)
+  timings = staging.timings(graph, before, after)
   rollout = Rollout.checked(network.separations, before, after, timings)
     else panic("a bug made the stages unsafe")
   has_skips = not allowed.skip.is_empty()

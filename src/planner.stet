@@ -8,6 +8,7 @@ import ./fallback
 import ./freeing
 import ./giving_back
 import ./lines { Mistake }
+import ./locks
 import ./network { Network }
 import ./plan_file { PlanFile }
 import ./plan { Plan }
@@ -98,9 +99,9 @@ fn keep_old_channels(network: Network, pasts: Tuning) -> Board {
   roster = network.roster
   tuned = starting_dials(roster, pasts)
   Survey { graph, clashing } = Survey.new(network.separations, tuned)
+  locks.check_among(clashing, roster, graph, tuned)
 
   var board = Board.of(roster, graph, tuned)
-  board.check_locks(clashing)
   for antenna in board.tuned.undecided() + clashing {
     if roster.permit(antenna).lock is none { board.tune(antenna, none) }
   }
