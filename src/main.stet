@@ -17,12 +17,10 @@ import ./order_lines { Listing }
 import ./output
 import ./planner
 import ./report { Report }
-import ./rollout { Rollout }
 import ./roster { Id }
 import ./rules
 import ./skips
 import ./source
-import ./staging
 import ./work_order { WorkOrder }
 
 // Assigns radio channels to antennas, keeping each interfering pair far enough apart.
@@ -207,21 +205,7 @@ fn roll_out(
   }
 
   check_drops(old_plan, allowed.drop) catch mistake { fail bad_input(network_file, mistake) }
-
-  (before, wanted) = (old_plan.dials, new.dials)
-  after = skips.within_reach(network.roster, graph, before, wanted, skipped)
-  timings = staging.timings(graph, before, after)
-  rollout = Rollout.checked(network.separations, before, after, timings)
-    else panic("a bug made the stages unsafe")
-  has_skips = not allowed.skip.is_empty()
-  order = WorkOrder {
-    roster: network.roster,
-    removed: old_plan.unknown,
-    rollout,
-    wanted,
-    has_skips,
-  }
-
+  order = WorkOrder.new(network, graph, old_plan, new.dials, skipped)
   check_pauses(order, allowed.pause) catch mistake { fail bad_input(new_file, mistake) }
   output.write_order(order, out?.path()) catch e { fail unwritten("the work order", e) }
 }

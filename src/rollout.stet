@@ -11,7 +11,7 @@ import ./tuning { Tuning }
 pub type Rollout {
   pub readonly separations: [Batch],
   pub readonly before: read Tuning,
-  pub readonly after: read Tuning,
+  pub readonly after: Tuning,
   pub readonly timings: List<Timing>,
 }
   claim rules.is_safe_order(@separations, @before, @after, @timings)
@@ -20,7 +20,7 @@ pub type Rollout {
 pub fn Rollout.checked(
   separations: [Batch],
   before: Tuning,
-  after: Tuning,
+  take after: Tuning,
   take timings: List<Timing>,
 ) -> Rollout? {
   claim (result is not none) == rules.is_safe_order(separations, before, after, timings)

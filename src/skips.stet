@@ -14,6 +14,8 @@ pub fn antennas_at(roster: Roster, sites: [Text]) -> List<Id> {
     every id: Id { result.has(id) == rules.is_skipped(roster, sites, id) }
   }
 
+  claim if succeeds { result.is_empty() == sites.is_empty() }
+
   if sites.is_empty() { return [] }
   wanted = Set.of(sites.map(site => copy site.bytes))
   everyone = List.filled_by(roster.size(), id => Id(id))

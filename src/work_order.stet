@@ -1,8 +1,14 @@
-// Writes a work order: the antennas to retire, each stage's visits, the jobs that are left for
-// later, and then `end`.
+// Works out a work order, and writes it: the antennas to retire, each stage's visits, the jobs that
+// are left for later, and then `end`.
 import parallel
+import ./graph { Graph }
+import ./network { Network }
+import ./plan_file { PlanFile }
 import ./rollout { Rollout, Step }
 import ./roster { Id, Roster }
+import ./rules
+import ./skips
+import ./staging { Timing }
 import ./tuning { Tuning }
 import ./wording
 
@@ -13,6 +19,37 @@ pub data WorkOrder {
   rollout: Rollout,
   wanted: read Tuning,
   has_skips: Bool,
+}
+
+// `graph` has the network's links, `wanted` has to be a safe plan, and `skipped` has the antennas
+// that crews can't reach.
+pub fn WorkOrder.new(
+  network: Network,
+  graph: Graph,
+  old_plan: PlanFile,
+  wanted: Tuning,
+  skipped: [Id],
+) -> WorkOrder {
+  claim result.roster == network.roster and result.rollout.separations == network.separations
+  claim result.rollout.before == old_plan.dials and result.removed == old_plan.unknown
+  claim result.wanted == wanted and result.has_skips == not skipped.is_empty()
+  claim rules.is_on_the_way(old_plan.dials, result.rollout.after, wanted, result.has_skips)
+  claim every id in skipped {
+    if id < wanted.size() { result.rollout.timings.get(id) == Timing {} }
+  }
+
+  (roster, before) = (network.roster, old_plan.dials)
+  after = skips.within_reach(roster, graph, before, wanted, skipped)
+  timings = staging.timings(graph, before, after)
+  rollout = Rollout.checked(network.separations, before, after, timings)
+    else panic("a bug made the stages unsafe")
+  WorkOrder {
+    roster,
+    removed: old_plan.unknown,
+    rollout,
+    wanted,
+    has_skips: not skipped.is_empty(),
+  }
 }
 
 // `summary` is one line, for whoever ran the command.

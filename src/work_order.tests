@@ -1,29 +1,13 @@
 import random
-import ./graph { Graph }
-import ./network { Network }
-import ./plan_file { PlanFile }
 import ./plain_rollout
 import ./samples { Change }
-import ./skips
-import ./staging
 
 fn order_for(network_file: Str, old_file: [u8], new_file: Str, sites: [Text] = []) -> (Text, Text) {
   network = Network.parse(network_file)
-  PlanFile { dials: before, unknown: removed } = PlanFile.parse(old_file, network)
-  wanted = PlanFile.parse(new_file, network).dials
-  neighbors = Graph.new(network.roster.size(), network.separations)
-  after = skips.within_reach(
-    network.roster,
-    neighbors,
-    before,
-    wanted,
-    skips.antennas_at(network.roster, sites),
-  )
-  timings = staging.timings(neighbors, before, after)
-  rollout = Rollout.checked(network.separations, before, after, timings)
-    else panic("the stages failed the check")
-  has_skips = not sites.is_empty()
-  written = WorkOrder { roster: network.roster, removed, rollout, wanted, has_skips }.written()
+  (old_plan, new) = (PlanFile.parse(old_file, network), PlanFile.parse(new_file, network))
+  graph = Graph.new(network.roster.size(), network.separations)
+  skipped = skips.antennas_at(network.roster, sites)
+  written = WorkOrder.new(network, graph, old_plan, new.dials, skipped).written()
   (written.text.utf8_lossy(), copy written.summary)
 }
 
