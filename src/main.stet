@@ -6,21 +6,21 @@ import cli
 import cores
 import io
 import system
+import ./failure { blame, unwritten }
 import ./graph { Graph }
+import ./input { check_not_overwritten, read_network, read_order, read_plan }
 import ./lines { Mistake }
 import ./locks
 import ./network { Network }
 import ./new_plan
 import ./plan_file { PlanFile }
 import ./on_air { OnAir }
-import ./order_lines { Listing }
 import ./output
 import ./planner
 import ./report { Report }
 import ./roster { Id }
 import ./rules
 import ./skips
-import ./source
 import ./work_order { WorkOrder }
 
 // Assigns radio channels to antennas, keeping each interfering pair far enough apart.
@@ -34,17 +34,17 @@ type Command =
   // assign channels to a whole network
   | plan(network: cli.File)
   // update a plan for a network that has changed
-  | repair(network: cli.File, plan: cli.File, Repair)
+  | repair(network: cli.File, plan: cli.File, RepairOptions)
   // list the work that takes crews safely from the plan that's on the air to a new one
-  | rollout(network: cli.File, old: cli.File, new: cli.File, Consent)
+  | rollout(network: cli.File, old: cli.File, new: cli.File, RolloutOptions)
   // give the plan that's on the air once crews have done a rollout's work order
   | on_air(network: cli.File, old: cli.File, new: cli.File, order: cli.File)
 
-data Repair {
+data RepairOptions {
   drop: Limit = Limit { count: 0 },  // let at most this many antennas leave the plan
 }
 
-data Consent {
+data RolloutOptions {
   drop: Limit = Limit { count: 0 },  // let at most this many antennas be retired
   pause: Limit = Limit { count: 0 },  // let at most this many antennas go off the air for a while
   skip: List<Text>,  // leave this site's jobs, and those that wait for them, for later
@@ -56,9 +56,9 @@ Options is cli.Cli {
   out as "-o --out FILE", threads as "-j --threads N", command as "COMMAND"
 }
 
-Repair is cli.Cli { drop as "--drop N" }
+RepairOptions is cli.Cli { drop as "--drop N" }
 
-Consent is cli.Cli {
+RolloutOptions is cli.Cli {
   drop as "--drop N", pause as "--pause N", skip as "--skip SITE"
 }
 
@@ -74,21 +74,13 @@ Limit is FromText {
   fn read(text: Str) -> Limit? { Limit { count: try text.bytes.parse_size_clamped() } }
 }
 
-table Trouble | exit_code: u8 {
-  bad_input   | 1
-  cant_start  | 2
-  lost_output | 3
-}
-
-data Failure { trouble: Trouble, message: Text }
-
 // A plan is never empty, and a repair never drops more antennas than the command line allows.
 claim before output.write(report, _) {
   report.plan.roster.size() > 0 and any cli.read<Options>(_, _, _, _, _) returned options {
     match options.command {
       :plan(_) => true
-      :repair(_, _, allowed) => any read_plan(_, _) returned old_plan {
-        report.plan.pasts == old_plan.dials and old_plan.unknown.size <= allowed.drop.count
+      :repair(_, _, given) => any read_plan(_, _) returned old_plan {
+        report.plan.pasts == old_plan.dials and old_plan.unknown.size <= given.drop.count
       }
       :rollout(_, _, _, _) | :on_air(_, _, _, _) => false
     }
@@ -100,9 +92,9 @@ claim before output.write(report, _) {
 // stop short of the new plan if one is skipped.
 claim before output.write_order(order, _) {
   any cli.read<Options>(_, _, _, _, _) returned options {
-    options.command is :rollout(_, old_file, new_file, allowed)
-      and order.removed.size <= allowed.drop.count
-      and order.rollout.pause_count() <= allowed.pause.count
+    options.command is :rollout(_, old_file, new_file, given)
+      and order.removed.size <= given.drop.count
+      and order.rollout.pause_count() <= given.pause.count
       and (any read_plan(file, network) returned old_plan {
         file == old_file
           and order.roster == network.roster
@@ -112,8 +104,8 @@ claim before output.write_order(order, _) {
       })
       and (any read_plan(file, _) returned new { file == new_file and order.wanted == new.dials })
       and rules.is_safe(order.roster, order.rollout.separations, order.wanted)
-      and rules.keeps_away(order.roster, allowed.skip, order.rollout.timings)
-      and order.has_skips == not allowed.skip.is_empty()
+      and rules.keeps_away(order.roster, given.skip, order.rollout.timings)
+      and order.has_skips == not given.skip.is_empty()
       and rules.is_on_the_way(
         order.rollout.before, order.rollout.after, order.wanted, order.has_skips,
       )
@@ -148,39 +140,42 @@ fn main() -> u8 {
   options = cli.read<Options>("towers") catch e { return cli.report(e) }
   if options.threads is some(count) { cores.at_most(count) }
   cores.use_huge_pages()
-  summary = run(options) catch failure {
-    return io.report(failure.trouble.exit_code, "towers: {system.unquoted_line(failure.message)}")
+  summary = run(options) catch e {
+    return io.report(e.trouble.exit_code, "towers: {system.unquoted_line(e.message)}")
   }
 
   io.report(0, "towers: {system.unquoted_line(summary)}")
 }
 
+// A command stops at its first mistake, so its lines give the order in which those are reported.
 fn run(options: Options) -> Text {
   match options.command {
     :plan(network) => plan(network, options.out)
-    :repair(network, old_plan, allowed) => repair(network, old_plan, allowed.drop, options.out)
-    :rollout(network, from, to, allowed) => roll_out(network, from, to, allowed, options.out)
+    :repair(network, old_plan, given) => repair(network, old_plan, given.drop, options.out)
+    :rollout(network, from, to, given) => roll_out(network, from, to, given, options.out)
     :on_air(network, from, to, order) => tell_on_air(network, from, to, order, options.out)
   }
 }
 
 fn plan(network_file: cli.File, out: cli.File?) -> Text {
-  var network = read_network(network_file, out)
+  check_not_overwritten(network_file, out, "the network")
+  var network = read_network(network_file)
   network.drop_index()
-  report = planner.plan_all(network) catch mistake { fail bad_input(network_file, mistake) }
-  check_has_antennas(network) catch mistake { fail bad_input(network_file, mistake) }
+  report = blame(network_file, () => planner.plan_all(network))
+  blame(network_file, () => check_has_antennas(network))
   publish(report, out)
 }
 
 fn repair(network_file: cli.File, old_file: cli.File, limit: Limit, out: cli.File?) -> Text {
-  var network = read_network(network_file, out)
+  check_not_overwritten(network_file, out, "the network")
+  var network = read_network(network_file)
   old_plan = read_plan(old_file, network)
   network.drop_index()
-  report = planner.repair(network, old_plan) catch mistake { fail bad_input(network_file, mistake) }
+  report = blame(network_file, () => planner.repair(network, old_plan))
 
   // These come after planning, so that locks that clash are reported first.
-  check_has_antennas(network) catch mistake { fail bad_input(network_file, mistake) }
-  check_drops(old_plan, limit) catch mistake { fail bad_input(network_file, mistake) }
+  blame(network_file, () => check_has_antennas(network))
+  blame(network_file, () => check_drops(old_plan, limit))
   publish(report, out)
 }
 
@@ -188,25 +183,23 @@ fn roll_out(
   network_file: cli.File,
   old_file: cli.File,
   new_file: cli.File,
-  allowed: Consent,
+  given: RolloutOptions,
   out: cli.File?,
 ) -> Text {
   check_not_overwritten(old_file, out, "the old plan")
   check_not_overwritten(new_file, out, "the new plan")
-  network = read_network(network_file, out)
+  check_not_overwritten(network_file, out, "the network")
+  network = read_network(network_file)
   old_plan = read_plan(old_file, network)
   graph = Graph.new(network.roster.size(), network.separations)
-  locks.check(network.roster, graph) catch mistake { fail bad_input(network_file, mistake) }
-  check_has_antennas(network) catch mistake { fail bad_input(network_file, mistake) }
+  blame(network_file, () => locks.check(network.roster, graph))
+  blame(network_file, () => check_has_antennas(network))
   new = read_plan(new_file, network)
-  new_plan.check(new, network) catch mistake { fail bad_input(new_file, mistake) }
-  skipped = skips.antennas_at(network.roster, allowed.skip) catch mistake {
-    fail bad_input(network_file, mistake)
-  }
-
-  check_drops(old_plan, allowed.drop) catch mistake { fail bad_input(network_file, mistake) }
+  blame(new_file, () => new_plan.check(new, network))
+  skipped = blame(network_file, () => skips.antennas_at(network.roster, given.skip))
+  blame(network_file, () => check_drops(old_plan, given.drop))
   order = WorkOrder.new(network, graph, old_plan, new.dials, skipped)
-  check_pauses(order, allowed.pause) catch mistake { fail bad_input(new_file, mistake) }
+  blame(new_file, () => check_pauses(order, given.pause))
   output.write_order(order, out?.path()) catch e { fail unwritten("the work order", e) }
 }
 
@@ -220,15 +213,13 @@ fn tell_on_air(
 ) -> Text {
   check_not_overwritten(new_file, out, "the new plan")
   check_not_overwritten(order_file, out, "the work order")
-  network = read_network(network_file, out)
+  check_not_overwritten(network_file, out, "the network")
+  network = read_network(network_file)
   old_plan = read_plan(old_file, network)
-  check_has_antennas(network) catch mistake { fail bad_input(network_file, mistake) }
+  blame(network_file, () => check_has_antennas(network))
   new = read_plan(new_file, network)
   order = read_order(order_file, network)
-  live = OnAir.new(network.roster, old_plan, new.dials, order) catch mistake {
-    fail bad_input(order_file, mistake)
-  }
-
+  live = blame(order_file, () => OnAir.new(network.roster, old_plan, new.dials, order))
   output.write_on_air(live, out?.path()) catch e { fail unwritten("the plan", e) }
   live.summary()
 }
@@ -263,46 +254,4 @@ fn check_pauses(order: WorkOrder, limit: Limit) {
 fn publish(report: Report, out: cli.File?) -> Text {
   site_count = output.write(report, out?.path()) catch e { fail unwritten("the plan", e) }
   report.summary(site_count)
-}
-
-fn check_not_overwritten(input: cli.File, out: cli.File?, what: Str) {
-  target = out else return
-  is_same = io.is_same_file(input.path(), target.path()) catch e { fail unreadable(e) }
-  if is_same {
-    fail Failure { trouble: :cant_start, message: "--out would overwrite {what}" }
-  }
-}
-
-fn read_network(file: cli.File, out: cli.File?) -> Network {
-  check_not_overwritten(file, out, "the network")
-  if source.read_in_place(file.path(), Network.read) is some(network) { return network }
-  text = io.read(file.path()) catch e { fail unreadable(e) }
-  Network.parse(text) catch mistake { fail bad_input(file, mistake) }
-}
-
-fn read_plan(file: cli.File, network: Network) -> PlanFile {
-  if source.read_in_place(file.path(), each => PlanFile.read(each, network)) is some(found) {
-    return found
-  }
-
-  text = io.read(file.path()) catch e { fail unreadable(e) }
-  PlanFile.parse(text, network) catch mistake { fail bad_input(file, mistake) }
-}
-
-fn read_order(file: cli.File, network: Network) -> Listing {
-  text = io.read(file.path()) catch e { fail unreadable(e) }
-  order_lines.parse(text, network) catch mistake { fail bad_input(file, mistake) }
-}
-
-fn unreadable(error: io.Error) -> Failure {
-  Failure { trouble: :cant_start, message: "{error.unquoted()}" }
-}
-
-fn unwritten(what: Str, error: io.Error) -> Failure {
-  Failure { trouble: :lost_output, message: "{what} wasn't written: {error.unquoted()}" }
-}
-
-fn bad_input(file: cli.File, mistake: Mistake) -> Failure {
-  place = if mistake.line is some(line) { "{file.text()}:{line}" } else { "{file.text()}" }
-  Failure { trouble: :bad_input, message: "{place}: {mistake.message}" }
 }
