@@ -1,14 +1,14 @@
 #!/usr/bin/env python3
-"""Plans a million antennas at several thread counts, adds a tower, and checks both plans and a rollout.
+"""Takes a million antennas through all four commands, and then has damaged networks refused.
 
 The checks are written from the spec, and share nothing with the program.
 """
 import itertools
-import os
 import random
-import subprocess
-import time
 from array import array
+from pathlib import Path
+
+from towers import channel_after, output, read_order, refusal, run, searched_plan
 
 SIDE = 578  # The towers stand on a square grid, with three antennas each.
 COUNT = 3 * SIDE * SIDE
@@ -52,22 +52,6 @@ class Network:
                 lock = f" locked {self.locks[n]}" if n in self.locks else ""
                 file.write(f"antenna {names[n]} t{n // 3} {self.bands[n]}{lock}\n")
             file.writelines(f"apart {names[a]} {names[b]} {g}\n" for a, b, g in self.pairs(first_pair))
-
-
-def run(*arguments, threads):
-    # The variable lifts the limit of one thread for each CPU.
-    environment = {**os.environ, "STET_CORES": str(threads)}
-    command = [os.environ["PROGRAM"], *arguments, "--threads", str(threads)]
-    start = time.monotonic()
-    done = subprocess.run(command, env=environment, capture_output=True, check=True)
-    seconds = time.monotonic() - start
-    print(f"{arguments[0]} on {threads} threads: {seconds:.2f} s")
-    assert seconds < 30, "a million antennas should take seconds"
-    ending = b" paused\n" if arguments[0] == "rollout" else b" to revisit\n"
-    if "--skip" in arguments or arguments[0] == "on-air":
-        ending = b" left for later\n"
-    assert done.stderr.endswith(ending), "the search's own plan should pass the check"
-    return done.stdout.decode()
 
 
 def check(network, plan):
@@ -114,14 +98,12 @@ def check(network, plan):
 def check_order(network, order, before, after):
     """Checks that the steps lead to `after`, and that none is tuned while a neighbor is in its way."""
     numbers = {name: n for n, name in enumerate(network.names)}
-    live, stage, left, tuned = list(before), 0, [None] * len(before), [0] * len(before)
-    for line in order.splitlines():
-        stage += line.startswith("stage ")
-        for step in line.partition(": ")[2].split(", ") if line.startswith("visit ") else []:
-            name, verb, *rest = step.split()
-            n = numbers[name]
-            left[n] = left[n] or stage
-            live[n], tuned[n] = (None, 0) if verb in ("pauses", "loses") else (int(rest[-1]), stage)
+    live, left, tuned = list(before), [None] * len(before), [0] * len(before)
+    for stage, name, action in order.steps:
+        n = numbers[name]
+        left[n] = left[n] or stage
+        live[n] = channel_after(action)
+        tuned[n] = 0 if live[n] is None else stage
     assert live == after
 
     for a, b, gap in network.pairs():
@@ -156,89 +138,125 @@ def sites(antennas):
     return sorted({f"t{n // 3}" for n in antennas})
 
 
-network = Network()
-network.append_to("net")
-plan = run("plan", "net", threads=1)
-for threads in (2, 4, 13):
-    assert run("plan", "net", threads=threads) == plan
-run("plan", "net", "--out", "plan", threads=4)
-with open("plan") as file:
-    assert file.read() == plan, "a saved plan is written by other code than a printed one"
-before, revisit = check(network, plan)
-blocked = [n for n in range(COUNT) if before[n] is None]
-assert 0 < len(blocked) < 0.03 * COUNT, "the network is crowded on purpose, but 2.6% is attainable"
-assert revisit == sites(blocked)
+def check_first_plan(network):
+    """Saves `net` and `plan`, and returns the plan's channels."""
+    network.append_to("net")
+    plan = searched_plan(run("plan", "net", threads=1))
+    for threads in (2, 4, 13):
+        assert searched_plan(run("plan", "net", threads=threads)) == plan
+    searched_plan(run("plan", "net", "--out", "plan", threads=4))
+    assert Path("plan").read_text() == plan, "a saved plan is written by other code than a printed one"
 
-# The new tower stands among eight others, and has few channels, so some of them have to move.
-old_pair_count = len(network.gaps)
-added = range(COUNT, COUNT + 3)
-neighbors = range(COUNT // 2, COUNT // 2 + 24)
-for n in added:
-    network.names.append(f"t{n // 3}-{n % 3}")
-    network.bands.append("1-6")
-    network.add_pairs([n] * 25, [*neighbors, COUNT + (n + 1) % 3], [1] * 25)
-network.append_to("net", COUNT, old_pair_count)
+    tuned, revisit = check(network, plan)
+    blocked = [n for n in range(COUNT) if tuned[n] is None]
+    assert 0 < len(blocked) < 0.03 * COUNT, "the network is crowded on purpose, but 2.6% is attainable"
+    assert revisit == sites(blocked)
+    return tuned
 
-repaired = run("repair", "net", "plan", threads=1)
-assert run("repair", "net", "plan", threads=4) == repaired
-after, revisit = check(network, repaired)
-retuned = [n for n in range(COUNT) if before[n] not in (None, after[n])]
-free = set(BANDS["1-6"]) - {before[n] for n in neighbors}
-assert len(free) < len(added), "the tower should have too few free channels"
-assert retuned and all(n in neighbors and after[n] is not None for n in retuned)
-assert any(after[n] is not None for n in added)
-assert revisit == sites([*blocked, *retuned, *added])
 
-# The repaired plan is rolled out from channels that are drawn at random, and so often clash.
-rng = random.Random(2)
-live = [network.locks.get(n, rng.choice(before)) for n in range(COUNT)] + [None] * 3
-with open("live", "w") as file, open("repaired", "w") as target:
-    file.writelines(f"channel {name} {c}\n" for name, c in zip(network.names, live) if c is not None)
-    file.write("end\n")
-    target.write(repaired)
-assert sum(was != now for was, now in zip(live, after)) > COUNT // 2
-order = run("rollout", "net", "live", "repaired", "--pause", str(COUNT), threads=4)
-check_order(network, order, live, after)
+def check_added_tower(network, before):
+    """Adds a tower to `net`, saves `repaired`, and returns its channels."""
+    # The new tower stands among eight others, and has few channels, so some of them have to move.
+    old_pair_count = len(network.gaps)
+    added = range(COUNT, COUNT + 3)
+    neighbors = range(COUNT // 2, COUNT // 2 + 24)
+    for n in added:
+        network.names.append(f"t{n // 3}-{n % 3}")
+        network.bands.append("1-6")
+        network.add_pairs([n] * 25, [*neighbors, COUNT + (n + 1) % 3], [1] * 25)
+    network.append_to("net", COUNT, old_pair_count)
+    free = set(BANDS["1-6"]) - {before[n] for n in neighbors}
+    assert len(free) < len(added), "the tower should have too few free channels"
 
-# Crews can't reach some of the sites, which holds up jobs at others.
-skipped = rng.sample(range(COUNT // 3), 2000)
-options = [word for site in skipped for word in ("--skip", f"t{site}")]
-order = run("rollout", "net", "live", "repaired", "--pause", str(COUNT), *options, threads=4)
-held = held_up(network, live, after, skipped)
-assert len(held) > 3 * len(skipped)
-later = [line.partition(": ")[2] for line in order.splitlines() if line.startswith("later ")]
-named = [job.split()[0] for jobs in later for job in jobs.split(", ")]
-assert named == [network.names[n] for n in sorted(held)]
-reached = [live[n] if n in held else now for n, now in enumerate(after)]
-check_order(network, order, live, reached)
+    repaired = searched_plan(run("repair", "net", "plan", threads=1))
+    assert searched_plan(run("repair", "net", "plan", threads=4)) == repaired
+    Path("repaired").write_text(repaired)
 
-# The rest is rolled out from just that.
-with open("order", "w") as file:
-    file.write(order)
-on_air = run("on-air", "net", "live", "repaired", "order", threads=4)
-tuned = [line for line in on_air.splitlines() if line.startswith("channel ")]
-assert tuned == [f"channel {name} {c}" for name, c in zip(network.names, reached) if c is not None]
+    after, revisit = check(network, repaired)
+    blocked = [n for n in range(COUNT) if before[n] is None]
+    retuned = [n for n in range(COUNT) if before[n] not in (None, after[n])]
+    assert retuned and all(n in neighbors and after[n] is not None for n in retuned)
+    assert any(after[n] is not None for n in added)
+    assert revisit == sites([*blocked, *retuned, *added])
+    return after
 
-# A large file is read in parts, but a mistake still has its line's number in the whole.
-with open("net", "a") as file:
-    file.write("apart t0-0 nobody 1\n")
-refusal = subprocess.run([os.environ["PROGRAM"], "plan", "net"], capture_output=True, text=True)
-line = len(network.names) + len(network.gaps) + 1
-assert (refusal.returncode, refusal.stdout) == (1, "")
-assert refusal.stderr == f"towers: net:{line}: there's no antenna named nobody\n"
 
-# A network that's cut at the end of a line can't wipe the plan, unless --drop allows just that.
-kept = 655_000
-lost = COUNT - kept
-with open("net") as file, open("cut", "w") as cut:
-    cut.writelines(itertools.islice(file, kept))
-for option in ([], ["--drop", str(lost - 1)]):
-    command = [os.environ["PROGRAM"], "repair", "cut", "plan", "--out", "plan", *option]
-    refusal = subprocess.run(command, capture_output=True, text=True)
-    assert (refusal.returncode, refusal.stdout) == (1, "")
-    assert f"lacks {lost:,} antennas of the old plan, starting with {network.names[kept]}." in refusal.stderr
-    with open("plan") as file:
-        assert file.read() == plan
-shortened = run("repair", "cut", "plan", "--drop", str(lost), threads=4)
-listed = [line.split()[1] for line in shortened.splitlines() if line.startswith(("channel", "blocked"))]
-assert listed == network.names[:kept]
+def channel_lines(network, tuned):
+    return [f"channel {name} {channel}" for name, channel in zip(network.names, tuned) if channel is not None]
+
+
+def draw_live_plan(network, channels, rng):
+    """Saves `live`, whose channels are drawn at random from these and so often clash, and returns them."""
+    live = [network.locks.get(n, rng.choice(channels)) for n in range(COUNT)] + [None] * 3
+    Path("live").write_text("\n".join([*channel_lines(network, live), "end\n"]))
+    return live
+
+
+def roll_out(*options):
+    return run("rollout", "net", "live", "repaired", "--pause", str(COUNT), *options, threads=4)
+
+
+def check_rollout(network, live, after):
+    assert sum(was != now for was, now in zip(live, after)) > COUNT // 2
+    check_order(network, read_order(output(roll_out(), " paused")), live, after)
+
+
+def check_skips(network, live, after, rng):
+    """Skips some sites, which holds up jobs at others. Saves `order`, and returns the channels that it reaches."""
+    skipped = rng.sample(range(COUNT // 3), 2000)
+    options = [word for site in skipped for word in ("--skip", f"t{site}")]
+    text = output(roll_out(*options), " left for later")
+    Path("order").write_text(text)
+
+    order, held = read_order(text), held_up(network, live, after, skipped)
+    assert len(held) > 3 * len(skipped)
+    assert [name for name, _ in order.later] == [network.names[n] for n in sorted(held)]
+    reached = [live[n] if n in held else now for n, now in enumerate(after)]
+    check_order(network, order, live, reached)
+    return reached
+
+
+def check_on_air(network, reached):
+    plan = output(run("on-air", "net", "live", "repaired", "order", threads=4), " left for later")
+    assert [line for line in plan.splitlines() if line.startswith("channel ")] == channel_lines(network, reached)
+
+
+def check_mistake_in_last_line(network):
+    """A large file is read in parts, but a mistake still has its line's number in the whole."""
+    with open("net", "a") as file:
+        file.write("apart t0-0 nobody 1\n")
+    line = len(network.names) + len(network.gaps) + 1
+    assert refusal(run("plan", "net")) == f"towers: net:{line}: there's no antenna named nobody\n"
+
+
+def check_cut_network(network):
+    """A network that's cut at the end of a line can't wipe the plan, unless --drop allows just that."""
+    kept = 655_000
+    lost = COUNT - kept
+    with open("net") as file, open("cut", "w") as cut:
+        cut.writelines(itertools.islice(file, kept))
+
+    plan = Path("plan").read_text()
+    for option in ([], ["--drop", str(lost - 1)]):
+        message = refusal(run("repair", "cut", "plan", "--out", "plan", *option))
+        assert f"lacks {lost:,} antennas of the old plan, starting with {network.names[kept]}." in message
+        assert Path("plan").read_text() == plan
+
+    shortened = searched_plan(run("repair", "cut", "plan", "--drop", str(lost), threads=4))
+    listed = [line.split()[1] for line in shortened.splitlines() if line.startswith(("channel", "blocked"))]
+    assert listed == network.names[:kept]
+
+
+def main():
+    network, rng = Network(), random.Random(2)
+    first = check_first_plan(network)
+    repaired = check_added_tower(network, first)
+    live = draw_live_plan(network, first, rng)
+    check_rollout(network, live, repaired)
+    reached = check_skips(network, live, repaired, rng)
+    check_on_air(network, reached)
+    check_mistake_in_last_line(network)
+    check_cut_network(network)
+
+
+main()

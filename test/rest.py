@@ -1,50 +1,43 @@
 #!/usr/bin/env python3
 """Rolls out the rest after a skip in the README's way, from files that are damaged or oddly named."""
-import os
 import random
-import subprocess
 from pathlib import Path
+
+from towers import channel_after, output, read_order, refusal, run
 
 EXAMPLES = Path(__file__).resolve().parent.parent / "examples"
 MARK = b"\xef\xbb\xbf"
 USUAL_NAMES = ("old", "new", "order")
 
 
-def towers(*arguments):
-    done = subprocess.run([os.environ["PROGRAM"], *arguments], capture_output=True)
-    assert done.returncode == 0, done.stderr
-    return done.stdout
-
-
 def on_air(files, names=USUAL_NAMES):
     """Saves OLD, NEW and the work order under these names, and asks what's on the air."""
     for name, contents in zip(names, files):
         Path(name).write_bytes(contents)
-    return subprocess.run([os.environ["PROGRAM"], "on-air", "net", *names], capture_output=True)
+    return run("on-air", "net", *names)
 
 
-def plan_from(done):
-    assert done.returncode == 0, done.stderr
-    return done.stdout
+def bytes_from(done):
+    return output(done).encode()
 
 
 def check_refused(done, name):
-    assert (done.returncode, done.stdout) == (1, b""), (name, done.stdout)
-    assert done.stderr.startswith(f"towers: {name}:".encode()), (name, done.stderr)
+    assert refusal(done).startswith(f"towers: {name}:"), (name, done.stderr)
 
 
 def valley():
     """Returns the README's two plans, and a work order that leaves both of its jobs for later."""
     Path("net").write_bytes((EXAMPLES / "valley.net").read_bytes() + (EXAMPLES / "pier.net").read_bytes())
-    towers("plan", EXAMPLES / "valley.net", "-o", "old")
-    towers("repair", "net", "old", "-o", "new")
-    return Path("old").read_bytes(), Path("new").read_bytes(), towers("rollout", "net", "old", "new", "--skip", "town")
+    output(run("plan", EXAMPLES / "valley.net", "-o", "old"))
+    output(run("repair", "net", "old", "-o", "new"))
+    order = bytes_from(run("rollout", "net", "old", "new", "--skip", "town"))
+    return Path("old").read_bytes(), Path("new").read_bytes(), order
 
 
 def check_valley_rest(done):
-    Path("live").write_bytes(plan_from(done))
-    rest = towers("rollout", "net", "live", "new")
-    assert rest == b"stage 1\nvisit town: town-1 moves from 1 to 8\nstage 2\nvisit pier: pier-1 gets 1\nend\n", rest
+    Path("live").write_bytes(bytes_from(done))
+    rest = output(run("rollout", "net", "live", "new"))
+    assert rest == "stage 1\nvisit town: town-1 moves from 1 to 8\nstage 2\nvisit pier: pier-1 gets 1\nend\n", rest
 
 
 def test_a_file_that_is_cut_short_is_refused():
@@ -99,23 +92,19 @@ def draw(rng):
 
 def carry_out(order, live):
     """Does what the crews do, to the channels of the antennas that are on the air."""
-    for line in order.decode().splitlines():
-        if line.startswith("retire "):
-            live.pop(line.split()[1], None)
-        words = line.split()[2:] if line.startswith("visit ") else []
-        while words:
-            verb = words[1].rstrip(",")
-            size = {"pauses": 2, "gets": 3, "loses": 3, "resumes": 4, "moves": 6}[verb]
-            live.pop(words[0], None)
-            if verb not in ("pauses", "loses"):
-                live[words[0]] = int(words[size - 1].rstrip(","))
-            words = words[size:]
+    retired, steps, _ = read_order(order.decode())
+    for name in retired:
+        live.pop(name, None)
+    for _, name, action in steps:
+        live.pop(name, None)
+        if channel_after(action) is not None:
+            live[name] = channel_after(action)
 
 
 def check_whatever_the_files(rng, files, live):
     names = rng.sample(FILE_NAMES, 3)
     edited = [rng.choice([b"", MARK]) + file.replace(b"\n", rng.choice([b"\n", b"\r\n", b" # end\n"])) for file in files]
-    assert tuned_in(plan_from(on_air(edited, names))) == live
+    assert tuned_in(bytes_from(on_air(edited, names))) == live
 
     for which, file in enumerate(files):
         lines = file.splitlines(keepends=True)
@@ -126,7 +115,7 @@ def check_whatever_the_files(rng, files, live):
         # A lost line or the wrong file may do no harm, but mustn't give a wrong plan.
         for wrong in (b"".join(lines[:at] + lines[at + 1 :]), files[which - 1], b"end\n"):
             done = on_air([*files[:which], wrong, *files[which + 1 :]], names)
-            assert (done.returncode, done.stdout) == (1, b"") or tuned_in(plan_from(done)) == live
+            assert (done.returncode, done.stdout) == (1, "") or tuned_in(bytes_from(done)) == live
 
 
 def test_the_rest_starts_from_what_is_on_the_air_or_is_refused():
@@ -141,10 +130,10 @@ def test_the_rest_starts_from_what_is_on_the_air_or_is_refused():
             Path("old").write_bytes(old)
             Path("new").write_bytes(new)
             skips = [word for site in closed[:count] for word in ("--skip", site)]
-            order = towers("rollout", "net", "old", "new", "--drop", "1", "--pause", "9", *skips)
+            order = bytes_from(run("rollout", "net", "old", "new", "--drop", "1", "--pause", "9", *skips))
             carry_out(order, live)
             check_whatever_the_files(rng, (old, new, order), live)
-            old = plan_from(on_air((old, new, order)))
+            old = bytes_from(on_air((old, new, order)))
         assert live == tuned_in(new)
 
 

@@ -4,24 +4,16 @@
 Every gap is 1, and antenna n moves from channel n % 3 to the next one. So it waits for exactly those
 neighbors whose numbers leave the next remainder. The checks share nothing with the program.
 """
-import os
 import random
-import subprocess
-import time
+
+from towers import output, read_order, refusal, run
 
 COUNT = 999_999
 rng = random.Random(1)
 
 
-def run(*options, threads=4):
-    environment = {**os.environ, "STET_CORES": str(threads)}
-    command = [os.environ["PROGRAM"], "rollout", "net", "old", "new", "-j", str(threads), *options]
-    start = time.monotonic()
-    done = subprocess.run(command, env=environment, capture_output=True, text=True)
-    seconds = time.monotonic() - start
-    print(f"{seconds:.2f} s, {done.stderr}", end="")
-    assert seconds < 30, "a million antennas should take seconds"
-    return done
+def roll_out(*options, threads=4):
+    return run("rollout", "net", "old", "new", *options, threads=threads)
 
 
 def write(order, waits):
@@ -32,27 +24,22 @@ def write(order, waits):
 
 def paused_in(done, waits):
     """Checks that each job has its earliest safe stage, and each pause its latest."""
-    assert done.returncode == 0 and done.stdout.endswith("end\n")
-    stage, jobs, pauses = 0, [None] * COUNT, {}
-    for line in done.stdout.splitlines()[:-1]:
-        if not line.startswith("visit "):
-            stage += 1
-            assert line == f"stage {stage}"
-            continue
-        for step in line.partition(": ")[2].split(", "):
-            name, _, action = step.partition(" ")
-            n = int(name)
-            if action == "pauses":
-                pauses[n] = stage
-            else:
-                verb = "resumes on" if n in pauses else f"moves from {n % 3} to"
-                assert jobs[n] is None and action == f"{verb} {(n + 1) % 3}", line
-                jobs[n] = stage
+    retired, steps, later = read_order(output(done))
+    assert not retired and not later
+    jobs, pauses = [None] * COUNT, {}
+    for stage, name, action in steps:
+        n = int(name)
+        if action == "pauses":
+            pauses[n] = stage
+        else:
+            verb = "resumes on" if n in pauses else f"moves from {n % 3} to"
+            assert jobs[n] is None and action == f"{verb} {(n + 1) % 3}", (name, action)
+            jobs[n] = stage
 
     earliest, latest = [1] * COUNT, {}
     for one, other in waits:
         if other in pauses:
-            latest[other] = min(latest.get(other, stage), jobs[one] - 1)
+            latest[other] = min(latest.get(other, jobs[one]), jobs[one] - 1)
         earliest[one] = max(earliest[one], 2 if other in pauses else jobs[other] + 1)
     assert jobs == earliest and pauses == latest
     return sorted(pauses)
@@ -68,15 +55,13 @@ order = list(range(COUNT))
 rng.shuffle(order)
 ring = [(n, (n + 1) % COUNT) for n in range(COUNT)]
 write(order, ring)
-refusal = run()
-assert (refusal.returncode, refusal.stdout) == (1, "")
-assert f"pause 1 antenna, starting with {order[-1]}." in refusal.stderr
-done = run("--pause", "1")
+assert f"pause 1 antenna, starting with {order[-1]}." in refusal(roll_out())
+done = roll_out("--pause", "1")
 assert done.stderr == "towers: 1,000,000 stages, 1,000,000 visits, 1 paused\n"
 assert paused_in(done, ring) == [order[-1]]
 
 # One skipped site holds up that whole ring, which then needs no pause.
-done = run("--skip", "s7")
+done = roll_out("--skip", "s7")
 assert done.stderr == "towers: 0 stages, 0 visits, 0 paused, 999,999 left for later\n"
 later = {}
 for n in order:
@@ -90,14 +75,14 @@ for n in range(half, COUNT):
     start, end = sorted(rng.sample(range(0, half, 3), 2))
     fan += [(n, start + (n + 1) % 3), (end + (n - 1) % 3, n)]
 write(range(COUNT), fan)
-assert run("--pause", str(COUNT - half - 1)).returncode == 1
-assert paused_in(run("--pause", str(COUNT - half)), fan) == list(range(half, COUNT))
+assert f"use --pause {COUNT - half}" in refusal(roll_out("--pause", str(COUNT - half - 1)))
+assert paused_in(roll_out("--pause", str(COUNT - half)), fan) == list(range(half, COUNT))
 
 # On a grid where each antenna waits for three nearby, the rings tangle across the whole country.
 nearby = [1000 * row + column for row in range(-2, 3) for column in range(-3, 4)]
 steps = [step for step in nearby if step % 3 == 1]
 grid = [(n, (n + step) % COUNT) for step, n in zip(rng.choices(steps, k=3 * COUNT), 3 * order)]
 write(order, grid)
-done = run("--pause", str(COUNT), threads=1)
-assert run("--pause", str(COUNT), threads=13).stdout == done.stdout
+done = roll_out("--pause", str(COUNT), threads=1)
+assert roll_out("--pause", str(COUNT), threads=13).stdout == done.stdout
 assert len(paused_in(done, grid)) > 10_000
