@@ -21,34 +21,33 @@
 Rules 4, 6, 7 and 15 are about the plans that `plan` and `repair` make. A rollout's NEW may be edited by hand, and may retune or block any unlocked antenna. Rules 10, 11, 13 and 14 take every `retire` line to be done before stage 1.
 
 ## Other rules
-- If a pair is stated more than once, its widest gap applies. A gap of 0 forbids nothing.
-- Antennas at one site are only kept apart if the network says so.
-- A network is refused if it repeats an antenna, names an unknown one, keeps one apart from itself, locks one to a channel that it isn't allowed, or has a name that isn't printable UTF-8. Only one mistake is reported at a time.
-- A network is refused if two locked antennas are too close to each other, with both names. So is an old plan that has a locked antenna on another channel than its lock.
-- A separation or a lock wins over a working antenna's only channel. The antenna loses it, and its site is listed to revisit.
-- The sites to revisit are those with an antenna that has no channel, and, after a repair, those with an antenna to tune.
-- Only a line feed ends a line or a comment. A carriage return counts as a space.
-- A neighbor blocks an antenna if it rules out at least one of that antenna's allowed channels.
-- A plan lists antennas, and each one's blockers, in the network's order. That order also breaks ties in priority, so `plan` on an edited network may change channels anywhere. Only `repair` keeps them.
-- `repair` takes the old plan to be what's on the air, and lists changes from that. So repairing its own output lists no retunes.
-- An old plan without its `end` line is refused, since it may have been cut short. Its `revisit` lines and blockers are ignored.
-- An antenna is *removed* if the old plan has a `channel` or `blocked` line for it, and the network doesn't declare it. Each name counts once, and a renamed antenna's old name counts. A name that's only a blocker, or only on a `revisit` line, doesn't.
-- Any other mistake in either file, including locks that clash, is reported ahead of a network without antennas, and that ahead of too many removed ones.
-- `--drop N` goes after the word `repair` or `rollout`, and `--pause N` and `--skip SITE` after `rollout`. N is written in digits alone, and may be of any size. Anything else, or one of these options with another command, is a wrong command line.
-- An old plan of just `end` is accepted, and every antenna is then added.
-- If a changed network makes two old channels clash, a locked antenna keeps its own, or else the one with the higher priority does. The other is served before any added antenna.
-- If a later move makes room for a working antenna that found none, it comes before an unlocked antenna that's added or was blocked, and for its old channel, before any. Working and added antennas that are left out get more turns, for as long as that leaves fewer out.
-- A repair retunes no more working antennas for an antenna than the best channel of rule 15 needs, with the others as they are when its turn comes. Antennas are served one at a time, so a tower's total may not be the least. No antenna is left retuned if its old channel ends up free.
-- Freeing doesn't give up after some amount of work. It moves only direct neighbors, even where one more move would fit an antenna in.
+**Files**
+- Any input may start with a byte order mark, and have comments. Only a line feed ends a line or a comment, and a carriage return counts as a space.
+- If a pair is stated more than once, its widest gap applies. A gap of 0 forbids nothing, and antennas at one site are only kept apart if the network says so.
+- A network is refused if it has no antennas, repeats one, names an unknown one, keeps one apart from itself, locks one to a channel that it isn't allowed, locks two too close together, or has a name that isn't printable UTF-8.
+- A plan or a work order is refused without its `end` line. So is a plan that lists one of the network's antennas twice, or has a locked one on another channel. A plan's blockers and `revisit` lines are ignored when it's read.
+- An antenna is *added* if the old plan has no `channel` or `blocked` line for it. It's *removed* if it has one, and the network doesn't declare it. Each name counts once.
+
+**Command lines and refusals**
+- `--drop` goes after the word `repair` or `rollout`, and `--pause` and `--skip` after `rollout`. N is 0 by default, is written in digits alone, and may be of any size. Anything else is a wrong command line.
+- `--out` may name no input, except the old plan of `repair` or `on-air`. That's checked before any is read.
+- One mistake is reported at a time, in this order: the network's, the old plan's, locks that clash, a network without antennas, NEW's, a skipped site that has no antenna, `--drop`, and `--pause`. The last two say how many antennas are needed, and which is first.
+- NEW is refused for an antenna that the network lacks, then for one that it leaves out, then for a lock or a channel that isn't allowed, and then for the first separation in the network's file that it breaks.
+- The summary goes to standard error. A closed pipe ends a command quietly with 141.
+
+**Plans and repairs**
+- The most crowded antennas have the highest priority, and each gets its lowest free channel. Ties depend on the network's order.
+- A plan lists antennas, and each one's blockers, in the network's order. A neighbor blocks an antenna if it rules out at least one of its allowed channels. A site is listed to revisit if an antenna there has no channel, or differs from the old plan.
+- A separation or a lock wins over a working antenna's only channel.
+- A working antenna that needs a channel is served before any added one. If a later move makes room for it, it comes before an unlocked antenna that's added or was blocked, and for its old channel, before any. Those left out get more turns, for as long as that leaves fewer out.
+- Antennas are served one at a time. A repair retunes no more working antennas for each than the best channel of rule 15 needs, with the others as they are when its turn comes. Making room never gives up after some amount of work.
 - An antenna that the old plan lists as blocked takes a channel that has come free, but nobody is retuned for it. Delete its line to have it treated as added.
-- The `--out` of `repair` or `on-air` may name the old plan, but no other input. No `--out` may name the network. A rollout's may name none of its three files. That's all checked before any is read.
-- If a bug makes the usual search break one of the rules above, a simpler method makes a plan that keeps them. The summary warns of that, and the exit code is still 0. That method retunes nobody to make room, and settles a clash by the network's order and not by priority.
-- A rollout reports what a repair would say of NETWORK and OLD first, apart from `--drop`. Then come NEW's mistakes, then a skipped site that has no antenna, then `--drop`, and then `--pause`.
-- NEW is read as an old plan is, so it needs its `end` line. It's refused for an antenna that the network lacks, then for one that it leaves out, then for a lock or a channel that isn't allowed, and then for the first separation in the network's file that it breaks.
-- A clash in OLD stays on the air until one of the two antennas has its turn. It isn't served any sooner, and it outlasts the rollout if neither has a job that goes ahead.
-- A job is only left for later if its site is skipped, if it waits for a job that's left for later, or by rule 16. The skip is never refused for that. A ring with one such job is left whole, and needs no pause.
-- A move goes ahead even if it only makes room for a job that's left for later, and so does a `loses C` that such a move waits for.
-- Any input may start with a byte order mark, and have comments and carriage returns.
-- `on-air` does a work order's `visit` lines to OLD, from top to bottom. Each job must find its antenna as its line says, the `later` lines must be all that's left to reach NEW, and the `retire` lines must be exactly OLD's removed antennas. It doesn't check sites, stages or separations.
+- The simpler method that stands in after a bug retunes nobody to make room, and settles a clash by the network's order. The exit code is still 0.
+
+**Rollouts**
+- A job *waits for* each neighbor whose old channel is too close to its new one, and goes in the earliest stage that allows.
+- Unless another pause has already broken a ring, its last antenna in the network's order is paused, in the stage before the first job that waits for it.
+- A job is left for later if its site is skipped, or if it waits for one that's left. So is a `loses` job under rule 16, if some job waits for it and all that do are left. Every other job goes ahead, even a move that only makes room for one that's left, and only those are given stages and pauses.
+- Every removed antenna gets a `retire` line, even if OLD has it blocked. A name that isn't printable UTF-8 is written with escapes such as `\x1b`.
+- `on-air` does a work order's `visit` lines to OLD, from top to bottom. It refuses unless each job finds its antenna as its line says, the `later` lines are all that's left to reach NEW, and the `retire` lines are exactly OLD's removed antennas. It doesn't check sites, stages or separations.
 - The plan that `on-air` gives has no blockers and no `revisit` lines. It leaves out an added antenna whose job is left for later, so a repair still treats that one as added.
-- A removed antenna gets its `retire` line even if OLD has it blocked. If its name isn't printable UTF-8, it's written with escapes such as `\x1b`, so that it can't control a terminal.
